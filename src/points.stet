@@ -1,0 +1,104 @@
+// Sets of points, as bitmasks.
+
+// A board's points are numbered from 0.
+pub type Point = Int
+
+// A set of the points below n. Point p is bit p % 64 of word p / 64. The width is fixed when the
+// program is built, so a set never allocates, and the loops over its words are unrolled.
+pub type Points<n> { words: [u64; (n + 63) / 64] }
+
+pub Points is Equal
+
+pub inline fn Points.new<n>() -> Points<n> { Points { words: [0; (n + 63) / 64] } }
+
+// Returns the set of these points, which all have to be in 0..n.
+pub fn Points.of<n>(points: [Point]) -> Points<n> {
+  var set = Points<n>()
+  for point in points { set.add(point) }
+  set
+}
+
+pub inline fn Points.has<n>(self, point: Point) -> Bool {
+  0 <= point < n and (@words[point >> 6] >> (point & 63)) & 1 == 1
+}
+
+pub inline fn Points.add<n>(edit self, point: Point) {
+  require 0 <= point < n
+
+  @words[point >> 6] |= u64(1) << (point & 63)
+}
+
+pub inline fn Points.remove<n>(edit self, point: Point) {
+  require 0 <= point < n
+
+  @words[point >> 6] &= ~(u64(1) << (point & 63))
+}
+
+pub inline fn Points.union<n>(self, other: Points<n>) -> Points<n> {
+  var words = @words
+  for i in 0..words.size { words[i] |= other.words[i] }
+  Points { words }
+}
+
+pub inline fn Points.intersection<n>(self, other: Points<n>) -> Points<n> {
+  var words = @words
+  for i in 0..words.size { words[i] &= other.words[i] }
+  Points { words }
+}
+
+pub inline fn Points.difference<n>(self, other: Points<n>) -> Points<n> {
+  var words = @words
+  for i in 0..words.size { words[i] &= ~other.words[i] }
+  Points { words }
+}
+
+pub inline fn Points.is_empty<n>(self) -> Bool {
+  var bits: u64 = 0
+  for word in @words { bits |= word }
+  bits == 0
+}
+
+pub inline fn Points.has_all<n>(self, other: Points<n>) -> Bool {
+  other.difference(self).is_empty()
+}
+
+pub inline fn Points.has_any<n>(self, other: Points<n>) -> Bool {
+  not @intersection(other).is_empty()
+}
+
+pub inline fn Points.count<n>(self) -> Int {
+  var total = 0
+  for word in @words { total += word.count_ones() }
+  total
+}
+
+// Returns the lowest point, or none if the set is empty.
+pub inline fn Points.first<n>(self) -> Point? {
+  for i, word in @words {
+    if word != 0 { return 64 * i + word.trailing_zeros() }
+  }
+
+  none
+}
+
+// Calls visit with each point, from the lowest up.
+pub inline fn Points.each<n, E>(self, visit: fn(Point) fails E) fails E {
+  for i, word in @words {
+    var remaining = word
+    while remaining != 0 {
+      visit(64 * i + remaining.trailing_zeros())
+      remaining &= remaining - 1
+    }
+  }
+}
+
+// Returns the points, from the lowest up.
+pub fn Points.list<n>(self) -> List<Point> {
+  var points = List<Point>()
+  @each(point => points.push(point))
+  points
+}
+
+Points<n> is Shown {
+  fn text(self) -> Text { "{@list()}" }
+}
