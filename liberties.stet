@@ -5,7 +5,11 @@
 
 pub module
 
+import ./src/board
 import ./src/points
 
 pub type Point = points.Point
 pub type Points<n> = points.Points<n>
+
+pub type Board<n> = board.Board<n>
+pub type BoardError = board.BoardError

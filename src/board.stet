@@ -1,0 +1,65 @@
+// A map to play on: some points, and which of them are neighbors.
+import ./points { Point, Points }
+
+// Each point's neighbors are kept twice. The mask suits set operations, and the list is quicker to
+// loop over.
+pub type Board<n> {
+  pub readonly points: Points<n>,
+  masks: List<Points<n>>,
+  lists: List<List<Point>>,
+}
+
+pub type BoardError = too_many_points | no_such_point(Point) | own_neighbor(Point)
+
+BoardError is Shown {
+  fn text(self) -> Text {
+    match self {
+      :too_many_points => "the board has more points than the n in its type allows"
+      :no_such_point(point) => "an edge ends at point {point}, which isn't on the board"
+      :own_neighbor(point) => "an edge joins point {point} to itself"
+    }
+  }
+}
+
+// Makes a board of the points 0..size. Each edge makes two points neighbors of each other, and may
+// be given more than once.
+pub fn Board.new<n>(size: Size, edges: [(Point, Point)]) -> Board<n> fails BoardError {
+  if size > n { fail :too_many_points }
+
+  var points = Points<n>(), masks = List.filled(size, Points<n>())
+  for point in 0..size { points.add(point) }
+  for (a, b) in edges {
+    if not (0 <= a < size) { fail :no_such_point(a) }
+    if not (0 <= b < size) { fail :no_such_point(b) }
+    if a == b { fail :own_neighbor(a) }
+    masks[a].add(b)
+    masks[b].add(a)
+  }
+
+  lists = masks.map(mask => mask.list())
+  Board { points, masks, lists }
+}
+
+// Makes a rectangular board, as in Go. A point's number is row * width + column.
+pub fn Board.grid<n>(width: Size, height: Size) -> Board<n> fails BoardError {
+  size = width.checked_mul(height) else fail :too_many_points
+  if size > n { fail :too_many_points }
+
+  var edges = List<(Point, Point)>()
+  for point in 0..size {
+    if point % width > 0 { edges.push((point - 1, point)) }
+    if point >= width { edges.push((point - width, point)) }
+  }
+
+  Board<n>(size, edges)
+}
+
+pub inline fn Board.size<n>(self) -> Size { @masks.size }
+
+pub inline fn Board.has<n>(self, point: Point) -> Bool { 0 <= point < @size() }
+
+// The point has to be on the board.
+pub inline fn Board.neighbors<n>(self, point: Point) -> Points<n> { @masks[point] }
+
+// The same points as `neighbors`, from the lowest up.
+pub inline fn Board.neighbor_list<n>(self, point: Point) -> [Point] { @lists[point] }
