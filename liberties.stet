@@ -7,9 +7,13 @@ pub module
 
 import ./src/board
 import ./src/points
+import ./src/position
 
 pub type Point = points.Point
 pub type Points<n> = points.Points<n>
 
 pub type Board<n> = board.Board<n>
 pub type BoardError = board.BoardError
+
+pub type Color = position.Color
+pub type Position<n> = position.Position<n>

@@ -5,7 +5,7 @@ pub type Point = Int
 
 // A set of the points below n. Point p is bit p % 64 of word p / 64. The width is fixed when the
 // program is built, so a set never allocates, and the loops over its words are unrolled.
-pub type Points<n> { words: [u64; (n + 63) / 64] }
+pub type Points<n> { pub readonly words: [u64; (n + 63) / 64] }
 
 pub Points is Equal
 

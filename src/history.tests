@@ -1,0 +1,56 @@
+import ./points { Points }
+
+fn points_of(bits: u64) -> Points<64> {
+  Points<64>.of(List.filled_by(64, point => point).filter(point => (bits >> point) & 1 == 1))
+}
+
+// These black stones cancel their seed, so the hash is 0 wherever the white stones are.
+fn colliding(white: u64) -> Position<64> {
+  Position { black: points_of(black_seed), white: points_of(white) }
+}
+
+fn ordinary(white: u64) -> Position<64> {
+  Position { black: Points<64>(), white: points_of(white) }
+}
+
+test "positions that have the same hash are told apart" {
+  expect hash_of(colliding(2)) == hash_of(colliding(8))
+
+  var history = History<64>()
+  expect history.push_if_new(colliding(2)) and not history.has(colliding(8))
+  expect history.push_if_new(colliding(8))
+  expect not history.push_if_new(colliding(2))
+}
+
+type Few = u64 where it < 6
+type Step = push_ordinary(Few) | push_colliding(Few) | pop
+
+test "it agrees with a plain list" (steps: List<Step>) {
+  var history = History<64>(), model = List<Position<64>>()
+  for step in steps {
+    position = match step {
+      :push_ordinary(white) => ordinary(white)
+      :push_colliding(white) => colliding(white)
+      :pop => {
+        if model.pop() is not none { history.pop() }
+        continue
+      }
+    }
+
+    expect history.has(position) == model.has(position)
+    expect history.push_if_new(position) == not model.has(position)
+    model.push_unique(position)
+    expect history.positions == model
+  }
+}
+
+test "positions are found and forgotten after the table has grown" {
+  var history = History<64>()
+  for white in u64(0)..3000 { expect history.push_if_new(ordinary(white)) }
+  expect history.heads.size > initial_buckets
+  for white in reverse u64(0)..3000 {
+    expect history.has(ordinary(white))
+    history.pop()
+    expect not history.has(ordinary(white))
+  }
+}
