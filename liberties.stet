@@ -6,6 +6,8 @@
 pub module
 
 import ./src/board
+import ./src/game
+import ./src/group
 import ./src/points
 import ./src/position
 
@@ -17,3 +19,9 @@ pub type BoardError = board.BoardError
 
 pub type Color = position.Color
 pub type Position<n> = position.Position<n>
+
+pub type Game<n> = game.Game<n>
+pub type Group<n> = group.Group<n>
+pub type SelfCapture = game.SelfCapture
+pub type Refusal = game.Refusal
+pub type SetupError = game.SetupError

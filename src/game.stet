@@ -1,0 +1,228 @@
+// A game in progress: its stones, its groups and the positions that it has been in.
+import ./board { Board }
+import ./group { Group }
+import ./history { History }
+import ./points { Point, Points }
+import ./position { Color, Position }
+
+// What happens to a move that captures nothing, and leaves its own group with no liberty. If it's
+// allowed, that group is removed.
+pub type SelfCapture = forbidden | allowed
+
+// Why a move can't be played.
+pub type Refusal = off_board | occupied | self_capture | repetition
+
+Refusal is Shown {
+  fn text(self) -> Text {
+    match self {
+      :off_board => "the point isn't on the board"
+      :occupied => "the point already has a stone"
+      :self_capture => "the stone's group would have no liberty"
+      :repetition => "the move would repeat an earlier position"
+    }
+  }
+}
+
+// Why a game can't start from a position.
+pub type SetupError = off_board(Point) | both_colors(Point) | no_liberty(Point)
+
+SetupError is Shown {
+  fn text(self) -> Text {
+    match self {
+      :off_board(point) => "the stone at point {point} isn't on the board"
+      :both_colors(point) => "point {point} has a stone of each color"
+      :no_liberty(point) => "the group at point {point} has no liberty"
+    }
+  }
+}
+
+// Each group is stored in the slot of one of its stones, and slot_of leads there from all of them.
+pub type Game<n> {
+  pub readonly board: Board<n>,
+  pub readonly self_capture: SelfCapture,
+  pub readonly position: Position<n>,
+  slots: List<Group<n>>,
+  slot_of: List<Point>,
+  history: History<n>,
+}
+
+// Starts a game on an empty board.
+pub fn Game.new<n>(take board: Board<n>, self_capture: SelfCapture = :forbidden) -> Game<n> {
+  set_up(board, Position<n>.empty(), self_capture)
+}
+
+// Starts a game with some stones in place. It knows of no position before that one.
+pub fn Game.from_position<n>(
+  take board: Board<n>,
+  position: Position<n>,
+  self_capture: SelfCapture = :forbidden,
+) -> Game<n> fails SetupError {
+  if position.occupied().difference(board.points).first() is some(point) { fail :off_board(point) }
+  if position.black.intersection(position.white).first() is some(point) { fail :both_colors(point) }
+
+  game = set_up(board, position, self_capture)
+  for stone in position.occupied().list() {
+    if game.group_of(stone).liberty_count == 0 { fail :no_liberty(stone) }
+  }
+
+  game
+}
+
+fn set_up<n>(take board: Board<n>, position: Position<n>, self_capture: SelfCapture) -> Game<n> {
+  size = board.size()
+  var game = Game {
+    board,
+    self_capture,
+    position: Position<n>.empty(),
+    slots: List.filled(size, Group<n>.empty(:black)),
+    slot_of: List.filled(size, 0),
+    history: History<n>(),
+  }
+
+  for color in Color.all {
+    position.stones(color).each(stone => {
+      game.join_groups(color, stone)
+      game.position.stones(color).add(stone)
+    })
+  }
+
+  _ = game.history.push_if_new(position)
+  game
+}
+
+pub fn Game.empty_points<n>(self) -> Points<n> { @board.points.difference(@position.occupied()) }
+
+// Returns the group that has a stone at this point, if there is one.
+pub inline fn Game.group_at<n>(self, point: Point) -> read Group<n>? {
+  if @position.color_at(point) is none { return none }
+  @group_of(point)
+}
+
+// The same, for a point that's known to have a stone.
+internal inline fn Game.group_of<n>(self, stone: Point) -> read Group<n> { @slots[@slot_of[stone]] }
+
+// Returns one color's groups, in the order of their lowest stones.
+pub fn Game.groups<n>(self, color: Color) -> List<Group<n>> {
+  var groups = List<Group<n>>(), remaining = @position.stones(color)
+  while remaining.first() is some(stone) {
+    groups.push(@group_of(stone))
+    remaining = remaining.difference(@group_of(stone).stones)
+  }
+
+  groups
+}
+
+// Returns why `play` would refuse this move, or none if it's legal.
+pub fn Game.refusal<n>(self, color: Color, point: Point) -> Refusal? {
+  next = @position_after(color, point) catch reason { return reason }
+  if @history.has(next) { :repetition } else { none }
+}
+
+pub fn Game.legal_moves<n>(self, color: Color) -> Points<n> {
+  var legal = Points<n>()
+  @empty_points().each(point => if @refusal(color, point) is none { legal.add(point) })
+  legal
+}
+
+// Places a stone, and returns the stones that this removes. Either color may move at any time, so
+// to pass, do nothing.
+pub fn Game.play<n>(edit self, color: Color, point: Point) -> ignorable Points<n> fails Refusal {
+  next = @position_after(color, point)
+  if not @history.push_if_new(next) { fail :repetition }
+
+  @join_groups(color, point)
+  var removed = @position.occupied()
+  removed.add(point)
+  removed = removed.difference(next.occupied())
+  @position = next
+  if not removed.is_empty() { @give_liberties(removed) }
+  removed
+}
+
+// Applies every rule but the ban on repetition.
+inline fn Game.position_after<n>(self, color: Color, point: Point) -> Position<n> fails Refusal {
+  if not @board.has(point) { fail :off_board }
+  if @position.color_at(point) is not none { fail :occupied }
+
+  var next = @position, has_liberty = false
+  for neighbor in @board.neighbor_list(point) {
+    group = @group_at(neighbor) else {
+      has_liberty = true
+      continue
+    }
+
+    if group.color == color {
+      if group.liberty_count > 1 { has_liberty = true }
+    } else if group.liberty_count == 1 {
+      remove_group(edit next, group)
+      has_liberty = true
+    }
+  }
+
+  if has_liberty {
+    next.stones(color).add(point)
+    return next
+  }
+
+  if @self_capture is :forbidden { fail :self_capture }
+  for neighbor in @board.neighbor_list(point) {
+    if @group_of(neighbor).color == color { remove_group(edit next, @group_of(neighbor)) }
+  }
+
+  next
+}
+
+inline fn remove_group<n>(edit position: Position<n>, group: Group<n>) {
+  edit stones = position.stones(group.color)
+  stones = stones.difference(group.stones)
+}
+
+// Updates the groups around a new stone, which isn't in @position yet.
+inline fn Game.join_groups<n>(edit self, color: Color, point: Point) {
+  home = @slot_to_join(color, point)
+  if home == point { @slots[home] = Group<n>.empty(color) }
+  @slot_of[point] = home
+
+  for neighbor in @board.neighbor_list(point) {
+    slot = @slot_of[neighbor]
+    if @position.stones(color).has(neighbor) {
+      if slot == home { continue }
+      @slots[home].absorb(@slots[slot])
+      assign(edit @slot_of, @slots[slot].stones, home)
+    } else if @position.stones(color.opponent()).has(neighbor) {
+      @slots[slot].lose_liberty(point)
+    } else {
+      @slots[home].gain_liberty(neighbor)
+    }
+  }
+
+  @slots[home].add_stone(point)
+}
+
+// A new stone joins its largest neighbor, so that the fewest stones change slots. If it's alone, it
+// takes its own point's slot.
+inline fn Game.slot_to_join<n>(self, color: Color, point: Point) -> Point {
+  var home = point, largest = 0
+  for neighbor in @board.neighbor_list(point) {
+    if @position.stones(color).has(neighbor) and @group_of(neighbor).size > largest {
+      home = @slot_of[neighbor]
+      largest = @group_of(neighbor).size
+    }
+  }
+
+  home
+}
+
+inline fn assign<n>(edit slot_of: [Point], stones: Points<n>, slot: Point) {
+  stones.each(stone => { slot_of[stone] = slot })
+}
+
+// Makes the points of removed stones liberties of the groups around them.
+fn Game.give_liberties<n>(edit self, removed: Points<n>) {
+  occupied = @position.occupied()
+  removed.each(point => {
+    for neighbor in @board.neighbor_list(point) {
+      if occupied.has(neighbor) { @slots[@slot_of[neighbor]].gain_liberty(point) }
+    }
+  })
+}

@@ -1,0 +1,83 @@
+// The rules, written from the spec with lists and flood fills. It calls none of the package's code.
+import liberties { Color, Refusal, SelfCapture }
+
+pub type Cells = List<Color?>
+
+pub data Model {
+  neighbors: List<List<Int>>,
+  self_capture: SelfCapture,
+  cells: Cells,
+  earlier: List<Cells> = [],
+}
+
+pub fn other(color: Color) -> Color {
+  if color is :black { :white } else { :black }
+}
+
+pub fn Model.new(size: Size, edges: [(Int, Int)], self_capture: SelfCapture) -> Model {
+  var neighbors = List.filled(size, List<Int>())
+  for (a, b) in edges {
+    neighbors[a].push_unique(b)
+    neighbors[b].push_unique(a)
+  }
+
+  empty: Color? = none
+  Model { neighbors, self_capture, cells: List.filled(size, empty) }
+}
+
+pub fn Model.points_with(self, cell: Color?) -> List<Int> {
+  List.filled_by(@cells.size, point => point).filter(point => @cells[point] == cell)
+}
+
+pub fn Model.group(self, start: Int) -> List<Int> {
+  var stones: List<Int> = [start], todo: List<Int> = [start]
+  while todo.pop() is some(stone) {
+    for next in @neighbors[stone] {
+      if @cells[next] == @cells[start] and not stones.has(next) {
+        stones.push(next)
+        todo.push(next)
+      }
+    }
+  }
+
+  stones.sorted()
+}
+
+pub fn Model.liberties(self, start: Int) -> List<Int> {
+  around = @group(start).flat_map(stone => @neighbors[stone])
+  Set.of(around.filter(point => @cells[point] is none)).keys().sorted()
+}
+
+fn Model.remove_if_surrounded(edit self, start: Int) -> List<Int> {
+  if not @liberties(start).is_empty() { return [] }
+  stones = @group(start)
+  for stone in stones { @cells[stone] = none }
+  stones
+}
+
+pub type Played = removed(List<Int>) | refused(Refusal)
+
+pub fn Model.play(edit self, color: Color, point: Int) -> Played {
+  if not (0 <= point < @cells.size) { return :refused(:off_board) }
+  if @cells[point] is not none { return :refused(:occupied) }
+
+  @earlier.push(@cells)
+  @cells[point] = color
+  var captured = List<Int>()
+  for next in copy @neighbors[point] {
+    if @cells[next] == other(color) { captured += @remove_if_surrounded(next) }
+  }
+
+  own = @remove_if_surrounded(point)
+  is_forbidden = not own.is_empty() and @self_capture is :forbidden
+  if is_forbidden or @earlier.has(@cells) {
+    @undo()
+    return :refused(if is_forbidden { :self_capture } else { :repetition })
+  }
+
+  :removed((captured + own).sorted())
+}
+
+pub fn Model.undo(edit self) {
+  if @earlier.pop() is some(cells) { @cells = cells }
+}

@@ -1,0 +1,79 @@
+// A game and the plain model, which are given the same moves and have to agree.
+import liberties { Board, Color, Game, SelfCapture }
+import random { Rng }
+import ./model { Model }
+
+pub data Pair<n> { game: Game<n>, model: Model }
+
+pub fn Pair.new<n>(size: Size, edges: [(Int, Int)], self_capture: SelfCapture) -> Pair<n> {
+  Pair {
+    game: Game<n>(Board<n>(size, edges), self_capture),
+    model: Model(size, edges, self_capture),
+  }
+}
+
+// Makes a map in which most edges join nearby numbers, so that it has eyes and kos. It may also
+// have long edges, hubs, islands and points with no neighbor.
+pub fn Pair.random<n>(edit rng: Rng, size: Size, self_capture: SelfCapture) -> Pair<n> {
+  var edges = List<(Int, Int)>()
+  density = 1 + rng.below(6)
+  for point in 1..size {
+    if rng.below(20) > 0 { edges.push((point, point - 1 - rng.below(min(point, 2)))) }
+    if rng.below(6) < density { edges.push((point, point - 1 - rng.below(min(point, 5)))) }
+    if rng.below(40) < density { edges.push((point, rng.below(point))) }
+  }
+
+  Pair<n>(size, edges, self_capture)
+}
+
+pub fn Pair.grid<n>(width: Size, height: Size, self_capture: SelfCapture) -> Pair<n> {
+  board = Board<n>.grid(width, height)
+  edges = board.points.list().flat_map(a => board.neighbor_list(a).map(b => (a, b)))
+  Pair<n>(board.size(), edges, self_capture)
+}
+
+// Returns true if the move was legal.
+pub fn Pair.play<n>(edit self, color: Color, point: Int) -> ignorable Bool {
+  match @model.play(color, point) {
+    :removed(stones) => {
+      expect @game.refusal(color, point) is none
+      expect @game.play(color, point).list() == stones
+      true
+    }
+    :refused(reason) => {
+      expect @game.refusal(color, point) == reason
+      @game.play(color, point) catch failure {
+        expect failure == reason
+        return false
+      }
+
+      panic("{color} was allowed to play at {point}")
+    }
+  }
+}
+
+// Tries a move at an empty point. Black makes black_share of every ten.
+pub fn Pair.play_at_random<n>(edit self, edit rng: Rng, black_share: Int = 5) -> ignorable Bool {
+  empty = @model.points_with(none)
+  point = rng.choice(empty) else return false
+  @play(if rng.below(10) < black_share { :black } else { :white }, point)
+}
+
+pub fn Pair.expect_same_groups<n>(self) {
+  expect @game.empty_points().list() == @model.points_with(none)
+  for point in @model.points_with(none) { expect @game.group_at(point) is none }
+
+  for color in Color.all {
+    groups = @game.groups(color)
+    expect @game.position.stones(color).list() == @model.points_with(color)
+    expect groups.flat_map(group => group.stones.list()).sorted() == @model.points_with(color)
+    for group in groups {
+      stones = group.stones.list()
+      liberties = @model.liberties(stones[0])
+      expect group.color == color
+      expect stones == @model.group(stones[0]) and group.size == stones.size
+      expect group.liberties.list() == liberties and group.liberty_count == liberties.size
+      for stone in stones { expect @game.group_at(stone) == group }
+    }
+  }
+}
