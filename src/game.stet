@@ -36,7 +36,17 @@ SetupError is Shown {
   }
 }
 
+pub data Move { color: Color, point: Point }
+
+// What a move overwrote: its point's entry in slot_of, the contents of the slot that it joined, and
+// the size of the stack of absorbed slots.
+type Undo<n> { move: Move, slot: Point, group: Group<n>, absorbed_size: Size }
+
 // Each group is stored in the slot of one of its stones, and slot_of leads there from all of them.
+//
+// A group that's absorbed or removed is left in its slot, and removed stones keep their entries in
+// slot_of. A later move saves whatever it overwrites, so by the time that a move is undone, those
+// groups are all intact, and none has to be rebuilt.
 pub type Game<n> {
   pub readonly board: Board<n>,
   pub readonly self_capture: SelfCapture,
@@ -44,6 +54,8 @@ pub type Game<n> {
   slots: List<Group<n>>,
   slot_of: List<Point>,
   history: History<n>,
+  undos: List<Undo<n>> = [],
+  absorbed: List<Point> = [],
 }
 
 // Starts a game on an empty board.
@@ -81,11 +93,12 @@ fn set_up<n>(take board: Board<n>, position: Position<n>, self_capture: SelfCapt
 
   for color in Color.all {
     position.stones(color).each(stone => {
-      game.join_groups(color, stone)
+      game.join_groups(color, stone, game.slot_to_join(color, stone))
       game.position.stones(color).add(stone)
     })
   }
 
+  game.absorbed.clear()
   _ = game.history.push_if_new(position)
   game
 }
@@ -130,12 +143,58 @@ pub fn Game.play<n>(edit self, color: Color, point: Point) -> ignorable Points<n
   next = @position_after(color, point)
   if not @history.push_if_new(next) { fail :repetition }
 
-  @join_groups(color, point)
-  var removed = @position.occupied()
-  removed.add(point)
-  removed = removed.difference(next.occupied())
+  home = @slot_to_join(color, point)
+  @undos.push(Undo {
+    move: Move { color, point },
+    slot: @slot_of[point],
+    group: @slots[home],
+    absorbed_size: @absorbed.size,
+  })
+
+  @join_groups(color, point, home)
+  removed = removed_between(@position, next, point)
   @position = next
-  if not removed.is_empty() { @give_liberties(removed) }
+  if not removed.is_empty() {
+    @edit_groups_around(removed, (edit group, stone) => group.gain_liberty(stone))
+  }
+
+  removed
+}
+
+// Takes back the latest move and returns it, or returns none at the start of the game. The position
+// that the move made is forgotten, so it may be played again.
+pub fn Game.undo<n>(edit self) -> ignorable Move? {
+  undo = try @undos.pop()
+  Move { color, point } = undo.move
+  @history.pop()
+  previous = @history.positions[@undos.size]
+
+  removed = removed_between(previous, @position, point)
+  if not removed.is_empty() {
+    @edit_groups_around(removed, (edit group, stone) => group.lose_liberty(stone))
+  }
+
+  @position = previous
+  @slots[@slot_of[point]] = undo.group
+  @slot_of[point] = undo.slot
+  for slot in @absorbed[undo.absorbed_size..] { assign(edit @slot_of, @slots[slot].stones, slot) }
+  @absorbed.truncate(undo.absorbed_size)
+  for neighbor in @board.neighbor_list(point) {
+    if @position.stones(color.opponent()).has(neighbor) {
+      @slots[@slot_of[neighbor]].gain_liberty(point)
+    }
+  }
+
+  undo.move
+}
+
+// Returns how many moves have been played and not undone.
+pub fn Game.move_count<n>(self) -> Size { @undos.size }
+
+// Returns the stones that a move removed. After a self-capture, they include the one it placed.
+inline fn removed_between<n>(before: Position<n>, after: Position<n>, placed: Point) -> Points<n> {
+  var removed = before.occupied().difference(after.occupied())
+  if after.color_at(placed) is none { removed.add(placed) }
   removed
 }
 
@@ -178,8 +237,7 @@ inline fn remove_group<n>(edit position: Position<n>, group: Group<n>) {
 }
 
 // Updates the groups around a new stone, which isn't in @position yet.
-inline fn Game.join_groups<n>(edit self, color: Color, point: Point) {
-  home = @slot_to_join(color, point)
+inline fn Game.join_groups<n>(edit self, color: Color, point: Point, home: Point) {
   if home == point { @slots[home] = Group<n>.empty(color) }
   @slot_of[point] = home
 
@@ -187,6 +245,7 @@ inline fn Game.join_groups<n>(edit self, color: Color, point: Point) {
     slot = @slot_of[neighbor]
     if @position.stones(color).has(neighbor) {
       if slot == home { continue }
+      @absorbed.push(slot)
       @slots[home].absorb(@slots[slot])
       assign(edit @slot_of, @slots[slot].stones, home)
     } else if @position.stones(color.opponent()).has(neighbor) {
@@ -217,12 +276,12 @@ inline fn assign<n>(edit slot_of: [Point], stones: Points<n>, slot: Point) {
   stones.each(stone => { slot_of[stone] = slot })
 }
 
-// Makes the points of removed stones liberties of the groups around them.
-fn Game.give_liberties<n>(edit self, removed: Points<n>) {
+// Calls change with each removed stone and each group on the board that's next to it.
+fn Game.edit_groups_around<n>(edit self, removed: Points<n>, change: fn(edit Group<n>, Point)) {
   occupied = @position.occupied()
   removed.each(point => {
     for neighbor in @board.neighbor_list(point) {
-      if occupied.has(neighbor) { @slots[@slot_of[neighbor]].gain_liberty(point) }
+      if occupied.has(neighbor) { change(edit @slots[@slot_of[neighbor]], point) }
     }
   })
 }

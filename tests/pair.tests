@@ -59,6 +59,11 @@ pub fn Pair.play_at_random<n>(edit self, edit rng: Rng, black_share: Int = 5) ->
   @play(if rng.below(10) < black_share { :black } else { :white }, point)
 }
 
+pub fn Pair.undo<n>(edit self) {
+  expect (@game.undo() is none) == @model.earlier.is_empty()
+  @model.undo()
+}
+
 pub fn Pair.expect_same_groups<n>(self) {
   expect @game.empty_points().list() == @model.points_with(none)
   for point in @model.points_with(none) { expect @game.group_at(point) is none }
