@@ -6,6 +6,7 @@
 pub module
 
 import ./src/board
+import ./src/drawing
 import ./src/game
 import ./src/group
 import ./src/points
@@ -26,3 +27,8 @@ pub type Move = game.Move
 pub type SelfCapture = game.SelfCapture
 pub type Refusal = game.Refusal
 pub type SetupError = game.SetupError
+
+pub type Drawing<n> = drawing.Drawing<n>
+pub type Tiling = drawing.Tiling
+pub type Cell = drawing.Cell
+pub type DrawingError = drawing.DrawingError
