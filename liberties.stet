@@ -28,6 +28,9 @@ pub type SelfCapture = game.SelfCapture
 pub type Refusal = game.Refusal
 pub type SetupError = game.SetupError
 
+pub type Safety<n> = game.Safety<n>
+pub type Enclosure<n> = game.Enclosure<n>
+
 pub type Drawing<n> = drawing.Drawing<n>
 pub type Tiling = drawing.Tiling
 pub type Cell = drawing.Cell

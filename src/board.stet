@@ -63,3 +63,34 @@ pub inline fn Board.neighbors<n>(self, point: Point) -> Points<n> { @masks[point
 
 // The same points as `neighbors`, from the lowest up.
 pub inline fn Board.neighbor_list<n>(self, point: Point) -> [Point] { @lists[point] }
+
+// Returns the points that can be reached from start without leaving within, and the other points
+// that are next to those.
+internal fn Board.flood<n>(self, start: Point, within: Points<n>) -> (Points<n>, Points<n>) {
+  var region = Points<n>(), seen = Points<n>()
+  seen.add(start)
+  loop {
+    frontier = seen.intersection(within).difference(region)
+    if frontier.is_empty() { return (region, seen.difference(region)) }
+    region = region.union(frontier)
+    seen = seen.union(@around(frontier))
+  }
+}
+
+// Returns every point that's next to one of these, which have to be on the board.
+pub inline fn Board.around<n>(self, points: Points<n>) -> Points<n> {
+  var around = Points<n>()
+  points.each(point => { around = around.union(@neighbors(point)) })
+  around
+}
+
+// Returns true if each of points is next to one of targets.
+internal inline fn Board.all_touch<n>(self, points: Points<n>, targets: Points<n>) -> Bool {
+  var remaining = points
+  while remaining.first() is some(point) {
+    if not @neighbors(point).has_any(targets) { return false }
+    remaining.remove(point)
+  }
+
+  true
+}

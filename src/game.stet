@@ -1,4 +1,6 @@
 // A game in progress: its stones, its groups and the positions that it has been in.
+part safety
+
 import ./board { Board }
 import ./group { Group }
 import ./history { History }
@@ -112,7 +114,7 @@ pub inline fn Game.group_at<n>(self, point: Point) -> read Group<n>? {
 }
 
 // The same, for a point that's known to have a stone.
-internal inline fn Game.group_of<n>(self, stone: Point) -> read Group<n> { @slots[@slot_of[stone]] }
+inline fn Game.group_of<n>(self, stone: Point) -> read Group<n> { @slots[@slot_of[stone]] }
 
 // Returns one color's groups, in the order of their lowest stones.
 pub fn Game.groups<n>(self, color: Color) -> List<Group<n>> {

@@ -81,3 +81,21 @@ pub fn Model.play(edit self, color: Color, point: Int) -> Played {
 pub fn Model.undo(edit self) {
   if @earlier.pop() is some(cells) { @cells = cells }
 }
+
+// Tries every series of the opponent's moves, and returns the owner's stones that outlast them all.
+// It knows nothing of Benson's algorithm, and it lets the opponent repeat earlier positions.
+pub fn Model.uncapturable(self, owner: Color) -> List<Int> {
+  var survivors = @points_with(owner), seen = Set.of([@cells]), todo: List<Cells> = [@cells]
+  var model = Model { ..self, earlier: [] }
+  while todo.pop() is some(cells) and not survivors.is_empty() {
+    survivors.retain(stone => cells[stone] == owner)
+    model.cells = cells
+    for point in model.points_with(none) {
+      if model.play(other(owner), point) is :refused(_) { continue }
+      if seen.add(model.cells) { todo.push(model.cells) }
+      model.undo()
+    }
+  }
+
+  survivors
+}
