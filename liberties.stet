@@ -28,6 +28,9 @@ pub type SelfCapture = game.SelfCapture
 pub type Refusal = game.Refusal
 pub type SetupError = game.SetupError
 
+pub type Chase = game.Chase
+pub type ChaseError = game.ChaseError
+
 pub type Safety<n> = game.Safety<n>
 pub type Enclosure<n> = game.Enclosure<n>
 

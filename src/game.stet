@@ -1,5 +1,5 @@
 // A game in progress: its stones, its groups and the positions that it has been in.
-part safety
+part chase, safety
 
 import ./board { Board }
 import ./group { Group }
@@ -40,9 +40,9 @@ SetupError is Shown {
 
 pub data Move { color: Color, point: Point }
 
-// What a move overwrote: its point's entry in slot_of, the contents of the slot that it joined, and
-// the size of the stack of absorbed slots.
-type Undo<n> { move: Move, slot: Point, group: Group<n>, absorbed_size: Size }
+// What a move overwrote: its point's entries in ever_held and slot_of, the contents of the slot
+// that it joined, and the size of the stack of absorbed slots.
+type Undo<n> { move: Move, was_held: Bool, slot: Point, group: Group<n>, absorbed_size: Size }
 
 // Each group is stored in the slot of one of its stones, and slot_of leads there from all of them.
 //
@@ -56,6 +56,7 @@ pub type Game<n> {
   slots: List<Group<n>>,
   slot_of: List<Point>,
   history: History<n>,
+  ever_held: Position<n>,  // All the positions in the history, laid over each other.
   undos: List<Undo<n>> = [],
   absorbed: List<Point> = [],
 }
@@ -91,6 +92,7 @@ fn set_up<n>(take board: Board<n>, position: Position<n>, self_capture: SelfCapt
     slots: List.filled(size, Group<n>.empty(:black)),
     slot_of: List.filled(size, 0),
     history: History<n>(),
+    ever_held: position,
   }
 
   for color in Color.all {
@@ -148,11 +150,13 @@ pub fn Game.play<n>(edit self, color: Color, point: Point) -> ignorable Points<n
   home = @slot_to_join(color, point)
   @undos.push(Undo {
     move: Move { color, point },
+    was_held: @ever_held.stones(color).has(point),
     slot: @slot_of[point],
     group: @slots[home],
     absorbed_size: @absorbed.size,
   })
 
+  @ever_held.stones(color).add(point)
   @join_groups(color, point, home)
   removed = removed_between(@position, next, point)
   @position = next
@@ -177,6 +181,7 @@ pub fn Game.undo<n>(edit self) -> ignorable Move? {
   }
 
   @position = previous
+  if not undo.was_held { @ever_held.stones(color).remove(point) }
   @slots[@slot_of[point]] = undo.group
   @slot_of[point] = undo.slot
   for slot in @absorbed[undo.absorbed_size..] { assign(edit @slot_of, @slots[slot].stones, slot) }

@@ -99,3 +99,31 @@ pub fn Model.uncapturable(self, owner: Color) -> List<Int> {
 
   survivors
 }
+
+// Plays the move and returns true, if it's one that the attacker may make in a chase.
+pub fn Model.play_if_forcing(edit self, prey: Int, attacker: Color, point: Int) -> Bool {
+  if not @liberties(prey).has(point) or @play(attacker, point) is :refused(_) { return false }
+  if @cells[prey] is none or @liberties(prey).size == 1 { return true }
+  @undo()
+  false
+}
+
+// Reads a chase by giving the defender every move on the board, and a pass, on every turn.
+pub fn Model.is_caught(edit self, prey: Int, mover: Color) -> Bool {
+  defender = @cells[prey] else return true
+  is_attacking = mover != defender
+  for point in @points_with(none) {
+    was_played = if is_attacking {
+      @play_if_forcing(prey, mover, point)
+    } else {
+      @play(mover, point) is :removed(_)
+    }
+
+    if not was_played { continue }
+    is_caught = @is_caught(prey, other(mover))
+    @undo()
+    if is_caught == is_attacking { return is_caught }
+  }
+
+  not is_attacking and @is_caught(prey, other(mover))
+}

@@ -1,0 +1,121 @@
+import liberties { Board, Color, Drawing, Game, Move, SelfCapture }
+import random
+import ./pair { Pair }
+
+// White's stone can be driven from one corner to the other.
+//   . X . .
+//   X O . .
+//   X . . .
+fn ladder<n>(side: Size) -> Game<n> {
+  var game = Game<n>(Board<n>.grid(side, side))
+  game.play(:white, side + 1)
+  for point in [1, side, 2 * side] { game.play(:black, point) }
+  game
+}
+
+test "a ladder runs across the whole board" {
+  var game = ladder<361>(19)
+  :captured(line) = game.read_chase(20, :black) else panic("the prey escaped")
+  expect line.size > 60
+  for move in line { game.play(move.color, move.point) }
+  expect game.position.white.is_empty()
+}
+
+test "a stone in its path breaks a ladder, and one beside its path doesn't" {
+  var game = ladder<361>(19)
+  game.play(:white, 3 * 19 + 15)
+  expect game.read_chase(20, :black) is :captured(_)
+  game.play(:white, 15 * 19 + 15)
+  expect game.read_chase(20, :black) is :escaped(_)
+}
+
+test "the prey gets away if it moves first" {
+  var game = ladder<361>(19)
+  expect game.read_chase(20, :white) == :escaped([Move { color: :white, point: 39 }])
+}
+
+test "the prey may escape by capturing a chaser" {
+  var game = Drawing<64>.parse(". X X\n  X O . X .").game()
+  expect game.read_chase(4, :white) == :escaped([Move { color: :white, point: 0 }])
+
+  var with_room = Drawing<64>.parse(". X X\n. X O . X .").game()
+  expect with_room.read_chase(5, :white) is :captured(_)
+}
+
+test "two liberties are enough, if the attacker can't fill either" {
+  var pair = Pair<64>.grid(8, 1, :forbidden)
+  for point in [1, 2, 3, 6] { pair.play(:black, point) }
+  pair.play(:white, 4)
+  expect pair.game.read_chase(4, :white) is :escaped(_)
+  expect_same_reading(edit pair, 4, :white, :white)
+}
+
+test "the ban on repetition can save the prey" {
+  var game = Drawing<64>.parse(". X O .\nX O . O\n. X O .").game()
+  game.play(:black, 6)
+  expect game.read_chase(6, :white) == :escaped([])
+
+  var without_history = Game<64>.from_position(game.board, game.position)
+  expect without_history.read_chase(6, :white) == :captured([Move { color: :white, point: 5 }])
+}
+
+test "a search that's cut short says so, and leaves the game as it was" {
+  var game = ladder<361>(19)
+  before = (game.position, game.groups(:black), game.groups(:white), game.move_count())
+  expect game.read_chase(20, :black, max_moves: each(0..60)) fails :out_of_moves
+  expect (game.position, game.groups(:black), game.groups(:white), game.move_count()) == before
+  expect game.read_chase(20, :black, max_moves: 1000) is :captured(_)
+}
+
+test "there has to be a stone to chase" {
+  var game = ladder<361>(19)
+  expect game.read_chase(each(-1, 0, 361), :black) fails :no_stone
+}
+
+// Checks the verdict against the model's, and then plays the line out on the model.
+fn expect_same_reading(edit pair: Pair<64>, prey: Int, defender: Color, first: Color) {
+  (is_caught, line) = match pair.game.read_chase(prey, first) {
+    :captured(moves) => (true, moves)
+    :escaped(moves) => (false, moves)
+  }
+
+  expect is_caught == pair.model.is_caught(prey, first)
+  for move in line {
+    if move.color == defender {
+      expect pair.model.play(move.color, move.point) is :removed(_)
+    } else {
+      expect pair.model.play_if_forcing(prey, move.color, move.point)
+    }
+
+    // The winner never throws the win away.
+    expect is_caught == pair.model.is_caught(prey, move.color.opponent())
+  }
+
+  expect is_caught == (pair.model.cells[prey] is none)
+  for _ in line { pair.model.undo() }
+}
+
+fn read_every_chase_of_a_game(edit rng: random.Rng, self_capture: SelfCapture) {
+  size = 2 + rng.below(11)
+  var pair = if size == 12 {
+    Pair<64>.grid(4, 3, self_capture)
+  } else {
+    Pair<64>.random(edit rng, size, self_capture)
+  }
+
+  for _ in 0..40 {
+    if rng.below(8) == 0 { pair.undo() } else if not pair.play_at_random(edit rng) { continue }
+    for group in pair.game.groups(:black) + pair.game.groups(:white) {
+      prey = group.stones.list()[rng.below(group.size)]
+      for first in Color.all { expect_same_reading(edit pair, prey, group.color, first) }
+    }
+
+    pair.expect_same_groups()
+  }
+}
+
+test "on any map, it agrees with a search that tries every defense" {
+  var rng = random.new(each(1, 2, 3))
+  self_capture = each(SelfCapture.all)
+  for _ in 0..60 { read_every_chase_of_a_game(edit rng, self_capture) }
+}
