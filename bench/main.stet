@@ -2,12 +2,17 @@
 import liberties { Board, Color, Game, Move }
 import random { Rng }
 
-// Runs work for a while, and prints the time for each of the things that it says it did.
+// Repeats work for a while, and prints the best time for each of the things that it says it did.
 fn measure(name: Str, work: fn() -> Int) {
-  start = Clock.monotonic()
-  var count = 0
-  while Clock.monotonic() - start < 400ms { count += work() }
-  nanoseconds = (Clock.monotonic() - start).micros() * 1000 / count
+  deadline = Clock.monotonic() + 500ms
+  var nanoseconds = Int.max_value()
+  while Clock.monotonic() < deadline {
+    start = Clock.monotonic()
+    var count = work()
+    while Clock.monotonic() - start < 2ms { count += work() }
+    nanoseconds = min(nanoseconds, (Clock.monotonic() - start).micros() * 1000 / count)
+  }
+
   Console.print("  {name.pad_end(32)}{nanoseconds.with_commas().pad_start(12)} ns")
 }
 

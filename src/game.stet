@@ -49,6 +49,9 @@ type Undo<n> { move: Move, was_held: Bool, slot: Point, group: Group<n>, absorbe
 // A group that's absorbed or removed is left in its slot, and removed stones keep their entries in
 // slot_of. A later move saves whatever it overwrites, so by the time that a move is undone, those
 // groups are all intact, and none has to be rebuilt.
+//
+// What stands on a neighbor is too random for the processor to predict. So the loops over neighbors
+// read a slot even for an empty point, and discard it with & and not with a branch.
 pub type Game<n> {
   pub readonly board: Board<n>,
   pub readonly self_capture: SelfCapture,
@@ -115,7 +118,7 @@ pub inline fn Game.group_at<n>(self, point: Point) -> read Group<n>? {
   @group_of(point)
 }
 
-// The same, for a point that's known to have a stone.
+// The same, for a point that's known to have a stone. For an empty one, it returns a stale group.
 inline fn Game.group_of<n>(self, stone: Point) -> read Group<n> { @slots[@slot_of[stone]] }
 
 // Returns one color's groups, in the order of their lowest stones.
@@ -160,9 +163,7 @@ pub fn Game.play<n>(edit self, color: Color, point: Point) -> ignorable Points<n
   @join_groups(color, point, home)
   removed = removed_between(@position, next, point)
   @position = next
-  if not removed.is_empty() {
-    @edit_groups_around(removed, (edit group, stone) => group.gain_liberty(stone))
-  }
+  if not removed.is_empty() { @give_liberties(removed) }
 
   removed
 }
@@ -176,9 +177,7 @@ pub fn Game.undo<n>(edit self) -> ignorable Move? {
   previous = @history.positions[@undos.size]
 
   removed = removed_between(previous, @position, point)
-  if not removed.is_empty() {
-    @edit_groups_around(removed, (edit group, stone) => group.lose_liberty(stone))
-  }
+  if not removed.is_empty() { @take_liberties(removed) }
 
   @position = previous
   if not undo.was_held { @ever_held.stones(color).remove(point) }
@@ -187,9 +186,8 @@ pub fn Game.undo<n>(edit self) -> ignorable Move? {
   for slot in @absorbed[undo.absorbed_size..] { assign(edit @slot_of, @slots[slot].stones, slot) }
   @absorbed.truncate(undo.absorbed_size)
   for neighbor in @board.neighbor_list(point) {
-    if @position.stones(color.opponent()).has(neighbor) {
-      @slots[@slot_of[neighbor]].gain_liberty(point)
-    }
+    is_enemy = @position.stones(color.opponent()).has(neighbor)
+    @slots[@slot_of[neighbor]].gain_liberty_if(is_enemy, point)
   }
 
   undo.move
@@ -212,15 +210,12 @@ inline fn Game.position_after<n>(self, color: Color, point: Point) -> Position<n
 
   var next = @position, has_liberty = false
   for neighbor in @board.neighbor_list(point) {
-    group = @group_at(neighbor) else {
-      has_liberty = true
-      continue
-    }
-
-    if group.color == color {
-      if group.liberty_count > 1 { has_liberty = true }
-    } else if group.liberty_count == 1 {
-      remove_group(edit next, group)
+    is_friend = @position.stones(color).has(neighbor)
+    is_enemy = @position.stones(color.opponent()).has(neighbor)
+    is_last_liberty = @group_of(neighbor).liberty_count == 1
+    has_liberty |= (not is_enemy) & (not (is_friend & is_last_liberty))
+    if is_enemy & is_last_liberty {
+      remove_group(edit next, @group_of(neighbor))
       has_liberty = true
     }
   }
@@ -250,19 +245,16 @@ inline fn Game.join_groups<n>(edit self, color: Color, point: Point, home: Point
 
   for neighbor in @board.neighbor_list(point) {
     slot = @slot_of[neighbor]
-    if @position.stones(color).has(neighbor) {
-      if slot == home { continue }
+    @slots[slot].lose_liberty_if(@position.stones(color.opponent()).has(neighbor), point)
+    if @position.stones(color).has(neighbor) & (slot != home) {
       @absorbed.push(slot)
       @slots[home].absorb(@slots[slot])
       assign(edit @slot_of, @slots[slot].stones, home)
-    } else if @position.stones(color.opponent()).has(neighbor) {
-      @slots[slot].lose_liberty(point)
-    } else {
-      @slots[home].gain_liberty(neighbor)
     }
   }
 
-  @slots[home].add_stone(point)
+  liberties = @board.neighbors(point).difference(@position.occupied())
+  @slots[home].add_stone(point, liberties)
 }
 
 // A new stone joins its largest neighbor, so that the fewest stones change slots. If it's alone, it
@@ -270,10 +262,9 @@ inline fn Game.join_groups<n>(edit self, color: Color, point: Point, home: Point
 inline fn Game.slot_to_join<n>(self, color: Color, point: Point) -> Point {
   var home = point, largest = 0
   for neighbor in @board.neighbor_list(point) {
-    if @position.stones(color).has(neighbor) and @group_of(neighbor).size > largest {
-      home = @slot_of[neighbor]
-      largest = @group_of(neighbor).size
-    }
+    size = Int(@position.stones(color).has(neighbor)) * @group_of(neighbor).size
+    home = if size > largest { @slot_of[neighbor] } else { home }
+    largest = max(largest, size)
   }
 
   home
@@ -283,12 +274,22 @@ inline fn assign<n>(edit slot_of: [Point], stones: Points<n>, slot: Point) {
   stones.each(stone => { slot_of[stone] = slot })
 }
 
-// Calls change with each removed stone and each group on the board that's next to it.
-fn Game.edit_groups_around<n>(edit self, removed: Points<n>, change: fn(edit Group<n>, Point)) {
+// Makes the points of removed stones liberties of the groups around them.
+fn Game.give_liberties<n>(edit self, removed: Points<n>) {
   occupied = @position.occupied()
   removed.each(point => {
     for neighbor in @board.neighbor_list(point) {
-      if occupied.has(neighbor) { change(edit @slots[@slot_of[neighbor]], point) }
+      @slots[@slot_of[neighbor]].gain_liberty_if(occupied.has(neighbor), point)
+    }
+  })
+}
+
+// Undoes give_liberties.
+fn Game.take_liberties<n>(edit self, removed: Points<n>) {
+  occupied = @position.occupied()
+  removed.each(point => {
+    for neighbor in @board.neighbor_list(point) {
+      @slots[@slot_of[neighbor]].lose_liberty_if(occupied.has(neighbor), point)
     }
   })
 }

@@ -17,21 +17,25 @@ internal inline fn Group.empty<n>(color: Color) -> Group<n> {
   Group { color, stones: Points<n>(), liberties: Points<n>(), size: 0, liberty_count: 0 }
 }
 
-internal inline fn Group.add_stone<n>(edit self, point: Point) {
+internal inline fn Group.add_stone<n>(edit self, point: Point, liberties: Points<n>) {
+  @liberties = @liberties.union(liberties)
+  @liberties.remove(point)
+  @liberty_count = @liberties.count()
   @stones.add(point)
   @size += 1
-  @lose_liberty(point)
 }
 
-// A group can touch a point from several sides, so this and lose_liberty may be repeated.
-internal inline fn Group.gain_liberty<n>(edit self, point: Point) {
-  @liberty_count += Int(not @liberties.has(point))
-  @liberties.add(point)
+// A group can touch a point from several sides, so this and lose_liberty_if may be repeated.
+internal inline fn Group.gain_liberty_if<n>(edit self, condition: Bool, point: Point) {
+  is_gained = condition & (not @liberties.has(point))
+  @liberties.flip_if(is_gained, point)
+  @liberty_count += Int(is_gained)
 }
 
-internal inline fn Group.lose_liberty<n>(edit self, point: Point) {
-  @liberty_count -= Int(@liberties.has(point))
-  @liberties.remove(point)
+internal inline fn Group.lose_liberty_if<n>(edit self, condition: Bool, point: Point) {
+  is_lost = condition & @liberties.has(point)
+  @liberties.flip_if(is_lost, point)
+  @liberty_count -= Int(is_lost)
 }
 
 internal inline fn Group.absorb<n>(edit self, other: Group<n>) {

@@ -34,27 +34,34 @@ pub inline fn Points.remove<n>(edit self, point: Point) {
   @words[point >> 6] &= ~(u64(1) << (point & 63))
 }
 
+// Adds or removes a point if the condition holds, without a branch.
+internal inline fn Points.flip_if<n>(edit self, condition: Bool, point: Point) {
+  require 0 <= point < n
+
+  @words[point >> 6] ^= u64(condition) << (point & 63)
+}
+
 pub inline fn Points.union<n>(self, other: Points<n>) -> Points<n> {
-  var words = @words
-  for i in 0..words.size { words[i] |= other.words[i] }
+  var words = [u64(0); (n + 63) / 64]
+  for i in 0..(n + 63) / 64 { words[i] = @words[i] | other.words[i] }
   Points { words }
 }
 
 pub inline fn Points.intersection<n>(self, other: Points<n>) -> Points<n> {
-  var words = @words
-  for i in 0..words.size { words[i] &= other.words[i] }
+  var words = [u64(0); (n + 63) / 64]
+  for i in 0..(n + 63) / 64 { words[i] = @words[i] & other.words[i] }
   Points { words }
 }
 
 pub inline fn Points.difference<n>(self, other: Points<n>) -> Points<n> {
-  var words = @words
-  for i in 0..words.size { words[i] &= ~other.words[i] }
+  var words = [u64(0); (n + 63) / 64]
+  for i in 0..(n + 63) / 64 { words[i] = @words[i] & ~other.words[i] }
   Points { words }
 }
 
 pub inline fn Points.is_empty<n>(self) -> Bool {
   var bits: u64 = 0
-  for word in @words { bits |= word }
+  for i in 0..(n + 63) / 64 { bits |= @words[i] }
   bits == 0
 }
 
@@ -68,7 +75,7 @@ pub inline fn Points.has_any<n>(self, other: Points<n>) -> Bool {
 
 pub inline fn Points.count<n>(self) -> Int {
   var total = 0
-  for word in @words { total += word.count_ones() }
+  for i in 0..(n + 63) / 64 { total += @words[i].count_ones() }
   total
 }
 
