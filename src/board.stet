@@ -67,6 +67,8 @@ pub inline fn Board.neighbor_list<n>(self, point: Point) -> [Point] { @lists[poi
 // Returns the points that can be reached from start without leaving within, and the other points
 // that are next to those.
 internal fn Board.flood<n>(self, start: Point, within: Points<n>) -> (Points<n>, Points<n>) {
+  require 0 <= start < n
+
   var region = Points<n>(), seen = Points<n>()
   seen.add(start)
   loop {

@@ -89,6 +89,8 @@ fn edges_between(points: Map<Cell, Point>, tiling: Tiling) -> List<(Point, Point
 
 // Starts a game from the position that was drawn.
 pub fn Drawing.game<n>(self, self_capture: SelfCapture = :forbidden) -> Game<n> fails SetupError {
+  require n > 0
+
   Game<n>.from_position(@board, @position, self_capture)
 }
 

@@ -62,10 +62,21 @@ pub type Game<n> {
   ever_held: Position<n>,  // All the positions in the history, laid over each other.
   undos: List<Undo<n>> = [],
   absorbed: List<Point> = [],
+} where n > 0
+  claim every pub method {
+    if (old self).is_recorded() { @is_recorded() }
+  }
+
+// The history has the starting position and one for each move, and ends with the current one.
+pub spec fn Game.is_recorded<n>(self) -> Bool {
+  @history.positions.size == @undos.size + 1 and @history.positions[@undos.size] == @position
 }
 
 // Starts a game on an empty board.
 pub fn Game.new<n>(take board: Board<n>, self_capture: SelfCapture = :forbidden) -> Game<n> {
+  require n > 0
+  claim result.is_recorded() and result.move_count() == 0
+
   set_up(board, Position<n>.empty(), self_capture)
 }
 
@@ -75,6 +86,9 @@ pub fn Game.from_position<n>(
   position: Position<n>,
   self_capture: SelfCapture = :forbidden,
 ) -> Game<n> fails SetupError {
+  require n > 0
+  claim if succeeds { result.is_recorded() and result.move_count() == 0 }
+
   if position.occupied().difference(board.points).first() is some(point) { fail :off_board(point) }
   if position.black.intersection(position.white).first() is some(point) { fail :both_colors(point) }
 
@@ -87,6 +101,8 @@ pub fn Game.from_position<n>(
 }
 
 fn set_up<n>(take board: Board<n>, position: Position<n>, self_capture: SelfCapture) -> Game<n> {
+  claim result.is_recorded() and result.move_count() == 0
+
   size = board.size()
   var game = Game {
     board,
@@ -106,9 +122,12 @@ fn set_up<n>(take board: Board<n>, position: Position<n>, self_capture: SelfCapt
   }
 
   game.absorbed.clear()
-  _ = game.history.push_if_new(position)
+  _ = game.history.push_if_new(game.position)
   game
 }
+
+// Returns the positions that no move may repeat, from the starting one to the current one.
+pub fn Game.positions<n>(self) -> [Position<n>] { @history.positions }
 
 pub fn Game.empty_points<n>(self) -> Points<n> { @board.points.difference(@position.occupied()) }
 
@@ -147,6 +166,16 @@ pub fn Game.legal_moves<n>(self, color: Color) -> Points<n> {
 // Places a stone, and returns the stones that this removes. Either color may move at any time, so
 // to pass, do nothing.
 pub fn Game.play<n>(edit self, color: Color, point: Point) -> ignorable Points<n> fails Refusal {
+  claim if fails { identical(self, old self) }
+
+  // No position is ever repeated, and only a whole earlier position can forbid a move.
+  claim if succeeds {
+    not (old self).positions().has(@position)
+      and @positions() == (old self).positions() + [@position]
+  }
+
+  claim if fails :repetition { @positions().has(@position_after(color, point)) }
+
   next = @position_after(color, point)
   if not @history.push_if_new(next) { fail :repetition }
 
@@ -171,6 +200,13 @@ pub fn Game.play<n>(edit self, color: Color, point: Point) -> ignorable Points<n
 // Takes back the latest move and returns it, or returns none at the start of the game. The position
 // that the move made is forgotten, so it may be played again.
 pub fn Game.undo<n>(edit self) -> ignorable Move? {
+  claim (result is none) == ((old self).move_count() == 0)
+  claim if result is none {
+    identical(self, old self)
+  } else {
+    @positions() == (old self).positions()[..(old self).positions().size - 1]
+  }
+
   undo = try @undos.pop()
   Move { color, point } = undo.move
   @history.pop()

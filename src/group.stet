@@ -18,6 +18,8 @@ internal inline fn Group.empty<n>(color: Color) -> Group<n> {
 }
 
 internal inline fn Group.add_stone<n>(edit self, point: Point, liberties: Points<n>) {
+  require 0 <= point < n
+
   @liberties = @liberties.union(liberties)
   @liberties.remove(point)
   @liberty_count = @liberties.count()
@@ -27,12 +29,16 @@ internal inline fn Group.add_stone<n>(edit self, point: Point, liberties: Points
 
 // A group can touch a point from several sides, so this and lose_liberty_if may be repeated.
 internal inline fn Group.gain_liberty_if<n>(edit self, condition: Bool, point: Point) {
+  require 0 <= point < n
+
   is_gained = condition & (not @liberties.has(point))
   @liberties.flip_if(is_gained, point)
   @liberty_count += Int(is_gained)
 }
 
 internal inline fn Group.lose_liberty_if<n>(edit self, condition: Bool, point: Point) {
+  require 0 <= point < n
+
   is_lost = condition & @liberties.has(point)
   @liberties.flip_if(is_lost, point)
   @liberty_count -= Int(is_lost)

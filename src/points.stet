@@ -6,38 +6,38 @@ pub type Point = Int
 // A set of the points below n. Point p is bit p % 64 of word p / 64. The width is fixed when the
 // program is built, so a set never allocates, and the loops over its words are unrolled.
 pub type Points<n> { pub readonly words: [u64; (n + 63) / 64] }
-  // The bits from n up are clear.
-  claim n % 64 == 0 or @words[n / 64] >> (n % 64) == 0
 
 pub Points is Equal
 
 pub inline fn Points.new<n>() -> Points<n> {
-  claim every point in 0..n { not result.has(point) }
+  claim every point: Point { not result.has(point) }
 
   Points { words: [0; (n + 63) / 64] }
 }
 
 // Returns the set of these points, which all have to be in 0..n.
 pub fn Points.of<n>(points: [Point]) -> Points<n> {
+  require n > 0
+
   var set = Points<n>()
   for point in points { set.add(point) }
   set
 }
 
 pub inline fn Points.has<n>(self, point: Point) -> Bool {
-  0 <= point < n and (@words[point >> 6] >> (point & 63)) & 1 == 1
+  0 <= point < 64 * @words.size and (@words[point >> 6] >> (point & 63)) & 1 == 1
 }
 
 pub inline fn Points.add<n>(edit self, point: Point) {
   require 0 <= point < n
-  claim every other in 0..n { @has(other) == (other == point or (old self).has(other)) }
+  claim every other: Point { @has(other) == (other == point or (old self).has(other)) }
 
   @words[point >> 6] |= u64(1) << (point & 63)
 }
 
 pub inline fn Points.remove<n>(edit self, point: Point) {
   require 0 <= point < n
-  claim every other in 0..n { @has(other) == (other != point and (old self).has(other)) }
+  claim every other: Point { @has(other) == (other != point and (old self).has(other)) }
 
   @words[point >> 6] &= ~(u64(1) << (point & 63))
 }
@@ -50,7 +50,7 @@ internal inline fn Points.flip_if<n>(edit self, condition: Bool, point: Point) {
 }
 
 pub inline fn Points.union<n>(self, other: Points<n>) -> Points<n> {
-  claim every point in 0..n { result.has(point) == (@has(point) or other.has(point)) }
+  claim every point: Point { result.has(point) == (@has(point) or other.has(point)) }
 
   var words = [u64(0); (n + 63) / 64]
   for i in 0..(n + 63) / 64 { words[i] = @words[i] | other.words[i] }
@@ -58,7 +58,7 @@ pub inline fn Points.union<n>(self, other: Points<n>) -> Points<n> {
 }
 
 pub inline fn Points.intersection<n>(self, other: Points<n>) -> Points<n> {
-  claim every point in 0..n { result.has(point) == (@has(point) and other.has(point)) }
+  claim every point: Point { result.has(point) == (@has(point) and other.has(point)) }
 
   var words = [u64(0); (n + 63) / 64]
   for i in 0..(n + 63) / 64 { words[i] = @words[i] & other.words[i] }
@@ -66,7 +66,7 @@ pub inline fn Points.intersection<n>(self, other: Points<n>) -> Points<n> {
 }
 
 pub inline fn Points.difference<n>(self, other: Points<n>) -> Points<n> {
-  claim every point in 0..n { result.has(point) == (@has(point) and not other.has(point)) }
+  claim every point: Point { result.has(point) == (@has(point) and not other.has(point)) }
 
   var words = [u64(0); (n + 63) / 64]
   for i in 0..(n + 63) / 64 { words[i] = @words[i] & ~other.words[i] }
@@ -74,7 +74,7 @@ pub inline fn Points.difference<n>(self, other: Points<n>) -> Points<n> {
 }
 
 pub inline fn Points.is_empty<n>(self) -> Bool {
-  claim result == every point in 0..n { not @has(point) }
+  claim result == every point: Point { not @has(point) }
 
   var bits: u64 = 0
   for i in 0..(n + 63) / 64 { bits |= @words[i] }
@@ -82,13 +82,13 @@ pub inline fn Points.is_empty<n>(self) -> Bool {
 }
 
 pub inline fn Points.has_all<n>(self, other: Points<n>) -> Bool {
-  claim result == every point in 0..n { @has(point) or not other.has(point) }
+  claim result == every point: Point { @has(point) or not other.has(point) }
 
   other.difference(self).is_empty()
 }
 
 pub inline fn Points.has_any<n>(self, other: Points<n>) -> Bool {
-  claim result == any point in 0..n { @has(point) and other.has(point) }
+  claim result == any point: Point { @has(point) and other.has(point) }
 
   not @intersection(other).is_empty()
 }
@@ -104,7 +104,7 @@ pub inline fn Points.first<n>(self) -> Point? {
   claim if result is some(point) {
     @has(point)
   } else {
-    every point in 0..n { not @has(point) }
+    every point: Point { not @has(point) }
   }
 
   for i, word in @words {
