@@ -68,10 +68,23 @@ pub inline fn Board.neighbor_list<n>(self, point: Point) -> [Point] { @lists[poi
 // that are next to those.
 internal fn Board.flood<n>(self, start: Point, within: Points<n>) -> (Points<n>, Points<n>) {
   require 0 <= start < n
+  claim result.0.has(start) == within.has(start)
+  claim every point: Point {
+    if result.0.has(point) { within.has(point) }
+  }
+
+  claim @is_walled(result.0, result.1)
 
   var region = Points<n>(), seen = Points<n>()
   seen.add(start)
   loop {
+    invariant seen.has(start)
+    invariant every point: Point {
+      if region.has(point) { within.has(point) }
+    }
+
+    invariant @is_walled(region, seen)
+
     frontier = seen.intersection(within).difference(region)
     if frontier.is_empty() { return (region, seen.difference(region)) }
     region = region.union(frontier)
@@ -81,18 +94,57 @@ internal fn Board.flood<n>(self, start: Point, within: Points<n>) -> (Points<n>,
 
 // Returns every point that's next to one of these, which have to be on the board.
 pub inline fn Board.around<n>(self, points: Points<n>) -> Points<n> {
-  var around = Points<n>()
-  points.each(point => { around = around.union(@neighbors(point)) })
+  claim @is_walled(points, result)
+
+  var around = Points<n>(), remaining = points
+  while remaining.first() is some(point) {
+    invariant every done: Point {
+      every next: Point {
+        if points.has(done) and not remaining.has(done) and @joins(done, next) { around.has(next) }
+      }
+    }
+
+    around = around.union(@neighbors(point))
+    remaining.remove(point)
+  }
+
   around
 }
 
 // Returns true if each of points is next to one of targets.
 internal inline fn Board.all_touch<n>(self, points: Points<n>, targets: Points<n>) -> Bool {
+  claim if result {
+    every point: Point {
+      if points.has(point) { @touches(point, targets) }
+    }
+  }
+
   var remaining = points
   while remaining.first() is some(point) {
+    invariant every done: Point {
+      if points.has(done) and not remaining.has(done) { @touches(done, targets) }
+    }
+
     if not @neighbors(point).has_any(targets) { return false }
     remaining.remove(point)
   }
 
   true
+}
+
+pub spec fn Board.joins<n>(self, point: Point, next: Point) -> Bool {
+  0 <= point < @masks.size and @masks[point].has(next)
+}
+
+pub spec fn Board.touches<n>(self, point: Point, targets: Points<n>) -> Bool {
+  any next: Point { @joins(point, next) and targets.has(next) }
+}
+
+// Whether every way out of a region leads to one of walls.
+pub spec fn Board.is_walled<n>(self, region: Points<n>, walls: Points<n>) -> Bool {
+  every point: Point {
+    every next: Point {
+      if region.has(point) and @joins(point, next) { region.has(next) or walls.has(next) }
+    }
+  }
 }
