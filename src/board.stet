@@ -137,14 +137,14 @@ pub spec fn Board.joins<n>(self, point: Point, next: Point) -> Bool {
 }
 
 pub spec fn Board.touches<n>(self, point: Point, targets: Points<n>) -> Bool {
-  any next: Point { @joins(point, next) and targets.has(next) }
+  0 <= point < @masks.size and @masks[point].has_any(targets)
 }
 
 // Whether every way out of a region leads to one of walls.
 pub spec fn Board.is_walled<n>(self, region: Points<n>, walls: Points<n>) -> Bool {
-  every point: Point {
-    every next: Point {
-      if region.has(point) and @joins(point, next) { region.has(next) or walls.has(next) }
+  every point in 0..@masks.size {
+    not region.has(point) or every next in 0..64 * region.words.size {
+      if @joins(point, next) { region.has(next) or walls.has(next) }
     }
   }
 }
