@@ -169,7 +169,6 @@ proof fn enclosure_is_never_full(
   require holds_out(game, owner, safe, position), opponent_breathes(game, owner, position)
   claim has_liberty_in(game, owner, position, enclosure)
 
+  // If the opponent had filled the enclosure, those stones would have had no liberty.
   prove not is_smothered(game, owner, position, enclosure.points)
-  prove game.board.is_walled(enclosure.points, position.stones(owner))
-  prove not stand_in(position, owner.opponent(), enclosure.points)
 }

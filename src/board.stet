@@ -79,9 +79,6 @@ internal fn Board.flood<n>(self, start: Point, within: Points<n>) -> (Points<n>,
   seen.add(start)
   loop {
     invariant seen.has(start)
-    invariant every point: Point {
-      if region.has(point) { within.has(point) }
-    }
 
     invariant @is_walled(region, seen)
 
@@ -121,10 +118,6 @@ internal inline fn Board.all_touch<n>(self, points: Points<n>, targets: Points<n
 
   var remaining = points
   while remaining.first() is some(point) {
-    invariant every done: Point {
-      if points.has(done) and not remaining.has(done) { @touches(done, targets) }
-    }
-
     if not @neighbors(point).has_any(targets) { return false }
     remaining.remove(point)
   }

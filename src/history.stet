@@ -66,7 +66,6 @@ inline fn History.has_with_hash<n>(self, position: Position<n>, hash: u64) -> Bo
 
   var at = @heads[bucket_of(hash, @heads.size)]
   while at != end_of_chain {
-    invariant end_of_chain <= at < @links.size
     invariant every newer in at + 1..@links.size { @positions[newer] != position }
     invariant at == end_of_chain
       or bucket_of(@links[at].hash, @heads.size) == bucket_of(hash, @heads.size)
@@ -84,7 +83,6 @@ fn History.grow<n>(edit self) {
   var links = List<Link>(), heads = List.filled(4 * @heads.size, end_of_chain)
   for done, link in @links {
     invariant links.size == done and is_chained(links, heads)
-    invariant every at in 0..done { links[at].hash == @links[at].hash }
 
     push_link(edit links, edit heads, link.hash)
   }

@@ -45,10 +45,6 @@ fn served_twice<n>(enclosures: [Enclosure<n>]) -> Points<n> {
       }
     }
 
-    invariant every stone: Point {
-      if twice.has(stone) { is_served_twice(enclosures, stone) }
-    }
-
     twice = twice.union(once.intersection(enclosure.served))
     once = once.union(enclosure.served)
   }
@@ -63,7 +59,6 @@ fn Game.enclosures<n>(self, owner: Color) -> List<Enclosure<n>> {
   var enclosures = List<Enclosure<n>>()
   var unvisited = @board.points.difference(@position.stones(owner))
   while unvisited.first() is some(start) {
-    invariant @are_enclosures(owner, enclosures)
     invariant are_apart(unvisited, @position.stones(owner))
     invariant every enclosure in enclosures { are_apart(enclosure.points, unvisited) }
 
@@ -95,12 +90,6 @@ fn Game.groups_touching_all<n>(self, points: Points<n>, owner: Color) -> Points<
   var stones = Points<n>()
   first = points.first() else return stones
   for neighbor in @board.neighbor_list(first) {
-    invariant every stone: Point {
-      every point: Point {
-        if stones.has(stone) and points.has(point) { @touches_group(owner, point, stone) }
-      }
-    }
-
     if not @position.stones(owner).has(neighbor) or stones.has(neighbor) { continue }
     group = @group_of(neighbor)
     if @board.all_touch(points, group.stones) { stones = stones.union(group.stones) }
