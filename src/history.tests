@@ -1,3 +1,5 @@
+import ./board { Board }
+import ./game { Game }
 import ./points { Points }
 
 fn points_of(bits: u64) -> Points<64> {
@@ -20,6 +22,18 @@ test "positions that have the same hash are told apart" {
   expect history.push_if_new(colliding(2)) and not history.has(colliding(8))
   expect history.push_if_new(colliding(8))
   expect not history.push_if_new(colliding(2))
+}
+
+test "a hash collision never forbids a move" {
+  // Every stone breathes through the hub of a star, which stays empty.
+  hub = 1
+  spokes = List.filled_by(64, point => (hub, point)).filter(edge => edge.1 != hub)
+  var game = Game<64>.from_position(Board<64>(64, spokes), colliding(0))
+  for point in game.empty_points().list() {
+    if point != hub { game.play(:white, point) }
+  }
+
+  expect game.move_count() == 25 and game.positions().all(position => hash_of(position) == 0)
 }
 
 type Few = u64 where it < 6

@@ -95,7 +95,8 @@ fn expect_same_reading(edit pair: Pair<64>, prey: Int, defender: Color, first: C
   for _ in line { pair.model.undo() }
 }
 
-fn read_every_chase_of_a_game(edit rng: random.Rng, self_capture: SelfCapture) {
+// With restarts, each chase is read in a game that has just been set up.
+fn read_every_chase_of_a_game(edit rng: random.Rng, self_capture: SelfCapture, restarts: Bool) {
   size = 2 + rng.below(11)
   var pair = if size == 12 {
     Pair<64>.grid(4, 3, self_capture)
@@ -105,6 +106,12 @@ fn read_every_chase_of_a_game(edit rng: random.Rng, self_capture: SelfCapture) {
 
   for _ in 0..40 {
     if rng.below(8) == 0 { pair.undo() } else if not pair.play_at_random(edit rng) { continue }
+    if restarts {
+      pair.game = Game<64>.from_position(pair.game.board, pair.game.position, self_capture)
+      pair.model.earlier.clear()
+      pair.play_at_random(edit rng)
+    }
+
     for group in pair.game.groups(:black) + pair.game.groups(:white) {
       prey = group.stones.list()[rng.below(group.size)]
       for first in Color.all { expect_same_reading(edit pair, prey, group.color, first) }
@@ -117,5 +124,6 @@ fn read_every_chase_of_a_game(edit rng: random.Rng, self_capture: SelfCapture) {
 test "on any map, it agrees with a search that tries every defense" {
   var rng = random.new(each(1, 2, 3))
   self_capture = each(SelfCapture.all)
-  for _ in 0..60 { read_every_chase_of_a_game(edit rng, self_capture) }
+  restarts = each(false, true)
+  for _ in 0..60 { read_every_chase_of_a_game(edit rng, self_capture, restarts) }
 }
