@@ -21,3 +21,15 @@
    escape fails against the best. A search that is cut short says so.
 
 ## Other rules
+- Captures come first: a move that removes an opposing group isn't a self-capture.
+- Where self-capture is allowed, a lone stone still can't remove itself, since that repeats the
+  position.
+- The starting position counts for repetition, and a position that was undone doesn't.
+- A game can't start with a group that has no liberty, a stone off the board, or two on one point.
+- An edge works both ways and may be repeated. One from a point to itself is refused. A board may be
+  empty or in pieces, and a point with no neighbor can never hold a stone.
+- A drawing's points are two columns apart. One that doesn't line up is refused, and so is any symbol
+  but `X`, `O`, a period or a space.
+- A chase's line leaves passes out, and the loser's moves in it needn't be the longest resistance.
+  `max_moves` counts every move or pass that the search tries, even an illegal one.
+- Certification doesn't count on the ban on repetition to protect a group. A chase does.
