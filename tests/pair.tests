@@ -27,7 +27,10 @@ pub fn Pair.random<n>(edit rng: Rng, size: Size, self_capture: SelfCapture) -> P
 }
 
 pub fn Pair.grid<n>(width: Size, height: Size, self_capture: SelfCapture) -> Pair<n> {
-  board = Board<n>.grid(width, height)
+  Pair<n>.on(Board<n>.grid(width, height), self_capture)
+}
+
+pub fn Pair.on<n>(board: Board<n>, self_capture: SelfCapture) -> Pair<n> {
   edges = board.points.list().flat_map(a => board.neighbor_list(a).map(b => (a, b)))
   Pair<n>(board.size(), edges, self_capture)
 }
@@ -79,6 +82,18 @@ pub fn Pair.expect_same_groups<n>(self) {
       expect stones == @model.group(stones[0]) and group.size == stones.size
       expect group.liberties.list() == liberties and group.liberty_count == liberties.size
       for stone in stones { expect @game.group_at(stone) == group }
+    }
+  }
+}
+
+pub fn Pair.expect_same_legal_moves<n>(edit self) {
+  for color in Color.all {
+    legal = @game.legal_moves(color)
+    expect @game.empty_points().has_all(legal)
+    for point in @model.points_with(none) {
+      is_legal = @model.play(color, point) is :removed(_)
+      if is_legal { @model.undo() }
+      expect legal.has(point) == is_legal and (@game.refusal(color, point) is none) == is_legal
     }
   }
 }

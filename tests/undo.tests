@@ -23,6 +23,7 @@ test "any mix of moves and undos agrees with the model" (seed: u64, self_capture
   for _ in 0..120 {
     if rng.below(5) == 0 { pair.undo() } else { _ = pair.play_at_random(edit rng) }
     pair.expect_same_groups()
+    pair.expect_same_legal_moves()
   }
 
   while pair.game.move_count() > 0 {
