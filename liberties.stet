@@ -23,7 +23,7 @@ pub type Position<n> = position.Position<n>
 
 pub type Game<n> = game.Game<n>
 pub type Group<n> = group.Group<n>
-pub type Move = game.Move
+pub type Move = position.Move
 pub type SelfCapture = game.SelfCapture
 pub type Refusal = game.Refusal
 pub type SetupError = game.SetupError

@@ -1,12 +1,20 @@
 // A map to play on: some points, and which of them are neighbors.
+import ./mask { Mask }
 import ./points { Point, Points }
 
-// Each point's neighbors are kept twice. The mask suits set operations, and the list is quicker to
-// loop over.
+// This many neighbors are enough for a point of a square or hex map.
+internal const row_size = 6
+
+// Each point's neighbors are kept three times. The mask suits set operations, and the list is
+// quicker to loop over. The row has the first few, padded with the point itself, for loops of a
+// fixed length.
 pub type Board<n> {
   pub readonly points: Points<n>,
-  masks: List<Points<n>>,
+  internal readonly all: Mask<n>,
+  masks: List<Mask<n>>,
   lists: List<List<Point>>,
+  rows: List<[Point; row_size]>,
+  internal readonly most_neighbors: Size,
 }
 
 pub type BoardError = too_many_points | no_such_point(Point) | own_neighbor(Point)
@@ -26,18 +34,24 @@ BoardError is Shown {
 pub fn Board.new<n>(size: Size, edges: [(Point, Point)]) -> Board<n> fails BoardError {
   if size > n { fail :too_many_points }
 
-  var points = Points<n>(), masks = List.filled(size, Points<n>())
+  var points = Points<n>(), masks = List.filled(size, Mask<n>())
   for point in 0..size { points.add(point) }
   for (a, b) in edges {
     if not (0 <= a < size) { fail :no_such_point(a) }
     if not (0 <= b < size) { fail :no_such_point(b) }
     if a == b { fail :own_neighbor(a) }
-    masks[a].add(b)
-    masks[b].add(a)
+    masks[a] = masks[a].union(Mask<n>.only(b))
+    masks[b] = masks[b].union(Mask<n>.only(a))
   }
 
-  lists = masks.map(mask => mask.list())
-  Board { points, masks, lists }
+  lists = masks.map(mask => mask.points().list())
+  var rows = List.filled_by(size, point => [point; row_size]), most_neighbors: Size = 0
+  for point, list in lists {
+    for i, neighbor in list.first_items(row_size) { rows[point][i] = neighbor }
+    most_neighbors = max(most_neighbors, list.size)
+  }
+
+  Board { points, all: Mask<n>.of(points), masks, lists, rows, most_neighbors }
 }
 
 // Makes a rectangular board, as in Go. A point's number is row * width + column.
@@ -59,10 +73,14 @@ pub inline fn Board.size<n>(self) -> Size { @masks.size }
 pub inline fn Board.has<n>(self, point: Point) -> Bool { 0 <= point < @size() }
 
 // The point has to be on the board.
-pub inline fn Board.neighbors<n>(self, point: Point) -> Points<n> { @masks[point] }
+pub inline fn Board.neighbors<n>(self, point: Point) -> Points<n> { @masks[point].points() }
+
+internal inline fn Board.mask_around<n>(self, point: Point) -> Mask<n> { @masks[point] }
 
 // The same points as `neighbors`, from the lowest up.
 pub inline fn Board.neighbor_list<n>(self, point: Point) -> [Point] { @lists[point] }
+
+internal inline fn Board.row<n>(self, point: Point) -> [Point] { @rows[point] }
 
 // Returns the points that can be reached from start without leaving within, and the other points
 // that are next to those.
@@ -130,7 +148,7 @@ pub spec fn Board.joins<n>(self, point: Point, next: Point) -> Bool {
 }
 
 pub spec fn Board.touches<n>(self, point: Point, targets: Points<n>) -> Bool {
-  0 <= point < @masks.size and @masks[point].has_any(targets)
+  0 <= point < @masks.size and @masks[point].points().has_any(targets)
 }
 
 // Whether every way out of a region leads to one of walls.

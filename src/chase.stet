@@ -118,7 +118,7 @@ inline fn Search.push_rescues<n>(edit self, game: Game<n>, prey: Group<n>) {
 
   var captures = Points<n>()
   ring.difference(prey.liberties).each(stone => {
-    group = game.group_of(stone)
+    group = game.table.group_of(prey.color.opponent(), stone)
     if group.liberty_count == 1 { captures = captures.union(group.liberties) }
   })
 
@@ -129,7 +129,8 @@ inline fn Search.push_rescues<n>(edit self, game: Game<n>, prey: Group<n>) {
 // only repeat a position that had the same hole.
 inline fn Game.might_repeat_by_capturing<n>(self, prey: Group<n>, ring: Points<n>) -> Bool {
   attacker = prey.color.opponent()
-  @ever_held.stones(attacker).has_all(ring) and @history.positions.any(earlier => {
-    earlier.stones(attacker).has_all(ring) and not earlier.occupied().has_any(prey.stones)
-  })
+  @history.ever_held(attacker).own.points().union(@position.stones(attacker)).has_all(ring)
+    and @history.positions.any(earlier => {
+      earlier.stones(attacker).has_all(ring) and not earlier.occupied().has_any(prey.stones)
+    })
 }

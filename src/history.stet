@@ -1,8 +1,13 @@
 // The positions that a game has been in, as a stack that can be searched in constant time.
 //
 // It's a hash table with a chain for each bucket, newest first. The position on top of the stack is
-// always at the head of its chain, so popping it takes one store.
-import ./position { Position }
+// always at the head of its chain, so unlinking it takes one store. Most moves in a search are
+// taken back at once, so the newest position isn't linked into the table until another is to follow
+// it.
+import ./mask { Mask }
+import ./sides { Sides }
+import ./points { Point }
+import ./position { Color, Position }
 
 const initial_buckets = 256
 const end_of_chain = -1
@@ -12,65 +17,100 @@ const black_seed: u64 = 0x9e37_79b9_7f4a_7c15
 const white_seed: u64 = 0x243f_6a88_85a3_08d3
 
 // The links are kept apart from the positions, so that following a chain touches little memory.
-type Link { hash: u64, older: Int }
+// is_fresh says that no stone which the position added had stood on its point before.
+type Link { hash: u64, older: Int, is_fresh: Bool }
 
 pub type History<n> {
   pub readonly positions: List<Position<n>>,
+  held: [Mask<n>; 2],  // For each color, the points that it holds in any linked position.
   links: List<Link>,
   heads: List<Int>,
 }
-  claim @links.size == @positions.size and is_chained(@links, @heads)
-  claim every at, position in @positions { @links[at].hash == hash_of(position) }
+  claim @links.size <= @positions.size <= @links.size + 1 and is_chained(@links, @heads)
+  claim every at, link in @links { link.hash == hash_of(@positions[at]) }
+  claim every at in 0..@links.size { are_held(@held, @positions[at]) }
 
 pub fn History.new<n>() -> History<n> {
   claim result.positions.is_empty()
 
-  History { positions: [], links: [], heads: List.filled(initial_buckets, end_of_chain) }
+  History {
+    positions: [],
+    held: [Mask<n>(); 2],
+    links: [],
+    heads: List.filled(initial_buckets, end_of_chain),
+  }
 }
 
-pub inline fn History.has<n>(self, position: Position<n>) -> Bool {
-  claim result == @positions.has(position)
-
-  @has_with_hash(position, hash_of(position))
+// Returns the linked positions, laid over each other.
+pub inline fn History.ever_held<n>(self, color: Color) -> Sides<n> {
+  Sides { color, own: @held[Int(color)], enemy: @held[1 - Int(color)] }
 }
 
-// Pushes a position and returns true, unless it's already there.
-pub inline fn History.push_if_new<n>(edit self, position: Position<n>) -> Bool {
-  claim result == not (old @positions).has(position)
-  claim if result { @positions == old @positions + [position] } else { identical(self, old self) }
+// Most new positions have a stone that's never been there before, and those need no hash.
+pub inline fn History.has<n>(self, sides: Sides<n>) -> Bool {
+  tested claim result == @positions.has(sides.position())
 
-  hash = hash_of(position)
-  if @has_with_hash(position, hash) { return false }
+  if @links.size < @positions.size and sides.equals(@positions[@links.size]) { return true }
+  sides.beyond(@ever_held(sides.color)).is_empty() and @has_linked(sides)
+}
 
-  if @links.size >= @heads.size / 4 { @grow() }
+pub inline fn History.push<n>(edit self, position: Position<n>) {
+  require @is_linked()
+  tested claim @positions == old @positions + [position]
+
   @positions.push(position)
-  push_link(edit @links, edit @heads, hash)
-  true
 }
 
 // Forgets the newest position.
 pub inline fn History.pop<n>(edit self) {
-  require not @positions.is_empty()
-  claim @positions == (old @positions)[..old @positions.size - 1]
+  require not @is_linked()
+  tested claim @positions == (old @positions)[..old @positions.size - 1]
 
-  last = @positions.size - 1
+  @positions.truncate(@positions.size - 1)
+}
+
+pub inline fn History.is_linked<n>(self) -> Bool { @links.size == @positions.size }
+
+pub inline fn History.link_newest<n>(edit self) {
+  require not @is_linked()
+
+  if @links.size >= @heads.size / 4 { @grow() }
+  added = @added_at(@links.size)
+  is_fresh = not (@held[0].has_any(added.own) | @held[1].has_any(added.enemy))
+  @held[0] = @held[0].union(added.own)
+  @held[1] = @held[1].union(added.enemy)
+  push_link(edit @links, edit @heads, hash_of(@positions[@links.size]), is_fresh)
+}
+
+pub inline fn History.unlink_newest<n>(edit self) {
+  require @is_linked(), not @positions.is_empty()
+
+  last = @links.size - 1
+  added = @added_at(last)
+  @held[0] = @held[0].difference(added.own.only_if(@links[last].is_fresh))
+  @held[1] = @held[1].difference(added.enemy.only_if(@links[last].is_fresh))
   @heads[bucket_of(@links[last].hash, @heads.size)] = @links[last].older
   @links.truncate(last)
-  @positions.truncate(last)
+}
+
+// Returns the stones that a position has, and the one before it hasn't.
+inline fn History.added_at<n>(self, at: Size) -> Sides<n> {
+  now = Sides<n>.of(@positions[at], :black)
+  if at == 0 { return now }
+  before = Sides<n>.of(@positions[at - 1], :black)
+  Sides {
+    color: :black,
+    own: now.own.difference(before.own),
+    enemy: now.enemy.difference(before.enemy),
+  }
 }
 
 // A hash can only rule a position out. It takes the whole position to make a match.
-inline fn History.has_with_hash<n>(self, position: Position<n>, hash: u64) -> Bool {
-  proved require hash == hash_of(position)
-  claim result == @positions.has(position)
-
+inline fn History.has_linked<n>(self, sides: Sides<n>) -> Bool {
+  hash = hash_of(sides.position())
   var at = @heads[bucket_of(hash, @heads.size)]
   while at != end_of_chain {
-    invariant every newer in at + 1..@links.size { @positions[newer] != position }
-    invariant at == end_of_chain
-      or bucket_of(@links[at].hash, @heads.size) == bucket_of(hash, @heads.size)
-
-    if @links[at].hash == hash and @positions[at] == position { return true }
+    if @links[at].hash == hash and sides.equals(@positions[at]) { return true }
     at = @links[at].older
   }
 
@@ -84,21 +124,21 @@ fn History.grow<n>(edit self) {
   for done, link in @links {
     invariant links.size == done and is_chained(links, heads)
 
-    push_link(edit links, edit heads, link.hash)
+    push_link(edit links, edit heads, link.hash, link.is_fresh)
   }
 
   @links = links
   @heads = heads
 }
 
-inline fn push_link(edit links: List<Link>, edit heads: List<Int>, hash: u64) {
+inline fn push_link(edit links: List<Link>, edit heads: List<Int>, hash: u64, is_fresh: Bool) {
   proved require is_chained(links, heads)
   claim is_chained(links, heads)
   claim links.size == old links.size + 1 and links[old links.size].hash == hash
   claim every at, link in old links { links[at] == link }
 
   bucket = bucket_of(hash, heads.size)
-  links.push(Link { hash, older: heads[bucket] })
+  links.push(Link { hash, older: heads[bucket], is_fresh })
   heads[bucket] = links.size - 1
 }
 
@@ -124,6 +164,13 @@ inline fn hash_of<n>(position: Position<n>) -> u64 {
 }
 
 inline fn folded_product(a: u64, b: u64) -> u64 { (a *% b) ^ a.mul_high(b) }
+
+spec fn are_held<n>(held: [Mask<n>; 2], position: Position<n>) -> Bool {
+  every point: Point {
+    (held[0].has(point) or not position.black.has(point))
+      and (held[1].has(point) or not position.white.has(point))
+  }
+}
 
 // Each chain visits every link in its bucket, from the newest to the oldest.
 spec fn is_chained(links: [Link], heads: [Int]) -> Bool {

@@ -15,13 +15,35 @@ fn ordinary(white: u64) -> Position<64> {
   Position { black: Points<64>(), white: points_of(white) }
 }
 
+fn History.holds<n>(self, position: Position<n>) -> Bool {
+  expect @has(Sides<n>.of(position, :white)) == @has(Sides<n>.of(position, :black))
+  @has(Sides<n>.of(position, :black))
+}
+
+// These two link and unlink positions just when a game would.
+fn History.push_if_new<n>(edit self, position: Position<n>) -> Bool {
+  if @holds(position) { return false }
+  if not @is_linked() { @link_newest() }
+  @push(position)
+  true
+}
+
+fn History.forget_newest<n>(edit self) {
+  if @is_linked() { @unlink_newest() }
+  @pop()
+}
+
 test "positions that have the same hash are told apart" {
   expect hash_of(colliding(2)) == hash_of(colliding(8))
 
   var history = History<64>()
-  expect history.push_if_new(colliding(2)) and not history.has(colliding(8))
+  expect history.push_if_new(colliding(2)) and not history.holds(colliding(8))
   expect history.push_if_new(colliding(8))
   expect not history.push_if_new(colliding(2))
+
+  // This has only stones that have been there before, so it takes the table to rule it out.
+  history.link_newest()
+  expect not history.holds(colliding(2 | 8))
 }
 
 test "a hash collision never forbids a move" {
@@ -46,12 +68,12 @@ test "it agrees with a plain list" (steps: List<Step>) {
       :push_ordinary(white) => ordinary(white)
       :push_colliding(white) => colliding(white)
       :pop => {
-        if model.pop() is not none { history.pop() }
+        if model.pop() is not none { history.forget_newest() }
         continue
       }
     }
 
-    expect history.has(position) == model.has(position)
+    expect history.holds(position) == model.has(position)
     expect history.push_if_new(position) == not model.has(position)
     model.push_unique(position)
     expect history.positions == model
@@ -63,8 +85,8 @@ test "positions are found and forgotten after the table has grown" {
   for white in u64(0)..3000 { expect history.push_if_new(ordinary(white)) }
   expect history.heads.size > initial_buckets
   for white in reverse u64(0)..3000 {
-    expect history.has(ordinary(white))
-    history.pop()
-    expect not history.has(ordinary(white))
+    expect history.holds(ordinary(white))
+    history.forget_newest()
+    expect not history.holds(ordinary(white))
   }
 }

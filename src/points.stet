@@ -15,6 +15,8 @@ pub inline fn Points.new<n>() -> Points<n> {
   Points { words: [0; (n + 63) / 64] }
 }
 
+internal inline fn Points.of_words<n>(words: [u64; (n + 63) / 64]) -> Points<n> { Points { words } }
+
 // Returns the set of these points, which all have to be in 0..n.
 pub fn Points.of<n>(points: [Point]) -> Points<n> {
   require n > 0
@@ -40,13 +42,6 @@ pub inline fn Points.remove<n>(edit self, point: Point) {
   claim every other: Point { @has(other) == (other != point and (old self).has(other)) }
 
   @words[point >> 6] &= ~(u64(1) << (point & 63))
-}
-
-// Adds or removes a point if the condition holds, without a branch.
-internal inline fn Points.flip_if<n>(edit self, condition: Bool, point: Point) {
-  require 0 <= point < n
-
-  @words[point >> 6] ^= u64(condition) << (point & 63)
 }
 
 pub inline fn Points.union<n>(self, other: Points<n>) -> Points<n> {

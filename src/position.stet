@@ -7,6 +7,8 @@ pub inline fn Color.opponent(self) -> Color {
   if self is :black { :white } else { :black }
 }
 
+pub data Move { color: Color, point: Point }
+
 pub data Position<n> { black: Points<n>, white: Points<n> }
 
 pub fn Position.empty<n>() -> Position<n> { Position { black: Points<n>(), white: Points<n>() } }

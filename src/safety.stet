@@ -91,7 +91,7 @@ fn Game.groups_touching_all<n>(self, points: Points<n>, owner: Color) -> Points<
   first = points.first() else return stones
   for neighbor in @board.neighbor_list(first) {
     if not @position.stones(owner).has(neighbor) or stones.has(neighbor) { continue }
-    group = @group_of(neighbor)
+    group = @table.group_of(owner, neighbor)
     if @board.all_touch(points, group.stones) { stones = stones.union(group.stones) }
   }
 
@@ -138,11 +138,10 @@ pub spec fn Game.is_enclosure<n>(self, owner: Color, enclosure: Enclosure<n>) ->
 
 // Whether a point is next to the owner's group that has this stone.
 pub spec fn Game.touches_group<n>(self, owner: Color, point: Point, stone: Point) -> Bool {
-  any member, slot in @slot_of {
+  any member in 0..@board.size() {
     @position.stones(owner).has(member)
-      and 0 <= slot < @slots.size
-      and @slots[slot].stones.has(stone)
-      and @board.touches(point, @slots[slot].stones)
+      and @table.group_of(owner, member).stones.has(stone)
+      and @board.touches(point, @table.group_of(owner, member).stones)
   }
 }
 
