@@ -1,5 +1,5 @@
 // A map to play on: some points, and which of them are neighbors.
-import ./mask { Mask }
+import ./mask { Distance, Mask }
 import ./points { Point, Points }
 
 // This many neighbors are enough for a point of a square or hex map.
@@ -15,7 +15,13 @@ pub type Board<n> {
   lists: List<List<Point>>,
   rows: List<[Point; row_size]>,
   internal readonly most_neighbors: Size,
+  strides: List<Stride<n>>,
+  far: Mask<n>,  // The points with an edge that's too long for a stride.
 }
+
+// All the edges whose ends are one distance apart, so that a shift follows them at once. A grid has
+// two strides, and a hex map with lakes has a few more.
+type Stride<n> { distance: Distance, lower_ends: Mask<n>, upper_ends: Mask<n> }
 
 pub type BoardError = too_many_points | no_such_point(Point) | own_neighbor(Point)
 
@@ -51,7 +57,31 @@ pub fn Board.new<n>(size: Size, edges: [(Point, Point)]) -> Board<n> fails Board
     most_neighbors = max(most_neighbors, list.size)
   }
 
-  Board { points, all: Mask<n>.of(points), masks, lists, rows, most_neighbors }
+  (strides, far) = strides_of<n>(lists)
+  Board { points, all: Mask<n>.of(points), masks, lists, rows, most_neighbors, strides, far }
+}
+
+// Also returns the ends of the edges that are left over.
+fn strides_of<n>(neighbor_lists: [List<Point>]) -> (List<Stride<n>>, Mask<n>) {
+  var strides = List<Stride<n>>(), far = Mask<n>()
+  for point, neighbors in neighbor_lists {
+    for neighbor in neighbors {
+      distance = Distance.of((neighbor - point).abs()) else {
+        far = far.union(Mask<n>.only(point))
+        continue
+      }
+
+      at = strides.find_where(stride => stride.distance == distance) else strides.size
+      if at == strides.size {
+        strides.push(Stride { distance, lower_ends: Mask<n>(), upper_ends: Mask<n>() })
+      }
+
+      edit ends = if point < neighbor { strides[at].lower_ends } else { strides[at].upper_ends }
+      ends = ends.union(Mask<n>.only(point))
+    }
+  }
+
+  (strides, far)
 }
 
 // Makes a rectangular board, as in Go. A point's number is row * width + column.
@@ -81,6 +111,26 @@ internal inline fn Board.mask_around<n>(self, point: Point) -> Mask<n> { @masks[
 pub inline fn Board.neighbor_list<n>(self, point: Point) -> [Point] { @lists[point] }
 
 internal inline fn Board.row<n>(self, point: Point) -> [Point] { @rows[point] }
+
+// Returns the candidates that are next to one of targets.
+internal inline fn Board.touching<n>(self, candidates: Mask<n>, targets: Mask<n>) -> Mask<n> {
+  var found = @one_stride_from(targets).intersection(candidates)
+  candidates.intersection(@far).difference(found).each(point => {
+    found = found.union(Mask<n>.only(point).only_if(@masks[point].has_any(targets)))
+  })
+
+  found
+}
+
+inline fn Board.one_stride_from<n>(self, points: Mask<n>) -> Mask<n> {
+  var reached = Mask<n>()
+  for stride in @strides {
+    reached = reached.union(points.raised_by(stride.distance).intersection(stride.upper_ends))
+    reached = reached.union(points.lowered_by(stride.distance).intersection(stride.lower_ends))
+  }
+
+  reached
+}
 
 // Returns the points that can be reached from start without leaving within, and the other points
 // that are next to those.

@@ -26,3 +26,15 @@ test "a bad board is refused" {
   expect Board<8>(4, [(-1, 0)]) fails :no_such_point(-1)
   expect Board<8>(4, [(2, 2)]) fails :own_neighbor(2)
 }
+
+type Spot = Int where 0 <= it < 200
+
+test "strides and far edges together find every neighbor" (
+  pairs: List<(Spot, Spot)>,
+  spots: List<Spot>,
+) {
+  edges = pairs.map(((a, b)) => (Int(a), Int(b))).filter(edge => edge.0 != edge.1)
+  board = Board<200>(200, edges + [(0, 63), (1, 65), (2, 67)])
+  targets = Points<200>.of(spots.map(spot => Int(spot)) + [each(0, 1, 2, 63, 65, 67)])
+  expect board.touching(board.all, Mask<200>.of(targets)).points() == board.around(targets)
+}

@@ -127,9 +127,31 @@ pub simd fn Game.refusal<n>(self, color: Color, point: Point) -> Refusal? {
 }
 
 pub simd fn Game.legal_moves<n>(self, color: Color) -> Points<n> {
-  var legal = Points<n>()
-  @empty_points().each(point => if @refusal(color, point) is none { legal.add(point) })
-  legal
+  now = @table.sides(color)
+  in_atari = @table.in_atari()
+  empty = @board.all.difference(now.occupied())
+
+  // A stone breathes next to an empty point, a friend with another liberty, or an enemy that it
+  // captures.
+  capturable = now.enemy.intersection(in_atari)
+  breathing = @board.touching(empty, empty.union(now.own.difference(in_atari)).union(capturable))
+
+  // Such a move can only repeat a position if its stone has been there before. So must all the
+  // stones that it leaves on the board.
+  held = @history.ever_held(color)
+  var legal = breathing
+  var doubtful = breathing.intersection(held.own).only_if(capturable.has_all(now.beyond(held)))
+  if @self_capture is :allowed {
+    legal = empty
+    doubtful = doubtful.union(empty.difference(breathing))
+  }
+
+  doubtful.each(point => {
+    next = @position_given(now, in_atari, point) catch _ { panic("the stone can be placed") }
+    legal = legal.difference(Mask<n>.only(point).only_if(@history.has(next)))
+  })
+
+  legal.points()
 }
 
 // Places a stone, and returns the stones that this removes. Either color may move at any time, so
@@ -193,12 +215,22 @@ pub inline fn Game.move_count<n>(self) -> Size { @history.positions.size - 1 }
 inline fn Game.position_after<n>(self, color: Color, point: Point) -> Sides<n> fails Refusal {
   if not @board.has(point) { fail :off_board }
 
-  Sides { own, enemy, .. } = @table.sides(color)
-  stone = Mask<n>.only(point)
-  if own.union(enemy).has_any(stone) { fail :occupied }
+  now = @table.sides(color)
+  if now.occupied().has_any(Mask<n>.only(point)) { fail :occupied }
+  @position_given(now, @table.in_atari(), point)
+}
 
+// The same for an empty point, given the current position and its stones in atari.
+inline fn Game.position_given<n>(
+  self,
+  now: Sides<n>,
+  all_in_atari: Mask<n>,
+  point: Point,
+) -> Sides<n> fails Refusal {
+  Sides { color, own, enemy } = now
+  stone = Mask<n>.only(point)
   neighbors = @board.mask_around(point)
-  in_atari = neighbors.intersection(@table.in_atari())
+  in_atari = neighbors.intersection(all_in_atari)
   if in_atari.has_any(enemy) {
     captured = @table.stones_of(color.opponent(), in_atari.intersection(enemy))
     return Sides { color, own: own.union(stone), enemy: enemy.difference(captured) }

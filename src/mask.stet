@@ -110,3 +110,42 @@ pub inline fn Mask.first<n>(self) -> Point? {
 
   64 * i + @words[i].trailing_zeros()
 }
+
+// Calls visit with each point, from the lowest up.
+pub inline fn Mask.each<n>(self, visit: fn(Point)) {
+  var remaining = self
+  while remaining.first() is some(point) {
+    visit(point)
+    remaining = remaining.difference(Mask<n>.only(point))
+  }
+}
+
+pub type Distance = Int where 1 <= it <= 64
+
+// Adds a distance to each point. Those that no longer fit are dropped.
+pub inline fn Mask.raised_by<n>(self, distance: Distance) -> Mask<n> {
+  var below = Mask<n>().words, words = Mask<n>().words
+  for i in 0..words.size {
+    below[i] = if i > 0 { @words[i - 1] } else { 0 }
+  }
+
+  for i in 0..words.size {
+    words[i] = ((@words[i] <<% 1) <<% (distance - 1)) | (below[i] >> (64 - distance))
+  }
+
+  Mask { words }
+}
+
+// Subtracts a distance from each point. Those that would be negative are dropped.
+pub inline fn Mask.lowered_by<n>(self, distance: Distance) -> Mask<n> {
+  var above = Mask<n>().words, words = Mask<n>().words
+  for i in 0..words.size {
+    above[i] = if i + 1 < words.size { @words[i + 1] } else { 0 }
+  }
+
+  for i in 0..words.size {
+    words[i] = ((@words[i] >> 1) >> (distance - 1)) | (above[i] <<% (64 - distance))
+  }
+
+  Mask { words }
+}
