@@ -3,7 +3,7 @@ import ./mask { Distance, Mask }
 import ./points { Point, Points }
 
 // This many neighbors are enough for a point of a square or hex map.
-internal const row_size = 6
+const row_size = 6
 
 // Each point's neighbors are kept three times. The mask suits set operations, and the list is
 // quicker to loop over. The row has the first few, padded with the point itself, for loops of a
@@ -14,7 +14,7 @@ pub type Board<n> {
   masks: List<Mask<n>>,
   lists: List<List<Point>>,
   rows: List<[Point; row_size]>,
-  internal readonly most_neighbors: Size,
+  most_neighbors: Size,
   strides: List<Stride<n>>,
   far: Mask<n>,  // The points with an edge that's too long for a stride.
 }
@@ -110,7 +110,20 @@ internal inline fn Board.mask_around<n>(self, point: Point) -> Mask<n> { @masks[
 // The same points as `neighbors`, from the lowest up.
 pub inline fn Board.neighbor_list<n>(self, point: Point) -> [Point] { @lists[point] }
 
-internal inline fn Board.row<n>(self, point: Point) -> [Point] { @rows[point] }
+// Visits each of a point's neighbors, and perhaps the point itself. On a square or hex map, that's
+// a fixed number of calls, with no branch that depends on the point.
+internal inline fn Board.each_near<n>(self, point: Point, visit: fn(Point)) {
+  if @most_neighbors > row_size {
+    for neighbor in @lists[point] { visit(neighbor) }
+    return
+  }
+
+  row = @rows[point]
+  for i in 0..4 { visit(row[i]) }
+  if @most_neighbors > 4 {
+    for i in 4..row_size { visit(row[i]) }
+  }
+}
 
 // Returns the candidates that are next to one of targets.
 internal inline fn Board.touching<n>(self, candidates: Mask<n>, targets: Mask<n>) -> Mask<n> {

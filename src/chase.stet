@@ -19,118 +19,394 @@ ChaseError is Shown {
   }
 }
 
-// A turn that's being searched. Its untried choices are those from first_choice on, and move_count
-// is the game's as the turn begins.
-type Turn { color: Color, first_choice: Size, move_count: Size }
+// A position that a chase has reached. The search plays no move in the game, and has nothing to
+// undo. It works out any group that it needs from the game's groups and the stones that it has
+// placed.
+type Scene<n> {
+  attackers: Mask<n>,
+  defenders: Mask<n>,
+  prey: Chain<n>,
+  placed: Mask<n>,  // Every point that has been played on the way here.
 
-// A depth-first search. It keeps its own stacks, so a chase can be any length. A choice of none is
-// a pass.
-type Search { prey: Point, defender: Color, turns: List<Turn> = [], choices: List<Point?> = [] }
+  // An attacking group that's in atari either has all its stones in weak, or has one in unchecked.
+  weak: Mask<n>,
+  unchecked: Mask<n>,
+}
+
+// A turn that's being searched. Its untried choices go from the highest point down.
+type Turn<n> { scene: Scene<n>, choices: Mask<n>, later: Later, played: Point }
+
+// What the defender has left to try after the current choices. The others are the empty points that
+// aren't liberties of the prey.
+type Later = nothing | liberty | pass | pass_then_liberty | others_then_pass
+
+const a_pass = -1
+
+// What comes of a move. It wins if it leaves the other side with no choice.
+type Outcome<n> = refused | wins | goes_on(Scene<n>)
 
 // Reads the chase of the group that has a stone at prey, where first is the color that moves first.
 // The game is left as it was. A chase that keeps branching can take exponential time, so max_moves
 // can limit how many moves the search tries.
-pub fn Game.read_chase<n>(edit self, prey: Point, first: Color, max_moves: Size? = none) -> Chase
-    fails ChaseError {
+pub simd fn Game.read_chase<n>(
+  edit self,
+  prey: Point,
+  first: Color,
+  max_moves: Size? = none,
+) -> Chase fails ChaseError {
   defender = @position.color_at(prey) else fail :no_stone
-  start = @move_count()
-  var search = Search { prey, defender }, tried = 0
-  search.begin_turn(self, first)
+  if @table.is_pending { @settle() }
 
-  // The last line that's searched has the winner's best moves, so it's collected while it's undone.
-  var line = List<Move>(), has_won = false
-  while search.turns.last() is some(turn) {
-    if @move_count() > turn.move_count and @undo() is some(move) { line.push(move) }
-
-    if has_won or search.choices.size == turn.first_choice {
-      search.choices.truncate(turn.first_choice)
-      _ = search.turns.pop()
-      has_won = not has_won  // From here on, it's about the turn before.
+  // It's a depth-first search with its own stack, so a chase can be any length. The last line
+  // that's searched has the winner's best moves, and it's still on the stack at the end.
+  var depth = 0, line_size = 0, tried = 0, is_defending = first == defender
+  @begin_turn(0, @opening_scene(defender, prey), defender, is_defending)
+  while depth >= 0 {
+    point = @next_choice(depth) else {
+      depth -= 2  // This side has lost, so it goes back to try something else.
       continue
     }
 
-    if max_moves is some(limit) and tried >= limit {
-      while @move_count() > start { @undo() }
-      fail :out_of_moves
+    outcome = if is_defending {
+      @defend(depth, defender, point)
+    } else {
+      @attack(depth, defender, point)
     }
 
+    // One of the others only counts as a choice if it's legal.
+    if outcome is :refused and @turns[depth].later is :pass | :pass_then_liberty { continue }
+    if max_moves is some(limit) and tried >= limit { fail :out_of_moves }
     tried += 1
-    if search.try_next_choice(edit self, turn.color) { line.clear() }
+    if outcome is :refused and not is_defending { continue }
+
+    // If the defender can't make a move, they pass in its place, so that a lost chase is always
+    // played out to the capture.
+    @turns[depth].played = if outcome is :refused { a_pass } else { point }
+    line_size = depth + 1
+    is_defending = not is_defending
+    match outcome {
+      :wins => depth -= 1
+      :refused => {
+        depth += 1
+        @begin_turn(depth, @turns[depth - 1].scene, defender, false)
+      }
+      :goes_on(next) => {
+        depth += 1
+        @begin_turn(depth, next, defender, is_defending)
+      }
+    }
   }
 
-  line.reverse()
-  winner = if has_won { first.opponent() } else { first }
-  if winner == defender { :escaped(line) } else { :captured(line) }
+  // The search ends on the loser's turn.
+  line = line_of(@turns[..line_size], first)
+  if is_defending { :captured(line) } else { :escaped(line) }
 }
 
-// Returns true if the chase went on to another turn. If the defender can't make a move, they pass
-// in its place, so that a lost chase is always played out to the capture.
-fn Search.try_next_choice<n>(edit self, edit game: Game<n>, color: Color) -> Bool {
-  choice = @choices.pop() else panic("the turn has a choice left")
-  was_played = choice is some(point) and @try_move(edit game, color, point)
-  if not was_played and color != @defender { return false }
+inline fn line_of<n>(turns: [Turn<n>], first: Color) -> List<Move> {
+  var line = List<Move>(), color = first
+  line.reserve_exact(turns.size)
+  for turn in turns {
+    if turn.played != a_pass { line.push(Move { color, point: turn.played }) }
+    color = color.opponent()
+  }
 
-  @begin_turn(game, color.opponent())
-  true
+  line
 }
 
-// Plays a move, unless it's illegal or is a self-capture that defeats its purpose: the defender's
-// would remove the prey, and the attacker's would leave it its liberties.
-fn Search.try_move<n>(self, edit game: Game<n>, color: Color, point: Point) -> Bool {
-  removed = game.play(color, point) catch _ { return false }
-  backfired = removed.has(if color == @defender { @prey } else { point })
-  if backfired { game.undo() }
-  not backfired
+inline fn Game.opening_scene<n>(self, defender: Color, prey: Point) -> Scene<n> {
+  now = @table.sides(defender)
+  Scene {
+    attackers: now.enemy,
+    defenders: now.own,
+    prey: @table.chain_at(defender, prey),
+    placed: Mask<n>(),
+    weak: @table.in_atari(),
+    unchecked: Mask<n>(),
+  }
 }
 
-// Choices are tried in the reverse of the order in which they're pushed.
-fn Search.begin_turn<n>(edit self, game: Game<n>, color: Color) {
-  @turns.push(Turn { color, first_choice: @choices.size, move_count: game.move_count() })
-  prey = game.group_at(@prey) else return
+inline fn Scene.sides<n>(self, defender: Color) -> Sides<n> {
+  Sides { color: defender, own: @defenders, enemy: @attackers }
+}
 
-  if color != @defender {
-    if prey.liberty_count <= 2 { @push_choices(prey.liberties) }
-  } else if prey.liberty_count == 1 {
-    @push_rescues(game, prey)
+inline fn Game.empty_in<n>(self, scene: Scene<n>) -> Mask<n> {
+  @board.all.difference(scene.attackers.union(scene.defenders))
+}
+
+// Only the first two turns can find the prey with more liberties than the last move allows.
+inline fn Game.begin_turn<n>(
+  edit self,
+  depth: Size,
+  scene: Scene<n>,
+  defender: Color,
+  is_defending: Bool,
+) {
+  empty = @empty_in(scene)
+  liberties = scene.prey.border.intersection(empty)
+  var choices = liberties, later = Later.nothing, weak = scene.weak, unchecked = scene.unchecked
+  if not is_defending {
+    if depth <= 1 { choices = liberties.only_if(liberties.count() <= 2) }
   } else {
-    // This only happens on the first turn. With three liberties, a pass is enough.
-    if prey.liberty_count > 2 { return @choices.push(none) }
-    @push_all_but_liberties(game, prey)
-    @push_choices(prey.liberties)
+    (weak_now, captures) = @find_ataris(scene, defender.opponent())
+    (weak, unchecked) = (weak_now, Mask<n>())
+
+    // A group with one liberty has to run, or capture a neighbor. But if taking it might repeat a
+    // position, then any other move, or a pass, could be what makes it so.
+    if depth == 0 and liberties.count() > 2 {
+      (choices, later) = (Mask<n>(), Later.pass)
+    } else if depth == 0 and liberties.count() == 2 {
+      later = :others_then_pass
+    } else if @might_repeat_by_capturing(depth, scene, defender) {
+      (choices, later) = (empty.difference(liberties), Later.pass_then_liberty)
+    } else if not liberties.has_all(captures) {
+      (choices, later) = (captures.difference(liberties), Later.liberty)
+    }
+  }
+
+  // Storing a whole Turn at once would copy it through the stack.
+  if depth == @turns.size { @turns.push(Turn { scene, choices, later, played: a_pass }) }
+  edit turn = @turns[depth]
+  turn.scene.attackers = scene.attackers
+  turn.scene.defenders = scene.defenders
+  turn.scene.placed = scene.placed
+  turn.scene.prey.stones = scene.prey.stones
+  turn.scene.prey.border = scene.prey.border
+  turn.scene.weak = weak
+  turn.scene.unchecked = unchecked
+  turn.choices = choices
+  turn.later = later
+}
+
+// Returns the scene's weak stones once nothing is unchecked, and the points that would capture an
+// attacking group next to the prey.
+inline fn Game.find_ataris<n>(self, scene: Scene<n>, attacker: Color) -> (Mask<n>, Mask<n>) {
+  empty = @empty_in(scene)
+  var weak = scene.weak, captures = Mask<n>()
+  var remaining =
+    scene.unchecked.union(weak.intersection(scene.prey.border)).intersection(scene.attackers)
+  while remaining.first() is some(stone) {
+    chain = @grow_until(
+      scene,
+      attacker,
+      scene.attackers,
+      stone,
+      border => border.intersection(empty).count() > 1,
+    )
+    liberties = chain.border.intersection(empty)
+    in_atari = chain.stones.only_if(liberties.count() == 1)
+    captures = captures.union(liberties.only_if(in_atari.has_any(scene.prey.border)))
+    weak = weak.difference(chain.stones).union(in_atari)
+    remaining = remaining.difference(chain.stones)
+  }
+
+  (weak, captures)
+}
+
+inline fn Game.next_choice<n>(edit self, depth: Size) -> Point? {
+  edit turn = @turns[depth]
+  loop {
+    if turn.choices.last() is some(point) {
+      turn.choices = turn.choices.difference(Mask<n>.only(point))
+      return point
+    }
+
+    if turn.later is :nothing { return none }
+    if turn.later is :pass | :pass_then_liberty {
+      turn.later = if turn.later is :pass { :nothing } else { :liberty }
+      return a_pass
+    }
+
+    empty = @board.all.difference(turn.scene.attackers.union(turn.scene.defenders))
+    if turn.later is :liberty {
+      turn.choices = empty.intersection(turn.scene.prey.border)
+      turn.later = :nothing
+    } else {
+      turn.choices = empty.difference(turn.scene.prey.border)
+      turn.later = :pass
+    }
   }
 }
 
-inline fn Search.push_choices<n>(edit self, points: Points<n>) {
-  points.each(point => @choices.push(point))
-}
+// Fills one of the prey's liberties. A self-capture is refused even where it's allowed, since it
+// would leave the prey its liberties.
+inline fn Game.attack<n>(self, depth: Size, defender: Color, point: Point) -> Outcome<n> {
+  scene = @turns[depth].scene
+  attacker = defender.opponent()
+  stone = Mask<n>.only(point)
+  neighbors = @board.mask_around(point)
+  empty = @empty_in(scene).difference(stone)
+  is_new = not @history.ever_held(attacker).own.union(scene.placed).has_any(stone)
+  takes_prey = not scene.prey.border.has_any(empty)
+  if takes_prey & is_new { return :wins }
 
-fn Search.push_all_but_liberties<n>(edit self, game: Game<n>, prey: Group<n>) {
-  @choices.push(none)
-  @push_choices(game.legal_moves(prey.color).difference(prey.liberties))
-}
-
-// A group with one liberty has to run, or capture a neighbor. But if taking it might repeat a
-// position, then any other move, or a pass, could be what makes it so.
-inline fn Search.push_rescues<n>(edit self, game: Game<n>, prey: Group<n>) {
-  @push_choices(prey.liberties)
-  ring = game.board.around(prey.stones).difference(prey.stones)
-  if game.might_repeat_by_capturing(prey, ring) { return @push_all_but_liberties(game, prey) }
-
-  var captures = Points<n>()
-  ring.difference(prey.liberties).each(stone => {
-    group = game.table.group_of(prey.color.opponent(), stone)
-    if group.liberty_count == 1 { captures = captures.union(group.liberties) }
+  // Most of the defender's other groups are plainly alive, and this finds them with no branch.
+  var breathing = Mask<n>()
+  @board.each_near(point, neighbor => {
+    chain = @table.chain_at(defender, neighbor)
+    breathing = breathing.union(chain.stones.only_if(chain.border.has_any(empty)))
   })
 
-  @push_choices(captures.difference(prey.liberties))
+  bystanders = neighbors.intersection(scene.defenders)
+    .difference(scene.prey.stones)
+    .difference(breathing.difference(scene.placed))
+  captured = @smothered(scene, defender, scene.defenders, bystanders, empty)
+    .union(scene.prey.stones.only_if(takes_prey))
+  next = Scene {
+    ..scene,
+    attackers: scene.attackers.union(stone),
+    defenders: scene.defenders.difference(captured),
+    placed: scene.placed.union(stone),
+    unchecked: scene.unchecked.union(stone),
+  }
+
+  if not neighbors.has_any(empty.union(captured))
+      and not @smothered(next, attacker, next.attackers, stone, empty).is_empty() {
+    return :refused
+  }
+
+  if not is_new and @has_stood(depth, next.sides(defender)) { return :refused }
+  if takes_prey { :wins } else { :goes_on(next) }
+}
+
+// Plays any move for the defender. A self-capture is refused if it would remove the prey.
+inline fn Game.defend<n>(self, depth: Size, defender: Color, point: Point) -> Outcome<n> {
+  if point == a_pass { return :refused }
+
+  scene = @turns[depth].scene
+  stone = Mask<n>.only(point)
+  neighbors = @board.mask_around(point)
+  empty = @empty_in(scene).difference(stone)
+  is_new = not @history.ever_held(defender).own.union(scene.placed).has_any(stone)
+  joins_prey = scene.prey.border.has_any(stone)
+  joined = @join(scene, defender, point, scene.prey.only_if(joins_prey))
+  prey = if joins_prey { joined } else { scene.prey }
+  if is_new & joins_prey & (prey.border.intersection(empty).count() > 2) { return :wins }
+
+  suspects = neighbors.intersection(scene.attackers).intersection(scene.weak)
+  captured = @smothered(scene, defender.opponent(), scene.attackers, suspects, empty)
+  is_self_capture = not joined.border.has_any(empty.union(captured))
+  if is_self_capture and (joins_prey or @self_capture is :forbidden) { return :refused }
+
+  next = Scene {
+    attackers: scene.attackers.difference(captured),
+    defenders: scene.defenders.union(stone).difference(joined.stones.only_if(is_self_capture)),
+    prey,
+    placed: scene.placed.union(stone),
+    weak: scene.weak,
+    unchecked: neighbors,
+  }
+
+  if (is_self_capture or not is_new) and @has_stood(depth, next.sides(defender)) { return :refused }
+  if prey.border.intersection(empty.union(captured)).count() > 2 { :wins } else { :goes_on(next) }
+}
+
+// Returns the group that a defender's stone would make at an empty point, given part of it.
+inline fn Game.join<n>(
+  self,
+  scene: Scene<n>,
+  defender: Color,
+  point: Point,
+  known: Chain<n>,
+) -> Chain<n> {
+  // The game's groups around the point are usually all still there, and they take no branch to add.
+  var friends = Chain<n>.empty()
+  @board.each_near(point, neighbor => {
+    friends = friends.union(@table.chain_at(defender, neighbor))
+  })
+
+  var chain = known.union(@lone_stone(point))
+  if scene.defenders.difference(scene.placed).has_all(friends.stones) {
+    chain = chain.union(friends)
+  }
+
+  while chain.border.intersection(scene.defenders).difference(chain.stones).first() is some(stone) {
+    chain = chain.union(@chain_in(scene, defender, stone))
+  }
+
+  chain
+}
+
+// Returns the groups that have one of the seeds, and no liberty. friends are all that color's
+// stones.
+inline fn Game.smothered<n>(
+  self,
+  scene: Scene<n>,
+  color: Color,
+  friends: Mask<n>,
+  seeds: Mask<n>,
+  empty: Mask<n>,
+) -> Mask<n> {
+  var stones = Mask<n>(), remaining = seeds
+  while remaining.first() is some(seed) {
+    chain = @grow_until(scene, color, friends, seed, border => border.has_any(empty))
+    stones = stones.union(chain.stones.only_if(not chain.border.has_any(empty)))
+    remaining = remaining.difference(chain.stones)
+  }
+
+  stones
+}
+
+// Returns the group that has this stone, or just enough of it to have the border that's asked for.
+inline fn Game.grow_until<n>(
+  self,
+  scene: Scene<n>,
+  color: Color,
+  friends: Mask<n>,
+  stone: Point,
+  is_enough: fn(Mask<n>) -> Bool,
+) -> Chain<n> {
+  var chain = @chain_in(scene, color, stone)
+  while not is_enough(chain.border) {
+    friend = chain.border.intersection(friends).difference(chain.stones).first() else break
+    chain = chain.union(@chain_in(scene, color, friend))
+  }
+
+  chain
+}
+
+// A stone that the chase didn't place still has all of the group that it had in the game.
+inline fn Game.chain_in<n>(self, scene: Scene<n>, color: Color, stone: Point) -> Chain<n> {
+  if scene.placed.has(stone) { @lone_stone(stone) } else { @table.chain_at(color, stone) }
+}
+
+inline fn Game.lone_stone<n>(self, point: Point) -> Chain<n> {
+  Chain { stones: Mask<n>.only(point), border: @board.mask_around(point) }
+}
+
+// Returns true if a position has stood in the game, or in the chase up to this depth.
+inline fn Game.has_stood<n>(self, depth: Size, sides: Sides<n>) -> Bool {
+  if @history.has(sides) { return true }
+  for turn in @turns[1..depth + 1] {
+    if sides.is_same_as(turn.scene.sides(sides.color)) { return true }
+  }
+
+  false
 }
 
 // A capture leaves a hole in the shape of the prey, inside a ring of the attacker's stones. It can
 // only repeat a position that had the same hole.
-inline fn Game.might_repeat_by_capturing<n>(self, prey: Group<n>, ring: Points<n>) -> Bool {
-  attacker = prey.color.opponent()
-  @history.ever_held(attacker).own.points().union(@position.stones(attacker)).has_all(ring)
-    and @history.positions.any(earlier => {
-      earlier.stones(attacker).has_all(ring) and not earlier.occupied().has_any(prey.stones)
-    })
+inline fn Game.might_repeat_by_capturing<n>(
+  self,
+  depth: Size,
+  scene: Scene<n>,
+  defender: Color,
+) -> Bool {
+  ring = scene.prey.border.difference(scene.prey.stones)
+  held = @history.ever_held(defender).enemy
+  if not held.union(scene.placed).has_all(ring) { return false }
+
+  for turn in @turns[..depth] {
+    if has_hole(turn.scene.sides(defender), scene.prey.stones, ring) { return true }
+  }
+
+  if not held.has_all(ring) { return false }
+  for position in reverse @history.positions {
+    if has_hole(Sides<n>.of(position, defender), scene.prey.stones, ring) { return true }
+  }
+
+  false
+}
+
+inline fn has_hole<n>(sides: Sides<n>, hole: Mask<n>, ring: Mask<n>) -> Bool {
+  ring.difference(sides.enemy).union(hole.intersection(sides.occupied())).is_empty()
 }

@@ -2,6 +2,7 @@
 part chase, safety
 
 import ./board { Board }
+import ./chain { Chain }
 import ./group { Group }
 import ./group_table { GroupTable }
 import ./history { History }
@@ -50,6 +51,8 @@ pub type Game<n> {
   pub readonly position: Position<n>,
   table: GroupTable<n>,
   history: History<n>,
+  // Room for a chase, which is kept so that the next needn't allocate it.
+  turns: List<Turn<n>> = [],
 } where n > 0
   claim every pub method {
     if (old self).is_recorded() { @is_recorded() }

@@ -3,7 +3,8 @@
 // A search takes most of its moves back at once, so a move is made in two stages. `preview` writes
 // the groups that it changes beside the settled ones, which makes `cancel` a single store. `settle`
 // then makes those the real ones, and keeps what `unsettle` needs to go back.
-import ./board { Board, row_size }
+import ./board { Board }
+import ./chain { Chain }
 import ./group { Group }
 import ./mask { Mask }
 import ./sides { Sides }
@@ -92,6 +93,12 @@ pub inline fn GroupTable.group_of<n>(self, color: Color, stone: Point) -> read G
   if slot.stones.has_any(@reach) { slot.touched } else { slot.group }
 }
 
+// Returns the settled group of this color at a point. If there's none, the chain is empty.
+pub inline fn GroupTable.chain_at<n>(self, color: Color, point: Point) -> Chain<n> {
+  slot = @slots[@slot_of[point][Int(color)]]
+  Chain { stones: slot.stones, border: slot.border }
+}
+
 // Returns all the stones of the groups that have one of the seeds, which have to be of this color.
 pub inline fn GroupTable.stones_of<n>(self, color: Color, seeds: Mask<n>) -> Mask<n> {
   var stones = @joined_stones.only_if(@is_pending and @joined_stones.has_any(seeds))
@@ -138,43 +145,26 @@ pub inline fn GroupTable.preview<n>(
   removed = @stones[0][0].union(@stones[0][1]).union(Mask<n>.only(point)).intersection(empty)
   @stones[1][Int(color)] = next.own
   @stones[1][1 - Int(color)] = next.enemy
-  if board.most_neighbors <= 4 {
-    @preview_among(board, color, point, empty, board.row(point)[..4])
-  } else if board.most_neighbors <= row_size {
-    @preview_among(board, color, point, empty, board.row(point)[..row_size])
-  } else {
-    @preview_among(board, color, point, empty, board.neighbor_list(point))
-  }
 
-  if not removed.is_empty() { @preview_removal(empty, removed) }
-  removed
-}
-
-// Each step may be repeated, so it does no harm that a group can touch a point from several sides.
-inline fn GroupTable.preview_among<n>(
-  edit self,
-  board: Board<n>,
-  color: Color,
-  point: Point,
-  empty: Mask<n>,
-  neighbors: [Point],
-) {
+  // A group can touch a point from several sides, so each of these steps may be repeated.
   var stones = Mask<n>.only(point), border = board.mask_around(point)
   @reach = border
-  for neighbor in neighbors {
+  board.each_near(point, neighbor => {
     friend = @slots[@slot_of[neighbor][Int(color)]]
     stones = stones.union(friend.stones)
     border = border.union(friend.border)
 
     edit enemy = @slots[@slot_of[neighbor][1 - Int(color)]]
     enemy.touched.set_liberties(enemy.border.intersection(empty), enemy.group.liberty_count - 1)
-  }
+  })
 
   @is_pending = true
   @move = Move { color, point }
   @joined = Group<n>(color, stones, border.intersection(empty))
   @joined_stones = stones
   @joined_border = border
+  if not removed.is_empty() { @preview_removal(empty, removed) }
+  removed
 }
 
 // Gives the points of removed stones to the groups around them.

@@ -111,6 +111,24 @@ pub inline fn Mask.first<n>(self) -> Point? {
   64 * i + @words[i].trailing_zeros()
 }
 
+// Returns the highest point, or none if the set is empty.
+pub inline fn Mask.last<n>(self) -> Point? {
+  if @is_empty() { return none }
+  if n <= 128 {
+    high = @words[1].leading_zeros()
+    return 127 - high - (high >> 6) * @words[0].leading_zeros()
+  }
+
+  var i = @words.size - 1
+  if n <= 512 {
+    i = 7 - @used_words().leading_zeros()
+  } else {
+    while @words[i] == 0 { i -= 1 }
+  }
+
+  64 * i + 63 - @words[i].leading_zeros()
+}
+
 // Calls visit with each point, from the lowest up.
 pub inline fn Mask.each<n>(self, visit: fn(Point)) {
   var remaining = self

@@ -6,7 +6,7 @@ fn expect_like_points<n>(left: [Spot], right: [Spot]) {
   (x, y) = (Mask<n>.of(a), Mask<n>.of(b))
 
   expect x.points() == a and x.count() == a.count() and x.is_empty() == a.is_empty()
-  expect x.first() == a.first()
+  expect x.first() == a.first() and x.last() == a.list().last()
   expect x.union(y).points() == a.union(b) and x.intersection(y).points() == a.intersection(b)
   expect x.difference(y).points() == a.difference(b)
   expect x.has_all(y) == a.has_all(b) and x.has_any(y) == a.has_any(b)

@@ -28,7 +28,11 @@ pub inline fn Sides.beyond<n>(self, other: Sides<n>) -> Mask<n> {
   @own.difference(other.own).union(@enemy.difference(other.enemy))
 }
 
-pub inline fn Sides.equals<n>(self, position: Position<n>) -> Bool {
-  other = Sides<n>.of(position, @color)
+// Both have to be seen by the same color.
+pub inline fn Sides.is_same_as<n>(self, other: Sides<n>) -> Bool {
   @beyond(other).union(other.beyond(self)).is_empty()
+}
+
+pub inline fn Sides.equals<n>(self, position: Position<n>) -> Bool {
+  @is_same_as(Sides<n>.of(position, @color))
 }

@@ -1,0 +1,17 @@
+// A group, or part of one, without the counts that callers see.
+import ./mask { Mask }
+
+// Some connected stones of one color. The border has every other point that's next to one of them,
+// and may have the stones too. So the liberties are its empty points, and only a stone that joins
+// the chain changes it.
+pub data Chain<n> { stones: Mask<n>, border: Mask<n> }
+
+pub inline fn Chain.empty<n>() -> Chain<n> { Chain { stones: Mask<n>(), border: Mask<n>() } }
+
+pub inline fn Chain.union<n>(self, other: Chain<n>) -> Chain<n> {
+  Chain { stones: @stones.union(other.stones), border: @border.union(other.border) }
+}
+
+pub inline fn Chain.only_if<n>(self, condition: Bool) -> Chain<n> {
+  Chain { stones: @stones.only_if(condition), border: @border.only_if(condition) }
+}
