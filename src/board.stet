@@ -145,65 +145,36 @@ inline fn Board.one_stride_from<n>(self, points: Mask<n>) -> Mask<n> {
   reached
 }
 
+// Returns the points that can be reached from the seeds without leaving within.
+internal inline fn Board.spread<n>(self, seeds: Mask<n>, within: Mask<n>) -> Mask<n> {
+  var reached = seeds, frontier = seeds
+  while not frontier.is_empty() {
+    var next = @one_stride_from(frontier)
+    frontier.intersection(@far).each(point => { next = next.union(@masks[point]) })
+    frontier = next.intersection(within).difference(reached)
+    reached = reached.union(frontier)
+  }
+
+  reached
+}
+
 // Returns the points that can be reached from start without leaving within, and the other points
-// that are next to those.
-internal fn Board.flood<n>(self, start: Point, within: Points<n>) -> (Points<n>, Points<n>) {
-  require 0 <= start < n
-  claim result.0.has(start) == within.has(start)
-  claim every point: Point {
-    if result.0.has(point) { within.has(point) }
+// that are next to those. It takes one point at a time, which suits a small region.
+internal inline fn Board.flood<n>(self, start: Point, within: Mask<n>) -> (Mask<n>, Mask<n>) {
+  var region = Mask<n>.only(start), seen = @masks[start]
+  while seen.intersection(within).difference(region).first() is some(point) {
+    region = region.union(Mask<n>.only(point))
+    seen = seen.union(@masks[point])
   }
 
-  claim @is_walled(result.0, result.1)
-
-  var region = Points<n>(), seen = Points<n>()
-  seen.add(start)
-  loop {
-    invariant seen.has(start)
-
-    invariant @is_walled(region, seen)
-
-    frontier = seen.intersection(within).difference(region)
-    if frontier.is_empty() { return (region, seen.difference(region)) }
-    region = region.union(frontier)
-    seen = seen.union(@around(frontier))
-  }
+  (region, seen.difference(region))
 }
 
 // Returns every point that's next to one of these, which have to be on the board.
-pub inline fn Board.around<n>(self, points: Points<n>) -> Points<n> {
-  claim @is_walled(points, result)
-
-  var around = Points<n>(), remaining = points
-  while remaining.first() is some(point) {
-    invariant every done: Point {
-      every next: Point {
-        if points.has(done) and not remaining.has(done) and @joins(done, next) { around.has(next) }
-      }
-    }
-
-    around = around.union(@neighbors(point))
-    remaining.remove(point)
-  }
-
+pub fn Board.around<n>(self, points: Points<n>) -> Points<n> {
+  var around = Points<n>()
+  points.each(point => { around = around.union(@neighbors(point)) })
   around
-}
-
-// Returns true if each of points is next to one of targets.
-internal inline fn Board.all_touch<n>(self, points: Points<n>, targets: Points<n>) -> Bool {
-  claim if result {
-    every point: Point {
-      if points.has(point) { @touches(point, targets) }
-    }
-  }
-
-  var remaining = points
-  while remaining.first() is some(point) {
-    if not @neighbors(point).has_any(targets) { return false }
-    remaining.remove(point)
-  }
-
-  true
 }
 
 pub spec fn Board.joins<n>(self, point: Point, next: Point) -> Bool {

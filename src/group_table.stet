@@ -60,17 +60,12 @@ pub simd fn GroupTable.new<n>(board: Board<n>, position: Position<n>) -> GroupTa
   }
 
   for color in Color.all {
-    var remaining = position.stones(color)
+    var remaining = Mask<n>.of(position.stones(color))
     while remaining.first() is some(start) {
       (stones, border) = board.flood(start, remaining)
-      group = Group<n>(color, Mask<n>.of(stones), nothing)
+      group = Group<n>(color, stones, nothing)
       assign(edit table.slot_of, group, table.slots.size)
-      table.slots.push(Slot {
-        stones: Mask<n>.of(stones),
-        border: Mask<n>.of(border),
-        group,
-        touched: group,
-      })
+      table.slots.push(Slot { stones: stones, border: border, group, touched: group })
 
       remaining = remaining.difference(stones)
     }
@@ -97,6 +92,25 @@ pub inline fn GroupTable.group_of<n>(self, color: Color, stone: Point) -> read G
 pub inline fn GroupTable.chain_at<n>(self, color: Color, point: Point) -> Chain<n> {
   slot = @slots[@slot_of[point][Int(color)]]
   Chain { stones: slot.stones, border: slot.border }
+}
+
+// Returns the stones of each group of this color that's next to every one of points, which have
+// none of its stones.
+pub inline fn GroupTable.touching_all<n>(
+  self,
+  board: Board<n>,
+  color: Color,
+  points: Mask<n>,
+) -> Mask<n> {
+  first = points.first() else return Mask<n>()
+  var stones = @joined_stones.only_if(@is_pending & @joined_border.has_all(points))
+  board.each_near(first, neighbor => {
+    chain = @chain_at(color, neighbor)
+    stones = stones.union(chain.stones.only_if(chain.border.has_all(points)))
+  })
+
+  // The pending move may be the other color's, or may have removed one of those groups.
+  stones.intersection(@sides(color).own)
 }
 
 // Returns all the stones of the groups that have one of the seeds, which have to be of this color.

@@ -15,87 +15,55 @@ pub data Safety<n> { stones: Points<n>, enclosures: List<Enclosure<n>> }
 pub data Enclosure<n> { points: Points<n>, walls: Points<n>, served: Points<n> }
 
 // Finds the owner's groups that no series of the opponent's moves can capture.
-pub fn Game.certify<n>(self, owner: Color) -> Safety<n> {
-  claim @is_certificate(owner, result)
+pub simd fn Game.certify<n>(self, owner: Color) -> Safety<n> {
+  tested claim @is_certificate(owner, result)
 
   var enclosures = @enclosures(owner)
   loop {
-    invariant @are_enclosures(owner, enclosures)
-
     safe = served_twice(enclosures)
-    if enclosures.all(enclosure => safe.has_all(enclosure.walls)) {
-      return Safety { stones: safe, enclosures }
-    }
-
-    enclosures.retain(enclosure => safe.has_all(enclosure.walls))
+    count = enclosures.size
+    enclosures.retain(enclosure => safe.has_all(Mask<n>.of(enclosure.walls)))
+    if enclosures.size == count { return Safety { stones: safe.points(), enclosures } }
   }
 }
 
 // Counts to two for every group at once.
-fn served_twice<n>(enclosures: [Enclosure<n>]) -> Points<n> {
-  claim every stone: Point {
-    if result.has(stone) { is_served_twice(enclosures, stone) }
-  }
-
-  var once = Points<n>(), twice = Points<n>()
-  for done, enclosure in enclosures {
-    invariant every stone: Point {
-      if once.has(stone) {
-        any i in 0..done { enclosures[i].served.has(stone) }
-      }
-    }
-
-    twice = twice.union(once.intersection(enclosure.served))
-    once = once.union(enclosure.served)
+inline fn served_twice<n>(enclosures: [Enclosure<n>]) -> Mask<n> {
+  var once = Mask<n>(), twice = Mask<n>()
+  for enclosure in enclosures {
+    served = Mask<n>.of(enclosure.served)
+    twice = twice.union(once.intersection(served))
+    once = once.union(served)
   }
 
   twice
 }
 
 // Returns the enclosures that serve at least one group.
-fn Game.enclosures<n>(self, owner: Color) -> List<Enclosure<n>> {
-  claim @are_enclosures(owner, result)
+inline fn Game.enclosures<n>(self, owner: Color) -> List<Enclosure<n>> {
+  now = @table.sides(owner)
+  outside = @board.all.difference(now.own)
 
-  var enclosures = List<Enclosure<n>>()
-  var unvisited = @board.points.difference(@position.stones(owner))
+  // While the owner passes, the opponent's stones can only leave the board by self-capture.
+  open = outside.difference(now.enemy.only_if(@self_capture is :forbidden))
+
+  // Most of the board is in regions with an open point that touches no stone of the owner's.
+  hopeless = @board.spread(open.difference(@board.touching(open, now.own)), outside)
+  var enclosures = List<Enclosure<n>>(), unvisited = outside.difference(hopeless)
   while unvisited.first() is some(start) {
-    invariant are_apart(unvisited, @position.stones(owner))
-    invariant every enclosure in enclosures { are_apart(enclosure.points, unvisited) }
-
     (points, walls) = @board.flood(start, unvisited)
     unvisited = unvisited.difference(points)
-    served = @groups_touching_all(@could_be_empty(points, owner), owner)
-    if not served.is_empty() { enclosures.push(Enclosure { points, walls, served }) }
-  }
-
-  enclosures
-}
-
-// While the owner passes, the opponent's stones can only leave the board by self-capture.
-inline fn Game.could_be_empty<n>(self, points: Points<n>, owner: Color) -> Points<n> {
-  match @self_capture {
-    :forbidden => points.difference(@position.stones(owner.opponent()))
-    :allowed => points
-  }
-}
-
-// Returns the stones of each of the owner's groups that's next to every one of points.
-fn Game.groups_touching_all<n>(self, points: Points<n>, owner: Color) -> Points<n> {
-  claim every stone: Point {
-    every point: Point {
-      if result.has(stone) and points.has(point) { @touches_group(owner, point, stone) }
+    served = @table.touching_all(@board, owner, points.intersection(open))
+    if not served.is_empty() {
+      enclosures.push(Enclosure {
+        points: points.points(),
+        walls: walls.points(),
+        served: served.points(),
+      })
     }
   }
 
-  var stones = Points<n>()
-  first = points.first() else return stones
-  for neighbor in @board.neighbor_list(first) {
-    if not @position.stones(owner).has(neighbor) or stones.has(neighbor) { continue }
-    group = @table.group_of(owner, neighbor)
-    if @board.all_touch(points, group.stones) { stones = stones.union(group.stones) }
-  }
-
-  stones
+  enclosures
 }
 
 // What `certify` is proved to return. proved.stet shows that no attack can break it.
