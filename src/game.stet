@@ -114,6 +114,7 @@ pub inline fn Game.group_at<n>(self, point: Point) -> read Group<n>? {
 // Returns one color's groups, in the order of their lowest stones.
 pub fn Game.groups<n>(self, color: Color) -> List<Group<n>> {
   var groups = List<Group<n>>(), remaining = @position.stones(color)
+  groups.reserve(min(remaining.count(), 32))
   while remaining.first() is some(stone) {
     group = @table.group_of(color, stone)
     groups.push(group)

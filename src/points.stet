@@ -120,10 +120,39 @@ pub inline fn Points.each<n, E>(self, visit: fn(Point) fails E) fails E {
   }
 }
 
-// Returns the points, from the lowest up.
-pub fn Points.list<n>(self) -> List<Point> {
-  var points = List<Point>()
-  @each(point => points.push(point))
+// For each byte, the places of its set bits from the lowest up, and then zeros.
+const bit_places = places_of_bits()
+
+fn places_of_bits() -> [[u8; 8]; 256] {
+  var places = [[u8(0); 8]; 256]
+  for byte in 0..256 {
+    var count = 0
+    for bit in 0..8 {
+      if (byte >> bit) & 1 == 0 { continue }
+      places[byte][count] = u8(bit)
+      count += 1
+    }
+  }
+
+  places
+}
+
+// Returns the points, from the lowest up. So that no branch depends on a single bit, each byte
+// writes eight points, and the next one overwrites those that weren't real.
+pub simd fn Points.list<n>(self) -> List<Point> {
+  var points = List.filled(@count() + 8, 0), count = 0
+  for i, word in @words {
+    if word == 0 { continue }
+    for shift in 0..64 by 8 {
+      if 64 * i + shift >= n { break }
+      byte = (word >> shift) & 255
+      edit next = points[count..count + 8]
+      for k in 0..8 { next[k] = 64 * i + shift + Int(bit_places[byte][k]) }
+      count += byte.count_ones()
+    }
+  }
+
+  points.truncate(count)
   points
 }
 
