@@ -96,7 +96,7 @@ fn set_up<n>(take board: Board<n>, position: Position<n>, self_capture: SelfCapt
 
   var history = History<n>()
   table = GroupTable<n>(board, position)
-  history.push(position)
+  history.push(table.sides(:black))
   history.link_newest()
   Game { board, self_capture, position, table, history }
 }
@@ -126,7 +126,7 @@ pub fn Game.groups<n>(self, color: Color) -> List<Group<n>> {
 
 // Returns why `play` would refuse this move, or none if it's legal.
 pub simd fn Game.refusal<n>(self, color: Color, point: Point) -> Refusal? {
-  next = @position_after(color, point) catch reason { return reason }
+  (next, _) = @position_after(color, point) catch reason { return reason }
   if @history.has(next) { :repetition } else { none }
 }
 
@@ -151,7 +151,7 @@ pub simd fn Game.legal_moves<n>(self, color: Color) -> Points<n> {
   }
 
   doubtful.each(point => {
-    next = @position_given(now, in_atari, point) catch _ { panic("the stone can be placed") }
+    (next, _) = @position_given(now, in_atari, point) catch _ { panic("the stone can be placed") }
     legal = legal.difference(Mask<n>.only(point).only_if(@history.has(next)))
   })
 
@@ -170,17 +170,16 @@ pub simd fn Game.play<n>(edit self, color: Color, point: Point) -> ignorable Poi
       and @positions() == (old self).positions() + [@position]
   }
 
-  tested claim if fails :repetition { @positions().has(@position_after(color, point).position()) }
+  tested claim if fails :repetition { @positions().has(@position_after(color, point).0.position()) }
 
-  next = @position_after(color, point)
+  (next, removed) = @position_after(color, point)
   if @history.has(next) { fail :repetition }
   if @table.is_pending { @settle() }
 
-  removed = @table.preview(@board, point, next)
-  @position.stones(color) = next.own.points()
-  @position.stones(color.opponent()) = next.enemy.points()
-  @history.push(@position)
-  removed.points()
+  @table.preview(@board, point, next, removed)
+  next.store(edit @position)
+  @history.push(next)
+  removed.stones.points()
 }
 
 simd fn Game.settle<n>(edit self) {
@@ -215,8 +214,9 @@ simd fn Game.undo_settled<n>(edit self) -> Move {
 // Returns how many moves have been played and not undone.
 pub inline fn Game.move_count<n>(self) -> Size { @history.positions.size - 1 }
 
-// Applies every rule but the ban on repetition.
-inline fn Game.position_after<n>(self, color: Color, point: Point) -> Sides<n> fails Refusal {
+// Applies every rule but the ban on repetition. Also returns the groups that the move removes.
+inline fn Game.position_after<n>(self, color: Color, point: Point) -> (Sides<n>, Chain<n>)
+    fails Refusal {
   if not @board.has(point) { fail :off_board }
 
   now = @table.sides(color)
@@ -230,20 +230,24 @@ inline fn Game.position_given<n>(
   now: Sides<n>,
   all_in_atari: Mask<n>,
   point: Point,
-) -> Sides<n> fails Refusal {
+) -> (Sides<n>, Chain<n>) fails Refusal {
   Sides { color, own, enemy } = now
   stone = Mask<n>.only(point)
   neighbors = @board.mask_around(point)
   in_atari = neighbors.intersection(all_in_atari)
   if in_atari.has_any(enemy) {
-    captured = @table.stones_of(color.opponent(), in_atari.intersection(enemy))
-    return Sides { color, own: own.union(stone), enemy: enemy.difference(captured) }
+    captured = @table.chains_of(color.opponent(), in_atari.intersection(enemy))
+    return (
+      Sides { color, own: own.union(stone), enemy: enemy.difference(captured.stones) },
+      captured,
+    )
   }
 
   if not enemy.union(in_atari).has_all(neighbors) {
-    return Sides { color, own: own.union(stone), enemy }
+    return (Sides { color, own: own.union(stone), enemy }, Chain<n>.empty())
   }
 
   if @self_capture is :forbidden { fail :self_capture }
-  Sides { color, own: own.difference(@table.stones_of(color, in_atari)), enemy }
+  lost = @table.chains_of(color, in_atari).union(Chain { stones: stone, border: neighbors })
+  (Sides { color, own: own.difference(lost.stones), enemy }, lost)
 }

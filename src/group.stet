@@ -24,7 +24,14 @@ internal inline fn Group.new<n>(color: Color, stones: Mask<n>, liberties: Mask<n
   }
 }
 
+internal inline fn Group.set<n>(edit self, color: Color, stones: Mask<n>, liberties: Mask<n>) {
+  @color = color
+  stones.store(edit @stones)
+  @size = stones.count()
+  @set_liberties(liberties, liberties.count())
+}
+
 internal inline fn Group.set_liberties<n>(edit self, liberties: Mask<n>, count: Int) {
-  @liberties = liberties.points()
+  liberties.store(edit @liberties)
   @liberty_count = count
 }

@@ -113,14 +113,18 @@ pub inline fn GroupTable.touching_all<n>(
   stones.intersection(@sides(color).own)
 }
 
-// Returns all the stones of the groups that have one of the seeds, which have to be of this color.
-pub inline fn GroupTable.stones_of<n>(self, color: Color, seeds: Mask<n>) -> Mask<n> {
-  var stones = @joined_stones.only_if(@is_pending and @joined_stones.has_any(seeds))
-  while seeds.difference(stones).first() is some(stone) {
-    stones = stones.union(@slots[@slot_of[stone][Int(color)]].stones)
+// Returns the groups that have one of the seeds, which have to be of this color.
+pub inline fn GroupTable.chains_of<n>(self, color: Color, seeds: Mask<n>) -> Chain<n> {
+  var chain = Chain<n>.empty()
+  if @is_pending and @joined_stones.has_any(seeds) {
+    chain = Chain { stones: @joined_stones, border: @joined_border }
   }
 
-  stones
+  while seeds.difference(chain.stones).first() is some(stone) {
+    chain = chain.union(@chain_at(color, stone))
+  }
+
+  chain
 }
 
 // Returns the stones of both colors whose group has one liberty.
@@ -147,22 +151,23 @@ inline fn GroupTable.slot_at<n>(self, point: Point) -> u32 {
   @slot_of[point][0] | @slot_of[point][1]
 }
 
-// Makes a move pending, given the position that it leads to. Returns the stones that it removes.
+// Makes a move pending, given the position that it leads to and the groups that it removes.
 pub inline fn GroupTable.preview<n>(
   edit self,
   board: Board<n>,
   point: Point,
   next: Sides<n>,
-) -> Mask<n> {
+  removed: Chain<n>,
+) {
   color = next.color
   empty = board.all.difference(next.occupied())
-  removed = @stones[0][0].union(@stones[0][1]).union(Mask<n>.only(point)).intersection(empty)
   @stones[1][Int(color)] = next.own
   @stones[1][1 - Int(color)] = next.enemy
 
   // A group can touch a point from several sides, so each of these steps may be repeated.
   var stones = Mask<n>.only(point), border = board.mask_around(point)
-  @reach = border
+  reach = border.union(removed.border)
+  @reach = reach
   board.each_near(point, neighbor => {
     friend = @slots[@slot_of[neighbor][Int(color)]]
     stones = stones.union(friend.stones)
@@ -174,24 +179,13 @@ pub inline fn GroupTable.preview<n>(
 
   @is_pending = true
   @move = Move { color, point }
-  @joined = Group<n>(color, stones, border.intersection(empty))
+  @joined.set(color, stones, border.intersection(empty))
   @joined_stones = stones
   @joined_border = border
-  if not removed.is_empty() { @preview_removal(empty, removed) }
-  removed
-}
+  if removed.stones.is_empty() { return }
 
-// Gives the points of removed stones to the groups around them.
-inline fn GroupTable.preview_removal<n>(edit self, empty: Mask<n>, removed: Mask<n>) {
-  var remaining = removed.intersection(@reach), reach = @reach
-  while remaining.first() is some(stone) {
-    slot = @slots[@slot_at(stone)]
-    reach = reach.union(slot.border)
-    remaining = remaining.difference(slot.stones)
-  }
-
-  @reach = reach
-  remaining = reach.difference(empty).difference(@joined_stones)
+  // The groups around removed stones gain their points.
+  var remaining = removed.border.difference(empty).difference(stones)
   while remaining.first() is some(stone) {
     edit slot = @slots[@slot_at(stone)]
     liberties = slot.border.intersection(empty)

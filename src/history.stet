@@ -54,11 +54,12 @@ pub inline fn History.has<n>(self, sides: Sides<n>) -> Bool {
   sides.beyond(@ever_held(sides.color)).is_empty() and @has_linked(sides)
 }
 
-pub inline fn History.push<n>(edit self, position: Position<n>) {
+pub inline fn History.push<n>(edit self, sides: Sides<n>) {
   require @is_linked()
-  tested claim @positions == old @positions + [position]
+  tested claim @positions == old @positions + [sides.position()]
 
-  @positions.push(position)
+  @positions.push(Position<n>.empty())
+  sides.store(edit @positions[@positions.size - 1])
 }
 
 // Forgets the newest position.

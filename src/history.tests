@@ -24,7 +24,7 @@ fn History.holds<n>(self, position: Position<n>) -> Bool {
 fn History.push_if_new<n>(edit self, position: Position<n>) -> Bool {
   if @holds(position) { return false }
   if not @is_linked() { @link_newest() }
-  @push(position)
+  @push(Sides<n>.of(position, :white))
   true
 }
 

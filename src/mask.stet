@@ -23,6 +23,9 @@ pub inline fn Mask.points<n>(self) -> Points<n> {
   Points<n>.of_words(words)
 }
 
+// Has the effect of assigning `points()`, which would copy the words through the stack.
+pub inline fn Mask.store<n>(self, edit points: Points<n>) { points.set_words(@words) }
+
 // Returns the set of one point. There's no call that sets one bit in place, since the processor
 // stalls if it loads a vector just after a store to one of its words.
 pub inline fn Mask.only<n>(point: Point) -> Mask<n> {

@@ -17,6 +17,16 @@ pub inline fn Points.new<n>() -> Points<n> {
 
 internal inline fn Points.of_words<n>(words: [u64; (n + 63) / 64]) -> Points<n> { Points { words } }
 
+// Overwrites the set with the first of these words.
+internal inline fn Points.set_words<n, m>(edit self, words: [u64; m]) {
+  copy_words<(n + 63) / 64, m>(edit @words, words)
+}
+
+// Through a slice, the stores go straight from a vector register to their place.
+inline fn copy_words<count, m>(edit to: [u64], words: [u64; m]) {
+  for i in 0..count { to[i] = words[i] }
+}
+
 // Returns the set of these points, which all have to be in 0..n.
 pub fn Points.of<n>(points: [Point]) -> Points<n> {
   require n > 0

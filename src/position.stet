@@ -11,7 +11,9 @@ pub data Move { color: Color, point: Point }
 
 pub data Position<n> { black: Points<n>, white: Points<n> }
 
-pub fn Position.empty<n>() -> Position<n> { Position { black: Points<n>(), white: Points<n>() } }
+pub inline fn Position.empty<n>() -> Position<n> {
+  Position { black: Points<n>(), white: Points<n>() }
+}
 
 pub inline fn Position.stones<n>(self, color: Color) -> edit Points<n> {
   if color is :black { @black } else { @white }

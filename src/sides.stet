@@ -36,3 +36,8 @@ pub inline fn Sides.is_same_as<n>(self, other: Sides<n>) -> Bool {
 pub inline fn Sides.equals<n>(self, position: Position<n>) -> Bool {
   @is_same_as(Sides<n>.of(position, @color))
 }
+
+pub inline fn Sides.store<n>(self, edit position: Position<n>) {
+  @own.store(edit position.stones(@color))
+  @enemy.store(edit position.stones(@color.opponent()))
+}
