@@ -60,7 +60,8 @@ pub simd fn Game.read_chase<n>(
   // It's a depth-first search with its own stack, so a chase can be any length. The last line
   // that's searched has the winner's best moves, and it's still on the stack at the end.
   var depth = 0, line_size = 0, tried = 0, is_defending = first == defender
-  @begin_turn(0, @opening_scene(defender, prey), defender, is_defending)
+  is_counted = max_moves is not none
+  @begin_turn(0, @opening_scene(defender, prey), defender, is_defending, is_counted)
   while depth >= 0 {
     point = @next_choice(depth) else {
       depth -= 2  // This side has lost, so it goes back to try something else.
@@ -88,11 +89,11 @@ pub simd fn Game.read_chase<n>(
       :wins => depth -= 1
       :refused => {
         depth += 1
-        @begin_turn(depth, @turns[depth - 1].scene, defender, false)
+        @begin_turn(depth, @turns[depth - 1].scene, defender, false, is_counted)
       }
       :goes_on(next) => {
         depth += 1
-        @begin_turn(depth, next, defender, is_defending)
+        @begin_turn(depth, next, defender, is_defending, is_counted)
       }
     }
   }
@@ -133,13 +134,16 @@ inline fn Game.empty_in<n>(self, scene: Scene<n>) -> Mask<n> {
   @board.all.difference(scene.attackers.union(scene.defenders))
 }
 
-// Only the first two turns can find the prey with more liberties than the last move allows.
+// Only the first two turns can find the prey with more liberties than the last move allows. Unless
+// the moves are counted, it leaves out some that are sure to lose, and would never be the last one
+// tried.
 inline fn Game.begin_turn<n>(
   edit self,
   depth: Size,
   scene: Scene<n>,
   defender: Color,
   is_defending: Bool,
+  is_counted: Bool,
 ) {
   empty = @empty_in(scene)
   liberties = scene.prey.border.intersection(empty)
@@ -156,8 +160,15 @@ inline fn Game.begin_turn<n>(
       (choices, later) = (Mask<n>(), Later.pass)
     } else if depth == 0 and liberties.count() == 2 {
       later = :others_then_pass
-    } else if @might_repeat_by_capturing(depth, scene, defender) {
+    } else if @defenders_around_hole(depth, scene, defender) is some(earlier) {
       (choices, later) = (empty.difference(liberties), Later.pass_then_liberty)
+
+      // A new stone only helps if it captures, if the repeated position had it too, or if it would
+      // be removed along with the prey.
+      if not is_counted and @self_capture is :forbidden and liberties.first() is some(liberty) {
+        doomed = @join(scene, defender, liberty, scene.prey).border
+        choices = choices.intersection(captures.union(earlier).union(doomed))
+      }
     } else if not liberties.has_all(captures) {
       (choices, later) = (captures.difference(liberties), Later.liberty)
     }
@@ -193,9 +204,12 @@ inline fn Game.find_ataris<n>(self, scene: Scene<n>, attacker: Color) -> (Mask<n
       border => border.intersection(empty).count() > 1,
     )
     liberties = chain.border.intersection(empty)
-    in_atari = chain.stones.only_if(liberties.count() == 1)
-    captures = captures.union(liberties.only_if(in_atari.has_any(scene.prey.border)))
-    weak = weak.difference(chain.stones).union(in_atari)
+    weak = weak.difference(chain.stones)
+    if liberties.count() == 1 {
+      weak = weak.union(chain.stones)
+      if chain.stones.has_any(scene.prey.border) { captures = captures.union(liberties) }
+    }
+
     remaining = remaining.difference(chain.stones)
   }
 
@@ -383,28 +397,38 @@ inline fn Game.has_stood<n>(self, depth: Size, sides: Sides<n>) -> Bool {
   false
 }
 
-// A capture leaves a hole in the shape of the prey, inside a ring of the attacker's stones. It can
-// only repeat a position that had the same hole.
-inline fn Game.might_repeat_by_capturing<n>(
+// A capture leaves a hole in the shape of the prey, inside a ring of the attacker's stones, so it
+// can only repeat a position that had the same hole. Returns none if there isn't one, and otherwise
+// the points at which the defender had a stone in any of them.
+inline fn Game.defenders_around_hole<n>(
   self,
   depth: Size,
   scene: Scene<n>,
   defender: Color,
-) -> Bool {
-  ring = scene.prey.border.difference(scene.prey.stones)
+) -> Mask<n>? {
+  hole = scene.prey.stones
+  ring = scene.prey.border.difference(hole)
   held = @history.ever_held(defender).enemy
-  if not held.union(scene.placed).has_all(ring) { return false }
+  if not held.union(scene.placed).has_all(ring) { return none }
 
+  var is_found = false, defenders = Mask<n>()
   for turn in @turns[..depth] {
-    if has_hole(turn.scene.sides(defender), scene.prey.stones, ring) { return true }
+    earlier = turn.scene.sides(defender)
+    if has_hole(earlier, hole, ring) {
+      (is_found, defenders) = (true, defenders.union(earlier.own))
+    }
   }
 
-  if not held.has_all(ring) { return false }
-  for position in reverse @history.positions {
-    if has_hole(Sides<n>.of(position, defender), scene.prey.stones, ring) { return true }
+  if held.has_all(ring) {
+    for position in @history.positions {
+      earlier = Sides<n>.of(position, defender)
+      if has_hole(earlier, hole, ring) {
+        (is_found, defenders) = (true, defenders.union(earlier.own))
+      }
+    }
   }
 
-  false
+  if is_found { defenders } else { none }
 }
 
 inline fn has_hole<n>(sides: Sides<n>, hole: Mask<n>, ring: Mask<n>) -> Bool {

@@ -21,7 +21,7 @@ const pond = """
 fn expect_plain_chase<n>(edit game: Game<n>, prey: Int, first: Color) {
   chase = game.read_chase(prey, first, longest_chase) catch :out_of_moves { return }
   plain = plain_chase(edit game, prey, first)
-  expect chase == plain.chase
+  expect chase == plain.chase and game.read_chase(prey, first) == chase
   expect game.read_chase(prey, first, plain.tried) == chase
   if plain.tried > 0 {
     expect game.read_chase(prey, first, plain.tried - 1) fails :out_of_moves
