@@ -15,3 +15,9 @@ pub inline fn Chain.union<n>(self, other: Chain<n>) -> Chain<n> {
 pub inline fn Chain.only_if<n>(self, condition: Bool) -> Chain<n> {
   Chain { stones: @stones.only_if(condition), border: @border.only_if(condition) }
 }
+
+// Assigning a whole chain would copy it through the stack.
+pub inline fn Chain.set<n>(edit self, other: Chain<n>) {
+  @stones = other.stones
+  @border = other.border
+}

@@ -121,7 +121,7 @@ inline fn Game.opening_scene<n>(self, defender: Color, prey: Point) -> Scene<n> 
     defenders: now.own,
     prey: @table.chain_at(defender, prey),
     placed: Mask<n>(),
-    weak: @table.in_atari(),
+    weak: @table.in_atari(@board),
     unchecked: Mask<n>(),
   }
 }

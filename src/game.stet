@@ -132,7 +132,7 @@ pub simd fn Game.refusal<n>(self, color: Color, point: Point) -> Refusal? {
 
 pub simd fn Game.legal_moves<n>(self, color: Color) -> Points<n> {
   now = @table.sides(color)
-  in_atari = @table.in_atari()
+  in_atari = @table.in_atari(@board)
   empty = @board.all.difference(now.occupied())
 
   // A stone breathes next to an empty point, a friend with another liberty, or an enemy that it
@@ -221,7 +221,7 @@ inline fn Game.position_after<n>(self, color: Color, point: Point) -> (Sides<n>,
 
   now = @table.sides(color)
   if now.occupied().has_any(Mask<n>.only(point)) { fail :occupied }
-  @position_given(now, @table.in_atari(), point)
+  @position_given(now, @table.in_atari(@board), point)
 }
 
 // The same for an empty point, given the current position and its stones in atari.

@@ -1,4 +1,5 @@
 // A connected group of stones, and its liberties: the empty points next to it.
+import ./chain { Chain }
 import ./mask { Mask }
 import ./points { Points }
 import ./position { Color }
@@ -14,20 +15,15 @@ pub type Group<n> {
 
 pub Group is Equal
 
-internal inline fn Group.new<n>(color: Color, stones: Mask<n>, liberties: Mask<n>) -> Group<n> {
-  Group {
-    color,
-    stones: stones.points(),
-    liberties: liberties.points(),
-    size: stones.count(),
-    liberty_count: liberties.count(),
-  }
+internal inline fn Group.empty<n>() -> Group<n> {
+  Group { color: :black, stones: Points<n>(), liberties: Points<n>(), size: 0, liberty_count: 0 }
 }
 
-internal inline fn Group.set<n>(edit self, color: Color, stones: Mask<n>, liberties: Mask<n>) {
+internal inline fn Group.set<n>(edit self, color: Color, chain: Chain<n>, empty: Mask<n>) {
+  liberties = chain.border.intersection(empty)
   @color = color
-  stones.store(edit @stones)
-  @size = stones.count()
+  chain.stones.store(edit @stones)
+  @size = chain.stones.count()
   @set_liberties(liberties, liberties.count())
 }
 

@@ -15,10 +15,9 @@ import ./position { Color, Move, Position }
 // stone of a color leads to this slot, which has no stones, and loops treat it like any other.
 const no_slot = 0
 
-// The border has every point next to the stones, so the liberties are its empty points, and only a
-// stone that joins the group changes it. touched is a second copy of group, which has the liberties
-// that the pending move leaves, if that move reaches the group.
-type Slot<n> { stones: Mask<n>, border: Mask<n>, group: Group<n>, touched: Group<n> }
+// touched is a second copy of group. If the pending move reaches the group, it has the liberties
+// that the move leaves.
+type Slot<n> { chain: Chain<n>, group: Group<n>, touched: Group<n> }
 
 // A settled move, the slot that its stone went to, that slot's border before it, and the size of
 // the stack of retired slots.
@@ -34,45 +33,45 @@ pub type GroupTable<n> {
   undos: List<Undo<n>> = [],
   retired: List<u32> = [],
 
-  // The rest describes the pending move.
+  // The rest describes the pending move. joined is its stone, and the groups which that joins.
   pub readonly is_pending: Bool = false,
   move: Move = Move { color: :black, point: 0 },
-  reach: Mask<n>,    // The points next to its stone, or to one that it removes.
-  joined: Group<n>,  // Its stone, and the groups which that joins.
-  joined_stones: Mask<n>,
-  joined_border: Mask<n>,
+  joined: Group<n>,
+  joined_chain: Chain<n>,
+  freed_border: Mask<n>,  // The border of the stones that it removes.
 } where n > 0
 
 pub simd fn GroupTable.new<n>(board: Board<n>, position: Position<n>) -> GroupTable<n> {
   require n > 0
 
-  nothing = Mask<n>()
-  blank = Group<n>(:black, nothing, nothing)
   var table = GroupTable {
     stones: [[Mask<n>.of(position.black), Mask<n>.of(position.white)]; 2],
-    joined: blank,
-    joined_stones: nothing,
-    joined_border: nothing,
-    reach: nothing,
-    slots: [Slot { stones: nothing, border: nothing, group: blank, touched: blank }],
+    atari: Mask<n>(),
+    slots: [Slot<n>.empty()],
     slot_of: List.filled(board.size(), [u32(no_slot); 2]),
-    atari: nothing,
+    joined: Group<n>.empty(),
+    joined_chain: Chain<n>.empty(),
+    freed_border: Mask<n>(),
   }
 
+  empty = table.settled_empty(board)
   for color in Color.all {
     var remaining = Mask<n>.of(position.stones(color))
     while remaining.first() is some(start) {
       (stones, border) = board.flood(start, remaining)
-      group = Group<n>(color, stones, nothing)
-      assign(edit table.slot_of, group, table.slots.size)
-      table.slots.push(Slot { stones: stones, border: border, group, touched: group })
-
+      slot = table.slots.size
+      table.slots.push(Slot<n>.empty())
+      table.fill(slot, color, Chain { stones, border }, empty)
+      assign(edit table.slot_of, table.slots[slot].group, slot)
       remaining = remaining.difference(stones)
     }
   }
 
-  table.refresh(board, board.all)
   table
+}
+
+inline fn Slot.empty<n>() -> Slot<n> {
+  Slot { chain: Chain<n>.empty(), group: Group<n>.empty(), touched: Group<n>.empty() }
 }
 
 pub inline fn GroupTable.sides<n>(self, color: Color) -> Sides<n> {
@@ -84,14 +83,25 @@ pub inline fn GroupTable.sides<n>(self, color: Color) -> Sides<n> {
 pub inline fn GroupTable.group_of<n>(self, color: Color, stone: Point) -> read Group<n> {
   slot = @slots[@slot_of[stone][Int(color)]]
   if not @is_pending { return slot.group }
-  if @joined_stones.has(stone) { return @joined }
-  if slot.stones.has_any(@reach) { slot.touched } else { slot.group }
+  if @joined_chain.stones.has(stone) { return @joined }
+  is_touched = slot.chain.border.has(@move.point) | slot.chain.stones.has_any(@freed_border)
+  if is_touched { slot.touched } else { slot.group }
 }
 
 // Returns the settled group of this color at a point. If there's none, the chain is empty.
 pub inline fn GroupTable.chain_at<n>(self, color: Color, point: Point) -> Chain<n> {
-  slot = @slots[@slot_of[point][Int(color)]]
-  Chain { stones: slot.stones, border: slot.border }
+  @slots[@slot_of[point][Int(color)]].chain
+}
+
+// Returns the groups that have one of the seeds, which have to be stones of this color.
+pub inline fn GroupTable.chains_of<n>(self, color: Color, seeds: Mask<n>) -> Chain<n> {
+  var chain = Chain<n>.empty()
+  if @is_pending and @joined_chain.stones.has_any(seeds) { chain = @joined_chain }
+  while seeds.difference(chain.stones).first() is some(stone) {
+    chain = chain.union(@chain_at(color, stone))
+  }
+
+  chain
 }
 
 // Returns the stones of each group of this color that's next to every one of points, which have
@@ -103,7 +113,7 @@ pub inline fn GroupTable.touching_all<n>(
   points: Mask<n>,
 ) -> Mask<n> {
   first = points.first() else return Mask<n>()
-  var stones = @joined_stones.only_if(@is_pending & @joined_border.has_all(points))
+  var stones = @joined_chain.stones.only_if(@is_pending & @joined_chain.border.has_all(points))
   board.each_near(first, neighbor => {
     chain = @chain_at(color, neighbor)
     stones = stones.union(chain.stones.only_if(chain.border.has_all(points)))
@@ -113,42 +123,39 @@ pub inline fn GroupTable.touching_all<n>(
   stones.intersection(@sides(color).own)
 }
 
-// Returns the groups that have one of the seeds, which have to be of this color.
-pub inline fn GroupTable.chains_of<n>(self, color: Color, seeds: Mask<n>) -> Chain<n> {
-  var chain = Chain<n>.empty()
-  if @is_pending and @joined_stones.has_any(seeds) {
-    chain = Chain { stones: @joined_stones, border: @joined_border }
-  }
-
-  while seeds.difference(chain.stones).first() is some(stone) {
-    chain = chain.union(@chain_at(color, stone))
-  }
-
-  chain
-}
-
 // Returns the stones of both colors whose group has one liberty.
-pub inline fn GroupTable.in_atari<n>(self) -> Mask<n> {
+pub inline fn GroupTable.in_atari<n>(self, board: Board<n>) -> Mask<n> {
   if not @is_pending { return @atari }
 
+  var atari = @atari
+  board.each_near(@move.point, neighbor => {
+    enemy = @slots[@slot_of[neighbor][1 - Int(@move.color)]]
+    atari = atari.union(enemy.chain.stones.only_if(enemy.touched.liberty_count == 1))
+  })
+
+  // A group that's next to a removed stone has that point, as well as any liberty that it had.
   occupied = @sides(:black).occupied()
-  var atari = with_atari(@atari, @joined_stones, @joined.liberty_count)
-  var remaining = @reach.intersection(occupied).difference(@joined_stones)
+  var remaining = @freed_border.intersection(occupied).difference(@joined_chain.stones)
   while remaining.first() is some(stone) {
     slot = @slots[@slot_at(stone)]
-    atari = with_atari(atari, slot.stones, slot.touched.liberty_count)
-    remaining = remaining.difference(slot.stones)
+    atari = with_atari(atari, slot.chain.stones, slot.touched.liberty_count)
+    remaining = remaining.difference(slot.chain.stones)
   }
 
-  atari.intersection(occupied)
+  with_atari(atari, @joined_chain.stones, @joined.liberty_count).intersection(occupied)
 }
 
 inline fn with_atari<n>(atari: Mask<n>, stones: Mask<n>, liberty_count: Int) -> Mask<n> {
   atari.difference(stones).union(stones.only_if(liberty_count == 1))
 }
 
+// Returns the slot of the settled stone at a point, whatever its color.
 inline fn GroupTable.slot_at<n>(self, point: Point) -> u32 {
   @slot_of[point][0] | @slot_of[point][1]
+}
+
+inline fn GroupTable.settled_empty<n>(self, board: Board<n>) -> Mask<n> {
+  board.all.difference(@stones[0][0].union(@stones[0][1]))
 }
 
 // Makes a move pending, given the position that it leads to and the groups that it removes.
@@ -165,126 +172,156 @@ pub inline fn GroupTable.preview<n>(
   @stones[1][1 - Int(color)] = next.enemy
 
   // A group can touch a point from several sides, so each of these steps may be repeated.
-  var stones = Mask<n>.only(point), border = board.mask_around(point)
-  reach = border.union(removed.border)
-  @reach = reach
+  var joined = Chain { stones: Mask<n>.only(point), border: board.mask_around(point) }
   board.each_near(point, neighbor => {
-    friend = @slots[@slot_of[neighbor][Int(color)]]
-    stones = stones.union(friend.stones)
-    border = border.union(friend.border)
-
+    joined = joined.union(@chain_at(color, neighbor))
     edit enemy = @slots[@slot_of[neighbor][1 - Int(color)]]
-    enemy.touched.set_liberties(enemy.border.intersection(empty), enemy.group.liberty_count - 1)
+    enemy.touched.set_liberties(
+      enemy.chain.border.intersection(empty),
+      enemy.group.liberty_count - 1,
+    )
   })
 
   @is_pending = true
   @move = Move { color, point }
-  @joined.set(color, stones, border.intersection(empty))
-  @joined_stones = stones
-  @joined_border = border
-  if removed.stones.is_empty() { return }
+  @joined.set(color, joined, empty)
+  @joined_chain.set(joined)
+  @freed_border = removed.border
 
   // The groups around removed stones gain their points.
-  var remaining = removed.border.difference(empty).difference(stones)
+  var remaining = removed.border.difference(empty).difference(joined.stones)
   while remaining.first() is some(stone) {
     edit slot = @slots[@slot_at(stone)]
-    liberties = slot.border.intersection(empty)
+    liberties = slot.chain.border.intersection(empty)
     slot.touched.set_liberties(liberties, liberties.count())
-    remaining = remaining.difference(slot.stones)
+    remaining = remaining.difference(slot.chain.stones)
   }
 }
 
-// The stone joins its largest neighbor, so that the fewest stones change slots.
-pub inline fn GroupTable.settle<n>(edit self, board: Board<n>) {
-  Move { color, point } = @move
-  var home: Size = no_slot
-  if @stones[1][Int(color)].has(point) {  // It has no home after a self-capture.
-    for neighbor in board.neighbor_list(point) {
-      slot = @slot_of[neighbor][Int(color)]
-      home = if @slots[slot].group.size > @slots[home].group.size { slot } else { home }
-    }
-
-    if home == no_slot {
-      home = @slots.size
-      @slots.push(@slots[no_slot])
-    }
-  }
-
-  @undos.push(Undo { move: @move, home, border: @slots[home].border, retired_size: @retired.size })
-  var remaining = board.mask_around(point)
-    .intersection(@stones[0][0].union(@stones[0][1]))
-    .difference(@stones[1][1 - Int(color)])
-    .difference(@slots[home].stones)
-  while remaining.first() is some(stone) {
-    slot = @slot_at(stone)
-    @retired.push(slot)
-    group = @slots[slot].group
-    assign(edit @slot_of, group, if group.color == color { home } else { no_slot })
-    remaining = remaining.difference(@slots[slot].stones)
-  }
-
-  if home != no_slot {
-    @slot_of[point][Int(color)] = u32(home)
-    @slots[home] = Slot {
-      stones: @joined_stones,
-      border: @joined_border,
-      group: @joined,
-      touched: @joined,
-    }
-  }
-
-  @is_pending = false
-  @stones[0][0] = @stones[1][0]
-  @stones[0][1] = @stones[1][1]
-  @refresh(board, @reach.union(@joined_stones))
-}
-
+// Drops the pending move, and returns it.
 pub inline fn GroupTable.cancel<n>(edit self) -> Move {
   @is_pending = false
   @move
 }
 
-// Takes back the latest settled move, given the position before it, as Black sees it.
-pub inline fn GroupTable.unsettle<n>(edit self, board: Board<n>, before: Sides<n>) -> Move {
-  undo = @undos.pop() else panic("there's a move to take back")
-  Move { color, point } = undo.move
-  var reach = board.mask_around(point)
-  var stones = @slots[undo.home].stones.difference(Mask<n>.only(point))
-  for retired in @retired[undo.retired_size..] {
-    slot = @slots[retired]
-    assign(edit @slot_of, slot.group, retired)
-    stones = stones.difference(slot.stones)
-    reach = reach.union(slot.border)
+pub inline fn GroupTable.settle<n>(edit self, board: Board<n>) {
+  Move { color, point } = @move
+  home = @find_home(board)
+  @undos.push(Undo {
+    move: @move,
+    home,
+    border: @slots[home].chain.border,
+    retired_size: @retired.size,
+  })
+
+  // Every neighboring group is absorbed or removed, but for the home and the enemies that survive.
+  staying = @slots[home].chain.stones.union(@stones[1][1 - Int(color)])
+  var remaining = board.mask_around(point).difference(@settled_empty(board).union(staying))
+  while remaining.first() is some(stone) {
+    slot = @slot_at(stone)
+    @retired.push(slot)
+    group = @slots[slot].group
+    assign(edit @slot_of, group, if group.color == color { home } else { no_slot })
+    remaining = remaining.difference(@slots[slot].chain.stones)
   }
 
-  @retired.truncate(undo.retired_size)
-  @slot_of[point][Int(color)] = no_slot
-  if not stones.is_empty() {
-    group = Group<n>(color, stones, Mask<n>())
-    @slots[undo.home] = Slot { stones, border: undo.border, group, touched: group }
-  } else if undo.home != no_slot {
-    @slots.truncate(undo.home)
-  }
-
-  @stones[0][0] = before.own
-  @stones[0][1] = before.enemy
-  @refresh(board, reach)
-  undo.move
+  @is_pending = false
+  @stones[0][0] = @stones[1][0]
+  @stones[0][1] = @stones[1][1]
+  @slot_of[point][Int(color)] = u32(home)
+  empty = @settled_empty(board)
+  if home != no_slot { @fill(home, color, @joined_chain, empty) }
+  @refresh_around(board, @move, @freed_border.difference(@joined_chain.stones), empty)
 }
 
-// Works out the liberties of each settled group that has a stone within reach.
-inline fn GroupTable.refresh<n>(edit self, board: Board<n>, reach: Mask<n>) {
-  empty = board.all.difference(@stones[0][0].union(@stones[0][1]))
-  var atari = @atari.difference(empty), remaining = reach.difference(empty)
+// Returns the slot for the pending stone. It joins its largest neighbor, so that the fewest stones
+// change slots. If it's alone it gets a new slot, and after a self-capture it has none.
+inline fn GroupTable.find_home<n>(edit self, board: Board<n>) -> Size {
+  Move { color, point } = @move
+  if not @stones[1][Int(color)].has(point) { return no_slot }
+
+  var home: Size = no_slot, largest = 0
+  board.each_near(point, neighbor => {
+    slot = Int(@slot_of[neighbor][Int(color)])
+    size = @slots[slot].group.size
+    home += Int(size > largest) * (slot - home)
+    largest = max(largest, size)
+  })
+
+  if home != no_slot { return home }
+  @slots.push(Slot<n>.empty())
+  @slots.size - 1
+}
+
+// Takes back the latest settled move, given the position before it, as Black sees it.
+pub inline fn GroupTable.unsettle<n>(edit self, board: Board<n>, before: Sides<n>) -> Move {
+  Undo { move, home, border, retired_size } = @undos.pop() else panic("there's a move to take back")
+  was_empty = @settled_empty(board)
+  @stones[0][0] = before.own
+  @stones[0][1] = before.enemy
+  @slot_of[move.point][Int(move.color)] = no_slot
+
+  var stones = @slots[home].chain.stones.difference(Mask<n>.only(move.point))
+  var refilled_border = Mask<n>()
+  for retired in @retired[retired_size..] {
+    slot = @slots[retired]
+    assign(edit @slot_of, slot.group, retired)
+    stones = stones.difference(slot.chain.stones)
+    @atari = with_atari(@atari, slot.chain.stones, slot.group.liberty_count)
+    refilled_border =
+      refilled_border.union(slot.chain.border.only_if(slot.chain.stones.has_any(was_empty)))
+  }
+
+  @retired.truncate(retired_size)
+  empty = @settled_empty(board)
+  if not stones.is_empty() {
+    @fill(home, move.color, Chain { stones, border }, empty)
+  } else if home != no_slot {
+    @slots.truncate(home)
+  }
+
+  @refresh_around(board, move, refilled_border, empty)
+  move
+}
+
+inline fn GroupTable.fill<n>(edit self, at: Size, color: Color, chain: Chain<n>, empty: Mask<n>) {
+  edit slot = @slots[at]
+  slot.chain.set(chain)
+  slot.group.set(color, chain, empty)
+  slot.touched.set(color, chain, empty)
+  @atari = with_atari(@atari, chain.stones, slot.group.liberty_count)
+}
+
+// Works out the liberties of the enemy groups next to a move, and of any that has a stone in
+// others.
+inline fn GroupTable.refresh_around<n>(
+  edit self,
+  board: Board<n>,
+  move: Move,
+  others: Mask<n>,
+  empty: Mask<n>,
+) {
+  var atari = @atari.difference(empty)
+  board.each_near(move.point, neighbor => {
+    atari = @slots[@slot_of[neighbor][1 - Int(move.color)]].refresh(empty, atari)
+  })
+
+  var remaining = others.difference(empty)
   while remaining.first() is some(stone) {
     edit slot = @slots[@slot_at(stone)]
-    liberties = slot.border.intersection(empty)
-    slot.group.set_liberties(liberties, liberties.count())
-    atari = with_atari(atari, slot.stones, slot.group.liberty_count)
-    remaining = remaining.difference(slot.stones)
+    atari = slot.refresh(empty, atari)
+    remaining = remaining.difference(slot.chain.stones)
   }
 
   @atari = atari
+}
+
+// Returns the stones in atari, brought up to date for this group.
+inline fn Slot.refresh<n>(edit self, empty: Mask<n>, atari: Mask<n>) -> Mask<n> {
+  liberties = @chain.border.intersection(empty)
+  count = liberties.count()
+  @group.set_liberties(liberties, count)
+  with_atari(atari, @chain.stones, count)
 }
 
 inline fn assign<n>(edit slot_of: [[u32; 2]], group: Group<n>, slot: Size) {
