@@ -13,7 +13,7 @@ fn measure(name: Str, work: fn() -> Int) {
     nanoseconds = min(nanoseconds, (Clock.monotonic() - start).micros() * 1000 / count)
   }
 
-  Console.print("  {name.pad_end(32)}{nanoseconds.with_commas().pad_start(12)} ns")
+  Console.print("  {name.pad_end(34)}{nanoseconds.with_commas().pad_start(12)} ns")
 }
 
 // Plays at random, without filling an eye, until neither side can move. Kos could keep that going
@@ -49,7 +49,7 @@ fn measure_random_games<n>(side: Size, count: Size) {
 
   records = games.map(game => moves_of(game))
   var replay = Game<n>(Board<n>.grid(side, side))
-  measure("play and undo a move", () => {
+  measure("replay a move, and undo it later", () => {
     for moves in records {
       for move in moves {
         _ = replay.play(move.color, move.point) catch why { panic("{why}") }
@@ -70,6 +70,23 @@ fn measure_random_games<n>(side: Size, count: Size) {
   for edit game in games {
     while game.move_count() > side * side * 2 / 3 { game.undo() }
   }
+
+  measure("list the legal moves", () => {
+    if games.sum(game => game.legal_moves(:black).count()) == 0 { panic("no move was legal") }
+    count
+  })
+
+  choices = games.map(game => game.legal_moves(:black).list())
+  measure("try a move, and undo it at once", () => {
+    for i, edit game in games {
+      for point in choices[i] {
+        _ = game.play(:black, point) catch why { panic("{why}") }
+        game.undo()
+      }
+    }
+
+    choices.sum(points => points.size)
+  })
 
   measure("read a chase in mid-game", () => {
     var chases = 0
