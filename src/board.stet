@@ -12,8 +12,9 @@ pub type Board<n> {
   pub readonly points: Points<n>,
   internal readonly all: Mask<n>,
   masks: List<Mask<n>>,
-  lists: List<List<Point>>,
-  rows: List<[Point; row_size]>,
+  lists: List<Point>,  // End to end. Point p has those from starts[p] to starts[p + 1].
+  starts: List<Size>,
+  rows: List<[u32; row_size]>,
   most_neighbors: Size,
   strides: List<Stride<n>>,
   far: Mask<n>,  // The points with an edge that's too long for a stride.
@@ -50,38 +51,50 @@ pub fn Board.new<n>(size: Size, edges: [(Point, Point)]) -> Board<n> fails Board
     masks[b] = masks[b].union(Mask<n>.only(a))
   }
 
-  lists = masks.map(mask => mask.points().list())
-  var rows = List.filled_by(size, point => [point; row_size]), most_neighbors: Size = 0
-  for point, list in lists {
-    for i, neighbor in list.first_items(row_size) { rows[point][i] = neighbor }
-    most_neighbors = max(most_neighbors, list.size)
+  var board = Board {
+    points,
+    all: Mask<n>.of(points),
+    masks,
+    lists: [],
+    starts: [0],
+    rows: [],
+    most_neighbors: 0,
+    strides: [],
+    far: Mask<n>(),
   }
 
-  (strides, far) = strides_of<n>(lists)
-  Board { points, all: Mask<n>.of(points), masks, lists, rows, most_neighbors, strides, far }
+  board.lists.reserve_exact(board.masks.sum(mask => mask.count()))
+  board.starts.reserve_exact(size)
+  board.rows.reserve_exact(size)
+  for point in 0..size { board.index_neighbors(point) }
+  board
 }
 
-// Also returns the ends of the edges that are left over.
-fn strides_of<n>(neighbor_lists: [List<Point>]) -> (List<Stride<n>>, Mask<n>) {
-  var strides = List<Stride<n>>(), far = Mask<n>()
-  for point, neighbors in neighbor_lists {
-    for neighbor in neighbors {
-      distance = Distance.of((neighbor - point).abs()) else {
-        far = far.union(Mask<n>.only(point))
-        continue
-      }
+// Adds the next point to everything that's worked out from the masks.
+fn Board.index_neighbors<n>(edit self, point: Point) {
+  neighbors = @neighbors(point).list()
+  @lists.extend(neighbors)
+  @starts.push(@lists.size)
+  @most_neighbors = max(@most_neighbors, neighbors.size)
 
-      at = strides.find_where(stride => stride.distance == distance) else strides.size
-      if at == strides.size {
-        strides.push(Stride { distance, lower_ends: Mask<n>(), upper_ends: Mask<n>() })
-      }
+  var row = [u32(point); row_size]
+  for i, neighbor in neighbors.first_items(row_size) { row[i] = u32(neighbor) }
+  @rows.push(row)
 
-      edit ends = if point < neighbor { strides[at].lower_ends } else { strides[at].upper_ends }
-      ends = ends.union(Mask<n>.only(point))
+  for neighbor in neighbors {
+    distance = Distance.of((neighbor - point).abs()) else {
+      @far = @far.union(Mask<n>.only(point))
+      continue
     }
-  }
 
-  (strides, far)
+    at = @strides.find_where(stride => stride.distance == distance) else @strides.size
+    if at == @strides.size {
+      @strides.push(Stride { distance, lower_ends: Mask<n>(), upper_ends: Mask<n>() })
+    }
+
+    edit ends = if point < neighbor { @strides[at].lower_ends } else { @strides[at].upper_ends }
+    ends = ends.union(Mask<n>.only(point))
+  }
 }
 
 // Makes a rectangular board, as in Go. A point's number is row * width + column.
@@ -90,6 +103,7 @@ pub fn Board.grid<n>(width: Size, height: Size) -> Board<n> fails BoardError {
   if size > n { fail :too_many_points }
 
   var edges = List<(Point, Point)>()
+  edges.reserve_exact(2 * size)
   for point in 0..size {
     if point % width > 0 { edges.push((point - 1, point)) }
     if point >= width { edges.push((point - width, point)) }
@@ -108,13 +122,15 @@ pub inline fn Board.neighbors<n>(self, point: Point) -> Points<n> { @masks[point
 internal inline fn Board.mask_around<n>(self, point: Point) -> Mask<n> { @masks[point] }
 
 // The same points as `neighbors`, from the lowest up.
-pub inline fn Board.neighbor_list<n>(self, point: Point) -> [Point] { @lists[point] }
+pub inline fn Board.neighbor_list<n>(self, point: Point) -> [Point] {
+  @lists[@starts[point]..@starts[point + 1]]
+}
 
 // Visits each of a point's neighbors, and perhaps the point itself. On a square or hex map, that's
 // a fixed number of calls, with no branch that depends on the point.
 internal inline fn Board.each_near<n>(self, point: Point, visit: fn(Point)) {
   if @most_neighbors > row_size {
-    for neighbor in @lists[point] { visit(neighbor) }
+    for neighbor in @neighbor_list(point) { visit(neighbor) }
     return
   }
 

@@ -94,8 +94,10 @@ pub fn Game.from_position<n>(
 fn set_up<n>(take board: Board<n>, position: Position<n>, self_capture: SelfCapture) -> Game<n> {
   tested claim result.is_recorded() and result.move_count() == 0
 
-  var history = History<n>()
-  table = GroupTable<n>(board, position)
+  // A list that grows leaves its old blocks behind, so these start with room for a usual game.
+  expected_moves = min(2 * board.size(), 1024)
+  table = GroupTable<n>(board, position, expected_moves)
+  var history = History<n>(expected_moves + 1)
   history.push(table.sides(:black))
   history.link_newest()
   Game { board, self_capture, position, table, history }

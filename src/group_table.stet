@@ -19,9 +19,8 @@ const no_slot = 0
 // that the move leaves.
 type Slot<n> { chain: Chain<n>, group: Group<n>, touched: Group<n> }
 
-// A settled move, the slot that its stone went to, that slot's border before it, and the size of
-// the stack of retired slots.
-type Undo<n> { move: Move, home: Size, border: Mask<n>, retired_size: Size }
+// A settled move, the slot that its stone went to, and how many slots it retired.
+type Undo { point: u32, color: Color, home: u32, retired_count: u32 }
 
 // The slots are a stack. A group that's absorbed or removed is retired, but left in its slot, so
 // none has to be rebuilt when the move is undone.
@@ -30,7 +29,7 @@ pub type GroupTable<n> {
   atari: Mask<n>,             // The stones whose settled group has one liberty.
   slots: List<Slot<n>>,
   slot_of: List<[u32; 2]>,  // By point, and then by color.
-  undos: List<Undo<n>> = [],
+  undos: List<Undo> = [],
   retired: List<u32> = [],
 
   // The rest describes the pending move. joined is its stone, and the groups which that joins.
@@ -41,7 +40,11 @@ pub type GroupTable<n> {
   freed_border: Mask<n>,  // The border of the stones that it removes.
 } where n > 0
 
-pub simd fn GroupTable.new<n>(board: Board<n>, position: Position<n>) -> GroupTable<n> {
+pub simd fn GroupTable.new<n>(
+  board: Board<n>,
+  position: Position<n>,
+  expected_moves: Size,
+) -> GroupTable<n> {
   require n > 0
 
   var table = GroupTable {
@@ -54,6 +57,8 @@ pub simd fn GroupTable.new<n>(board: Board<n>, position: Position<n>) -> GroupTa
     freed_border: Mask<n>(),
   }
 
+  table.slots.reserve_exact(expected_moves / 2)
+  table.undos.reserve_exact(expected_moves)
   empty = table.settled_empty(board)
   for color in Color.all {
     var remaining = Mask<n>.of(position.stones(color))
@@ -207,12 +212,7 @@ pub inline fn GroupTable.cancel<n>(edit self) -> Move {
 pub inline fn GroupTable.settle<n>(edit self, board: Board<n>) {
   Move { color, point } = @move
   home = @find_home(board)
-  @undos.push(Undo {
-    move: @move,
-    home,
-    border: @slots[home].chain.border,
-    retired_size: @retired.size,
-  })
+  retired_size = @retired.size
 
   // Every neighboring group is absorbed or removed, but for the home and the enemies that survive.
   staying = @slots[home].chain.stones.union(@stones[1][1 - Int(color)])
@@ -224,6 +224,13 @@ pub inline fn GroupTable.settle<n>(edit self, board: Board<n>) {
     assign(edit @slot_of, group, if group.color == color { home } else { no_slot })
     remaining = remaining.difference(@slots[slot].chain.stones)
   }
+
+  @undos.push(Undo {
+    point: u32(point),
+    color,
+    home: u32(home),
+    retired_count: u32(@retired.size - retired_size),
+  })
 
   @is_pending = false
   @stones[0][0] = @stones[1][0]
@@ -255,18 +262,20 @@ inline fn GroupTable.find_home<n>(edit self, board: Board<n>) -> Size {
 
 // Takes back the latest settled move, given the position before it, as Black sees it.
 pub inline fn GroupTable.unsettle<n>(edit self, board: Board<n>, before: Sides<n>) -> Move {
-  Undo { move, home, border, retired_size } = @undos.pop() else panic("there's a move to take back")
+  undo = @undos.pop() else panic("there's a move to take back")
+  (move, home) = (Move { color: undo.color, point: undo.point }, undo.home)
   was_empty = @settled_empty(board)
   @stones[0][0] = before.own
   @stones[0][1] = before.enemy
   @slot_of[move.point][Int(move.color)] = no_slot
 
-  var stones = @slots[home].chain.stones.difference(Mask<n>.only(move.point))
+  var added = Chain { stones: Mask<n>.only(move.point), border: board.mask_around(move.point) }
   var refilled_border = Mask<n>()
+  retired_size = @retired.size - undo.retired_count
   for retired in @retired[retired_size..] {
     slot = @slots[retired]
     assign(edit @slot_of, slot.group, retired)
-    stones = stones.difference(slot.chain.stones)
+    added = added.union(slot.chain)
     @atari = with_atari(@atari, slot.chain.stones, slot.group.liberty_count)
     refilled_border =
       refilled_border.union(slot.chain.border.only_if(slot.chain.stones.has_any(was_empty)))
@@ -274,7 +283,11 @@ pub inline fn GroupTable.unsettle<n>(edit self, board: Board<n>, before: Sides<n
 
   @retired.truncate(retired_size)
   empty = @settled_empty(board)
+  stones = @slots[home].chain.stones.difference(added.stones)
   if not stones.is_empty() {
+    // Only the points around what the move added can drop out of the home's border.
+    border =
+      @slots[home].chain.border.difference(added.border).union(board.touching(added.border, stones))
     @fill(home, move.color, Chain { stones, border }, empty)
   } else if home != no_slot {
     @slots.truncate(home)

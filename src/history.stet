@@ -30,15 +30,19 @@ pub type History<n> {
   claim every at, link in @links { link.hash == hash_of(@positions[at]) }
   claim every at in 0..@links.size { are_held(@held, @positions[at]) }
 
-pub fn History.new<n>() -> History<n> {
+pub fn History.new<n>(expected_size: Size = 0) -> History<n> {
   claim result.positions.is_empty()
 
-  History {
+  var history = History {
     positions: [],
     held: [Mask<n>(); 2],
     links: [],
     heads: List.filled(initial_buckets, end_of_chain),
   }
+
+  history.positions.reserve_exact(expected_size)
+  history.links.reserve_exact(expected_size)
+  history
 }
 
 // Returns the linked positions, laid over each other.
@@ -121,7 +125,7 @@ inline fn History.has_linked<n>(self, sides: Sides<n>) -> Bool {
 fn History.grow<n>(edit self) {
   claim @positions == old @positions
 
-  var links = List<Link>(), heads = List.filled(4 * @heads.size, end_of_chain)
+  var links = List<Link>(), heads = List.filled(2 * @heads.size, end_of_chain)
   for done, link in @links {
     invariant links.size == done and is_chained(links, heads)
 
