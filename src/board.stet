@@ -72,6 +72,8 @@ pub fn Board.new<n>(size: Size, edges: [(Point, Point)]) -> Board<n> fails Board
 
 // Adds the next point to everything that's worked out from the masks.
 fn Board.index_neighbors<n>(edit self, point: Point) {
+  require 0 <= point < n
+
   neighbors = @neighbors(point).list()
   @lists.extend(neighbors)
   @starts.push(@lists.size)
@@ -154,8 +156,8 @@ internal inline fn Board.touching<n>(self, candidates: Mask<n>, targets: Mask<n>
 inline fn Board.one_stride_from<n>(self, points: Mask<n>) -> Mask<n> {
   var reached = Mask<n>()
   for stride in @strides {
-    reached = reached.union(points.raised_by(stride.distance).intersection(stride.upper_ends))
-    reached = reached.union(points.lowered_by(stride.distance).intersection(stride.lower_ends))
+    reached = reached.union(points.raised_into(stride.upper_ends, stride.distance))
+    reached = reached.union(points.lowered_into(stride.lower_ends, stride.distance))
   }
 
   reached
@@ -177,8 +179,14 @@ internal inline fn Board.spread<n>(self, seeds: Mask<n>, within: Mask<n>) -> Mas
 // Returns the points that can be reached from start without leaving within, and the other points
 // that are next to those. It takes one point at a time, which suits a small region.
 internal inline fn Board.flood<n>(self, start: Point, within: Mask<n>) -> (Mask<n>, Mask<n>) {
+  require within.has(start)
+  claim result.0.has(start) and within.has_all(result.0)
+  claim @is_walled(result.0.points(), result.1.points())
+
   var region = Mask<n>.only(start), seen = @masks[start]
   while seen.intersection(within).difference(region).first() is some(point) {
+    invariant @is_walled(region.points(), seen.points())
+
     region = region.union(Mask<n>.only(point))
     seen = seen.union(@masks[point])
   }
@@ -187,9 +195,21 @@ internal inline fn Board.flood<n>(self, start: Point, within: Mask<n>) -> (Mask<
 }
 
 // Returns every point that's next to one of these, which have to be on the board.
-pub fn Board.around<n>(self, points: Points<n>) -> Points<n> {
-  var around = Points<n>()
-  points.each(point => { around = around.union(@neighbors(point)) })
+pub inline fn Board.around<n>(self, points: Points<n>) -> Points<n> {
+  claim @is_walled(points, result)
+
+  var around = Points<n>(), remaining = points
+  while remaining.first() is some(point) {
+    invariant every done: Point {
+      every next: Point {
+        if points.has(done) and not remaining.has(done) and @joins(done, next) { around.has(next) }
+      }
+    }
+
+    around = around.union(@neighbors(point))
+    remaining.remove(point)
+  }
+
   around
 }
 

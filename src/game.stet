@@ -66,7 +66,7 @@ pub spec fn Game.is_recorded<n>(self) -> Bool {
 // Starts a game on an empty board.
 pub fn Game.new<n>(take board: Board<n>, self_capture: SelfCapture = :forbidden) -> Game<n> {
   require n > 0
-  tested claim result.is_recorded() and result.move_count() == 0
+  claim result.is_recorded() and result.move_count() == 0
 
   set_up(board, Position<n>.empty(), self_capture)
 }
@@ -78,7 +78,7 @@ pub fn Game.from_position<n>(
   self_capture: SelfCapture = :forbidden,
 ) -> Game<n> fails SetupError {
   require n > 0
-  tested claim if succeeds { result.is_recorded() and result.move_count() == 0 }
+  claim if succeeds { result.is_recorded() and result.move_count() == 0 }
 
   if position.occupied().difference(board.points).first() is some(point) { fail :off_board(point) }
   if position.black.intersection(position.white).first() is some(point) { fail :both_colors(point) }
@@ -92,13 +92,13 @@ pub fn Game.from_position<n>(
 }
 
 fn set_up<n>(take board: Board<n>, position: Position<n>, self_capture: SelfCapture) -> Game<n> {
-  tested claim result.is_recorded() and result.move_count() == 0
+  claim result.is_recorded() and result.move_count() == 0
 
   // A list that grows leaves its old blocks behind, so these start with room for a usual game.
   expected_moves = min(2 * board.size(), 1024)
   table = GroupTable<n>(board, position, expected_moves)
   var history = History<n>(expected_moves + 1)
-  history.push(table.sides(:black))
+  history.push(Sides<n>.of(position, :black))
   history.link_newest()
   Game { board, self_capture, position, table, history }
 }
@@ -164,15 +164,15 @@ pub simd fn Game.legal_moves<n>(self, color: Color) -> Points<n> {
 // to pass, do nothing.
 pub simd fn Game.play<n>(edit self, color: Color, point: Point) -> ignorable Points<n>
     fails Refusal {
-  tested claim if fails { identical(self, old self) }
+  claim if fails { identical(self, old self) }
 
   // No position is ever repeated, and only a whole earlier position can forbid a move.
-  tested claim if succeeds {
+  claim if succeeds {
     not (old self).positions().has(@position)
       and @positions() == (old self).positions() + [@position]
   }
 
-  tested claim if fails :repetition { @positions().has(@position_after(color, point).0.position()) }
+  claim if fails :repetition { @positions().has(@position_after(color, point).0.position()) }
 
   (next, removed) = @position_after(color, point)
   if @history.has(next) { fail :repetition }
@@ -192,8 +192,8 @@ simd fn Game.settle<n>(edit self) {
 // Takes back the latest move and returns it, or returns none at the start of the game. The position
 // that the move made is forgotten, so it may be played again.
 pub inline fn Game.undo<n>(edit self) -> ignorable Move? {
-  tested claim (result is none) == ((old self).move_count() == 0)
-  tested claim if result is none {
+  claim (result is none) == ((old self).move_count() == 0)
+  claim if result is none {
     identical(self, old self)
   } else {
     @positions() == (old self).positions()[..(old self).positions().size - 1]

@@ -117,6 +117,12 @@ pub inline fn GroupTable.touching_all<n>(
   color: Color,
   points: Mask<n>,
 ) -> Mask<n> {
+  claim every stone: Point {
+    every point: Point {
+      if result.has(stone) and points.has(point) { @has_on_border(color, point, stone) }
+    }
+  }
+
   first = points.first() else return Mask<n>()
   var stones = @joined_chain.stones.only_if(@is_pending & @joined_chain.border.has_all(points))
   board.each_near(first, neighbor => {
@@ -339,4 +345,15 @@ inline fn Slot.refresh<n>(edit self, empty: Mask<n>, atari: Mask<n>) -> Mask<n> 
 
 inline fn assign<n>(edit slot_of: [[u32; 2]], group: Group<n>, slot: Size) {
   group.stones.each(stone => { slot_of[stone][Int(group.color)] = u32(slot) })
+}
+
+// Whether a point is on the border of a chain that has this stone, and that a point still leads to.
+pub spec fn GroupTable.has_on_border<n>(self, color: Color, point: Point, stone: Point) -> Bool {
+  (@is_pending and @joined_chain.stones.has(stone) and @joined_chain.border.has(point))
+    or any slots in @slot_of {
+      slot = slots[Int(color)]
+      slot < @slots.size
+        and @slots[slot].chain.stones.has(stone)
+        and @slots[slot].chain.border.has(point)
+    }
 }

@@ -29,6 +29,7 @@ pub type History<n> {
   claim @links.size <= @positions.size <= @links.size + 1 and is_chained(@links, @heads)
   claim every at, link in @links { link.hash == hash_of(@positions[at]) }
   claim every at in 0..@links.size { are_held(@held, @positions[at]) }
+  claim every at, link in @links { not link.is_fresh or adds_only_new_stones(@positions, at) }
 
 pub fn History.new<n>(expected_size: Size = 0) -> History<n> {
   claim result.positions.is_empty()
@@ -52,7 +53,7 @@ pub inline fn History.ever_held<n>(self, color: Color) -> Sides<n> {
 
 // Most new positions have a stone that's never been there before, and those need no hash.
 pub inline fn History.has<n>(self, sides: Sides<n>) -> Bool {
-  tested claim result == @positions.has(sides.position())
+  claim result == @positions.has(sides.position())
 
   if @links.size < @positions.size and sides.equals(@positions[@links.size]) { return true }
   sides.beyond(@ever_held(sides.color)).is_empty() and @has_linked(sides)
@@ -60,7 +61,7 @@ pub inline fn History.has<n>(self, sides: Sides<n>) -> Bool {
 
 pub inline fn History.push<n>(edit self, sides: Sides<n>) {
   require @is_linked()
-  tested claim @positions == old @positions + [sides.position()]
+  claim @positions == old @positions + [sides.position()]
 
   @positions.push(Position<n>.empty())
   sides.store(edit @positions[@positions.size - 1])
@@ -69,7 +70,7 @@ pub inline fn History.push<n>(edit self, sides: Sides<n>) {
 // Forgets the newest position.
 pub inline fn History.pop<n>(edit self) {
   require not @is_linked()
-  tested claim @positions == (old @positions)[..old @positions.size - 1]
+  claim @positions == (old @positions)[..old @positions.size - 1]
 
   @positions.truncate(@positions.size - 1)
 }
@@ -77,17 +78,22 @@ pub inline fn History.pop<n>(edit self) {
 pub inline fn History.is_linked<n>(self) -> Bool { @links.size == @positions.size }
 
 pub inline fn History.link_newest<n>(edit self) {
+  claim @positions == old @positions
+
   require not @is_linked()
 
   if @links.size >= @heads.size / 4 { @grow() }
   added = @added_at(@links.size)
   is_fresh = not (@held[0].has_any(added.own) | @held[1].has_any(added.enemy))
+  prove not is_fresh or adds_only_new_stones(@positions, @links.size)
   @held[0] = @held[0].union(added.own)
   @held[1] = @held[1].union(added.enemy)
   push_link(edit @links, edit @heads, hash_of(@positions[@links.size]), is_fresh)
 }
 
 pub inline fn History.unlink_newest<n>(edit self) {
+  claim @positions == old @positions
+
   require @is_linked(), not @positions.is_empty()
 
   last = @links.size - 1
@@ -112,9 +118,15 @@ inline fn History.added_at<n>(self, at: Size) -> Sides<n> {
 
 // A hash can only rule a position out. It takes the whole position to make a match.
 inline fn History.has_linked<n>(self, sides: Sides<n>) -> Bool {
+  claim result == @positions[..@links.size].has(sides.position())
+
   hash = hash_of(sides.position())
   var at = @heads[bucket_of(hash, @heads.size)]
   while at != end_of_chain {
+    invariant every newer in at + 1..@links.size { @positions[newer] != sides.position() }
+    invariant at == end_of_chain
+      or bucket_of(@links[at].hash, @heads.size) == bucket_of(hash, @heads.size)
+
     if @links[at].hash == hash and sides.equals(@positions[at]) { return true }
     at = @links[at].older
   }
@@ -123,7 +135,7 @@ inline fn History.has_linked<n>(self, sides: Sides<n>) -> Bool {
 }
 
 fn History.grow<n>(edit self) {
-  claim @positions == old @positions
+  claim @positions == old @positions and @links.size == old @links.size
 
   var links = List<Link>(), heads = List.filled(2 * @heads.size, end_of_chain)
   for done, link in @links {
@@ -139,7 +151,9 @@ fn History.grow<n>(edit self) {
 inline fn push_link(edit links: List<Link>, edit heads: List<Int>, hash: u64, is_fresh: Bool) {
   proved require is_chained(links, heads)
   claim is_chained(links, heads)
-  claim links.size == old links.size + 1 and links[old links.size].hash == hash
+  claim links.size == old links.size + 1
+    and links[old links.size].hash == hash
+    and links[old links.size].is_fresh == is_fresh
   claim every at, link in old links { links[at] == link }
 
   bucket = bucket_of(hash, heads.size)
@@ -174,6 +188,19 @@ spec fn are_held<n>(held: [Mask<n>; 2], position: Position<n>) -> Bool {
   every point: Point {
     (held[0].has(point) or not position.black.has(point))
       and (held[1].has(point) or not position.white.has(point))
+  }
+}
+
+spec fn adds_only_new_stones<n>(positions: [Position<n>], at: Int) -> Bool {
+  0 <= at < positions.size and every earlier in 0..at {
+    every point: Point {
+      (not positions[at].black.has(point)
+          or not positions[earlier].black.has(point)
+          or positions[at - 1].black.has(point))
+        and (not positions[at].white.has(point)
+          or not positions[earlier].white.has(point)
+          or positions[at - 1].white.has(point))
+    }
   }
 }
 

@@ -5,12 +5,18 @@ import ./points { Point, Points }
 // that's one whole vector, so in a simd function it stays in a register, and most of the operations
 // below take one instruction. A Points of 3 or 6 words would go through the stack at every step.
 pub type Mask<n> { words: [u64; min((n + 511) / 512 * 8, (n + 127) / 128 * 2 + n / 257 * 8)] }
+  claim every i in (n + 63) / 64..@words.size { @words[i] == 0 }
 
 pub inline fn Mask.new<n>() -> Mask<n> {
+  claim every point: Point { not result.has(point) }
+
   Mask { words: [0; min((n + 511) / 512 * 8, (n + 127) / 128 * 2 + n / 257 * 8)] }
 }
 
 pub inline fn Mask.of<n>(points: Points<n>) -> Mask<n> {
+  claim result.points() == points
+  claim every point: Point { result.has(point) == points.has(point) }
+
   var words = Mask<n>().words
   for i in 0..(n + 63) / 64 { words[i] = points.words[i] }
   Mask { words }
@@ -18,17 +24,27 @@ pub inline fn Mask.of<n>(points: Points<n>) -> Mask<n> {
 
 // Drops the padding.
 pub inline fn Mask.points<n>(self) -> Points<n> {
+  claim every i, word in result.words { word == @words[i] }
+  claim every point: Point { result.has(point) == @has(point) }
+
   var words = [u64(0); (n + 63) / 64]
   for i in 0..(n + 63) / 64 { words[i] = @words[i] }
   Points<n>.of_words(words)
 }
 
 // Has the effect of assigning `points()`, which would copy the words through the stack.
-pub inline fn Mask.store<n>(self, edit points: Points<n>) { points.set_words(@words) }
+pub inline fn Mask.store<n>(self, edit points: Points<n>) {
+  claim points == @points()
+
+  points.set_words(@words)
+}
 
 // Returns the set of one point. There's no call that sets one bit in place, since the processor
 // stalls if it loads a vector just after a store to one of its words.
 pub inline fn Mask.only<n>(point: Point) -> Mask<n> {
+  require 0 <= point < n
+  claim every other: Point { result.has(other) == (other == point) }
+
   bit = u64(1) << (point & 63)
   var words = Mask<n>().words
   for i in 0..words.size {
@@ -43,18 +59,24 @@ pub inline fn Mask.has<n>(self, point: Point) -> Bool {
 }
 
 pub inline fn Mask.union<n>(self, other: Mask<n>) -> Mask<n> {
+  claim every point: Point { result.has(point) == (@has(point) or other.has(point)) }
+
   var words = Mask<n>().words
   for i in 0..words.size { words[i] = @words[i] | other.words[i] }
   Mask { words }
 }
 
 pub inline fn Mask.intersection<n>(self, other: Mask<n>) -> Mask<n> {
+  claim every point: Point { result.has(point) == (@has(point) and other.has(point)) }
+
   var words = Mask<n>().words
   for i in 0..words.size { words[i] = @words[i] & other.words[i] }
   Mask { words }
 }
 
 pub inline fn Mask.difference<n>(self, other: Mask<n>) -> Mask<n> {
+  claim every point: Point { result.has(point) == (@has(point) and not other.has(point)) }
+
   var words = Mask<n>().words
   for i in 0..words.size { words[i] = @words[i] & ~other.words[i] }
   Mask { words }
@@ -62,6 +84,8 @@ pub inline fn Mask.difference<n>(self, other: Mask<n>) -> Mask<n> {
 
 // Returns these points if the condition holds, and otherwise none of them, without a branch.
 pub inline fn Mask.only_if<n>(self, condition: Bool) -> Mask<n> {
+  claim every point: Point { result.has(point) == (condition and @has(point)) }
+
   kept = u64(0) -% u64(condition)
   var words = Mask<n>().words
   for i in 0..words.size { words[i] = @words[i] & kept }
@@ -79,15 +103,25 @@ inline fn Mask.used_words<n>(self) -> u8 {
 }
 
 pub inline fn Mask.is_empty<n>(self) -> Bool {
+  claim result == every point: Point { not @has(point) }
+
   if 128 < n <= 512 { return @used_words() == 0 }
   var bits: u64 = 0
   for i in 0..@words.size { bits |= @words[i] }
   bits == 0
 }
 
-pub inline fn Mask.has_all<n>(self, other: Mask<n>) -> Bool { other.difference(self).is_empty() }
+pub inline fn Mask.has_all<n>(self, other: Mask<n>) -> Bool {
+  claim result == every point: Point { @has(point) or not other.has(point) }
 
-pub inline fn Mask.has_any<n>(self, other: Mask<n>) -> Bool { not @intersection(other).is_empty() }
+  other.difference(self).is_empty()
+}
+
+pub inline fn Mask.has_any<n>(self, other: Mask<n>) -> Bool {
+  claim result == any point: Point { @has(point) and other.has(point) }
+
+  not @intersection(other).is_empty()
+}
 
 pub inline fn Mask.count<n>(self) -> Int {
   var total = 0
@@ -98,6 +132,12 @@ pub inline fn Mask.count<n>(self) -> Int {
 // Returns the lowest point, or none if the set is empty. Which word has it is too random for the
 // processor to predict, so up to 512 points, that's found without a branch.
 pub inline fn Mask.first<n>(self) -> Point? {
+  claim if result is some(point) {
+    @has(point)
+  } else {
+    every point: Point { not @has(point) }
+  }
+
   if @is_empty() { return none }
   if n <= 128 {
     low = @words[0].trailing_zeros()
@@ -143,29 +183,31 @@ pub inline fn Mask.each<n>(self, visit: fn(Point)) {
 
 pub type Distance = Int where 1 <= it <= 64
 
-// Adds a distance to each point. Those that no longer fit are dropped.
-pub inline fn Mask.raised_by<n>(self, distance: Distance) -> Mask<n> {
+// Adds a distance to each point, and returns those that land within a set.
+pub inline fn Mask.raised_into<n>(self, within: Mask<n>, distance: Distance) -> Mask<n> {
   var below = Mask<n>().words, words = Mask<n>().words
   for i in 0..words.size {
     below[i] = if i > 0 { @words[i - 1] } else { 0 }
   }
 
   for i in 0..words.size {
-    words[i] = ((@words[i] <<% 1) <<% (distance - 1)) | (below[i] >> (64 - distance))
+    words[i] =
+      within.words[i] & (((@words[i] <<% 1) <<% (distance - 1)) | (below[i] >> (64 - distance)))
   }
 
   Mask { words }
 }
 
-// Subtracts a distance from each point. Those that would be negative are dropped.
-pub inline fn Mask.lowered_by<n>(self, distance: Distance) -> Mask<n> {
+// Subtracts a distance from each point, and returns those that land within a set.
+pub inline fn Mask.lowered_into<n>(self, within: Mask<n>, distance: Distance) -> Mask<n> {
   var above = Mask<n>().words, words = Mask<n>().words
   for i in 0..words.size {
     above[i] = if i + 1 < words.size { @words[i + 1] } else { 0 }
   }
 
   for i in 0..words.size {
-    words[i] = ((@words[i] >> 1) >> (distance - 1)) | (above[i] <<% (64 - distance))
+    words[i] =
+      within.words[i] & (((@words[i] >> 1) >> (distance - 1)) | (above[i] <<% (64 - distance)))
   }
 
   Mask { words }

@@ -169,3 +169,22 @@ pub simd fn Points.list<n>(self) -> List<Point> {
 Points<n> is Shown {
   fn text(self) -> Text { "{@list()}" }
 }
+
+// Sets that have the same points are equal.
+internal proof fn Points.same_points<n>(self, other: Points<n>) {
+  require every point: Point { @has(point) == other.has(point) }
+  claim self == other
+
+  prove every i, word in @words { word == other.words[i] } by {
+    prove every bit in 0..64 { (word >> bit) & 1 == (other.words[i] >> bit) & 1 } by {
+      prove @has(64 * i + bit) == other.has(64 * i + bit)
+    }
+
+    same_bits(word, other.words[i])
+  }
+}
+
+proof fn same_bits(a: u64, b: u64) {
+  require every bit in 0..64 { (a >> bit) & 1 == (b >> bit) & 1 }
+  claim a == b by bits
+}

@@ -16,10 +16,12 @@ pub data Enclosure<n> { points: Points<n>, walls: Points<n>, served: Points<n> }
 
 // Finds the owner's groups that no series of the opponent's moves can capture.
 pub simd fn Game.certify<n>(self, owner: Color) -> Safety<n> {
-  tested claim @is_certificate(owner, result)
+  claim @is_certificate(owner, result)
 
   var enclosures = @enclosures(owner)
   loop {
+    invariant @are_enclosures(owner, enclosures)
+
     safe = served_twice(enclosures)
     count = enclosures.size
     enclosures.retain(enclosure => safe.has_all(Mask<n>.of(enclosure.walls)))
@@ -29,8 +31,18 @@ pub simd fn Game.certify<n>(self, owner: Color) -> Safety<n> {
 
 // Counts to two for every group at once.
 inline fn served_twice<n>(enclosures: [Enclosure<n>]) -> Mask<n> {
+  claim every stone: Point {
+    if result.has(stone) { is_served_twice(enclosures, stone) }
+  }
+
   var once = Mask<n>(), twice = Mask<n>()
-  for enclosure in enclosures {
+  for done, enclosure in enclosures {
+    invariant every stone: Point {
+      if once.has(stone) {
+        any i in 0..done { enclosures[i].served.has(stone) }
+      }
+    }
+
     served = Mask<n>.of(enclosure.served)
     twice = twice.union(once.intersection(served))
     once = once.union(served)
@@ -41,7 +53,9 @@ inline fn served_twice<n>(enclosures: [Enclosure<n>]) -> Mask<n> {
 
 // Returns the enclosures that serve at least one group.
 inline fn Game.enclosures<n>(self, owner: Color) -> List<Enclosure<n>> {
-  now = @table.sides(owner)
+  claim @are_enclosures(owner, result)
+
+  now = Sides<n>.of(@position, owner)
   outside = @board.all.difference(now.own)
 
   // While the owner passes, the opponent's stones can only leave the board by self-capture.
@@ -51,16 +65,23 @@ inline fn Game.enclosures<n>(self, owner: Color) -> List<Enclosure<n>> {
   hopeless = @board.spread(open.difference(@board.touching(open, now.own)), outside)
   var enclosures = List<Enclosure<n>>(), unvisited = outside.difference(hopeless)
   while unvisited.first() is some(start) {
+    invariant outside.has_all(unvisited)
+    invariant every enclosure in enclosures { are_apart(enclosure.points, unvisited.points()) }
+
     (points, walls) = @board.flood(start, unvisited)
     unvisited = unvisited.difference(points)
     served = @table.touching_all(@board, owner, points.intersection(open))
-    if not served.is_empty() {
-      enclosures.push(Enclosure {
-        points: points.points(),
-        walls: walls.points(),
-        served: served.points(),
-      })
+    if served.is_empty() { continue }
+
+    enclosure = Enclosure {
+      points: points.points(),
+      walls: walls.points(),
+      served: served.points(),
     }
+
+    prove enclosure.points.has(start)
+    prove @is_enclosure(owner, enclosure)
+    enclosures.push(enclosure)
   }
 
   enclosures
@@ -104,13 +125,9 @@ pub spec fn Game.is_enclosure<n>(self, owner: Color, enclosure: Enclosure<n>) ->
     }
 }
 
-// Whether a point is next to the owner's group that has this stone.
+// Whether the game's records have a point next to the owner's group that has this stone.
 pub spec fn Game.touches_group<n>(self, owner: Color, point: Point, stone: Point) -> Bool {
-  any member in 0..@board.size() {
-    @position.stones(owner).has(member)
-      and @table.group_of(owner, member).stones.has(stone)
-      and @board.touches(point, @table.group_of(owner, member).stones)
-  }
+  @table.has_on_border(owner, point, stone)
 }
 
 pub spec fn are_apart<n>(a: Points<n>, b: Points<n>) -> Bool {

@@ -34,10 +34,20 @@ pub inline fn Sides.is_same_as<n>(self, other: Sides<n>) -> Bool {
 }
 
 pub inline fn Sides.equals<n>(self, position: Position<n>) -> Bool {
-  @is_same_as(Sides<n>.of(position, @color))
+  claim result == (position == @position())
+
+  is_same = @is_same_as(Sides<n>.of(position, @color))
+  prove if is_same { position == @position() } by {
+    position.black.same_points(@position().black)
+    position.white.same_points(@position().white)
+  }
+
+  is_same
 }
 
 pub inline fn Sides.store<n>(self, edit position: Position<n>) {
+  claim position == @position()
+
   @own.store(edit position.stones(@color))
   @enemy.store(edit position.stones(@color.opponent()))
 }
