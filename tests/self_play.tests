@@ -85,6 +85,11 @@ test "a game on a grid that's wider than a word has the plain answers" {
   play_and_compare(Pair<130>.grid(each(63, 64, 65), 2, :allowed), edit rng, check_every: 30)
 }
 
+test "a game has the plain answers when its masks take several vectors" {
+  var rng = random.new(4)
+  play_and_compare(Pair<1100>.grid(7, 7, each(SelfCapture.all)), edit rng, check_every: 5)
+}
+
 test "games on any map have the plain answers" (seed: u64, self_capture: SelfCapture) {
   var rng = random.new(seed)
   size = if rng.below(16) == 0 { 70 } else { rng.below(16) }
