@@ -175,13 +175,7 @@ internal proof fn Points.same_points<n>(self, other: Points<n>) {
   require every point: Point { @has(point) == other.has(point) }
   claim self == other
 
-  prove every i, word in @words { word == other.words[i] } by {
-    prove every bit in 0..64 { (word >> bit) & 1 == (other.words[i] >> bit) & 1 } by {
-      prove @has(64 * i + bit) == other.has(64 * i + bit)
-    }
-
-    same_bits(word, other.words[i])
-  }
+  prove every i, word in @words { word == other.words[i] } by { same_bits(word, other.words[i]) }
 }
 
 proof fn same_bits(a: u64, b: u64) {
