@@ -31,7 +31,7 @@ fn main() {
 }
 ```
 
-The `64` is the most points that the board may have. Any number from 1 up will do, and each 64 adds a word to every mask. demo/main.stet is a longer tour, with a hex board: `stet build demo/main.stet -o tmp/demo && tmp/demo`.
+The `64` is the most points that the board may have. Any number from 1 up will do, but a smaller one is faster: the masks grow after 128 and 256 points, and then at each 512. demo/main.stet is a longer tour, with a hex board: `stet build demo/main.stet -o tmp/demo && tmp/demo`.
 
 | Call | What it does |
 |-|-|
@@ -48,7 +48,7 @@ The `64` is the most points that the board may have. Any number from 1 up will d
 In a chase, each of the attacker's moves fills a liberty and leaves at most one, while the defender may play anywhere. So `:escaped` doesn't mean that a group is safe from a net or a slow attack. A chase that keeps branching can take exponential time, so pass `max_moves` if the positions aren't your own. The call then fails with `:out_of_moves` in place of a guess.
 
 ## What's proved
-- **A certified stone survives any number of the opponent's moves,** with or without self-capture (proved.stet). The proof covers `certify` itself, and takes the game's record of its groups and a statement of the capture rules as given. That `play` keeps to both is only tested.
+- **A certified stone survives any number of the opponent's moves,** with or without self-capture (proved.stet). The proof covers `certify` itself, and takes the game's record of its groups (their stones, and the points next to them) and a statement of the capture rules as given. That `play` keeps to both is only tested.
 - **A hash collision never forbids a move.** `play` refuses a move as a repetition only if the whole position that it would make has stood before, and never lets a position stand twice. Working out that position is only tested.
 - **Undoing a move puts every stone back,** and forgets the move's position. That it restores the groups and liberties is only tested.
 - A refused move changes nothing.
@@ -61,13 +61,19 @@ tests/model.tests has the rules in plain lists. The package is compared with it 
 - A stone is certified exactly when a search of every attack fails to capture it, on maps of up to 14 points.
 - A chase has the verdict of a search that tries every defense, on maps of up to 12 points. Its line can be played out, and the game is left as it was.
 
+tests/plain.tests has plain versions of chases and certification. Whole games on grids, a hex map and random maps give the same lines, counts of moves and enclosures as those do.
+
 ## Speed
-These are rough times on one core of a shared Xeon, from `stet build bench/main.stet -o tmp/bench && tmp/bench`.
+These are rough times on one core of a shared AMD EPYC, from `stet build bench/main.stet -o tmp/bench && tmp/bench`.
 
 | | 9 by 9 | 19 by 19 | 64 by 64 |
 |-|-:|-:|-:|
-| Play and undo a move, with the repetition check | 100 ns | 130 ns | 1 µs |
-| Read a chase in mid-game | 1.4 µs | 2.3 µs | 60 µs |
-| Read a ladder across the board | 4.4 µs | 20 µs | 360 µs |
-| Certify a finished game | 0.8 µs | 3.5 µs | 200 µs |
-| Certify as many points in a line, where each round discards one group | 2 µs | 100 µs | 0.3 s |
+| Try a move and undo it at once, with the repetition check | 20 ns | 27 ns | 180 ns |
+| Play a move that others build on, and undo it later | 95 ns | 130 ns | 1.3 µs |
+| List the legal moves in mid-game | 12 ns | 20 ns | 270 ns |
+| Read a chase in mid-game | 0.3 µs | 0.4 µs | 2 µs |
+| Read a ladder across the board | 1.2 µs | 3.2 µs | 75 µs |
+| Certify a finished game | 0.2 µs | 0.8 µs | 60 µs |
+| Certify as many points in a line, where each round discards one group | 1.3 µs | 55 µs | 0.09 s |
+
+bench/study.stet is a self-play study of 7,500 random games on two grids and a hex map, with 25 million trial moves and 1.3 million chases. It takes about 1.6 s and 1.1 MB. Without AVX-512, its 19 by 19 games take about a quarter longer.
