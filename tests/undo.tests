@@ -1,4 +1,4 @@
-import liberties { Board, Color, Game, Move, Points, Position, SelfCapture }
+import liberties { Board, Color, Drawing, Game, Move, Points, Position, SelfCapture }
 import random
 import ./pair { Pair }
 
@@ -14,6 +14,49 @@ test "undoing a capture restores every stone and group" {
   expect game.position == position and game.groups(:black) + game.groups(:white) == groups
   expect game.undo() is none and game.move_count() == 0
   expect game.refusal(:black, 0) is none
+}
+
+test "a join that was undone leaves no false liberty" {
+  var game = Drawing<64>.parse(". X X . X X . . .").game(each(SelfCapture.all))
+  is_tried_first = each(false, true)
+  if is_tried_first {
+    for point in [3, 6] { game.play(:black, point) }
+    game.play(:white, 8)
+    for _ in 0..3 { game.undo() }
+  }
+
+  game.play(:white, 6)
+  expect game.play(:white, 3).list() == [4, 5]
+  expect game.group_at(1)?.liberties == Points<64>.of([0]) and game.group_at(1)?.liberty_count == 1
+  expect game.read_chase(1, :white) == :captured([Move { color: :white, point: 0 }])
+  expect game.play(:white, 0).list() == [1, 2]
+}
+
+test "nor does one that was undone after a chase was read" {
+  var game = Drawing<64>.parse(". O O . O O . . .").game()
+  for point in [3, 6] { game.play(:white, point) }
+  expect game.read_chase(1, :black) is :escaped(_)
+  for _ in 0..2 { game.undo() }
+
+  game.play(:black, 6)
+  expect game.play(:black, 3).list() == [4, 5]
+  expect game.group_at(1)?.liberties == Points<64>.of([0]) and game.group_at(1)?.liberty_count == 1
+}
+
+test "a join that was undone leaves no false certificate" {
+  var game = Drawing<64>.parse(". . X X\nX X . .").game()
+  is_tried_first = each(false, true)
+  if is_tried_first {
+    for point in [6, 0, 1] { game.play(:black, point) }
+    for _ in 0..3 { game.undo() }
+  }
+
+  for point in [1, 6] { game.play(:white, point) }
+  expect game.play(:white, 0).list() == [4, 5]
+  game.play(:black, 5)
+  expect game.play(:black, 7).list() == [6]
+  expect game.certify(:black).stones.is_empty()
+  expect game.play(:white, 6).list() == [2, 3, 7]
 }
 
 test "any mix of moves and undos agrees with the model" (seed: u64, self_capture: SelfCapture) {
