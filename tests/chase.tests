@@ -107,8 +107,7 @@ fn read_every_chase_of_a_game(edit rng: random.Rng, self_capture: SelfCapture, r
   for _ in 0..40 {
     if rng.below(8) == 0 { pair.undo() } else if not pair.play_at_random(edit rng) { continue }
     if restarts {
-      pair.game = Game<64>.from_position(pair.game.board, pair.game.position, self_capture)
-      pair.model.earlier.clear()
+      pair.restart()
       pair.play_at_random(edit rng)
     }
 

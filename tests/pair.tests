@@ -35,6 +35,12 @@ pub fn Pair.on<n>(board: Board<n>, self_capture: SelfCapture) -> Pair<n> {
   Pair<n>(board.size(), edges, self_capture)
 }
 
+// Starts a new game from the current position.
+pub fn Pair.restart<n>(edit self) {
+  @game = Game<n>.from_position(@game.board, @game.position, @game.self_capture)
+  @model.earlier.clear()
+}
+
 // Returns true if the move was legal.
 pub fn Pair.play<n>(edit self, color: Color, point: Int) -> ignorable Bool {
   match @model.play(color, point) {
