@@ -176,8 +176,9 @@ internal inline fn Board.spread<n>(self, seeds: Mask<n>, within: Mask<n>) -> Mas
   reached
 }
 
-// Returns the points that can be reached from start without leaving within, and the other points
-// that are next to those. It takes one point at a time, which suits a small region.
+// Returns the points that can be reached from start without leaving within, and every point that's
+// next to one of those, inside the region or out. It takes one point at a time, which suits a small
+// region.
 internal inline fn Board.flood<n>(self, start: Point, within: Mask<n>) -> (Mask<n>, Mask<n>) {
   require within.has(start)
   claim result.0.has(start) and within.has_all(result.0)
@@ -191,7 +192,7 @@ internal inline fn Board.flood<n>(self, start: Point, within: Mask<n>) -> (Mask<
     seen = seen.union(@masks[point])
   }
 
-  (region, seen.difference(region))
+  (region, seen)
 }
 
 // Returns every point that's next to one of these, which have to be on the board.

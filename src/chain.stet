@@ -1,9 +1,11 @@
 // A group, or part of one, without the counts that callers see.
 import ./mask { Mask }
 
-// Some connected stones of one color. The border has every other point that's next to one of them,
-// and may have the stones too. So the liberties are its empty points, and only a stone that joins
-// the chain changes it.
+// Some connected stones of one color. The border is exactly the points that are next to one of
+// them. So the liberties are its empty points, and only a stone that joins the chain changes it.
+//
+// That includes the chain's own stones, where they're next to each other. Undoing a join relies on
+// it, to take the stones that leave out of the border of those that stay.
 pub data Chain<n> { stones: Mask<n>, border: Mask<n> }
 
 pub inline fn Chain.empty<n>() -> Chain<n> { Chain { stones: Mask<n>(), border: Mask<n>() } }

@@ -68,14 +68,14 @@ inline fn Game.enclosures<n>(self, owner: Color) -> List<Enclosure<n>> {
     invariant outside.has_all(unvisited)
     invariant every enclosure in enclosures { are_apart(enclosure.points, unvisited.points()) }
 
-    (points, walls) = @board.flood(start, unvisited)
+    (points, border) = @board.flood(start, unvisited)
     unvisited = unvisited.difference(points)
     served = @table.touching_all(@board, owner, points.intersection(open))
     if served.is_empty() { continue }
 
     enclosure = Enclosure {
       points: points.points(),
-      walls: walls.points(),
+      walls: border.difference(points).points(),
       served: served.points(),
     }
 
