@@ -63,9 +63,11 @@ spec fn is_attacking_move(
     and (game.self_capture is :allowed
       or after.stones(owner.opponent()).has_all(before.stones(owner.opponent())))
     and every stone in 0..game.board.size() {
-      not before.stones(owner).has(stone) or after.stones(owner).has(stone) or every point: Point {
-        point == played or not is_liberty(game, owner, before, point, stone)
-      }
+      not before.stones(owner).has(stone)
+        or after.stones(owner).has(stone)
+        or every point in 0..game.board.size() {
+          point == played or not is_liberty(game, owner, before, point, stone)
+        }
     }
 }
 

@@ -153,6 +153,19 @@ internal inline fn Board.touching<n>(self, candidates: Mask<n>, targets: Mask<n>
   found
 }
 
+// Returns true if each of points is next to one of targets. It suits a few points.
+internal inline fn Board.all_touch<n>(self, points: Mask<n>, targets: Mask<n>) -> Bool {
+  claim result == every point: Point { not points.has(point) or @touches(point, targets.points()) }
+
+  var remaining = points
+  while remaining.first() is some(point) {
+    if not @masks[point].has_any(targets) { return false }
+    remaining = remaining.difference(Mask<n>.only(point))
+  }
+
+  true
+}
+
 inline fn Board.one_stride_from<n>(self, points: Mask<n>) -> Mask<n> {
   var reached = Mask<n>()
   for stride in @strides {

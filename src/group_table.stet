@@ -98,6 +98,12 @@ pub inline fn GroupTable.chain_at<n>(self, color: Color, point: Point) -> Chain<
   @slots[@slot_of[point][Int(color)]].chain
 }
 
+// Returns the stones of the group at a point, which has to have a stone of this color.
+pub inline fn GroupTable.stones_with<n>(self, color: Color, stone: Point) -> Mask<n> {
+  settled = @chain_at(color, stone).stones
+  if @is_pending & @joined_chain.stones.has(stone) { @joined_chain.stones } else { settled }
+}
+
 // Returns the groups that have one of the seeds, which have to be stones of this color.
 pub inline fn GroupTable.chains_of<n>(self, color: Color, seeds: Mask<n>) -> Chain<n> {
   var chain = Chain<n>.empty()
@@ -107,31 +113,6 @@ pub inline fn GroupTable.chains_of<n>(self, color: Color, seeds: Mask<n>) -> Cha
   }
 
   chain
-}
-
-// Returns the stones of each group of this color that's next to every one of points, which have
-// none of its stones.
-pub inline fn GroupTable.touching_all<n>(
-  self,
-  board: Board<n>,
-  color: Color,
-  points: Mask<n>,
-) -> Mask<n> {
-  claim every stone: Point {
-    every point: Point {
-      if result.has(stone) and points.has(point) { @has_on_border(color, point, stone) }
-    }
-  }
-
-  first = points.first() else return Mask<n>()
-  var stones = @joined_chain.stones.only_if(@is_pending & @joined_chain.border.has_all(points))
-  board.each_near(first, neighbor => {
-    chain = @chain_at(color, neighbor)
-    stones = stones.union(chain.stones.only_if(chain.border.has_all(points)))
-  })
-
-  // The pending move may be the other color's, or may have removed one of those groups.
-  stones.intersection(@sides(color).own)
 }
 
 // Returns the stones of both colors whose group has one liberty.
@@ -347,13 +328,26 @@ inline fn assign<n>(edit slot_of: [[u32; 2]], group: Group<n>, slot: Size) {
   group.stones.each(stone => { slot_of[stone][Int(group.color)] = u32(slot) })
 }
 
-// Whether a point is on the border of a chain that has this stone, and that a point still leads to.
-pub spec fn GroupTable.has_on_border<n>(self, color: Color, point: Point, stone: Point) -> Bool {
-  (@is_pending and @joined_chain.stones.has(stone) and @joined_chain.border.has(point))
-    or any slots in @slot_of {
-      slot = slots[Int(color)]
-      slot < @slots.size
-        and @slots[slot].chain.stones.has(stone)
-        and @slots[slot].chain.border.has(point)
-    }
+// Whether an edge of the board joins a point to the owner's group that has this stone. All that it
+// takes from the table is the stones of the groups that stand in the position.
+pub spec fn GroupTable.touches_group<n>(
+  self,
+  board: Board<n>,
+  position: Position<n>,
+  owner: Color,
+  point: Point,
+  stone: Point,
+) -> Bool {
+  any member, slots in @slot_of {
+    slot = slots[Int(owner)]
+    position.stones(owner).has(member)
+      and slot < @slots.size
+      and @recorded_stones(member, @slots[slot]).has(stone)
+      and board.touches(point, @recorded_stones(member, @slots[slot]).points())
+  }
+}
+
+spec fn GroupTable.recorded_stones<n>(self, member: Point, settled: Slot<n>) -> Mask<n> {
+  if @is_pending and @joined_chain.stones.has(member) { return @joined_chain.stones }
+  settled.chain.stones
 }

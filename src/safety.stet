@@ -70,7 +70,7 @@ inline fn Game.enclosures<n>(self, owner: Color) -> List<Enclosure<n>> {
 
     (points, border) = @board.flood(start, unvisited)
     unvisited = unvisited.difference(points)
-    served = @table.touching_all(@board, owner, points.intersection(open))
+    served = @groups_touching_all(owner, points.intersection(open))
     if served.is_empty() { continue }
 
     enclosure = Enclosure {
@@ -85,6 +85,47 @@ inline fn Game.enclosures<n>(self, owner: Color) -> List<Enclosure<n>> {
   }
 
   enclosures
+}
+
+// Returns the stones of each of the owner's groups that's next to every one of points. It asks the
+// board, so that a certificate doesn't rest on the groups' recorded borders.
+inline fn Game.groups_touching_all<n>(self, owner: Color, points: Mask<n>) -> Mask<n> {
+  claim every stone: Point {
+    every point: Point {
+      if result.has(stone) and points.has(point) { @touches_group(owner, point, stone) }
+    }
+  }
+
+  // Most enclosures have one open point, so the first is kept out of the loop over the others.
+  var stones = Mask<n>()
+  first = points.first() else return stones
+  others = points.difference(Mask<n>.only(first))
+  around = @board.mask_around(first)
+  var remaining = around.intersection(Mask<n>.of(@position.stones(owner)))
+  while remaining.first() is some(member) {
+    invariant every stone: Point {
+      if remaining.has(stone) {
+        @position.stones(owner).has(stone) and @board.joins(first, stone)
+      }
+    }
+
+    invariant every stone: Point {
+      every point: Point {
+        if stones.has(stone) and points.has(point) { @touches_group(owner, point, stone) }
+      }
+    }
+
+    group = @table.stones_with(owner, member)
+    is_served = around.has_any(group) & @board.all_touch(others, group)
+    prove every point: Point {
+      if is_served and points.has(point) { @board.touches(point, group.points()) }
+    }
+
+    stones = stones.union(group.only_if(is_served))
+    remaining = remaining.difference(group)
+  }
+
+  stones
 }
 
 // What `certify` is proved to return. proved.stet shows that no attack can break it.
@@ -125,9 +166,9 @@ pub spec fn Game.is_enclosure<n>(self, owner: Color, enclosure: Enclosure<n>) ->
     }
 }
 
-// Whether the game's records have a point next to the owner's group that has this stone.
+// Whether an edge of the board joins a point to the owner's group that has this stone.
 pub spec fn Game.touches_group<n>(self, owner: Color, point: Point, stone: Point) -> Bool {
-  @table.has_on_border(owner, point, stone)
+  @table.touches_group(@board, @position, owner, point, stone)
 }
 
 pub spec fn are_apart<n>(a: Points<n>, b: Points<n>) -> Bool {
