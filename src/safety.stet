@@ -64,6 +64,7 @@ inline fn Game.enclosures<n>(self, owner: Color) -> List<Enclosure<n>> {
   // Most of the board is in regions with an open point that touches no stone of the owner's.
   hopeless = @board.spread(open.difference(@board.touching(open, now.own)), outside)
   var enclosures = List<Enclosure<n>>(), unvisited = outside.difference(hopeless)
+  enclosures.reserve_exact(min(unvisited.intersection(open).count(), 1024))
   while unvisited.first() is some(start) {
     invariant outside.has_all(unvisited)
     invariant every enclosure in enclosures { are_apart(enclosure.points, unvisited.points()) }
