@@ -58,9 +58,11 @@ pub type Game<n> {
     if (old self).is_recorded() { @is_recorded() }
   }
 
-// The history has the starting position and one for each move, and ends with the current one.
+// The table has exactly one move to undo for each position in the history after its first, and the
+// history ends with the current position.
 pub spec fn Game.is_recorded<n>(self) -> Bool {
-  @history.positions.size > 0 and @history.positions[@history.positions.size - 1] == @position
+  @history.positions.size == @table.moves_to_undo() + 1
+    and @history.positions[@table.moves_to_undo()] == @position
 }
 
 // Starts a game on an empty board.

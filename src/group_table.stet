@@ -328,6 +328,9 @@ inline fn assign<n>(edit slot_of: [[u32; 2]], group: Group<n>, slot: Size) {
   group.stones.each(stone => { slot_of[stone][Int(group.color)] = u32(slot) })
 }
 
+// Counts the moves that `cancel` and `unsettle` can take back.
+pub spec fn GroupTable.moves_to_undo<n>(self) -> Int { @undos.size + Int(@is_pending) }
+
 // Whether an edge of the board joins a point to the owner's group that has this stone. All that it
 // takes from the table is the stones of the groups that stand in the position.
 pub spec fn GroupTable.touches_group<n>(
