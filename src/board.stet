@@ -199,6 +199,7 @@ internal inline fn Board.flood<n>(self, start: Point, within: Mask<n>) -> (Mask<
 
   var region = Mask<n>.only(start), seen = @masks[start]
   while seen.intersection(within).difference(region).first() is some(point) {
+    // Every neighbor of the region so far has been seen.
     invariant @is_walled(region.points(), seen.points())
 
     region = region.union(Mask<n>.only(point))

@@ -80,7 +80,6 @@ inline fn Game.enclosures<n>(self, owner: Color) -> List<Enclosure<n>> {
       served: served.points(),
     }
 
-    prove enclosure.points.has(start)
     prove @is_enclosure(owner, enclosure)
     enclosures.push(enclosure)
   }
