@@ -48,9 +48,10 @@ The `64` is the most points that the board may have. Any number from 1 up will d
 In a chase, each of the attacker's moves fills a liberty and leaves at most one, while the defender may play anywhere. So `:escaped` doesn't mean that a group is safe from a net or a slow attack. A chase that keeps branching can take exponential time, so pass `max_moves` if the positions aren't your own. The call then fails with `:out_of_moves` in place of a guess.
 
 ## What's proved
-- **A certified stone survives any number of the opponent's moves,** with or without self-capture (proved.stet). The proof covers `certify` itself, and takes the game's record of its groups (their stones, and the points next to them) and a statement of the capture rules as given. That `play` keeps to both is only tested.
+- **A certified stone survives any number of the opponent's moves,** with or without self-capture (proved.stet). The proof covers `certify` itself, and reads whether a point touches a group from the board's edges and the group's stones. It takes the game's record of each group's stones and a statement of the capture rules as given. That `play` and `undo` keep to those is only tested.
 - **A hash collision never forbids a move.** `play` refuses a move as a repetition only if the whole position that it would make has stood before, and never lets a position stand twice. Working out that position is only tested.
-- **Undoing a move puts every stone back,** and forgets the move's position. That it restores the groups and liberties is only tested.
+- **Undoing a move puts every stone back,** and forgets the move's position. That it restores the groups and liberties, and changes no later answer, is only tested.
+- A game keeps exactly one move to undo for each position after its first.
 - A refused move changes nothing.
 
 Proofs are checked for one `n` at a time. The laws about survival and undo are checked for any map with `n` = 361. Indexes and sums are checked at run time, so asking a `Board` for the neighbors of a point that it doesn't have panics.
@@ -60,6 +61,8 @@ tests/model.tests has the rules in plain lists. The package is compared with it 
 - Moves and undos give the same refusals, captures, groups and liberties.
 - A stone is certified exactly when a search of every attack fails to capture it, on maps of up to 14 points.
 - A chase has the verdict of a search that tries every defense, on maps of up to 12 points. Its line can be played out, and the game is left as it was.
+
+tests/detour.tests sets up positions on grids, a hex map and random maps, plays and undoes random continuations, and plays on. The later groups, liberties, legal moves, certificates and chases are those of a game that never played the undone moves.
 
 tests/plain.tests has plain versions of chases and certification. Whole games on grids, a hex map and random maps give the same lines, counts of moves and enclosures as those do.
 
