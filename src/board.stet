@@ -155,7 +155,8 @@ internal inline fn Board.touching<n>(self, candidates: Mask<n>, targets: Mask<n>
 
 // Returns true if each of points is next to one of targets. It suits a few points.
 internal inline fn Board.all_touch<n>(self, points: Mask<n>, targets: Mask<n>) -> Bool {
-  claim result == every point: Point { not points.has(point) or @touches(point, targets.points()) }
+  claim result
+    == every point: Point { not points.holds(point) or @touches(point, targets.points()) }
 
   var remaining = points
   while remaining.first() is some(point) {
@@ -194,7 +195,7 @@ internal inline fn Board.spread<n>(self, seeds: Mask<n>, within: Mask<n>) -> Mas
 // region.
 internal inline fn Board.flood<n>(self, start: Point, within: Mask<n>) -> (Mask<n>, Mask<n>) {
   require within.has(start)
-  claim result.0.has(start) and within.has_all(result.0)
+  claim result.0.holds(start) and within.has_all(result.0)
   claim @is_walled(result.0.points(), result.1.points())
 
   var region = Mask<n>.only(start), seen = @masks[start]
@@ -229,7 +230,7 @@ pub inline fn Board.around<n>(self, points: Points<n>) -> Points<n> {
 }
 
 pub spec fn Board.joins<n>(self, point: Point, next: Point) -> Bool {
-  0 <= point < @masks.size and @masks[point].has(next)
+  0 <= point < @masks.size and @masks[point].holds(next)
 }
 
 pub spec fn Board.touches<n>(self, point: Point, targets: Points<n>) -> Bool {

@@ -345,12 +345,12 @@ pub spec fn GroupTable.touches_group<n>(
     slot = slots[Int(owner)]
     position.stones(owner).has(member)
       and slot < @slots.size
-      and @recorded_stones(member, @slots[slot]).has(stone)
+      and @recorded_stones(member, @slots[slot]).holds(stone)
       and board.touches(point, @recorded_stones(member, @slots[slot]).points())
   }
 }
 
 spec fn GroupTable.recorded_stones<n>(self, member: Point, settled: Slot<n>) -> Mask<n> {
-  if @is_pending and @joined_chain.stones.has(member) { return @joined_chain.stones }
+  if @is_pending and @joined_chain.stones.holds(member) { return @joined_chain.stones }
   settled.chain.stones
 }

@@ -186,8 +186,8 @@ inline fn folded_product(a: u64, b: u64) -> u64 { (a *% b) ^ a.mul_high(b) }
 
 spec fn are_held<n>(held: [Mask<n>; 2], position: Position<n>) -> Bool {
   every point: Point {
-    (held[0].has(point) or not position.black.has(point))
-      and (held[1].has(point) or not position.white.has(point))
+    (held[0].holds(point) or not position.black.has(point))
+      and (held[1].holds(point) or not position.white.has(point))
   }
 }
 

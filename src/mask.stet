@@ -8,14 +8,14 @@ pub type Mask<n> { words: [u64; min((n + 511) / 512 * 8, (n + 127) / 128 * 2 + n
   claim every i in (n + 63) / 64..@words.size { @words[i] == 0 }
 
 pub inline fn Mask.new<n>() -> Mask<n> {
-  claim every point: Point { not result.has(point) }
+  claim every point: Point { not result.holds(point) }
 
   Mask { words: [0; min((n + 511) / 512 * 8, (n + 127) / 128 * 2 + n / 257 * 8)] }
 }
 
 pub inline fn Mask.of<n>(points: Points<n>) -> Mask<n> {
   claim result.points() == points
-  claim every point: Point { result.has(point) == points.has(point) }
+  claim every point: Point { result.holds(point) == points.has(point) }
 
   var words = Mask<n>().words
   for i in 0..(n + 63) / 64 { words[i] = points.words[i] }
@@ -25,7 +25,7 @@ pub inline fn Mask.of<n>(points: Points<n>) -> Mask<n> {
 // Drops the padding.
 pub inline fn Mask.points<n>(self) -> Points<n> {
   claim every i, word in result.words { word == @words[i] }
-  claim every point: Point { result.has(point) == @has(point) }
+  claim every point: Point { result.has(point) == @holds(point) }
 
   var words = [u64(0); (n + 63) / 64]
   for i in 0..(n + 63) / 64 { words[i] = @words[i] }
@@ -43,7 +43,7 @@ pub inline fn Mask.store<n>(self, edit points: Points<n>) {
 // stalls if it loads a vector just after a store to one of its words.
 pub inline fn Mask.only<n>(point: Point) -> Mask<n> {
   require 0 <= point < n
-  claim every other: Point { result.has(other) == (other == point) }
+  claim every other: Point { result.holds(other) == (other == point) }
 
   bit = u64(1) << (point & 63)
   var words = Mask<n>().words
@@ -54,12 +54,21 @@ pub inline fn Mask.only<n>(point: Point) -> Mask<n> {
   Mask { words }
 }
 
+// What claims say in place of `has`. It hides the bits, so that a proof about sets takes no longer
+// for a wide mask than for a narrow one.
+pub spec fn Mask.holds<n>(self, point: Point) -> Bool {
+  opaque
+  0 <= point < 64 * @words.size and (@words[point >> 6] >> (point & 63)) & 1 == 1
+}
+
 pub inline fn Mask.has<n>(self, point: Point) -> Bool {
+  claim result == @holds(point)
+
   0 <= point < 64 * @words.size and (@words[point >> 6] >> (point & 63)) & 1 == 1
 }
 
 pub inline fn Mask.union<n>(self, other: Mask<n>) -> Mask<n> {
-  claim every point: Point { result.has(point) == (@has(point) or other.has(point)) }
+  claim every point: Point { result.holds(point) == (@holds(point) or other.holds(point)) }
 
   var words = Mask<n>().words
   for i in 0..words.size { words[i] = @words[i] | other.words[i] }
@@ -67,7 +76,9 @@ pub inline fn Mask.union<n>(self, other: Mask<n>) -> Mask<n> {
 }
 
 pub inline fn Mask.intersection<n>(self, other: Mask<n>) -> Mask<n> {
-  claim every point: Point { result.has(point) == (@has(point) and other.has(point)) }
+  claim every point: Point {
+    result.holds(point) == (@holds(point) and other.holds(point))
+  }
 
   var words = Mask<n>().words
   for i in 0..words.size { words[i] = @words[i] & other.words[i] }
@@ -75,7 +86,9 @@ pub inline fn Mask.intersection<n>(self, other: Mask<n>) -> Mask<n> {
 }
 
 pub inline fn Mask.difference<n>(self, other: Mask<n>) -> Mask<n> {
-  claim every point: Point { result.has(point) == (@has(point) and not other.has(point)) }
+  claim every point: Point {
+    result.holds(point) == (@holds(point) and not other.holds(point))
+  }
 
   var words = Mask<n>().words
   for i in 0..words.size { words[i] = @words[i] & ~other.words[i] }
@@ -84,7 +97,7 @@ pub inline fn Mask.difference<n>(self, other: Mask<n>) -> Mask<n> {
 
 // Returns these points if the condition holds, and otherwise none of them, without a branch.
 pub inline fn Mask.only_if<n>(self, condition: Bool) -> Mask<n> {
-  claim every point: Point { result.has(point) == (condition and @has(point)) }
+  claim every point: Point { result.holds(point) == (condition and @holds(point)) }
 
   kept = u64(0) -% u64(condition)
   var words = Mask<n>().words
@@ -103,7 +116,7 @@ inline fn Mask.used_words<n>(self) -> u8 {
 }
 
 pub inline fn Mask.is_empty<n>(self) -> Bool {
-  claim result == every point: Point { not @has(point) }
+  claim result == every point: Point { not @holds(point) }
 
   if 128 < n <= 512 { return @used_words() == 0 }
   var bits: u64 = 0
@@ -112,20 +125,38 @@ pub inline fn Mask.is_empty<n>(self) -> Bool {
 }
 
 pub inline fn Mask.has_all<n>(self, other: Mask<n>) -> Bool {
-  claim result == every point: Point { @has(point) or not other.has(point) }
+  claim result == every point: Point { @holds(point) or not other.holds(point) }
 
   other.difference(self).is_empty()
 }
 
 pub inline fn Mask.has_any<n>(self, other: Mask<n>) -> Bool {
-  claim result == any point: Point { @has(point) and other.has(point) }
+  claim result == any point: Point { @holds(point) and other.holds(point) }
 
   not @intersection(other).is_empty()
 }
 
+// What claims say in place of `count`.
+pub spec fn Mask.size<n>(self) -> Int {
+  opaque
+  @size_below(64 * @words.size)
+}
+
+spec fn Mask.size_below<n>(self, end: Point) -> Int {
+  range_list(0, end).count(point => @holds(point))
+}
+
 pub inline fn Mask.count<n>(self) -> Int {
+  claim result == @size()
+
   var total = 0
-  for i in 0..@words.size { total += @words[i].count_ones() }
+  for i in 0..@words.size {
+    invariant total == @size_below(64 * i)
+
+    proof @size_of_word(i)
+    total += @words[i].count_ones()
+  }
+
   total
 }
 
@@ -133,9 +164,9 @@ pub inline fn Mask.count<n>(self) -> Int {
 // processor to predict, so up to 512 points, that's found without a branch.
 pub inline fn Mask.first<n>(self) -> Point? {
   claim if result is some(point) {
-    @has(point)
+    @holds(point)
   } else {
-    every point: Point { not @has(point) }
+    every point: Point { not @holds(point) }
   }
 
   if @is_empty() { return none }
@@ -156,6 +187,12 @@ pub inline fn Mask.first<n>(self) -> Point? {
 
 // Returns the highest point, or none if the set is empty.
 pub inline fn Mask.last<n>(self) -> Point? {
+  claim if result is some(point) {
+    @holds(point)
+  } else {
+    every point: Point { not @holds(point) }
+  }
+
   if @is_empty() { return none }
   if n <= 128 {
     high = @words[1].leading_zeros()
@@ -185,6 +222,10 @@ pub type Distance = Int where 1 <= it <= 64
 
 // Adds a distance to each point, and returns those that land within a set.
 pub inline fn Mask.raised_into<n>(self, within: Mask<n>, distance: Distance) -> Mask<n> {
+  claim every point: Point {
+    result.holds(point) == (within.holds(point) and @holds(point - distance))
+  }
+
   var below = Mask<n>().words, words = Mask<n>().words
   for i in 0..words.size {
     below[i] = if i > 0 { @words[i - 1] } else { 0 }
@@ -200,6 +241,10 @@ pub inline fn Mask.raised_into<n>(self, within: Mask<n>, distance: Distance) -> 
 
 // Subtracts a distance from each point, and returns those that land within a set.
 pub inline fn Mask.lowered_into<n>(self, within: Mask<n>, distance: Distance) -> Mask<n> {
+  claim every point: Point {
+    result.holds(point) == (within.holds(point) and @holds(point + distance))
+  }
+
   var above = Mask<n>().words, words = Mask<n>().words
   for i in 0..words.size {
     above[i] = if i + 1 < words.size { @words[i + 1] } else { 0 }
@@ -211,4 +256,57 @@ pub inline fn Mask.lowered_into<n>(self, within: Mask<n>, distance: Distance) ->
   }
 
   Mask { words }
+}
+
+proof fn Mask.size_of_word<n>(self, i: Int) {
+  require 0 <= i < @words.size
+  claim @size_below(64 * i + 64) == @size_below(64 * i) + @words[i].count_ones()
+
+  word = @words[i]
+  prove word.count_ones() == range_list(0, 64).count(bit => (word >> bit) & 1 == 1)
+  prove every end in 0..65 {
+    @size_below(64 * i + end)
+      == @size_below(64 * i) + range_list(0, end).count(bit => (word >> bit) & 1 == 1)
+  }
+}
+
+// Sets that have the same points are equal.
+pub proof fn Mask.same_points<n>(self, other: Mask<n>) {
+  require every point: Point { @holds(point) == other.holds(point) }
+  claim self == other
+
+  @points().same_points(other.points())
+}
+
+pub proof fn Mask.one_more_than<n>(self, fewer: Mask<n>, extra: Point) {
+  require @holds(extra),
+    every point: Point { fewer.holds(point) == (@holds(point) and point != extra) }
+  claim @size() == fewer.size() + 1
+
+  count_differs_at(
+    range_list(0, 64 * @words.size),
+    extra,
+    point => @holds(point),
+    point => fewer.holds(point),
+  )
+}
+
+pub proof fn Mask.size_is_zero<n>(self) {
+  claim @size() >= 0 and (@size() == 0) == every point: Point { not @holds(point) }
+}
+
+pub proof fn Mask.size_is_one<n>(self, member: Point) {
+  require @holds(member)
+  claim (@size() == 1) == every point: Point { point == member or not @holds(point) }
+
+  points = range_list(0, 64 * @words.size)
+  count_differs_at(
+    points,
+    member,
+    point => @holds(point),
+    point => @holds(point) and point != member,
+  )
+  prove every point: Point {
+    if @holds(point) { 0 <= point < points.size and points[point] == point }
+  }
 }

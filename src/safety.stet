@@ -32,13 +32,13 @@ pub simd fn Game.certify<n>(self, owner: Color) -> Safety<n> {
 // Counts to two for every group at once.
 inline fn served_twice<n>(enclosures: [Enclosure<n>]) -> Mask<n> {
   claim every stone: Point {
-    if result.has(stone) { is_served_twice(enclosures, stone) }
+    if result.holds(stone) { is_served_twice(enclosures, stone) }
   }
 
   var once = Mask<n>(), twice = Mask<n>()
   for done, enclosure in enclosures {
     invariant every stone: Point {
-      if once.has(stone) {
+      if once.holds(stone) {
         any i in 0..done { enclosures[i].served.has(stone) }
       }
     }
@@ -92,7 +92,7 @@ inline fn Game.enclosures<n>(self, owner: Color) -> List<Enclosure<n>> {
 inline fn Game.groups_touching_all<n>(self, owner: Color, points: Mask<n>) -> Mask<n> {
   claim every stone: Point {
     every point: Point {
-      if result.has(stone) and points.has(point) { @touches_group(owner, point, stone) }
+      if result.holds(stone) and points.holds(point) { @touches_group(owner, point, stone) }
     }
   }
 
@@ -104,21 +104,21 @@ inline fn Game.groups_touching_all<n>(self, owner: Color, points: Mask<n>) -> Ma
   var remaining = around.intersection(Mask<n>.of(@position.stones(owner)))
   while remaining.first() is some(member) {
     invariant every stone: Point {
-      if remaining.has(stone) {
+      if remaining.holds(stone) {
         @position.stones(owner).has(stone) and @board.joins(first, stone)
       }
     }
 
     invariant every stone: Point {
       every point: Point {
-        if stones.has(stone) and points.has(point) { @touches_group(owner, point, stone) }
+        if stones.holds(stone) and points.holds(point) { @touches_group(owner, point, stone) }
       }
     }
 
     group = @table.stones_with(owner, member)
     is_served = around.has_any(group) & @board.all_touch(others, group)
     prove every point: Point {
-      if is_served and points.has(point) { @board.touches(point, group.points()) }
+      if is_served and points.holds(point) { @board.touches(point, group.points()) }
     }
 
     stones = stones.union(group.only_if(is_served))
