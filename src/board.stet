@@ -1,28 +1,20 @@
 // A map to play on: some points, and which of them are neighbors.
-import ./mask { Distance, Mask }
+import ./mask { Mask }
+import ./neighbor_lists { NeighborLists }
 import ./points { Point, Points }
+import ./strides { Strides }
 
-// This many neighbors are enough for a point of a square or hex map.
-const row_size = 6
-
-// Each point's neighbors are kept three times. The mask suits set operations, and the list is
-// quicker to loop over. The row has the first few, padded with the point itself, for loops of a
-// fixed length.
+// Each point has a mask of its neighbors. The lists and the strides are worked out from those.
 pub type Board<n> {
   pub readonly points: Points<n>,
   internal readonly all: Mask<n>,
   masks: List<Mask<n>>,
-  lists: List<Point>,  // End to end. Point p has those from starts[p] to starts[p + 1].
-  starts: List<Size>,
-  rows: List<[u32; row_size]>,
-  most_neighbors: Size,
-  strides: List<Stride<n>>,
-  far: Mask<n>,  // The points with an edge that's too long for a stride.
+  lists: NeighborLists,
+  strides: Strides<n>,
 }
-
-// All the edges whose ends are one distance apart, so that a shift follows them at once. A grid has
-// two strides, and a hex map with lakes has a few more.
-type Stride<n> { distance: Distance, lower_ends: Mask<n>, upper_ends: Mask<n> }
+  claim @masks.size <= n and @points == @all.points()
+  claim every point: Point { @all.holds(point) == (0 <= point < @masks.size) }
+  claim are_edges(@masks) and @lists.agrees_with(@masks) and @strides.agrees_with(@masks)
 
 pub type BoardError = too_many_points | no_such_point(Point) | own_neighbor(Point)
 
@@ -39,11 +31,36 @@ BoardError is Shown {
 // Makes a board of the points 0..size. Each edge makes two points neighbors of each other, and may
 // be given more than once.
 pub fn Board.new<n>(size: Size, edges: [(Point, Point)]) -> Board<n> fails BoardError {
+  claim succeeds
+    == (size <= n and every (a, b) in edges { a != b and 0 <= a < size and 0 <= b < size })
+  claim if succeeds {
+    result.size() == size and every a: Point {
+      every b: Point {
+        result.joins(a, b) == (edges.has((a, b)) or edges.has((b, a)))
+      }
+    }
+  }
+
   if size > n { fail :too_many_points }
 
-  var points = Points<n>(), masks = List.filled(size, Mask<n>())
-  for point in 0..size { points.add(point) }
-  for (a, b) in edges {
+  var all = Mask<n>(), masks = List.filled(size, Mask<n>())
+  for point in 0..size {
+    invariant every other: Point { all.holds(other) == (0 <= other < point) }
+
+    all = all.union(Mask<n>.only(point))
+  }
+
+  for done, (a, b) in edges {
+    invariant every (from, to) in edges[..done] {
+      from != to and 0 <= from < size and 0 <= to < size
+    }
+
+    invariant every from in 0..size {
+      every to: Point {
+        masks[from].holds(to) == (edges[..done].has((from, to)) or edges[..done].has((to, from)))
+      }
+    }
+
     if not (0 <= a < size) { fail :no_such_point(a) }
     if not (0 <= b < size) { fail :no_such_point(b) }
     if a == b { fail :own_neighbor(a) }
@@ -51,52 +68,8 @@ pub fn Board.new<n>(size: Size, edges: [(Point, Point)]) -> Board<n> fails Board
     masks[b] = masks[b].union(Mask<n>.only(a))
   }
 
-  var board = Board {
-    points,
-    all: Mask<n>.of(points),
-    masks,
-    lists: [],
-    starts: [0],
-    rows: [],
-    most_neighbors: 0,
-    strides: [],
-    far: Mask<n>(),
-  }
-
-  board.lists.reserve_exact(board.masks.sum(mask => mask.count()))
-  board.starts.reserve_exact(size)
-  board.rows.reserve_exact(size)
-  for point in 0..size { board.index_neighbors(point) }
-  board
-}
-
-// Adds the next point to everything that's worked out from the masks.
-fn Board.index_neighbors<n>(edit self, point: Point) {
-  require 0 <= point < n
-
-  neighbors = @neighbors(point).list()
-  @lists.extend(neighbors)
-  @starts.push(@lists.size)
-  @most_neighbors = max(@most_neighbors, neighbors.size)
-
-  var row = [u32(point); row_size]
-  for i, neighbor in neighbors.first_items(row_size) { row[i] = u32(neighbor) }
-  @rows.push(row)
-
-  for neighbor in neighbors {
-    distance = Distance.of((neighbor - point).abs()) else {
-      @far = @far.union(Mask<n>.only(point))
-      continue
-    }
-
-    at = @strides.find_where(stride => stride.distance == distance) else @strides.size
-    if at == @strides.size {
-      @strides.push(Stride { distance, lower_ends: Mask<n>(), upper_ends: Mask<n>() })
-    }
-
-    edit ends = if point < neighbor { @strides[at].lower_ends } else { @strides[at].upper_ends }
-    ends = ends.union(Mask<n>.only(point))
-  }
+  (lists, strides) = (NeighborLists(masks), Strides<n>(masks))
+  Board { points: all.points(), all, masks, lists, strides }
 }
 
 // Makes a rectangular board, as in Go. A point's number is row * width + column.
@@ -119,71 +92,101 @@ pub inline fn Board.size<n>(self) -> Size { @masks.size }
 pub inline fn Board.has<n>(self, point: Point) -> Bool { 0 <= point < @size() }
 
 // The point has to be on the board.
-pub inline fn Board.neighbors<n>(self, point: Point) -> Points<n> { @masks[point].points() }
+pub inline fn Board.neighbors<n>(self, point: Point) -> Points<n> {
+  claim every next: Point { result.has(next) == @joins(point, next) }
 
-internal inline fn Board.mask_around<n>(self, point: Point) -> Mask<n> { @masks[point] }
-
-// The same points as `neighbors`, from the lowest up.
-pub inline fn Board.neighbor_list<n>(self, point: Point) -> [Point] {
-  @lists[@starts[point]..@starts[point + 1]]
+  @mask_around(point).points()
 }
 
-// Visits each of a point's neighbors, and perhaps the point itself. On a square or hex map, that's
-// a fixed number of calls, with no branch that depends on the point.
-internal inline fn Board.each_near<n>(self, point: Point, visit: fn(Point)) {
-  if @most_neighbors > row_size {
-    for neighbor in @neighbor_list(point) { visit(neighbor) }
-    return
-  }
+internal inline fn Board.mask_around<n>(self, point: Point) -> Mask<n> {
+  claim @has(point) and every next: Point { result.holds(next) == @joins(point, next) }
 
-  row = @rows[point]
-  for i in 0..4 { visit(row[i]) }
-  if @most_neighbors > 4 {
-    for i in 4..row_size { visit(row[i]) }
-  }
+  @masks[point]
+}
+
+// The same points as `neighbors`, from the lowest up.
+pub inline fn Board.neighbor_list<n>(self, point: Point) -> [Point] { @lists.around(point) }
+
+// Visits each of a point's neighbors, and perhaps the point itself.
+internal inline fn Board.each_near<n>(self, point: Point, visit: fn(Point)) {
+  @lists.each_near(point, visit)
 }
 
 // Returns the candidates that are next to one of targets.
 internal inline fn Board.touching<n>(self, candidates: Mask<n>, targets: Mask<n>) -> Mask<n> {
-  var found = @one_stride_from(targets).intersection(candidates)
-  candidates.intersection(@far).difference(found).each(point => {
-    found = found.union(Mask<n>.only(point).only_if(@masks[point].has_any(targets)))
-  })
+  claim every point: Point {
+    result.holds(point) == (candidates.holds(point) and @touches(point, targets))
+  }
+
+  proof @strides_follow_edges()
+  var found = @strides.next_to(targets).intersection(candidates)
+  var remaining = candidates.intersection(@strides.far).difference(found)
+  while remaining.first() is some(point) {
+    invariant every other: Point {
+      if remaining.holds(other) {
+        candidates.holds(other) and not found.holds(other)
+      } else {
+        found.holds(other) == (candidates.holds(other) and @touches(other, targets))
+      }
+    }
+
+    found = found.union(Mask<n>.only(point).only_if(@mask_around(point).has_any(targets)))
+    remaining = remaining.difference(Mask<n>.only(point))
+  }
 
   found
 }
 
 // Returns true if each of points is next to one of targets. It suits a few points.
 internal inline fn Board.all_touch<n>(self, points: Mask<n>, targets: Mask<n>) -> Bool {
-  claim result
-    == every point: Point { not points.holds(point) or @touches(point, targets.points()) }
+  claim result == every point: Point { not points.holds(point) or @touches(point, targets) }
 
   var remaining = points
   while remaining.first() is some(point) {
-    if not @masks[point].has_any(targets) { return false }
+    if not @mask_around(point).has_any(targets) { return false }
     remaining = remaining.difference(Mask<n>.only(point))
   }
 
   true
 }
 
-inline fn Board.one_stride_from<n>(self, points: Mask<n>) -> Mask<n> {
-  var reached = Mask<n>()
-  for stride in @strides {
-    reached = reached.union(points.raised_into(stride.upper_ends, stride.distance))
-    reached = reached.union(points.lowered_into(stride.lower_ends, stride.distance))
+// Returns every point that's next to one of these.
+inline fn Board.next_to<n>(self, points: Mask<n>) -> Mask<n> {
+  claim @is_border(result, points)
+
+  proof @strides_follow_edges()
+  var next = @strides.next_to(points), remaining = points.intersection(@strides.far)
+  while remaining.first() is some(point) {
+    invariant points.has_all(remaining)
+    invariant every other: Point {
+      @touches(other, points) == (next.holds(other) or @touches(other, remaining))
+    }
+
+    next = next.union(@mask_around(point))
+    remaining = remaining.difference(Mask<n>.only(point))
   }
 
-  reached
+  next
 }
 
 // Returns the points that can be reached from the seeds without leaving within.
 internal inline fn Board.spread<n>(self, seeds: Mask<n>, within: Mask<n>) -> Mask<n> {
+  claim result.has_all(seeds) and @is_closed(result, within) and @all_reached(result, seeds, within)
+
   var reached = seeds, frontier = seeds
   while not frontier.is_empty() {
-    var next = @one_stride_from(frontier)
-    frontier.intersection(@far).each(point => { next = next.union(@masks[point]) })
-    frontier = next.intersection(within).difference(reached)
+    invariant reached.has_all(seeds),
+      reached.has_all(frontier),
+      @all_reached(reached, seeds, within)
+    invariant every a: Point {
+      every b: Point {
+        if reached.holds(a) and @joins(a, b) and within.holds(b) {
+          frontier.holds(a) or reached.holds(b)
+        }
+      }
+    }
+
+    frontier = @next_to(frontier).intersection(within).difference(reached)
     reached = reached.union(frontier)
   }
 
@@ -211,30 +214,92 @@ internal inline fn Board.flood<n>(self, start: Point, within: Mask<n>) -> (Mask<
 }
 
 // Returns every point that's next to one of these, which have to be on the board.
-pub inline fn Board.around<n>(self, points: Points<n>) -> Points<n> {
-  claim @is_walled(points, result)
-
-  var around = Points<n>(), remaining = points
-  while remaining.first() is some(point) {
-    invariant every done: Point {
-      every next: Point {
-        if points.has(done) and not remaining.has(done) and @joins(done, next) { around.has(next) }
-      }
-    }
-
-    around = around.union(@neighbors(point))
-    remaining.remove(point)
+pub simd fn Board.around<n>(self, points: Points<n>) -> Points<n> {
+  claim every next: Point {
+    result.has(next) == any point: Point { points.has(point) and @joins(point, next) }
   }
 
-  around
+  all = Mask<n>.of(points)
+  var around = Mask<n>(), remaining = all
+  while remaining.first() is some(point) {
+    invariant all.has_all(remaining)
+    invariant every next: Point {
+      @touches(next, all) == (around.holds(next) or @touches(next, remaining))
+    }
+
+    around = around.union(@mask_around(point))
+    remaining = remaining.difference(Mask<n>.only(point))
+  }
+
+  around.points()
 }
 
+// Whether two points are neighbors.
 pub spec fn Board.joins<n>(self, point: Point, next: Point) -> Bool {
+  opaque
   0 <= point < @masks.size and @masks[point].holds(next)
 }
 
-pub spec fn Board.touches<n>(self, point: Point, targets: Points<n>) -> Bool {
-  0 <= point < @masks.size and @masks[point].points().has_any(targets)
+proof fn Board.edges_go_both_ways<n>(self, point: Point, next: Point) {
+  require @joins(point, next)
+
+  about @joins(point, next)
+  claim @joins(next, point)
+    and point != next
+    and 0 <= point < @masks.size
+    and 0 <= next < @masks.size
+}
+
+proof fn Board.strides_follow_edges<n>(self) {
+  claim every a: Point {
+    every b: Point {
+      if @strides.joins(a, b) {
+        @joins(a, b)
+      } else {
+        not @joins(a, b) or (@strides.far.holds(a) and @strides.far.holds(b))
+      }
+    }
+  }
+}
+
+spec fn are_edges<n>(masks: [Mask<n>]) -> Bool {
+  opaque
+  every a, around in masks {
+    every b: Point {
+      if around.holds(b) { a != b and 0 <= b < masks.size and masks[b].holds(a) }
+    }
+  }
+}
+
+internal spec fn Board.touches<n>(self, point: Point, targets: Mask<n>) -> Bool {
+  any next: Point { @joins(point, next) and targets.holds(next) }
+}
+
+// Whether border has exactly the points that are next to one of a region's.
+internal spec fn Board.is_border<n>(self, border: Mask<n>, region: Mask<n>) -> Bool {
+  every point: Point { border.holds(point) == @touches(point, region) }
+}
+
+// Whether a region has every point of within that's next to it.
+internal spec fn Board.is_closed<n>(self, region: Mask<n>, within: Mask<n>) -> Bool {
+  every a: Point {
+    every b: Point {
+      if region.holds(a) and @joins(a, b) and within.holds(b) { region.holds(b) }
+    }
+  }
+}
+
+// Whether each point of a region can be reached from the seeds without leaving within. That's so if
+// it can't be left out of a closed set that has the seeds.
+internal spec fn Board.all_reached<n>(
+  self,
+  region: Mask<n>,
+  seeds: Mask<n>,
+  within: Mask<n>,
+) -> Bool {
+  every closed: Mask<n> {
+    if seeds.is_in(closed) and @is_closed(closed, within) { region.is_in(closed) }
+  }
 }
 
 // Whether every way out of a region leads to one of walls.

@@ -38,3 +38,9 @@ test "strides and far edges together find every neighbor" (
   targets = Points<200>.of(spots.map(spot => Int(spot)) + [each(0, 1, 2, 63, 65, 67)])
   expect board.touching(board.all, Mask<200>.of(targets)).points() == board.around(targets)
 }
+
+test "a spread follows short and long edges, and stays within its set" {
+  board = Board<200>(200, [(0, 1), (1, 65), (65, 199), (199, 2), (2, 3), (3, 4), (10, 11)])
+  within = Mask<200>.of(Points<200>.of([1, 2, 4, 10, 11, 65, 199]))
+  expect board.spread(Mask<200>.only(0), within).points().list() == [0, 1, 2, 65, 199]
+}

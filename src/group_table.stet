@@ -346,7 +346,7 @@ pub spec fn GroupTable.touches_group<n>(
     position.stones(owner).has(member)
       and slot < @slots.size
       and @recorded_stones(member, @slots[slot]).holds(stone)
-      and board.touches(point, @recorded_stones(member, @slots[slot]).points())
+      and board.touches(point, @recorded_stones(member, @slots[slot]))
   }
 }
 

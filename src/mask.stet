@@ -61,6 +61,12 @@ pub spec fn Mask.holds<n>(self, point: Point) -> Bool {
   0 <= point < 64 * @words.size and (@words[point >> 6] >> (point & 63)) & 1 == 1
 }
 
+pub spec fn Mask.is_in<n>(self, other: Mask<n>) -> Bool {
+  every point: Point {
+    if @holds(point) { other.holds(point) }
+  }
+}
+
 pub inline fn Mask.has<n>(self, point: Point) -> Bool {
   claim result == @holds(point)
 

@@ -118,7 +118,7 @@ inline fn Game.groups_touching_all<n>(self, owner: Color, points: Mask<n>) -> Ma
     group = @table.stones_with(owner, member)
     is_served = around.has_any(group) & @board.all_touch(others, group)
     prove every point: Point {
-      if is_served and points.holds(point) { @board.touches(point, group.points()) }
+      if is_served and points.holds(point) { @board.touches(point, group) }
     }
 
     stones = stones.union(group.only_if(is_served))
