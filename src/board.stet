@@ -1,4 +1,6 @@
 // A map to play on: some points, and which of them are neighbors.
+part regions
+
 import ./mask { Mask }
 import ./neighbor_lists { NeighborLists }
 import ./points { Point, Points }
@@ -198,16 +200,19 @@ internal inline fn Board.spread<n>(self, seeds: Mask<n>, within: Mask<n>) -> Mas
 // region.
 internal inline fn Board.flood<n>(self, start: Point, within: Mask<n>) -> (Mask<n>, Mask<n>) {
   require within.has(start)
-  claim result.0.holds(start) and within.has_all(result.0)
-  claim @is_walled(result.0.points(), result.1.points())
+  claim result.0.holds(start) and @is_group(result.0, within) and @is_border(result.1, result.0)
 
-  var region = Mask<n>.only(start), seen = @masks[start]
+  var region = Mask<n>.only(start), seen = @mask_around(start)
   while seen.intersection(within).difference(region).first() is some(point) {
-    // Every neighbor of the region so far has been seen.
-    invariant @is_walled(region.points(), seen.points())
+    invariant region.holds(start),
+      region.is_in(within),
+      @is_connected(region),
+      @is_border(seen, region)
 
+    spec before = region
     region = region.union(Mask<n>.only(point))
-    seen = seen.union(@masks[point])
+    seen = seen.union(@mask_around(point))
+    proof @stays_connected(before, point, region)
   }
 
   (region, seen)
@@ -268,37 +273,6 @@ spec fn are_edges<n>(masks: [Mask<n>]) -> Bool {
     every b: Point {
       if around.holds(b) { a != b and 0 <= b < masks.size and masks[b].holds(a) }
     }
-  }
-}
-
-internal spec fn Board.touches<n>(self, point: Point, targets: Mask<n>) -> Bool {
-  any next: Point { @joins(point, next) and targets.holds(next) }
-}
-
-// Whether border has exactly the points that are next to one of a region's.
-internal spec fn Board.is_border<n>(self, border: Mask<n>, region: Mask<n>) -> Bool {
-  every point: Point { border.holds(point) == @touches(point, region) }
-}
-
-// Whether a region has every point of within that's next to it.
-internal spec fn Board.is_closed<n>(self, region: Mask<n>, within: Mask<n>) -> Bool {
-  every a: Point {
-    every b: Point {
-      if region.holds(a) and @joins(a, b) and within.holds(b) { region.holds(b) }
-    }
-  }
-}
-
-// Whether each point of a region can be reached from the seeds without leaving within. That's so if
-// it can't be left out of a closed set that has the seeds.
-internal spec fn Board.all_reached<n>(
-  self,
-  region: Mask<n>,
-  seeds: Mask<n>,
-  within: Mask<n>,
-) -> Bool {
-  every closed: Mask<n> {
-    if seeds.is_in(closed) and @is_closed(closed, within) { region.is_in(closed) }
   }
 }
 

@@ -67,6 +67,10 @@ pub spec fn Mask.is_in<n>(self, other: Mask<n>) -> Bool {
   }
 }
 
+pub spec fn Mask.meets<n>(self, other: Mask<n>) -> Bool {
+  any point: Point { @holds(point) and other.holds(point) }
+}
+
 pub inline fn Mask.has<n>(self, point: Point) -> Bool {
   claim result == @holds(point)
 
