@@ -7,6 +7,7 @@ import ./group { Group }
 import ./group_table { GroupTable }
 import ./history { History }
 import ./mask { Mask }
+import ./rules
 import ./sides { Sides }
 import ./points { Point, Points }
 import ./position { Color, Move, Position }
@@ -94,6 +95,7 @@ pub fn Game.from_position<n>(
 }
 
 fn set_up<n>(take board: Board<n>, position: Position<n>, self_capture: SelfCapture) -> Game<n> {
+  proved require rules.fits(board, Mask<n>.of(position.black), Mask<n>.of(position.white))
   claim result.is_recorded() and result.move_count() == 0
 
   // A list that grows leaves its old blocks behind, so these start with room for a usual game.

@@ -16,10 +16,17 @@ pub type Group<n> {
 pub Group is Equal
 
 internal inline fn Group.empty<n>() -> Group<n> {
+  claim result.has_stones(Mask<n>()) and result.has_liberties(Mask<n>())
+
+  proof Mask<n>().size_is_zero()
+
   Group { color: :black, stones: Points<n>(), liberties: Points<n>(), size: 0, liberty_count: 0 }
 }
 
 internal inline fn Group.set<n>(edit self, color: Color, chain: Chain<n>, empty: Mask<n>) {
+  claim @color == color and @has_stones(chain.stones)
+  claim @has_liberties(chain.border.intersection(empty))
+
   liberties = chain.border.intersection(empty)
   @color = color
   chain.stones.store(edit @stones)
@@ -28,6 +35,17 @@ internal inline fn Group.set<n>(edit self, color: Color, chain: Chain<n>, empty:
 }
 
 internal inline fn Group.set_liberties<n>(edit self, liberties: Mask<n>, count: Int) {
+  claim Mask<n>.of(@liberties) == liberties and @liberty_count == count
+  claim @color == old @color and @stones == old @stones and @size == old @size
+
   liberties.store(edit @liberties)
   @liberty_count = count
+}
+
+internal spec fn Group.has_stones<n>(self, stones: Mask<n>) -> Bool {
+  Mask<n>.of(@stones) == stones and @size == stones.size()
+}
+
+internal spec fn Group.has_liberties<n>(self, liberties: Mask<n>) -> Bool {
+  Mask<n>.of(@liberties) == liberties and @liberty_count == liberties.size()
 }

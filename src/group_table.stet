@@ -3,10 +3,13 @@
 // A search takes most of its moves back at once, so a move is made in two stages. `preview` writes
 // the groups that it changes beside the settled ones, which makes `cancel` a single store. `settle`
 // then makes those the real ones, and keeps what `unsettle` needs to go back.
+part proofs/table
+
 import ./board { Board }
 import ./chain { Chain }
 import ./group { Group }
 import ./mask { Mask }
+import ./rules
 import ./sides { Sides }
 import ./points { Point }
 import ./position { Color, Move, Position }
@@ -18,6 +21,9 @@ const no_slot = 0
 // touched is a second copy of group. If the pending move reaches the group, it has the liberties
 // that the move leaves.
 type Slot<n> { chain: Chain<n>, group: Group<n>, touched: Group<n> }
+  claim @group.has_stones(@chain.stones) and @touched.has_stones(@chain.stones)
+  claim @touched.color == @group.color
+  claim @group.liberty_count == Mask<n>.of(@group.liberties).size()
 
 // A settled move, the slot that its stone went to, and how many slots it retired.
 type Undo { point: u32, color: Color, home: u32, retired_count: u32 }
@@ -46,6 +52,8 @@ pub simd fn GroupTable.new<n>(
   expected_moves: Size,
 ) -> GroupTable<n> {
   require n > 0
+  proved require rules.fits(board, Mask<n>.of(position.black), Mask<n>.of(position.white))
+  claim result.is_set_up(board) and result.sides(:black) == Sides<n>.of(position, :black)
 
   var table = GroupTable {
     stones: [[Mask<n>.of(position.black), Mask<n>.of(position.white)]; 2],
@@ -59,23 +67,56 @@ pub simd fn GroupTable.new<n>(
 
   table.slots.reserve_exact(expected_moves / 2)
   table.undos.reserve_exact(expected_moves)
-  empty = table.settled_empty(board)
-  for color in Color.all {
-    var remaining = Mask<n>.of(position.stones(color))
-    while remaining.first() is some(start) {
-      (stones, border) = board.flood(start, remaining)
-      slot = table.slots.size
-      table.slots.push(Slot<n>.empty())
-      table.fill(slot, color, Chain { stones, border }, empty)
-      assign(edit table.slot_of, table.slots[slot].group, slot)
-      remaining = remaining.difference(stones)
-    }
-  }
-
+  table.add_groups(board, :black, proof_only(Mask<n>()))
+  table.add_groups(board, :white, proof_only(Mask<n>().union(table.stones[0][0])))
   table
 }
 
+// Gives each of a color's groups a slot. done has the stones that already have one.
+inline fn GroupTable.add_groups<n>(
+  edit self,
+  board: Board<n>,
+  color: Color,
+  done: ProofOnly<Mask<n>>,
+) {
+  spec own = (old @stones)[0][Int(color)]
+
+  proved require @snapshot().has_filed(board, done), not done.meets(own)
+  claim @snapshot().has_filed(board, done.union(own))
+  claim identical(self, GroupTable { ..old self, atari: @atari, slots: @slots, slot_of: @slot_of })
+
+  empty = @settled_empty(board)
+  var remaining = @stones[0][Int(color)]
+  spec var filed = done
+  while remaining.first() is some(start) {
+    invariant remaining.is_in(own), board.is_closed(remaining, own)
+    invariant every point: Point {
+      filed.holds(point) == (done.holds(point) or (own.holds(point) and not remaining.holds(point)))
+    }
+
+    invariant @snapshot().has_filed(board, filed)
+
+    (stones, border) = board.flood(start, remaining)
+    prove every stone: Point {
+      if stones.holds(stone) { board.group(own, stone) == stones }
+    } by {
+      board.is_the_group(stones, own, stone)
+    }
+
+    slot = @slots.size
+    @slots.push(Slot<n>.empty())
+    @fill(slot, color, Chain { stones, border }, empty)
+    assign(edit @slot_of, @slots[slot].group, slot)
+    remaining = remaining.difference(stones)
+    spec filed = filed.union(stones)
+  }
+
+  proof filed.same_points(done.union(own))
+}
+
 inline fn Slot.empty<n>() -> Slot<n> {
+  claim result.chain == Chain<n>.empty() and result.liberties() == Mask<n>()
+
   Slot { chain: Chain<n>.empty(), group: Group<n>.empty(), touched: Group<n>.empty() }
 }
 
@@ -138,6 +179,10 @@ pub inline fn GroupTable.in_atari<n>(self, board: Board<n>) -> Mask<n> {
 }
 
 inline fn with_atari<n>(atari: Mask<n>, stones: Mask<n>, liberty_count: Int) -> Mask<n> {
+  claim every point: Point {
+    result.holds(point) == if stones.holds(point) { liberty_count == 1 } else { atari.holds(point) }
+  }
+
   atari.difference(stones).union(stones.only_if(liberty_count == 1))
 }
 
@@ -285,6 +330,12 @@ pub inline fn GroupTable.unsettle<n>(edit self, board: Board<n>, before: Sides<n
 }
 
 inline fn GroupTable.fill<n>(edit self, at: Size, color: Color, chain: Chain<n>, empty: Mask<n>) {
+  claim @slots == (old @slots).with_item_at(at, @slots[at])
+  claim @slots[at].chain == chain and @slots[at].group.color == color
+  claim @slots[at].liberties() == chain.border.intersection(empty)
+  claim @atari == with_atari(old @atari, chain.stones, @slots[at].group.liberty_count)
+  claim identical(self, GroupTable { ..old self, atari: @atari, slots: @slots })
+
   edit slot = @slots[at]
   slot.chain.set(chain)
   slot.group.set(color, chain, empty)
@@ -325,7 +376,51 @@ inline fn Slot.refresh<n>(edit self, empty: Mask<n>, atari: Mask<n>) -> Mask<n> 
 }
 
 inline fn assign<n>(edit slot_of: [[u32; 2]], group: Group<n>, slot: Size) {
-  group.stones.each(stone => { slot_of[stone][Int(group.color)] = u32(slot) })
+  claim every point in 0..slot_of.size {
+    every side in 0..2 {
+      is_member = side == Int(group.color) and Mask<n>.of(group.stones).holds(point)
+      slot_of[point][side] == if is_member { slot } else { (old slot_of)[point][side] }
+    }
+  }
+
+  for i, word in group.stones.words {
+    invariant every point in 0..slot_of.size {
+      every side in 0..2 {
+        is_done = side == Int(group.color) and group.stones.has(point) and point < 64 * i
+        slot_of[point][side] == if is_done { slot } else { (old slot_of)[point][side] }
+      }
+    }
+
+    var remaining = word
+    while remaining != 0 {
+      invariant every bit in remaining.trailing_zeros()..64 {
+        (remaining >> bit) & 1 == (word >> bit) & 1
+      }
+
+      invariant every point in 0..slot_of.size {
+        every side in 0..2 {
+          is_done = side == Int(group.color)
+            and group.stones.has(point)
+            and point < 64 * i + remaining.trailing_zeros()
+          slot_of[point][side] == if is_done { slot } else { (old slot_of)[point][side] }
+        }
+      }
+
+      slot_of[64 * i + remaining.trailing_zeros()][Int(group.color)] = u32(slot)
+      remaining = without_lowest_bit(remaining)
+    }
+  }
+}
+
+inline fn without_lowest_bit(word: u64) -> u64 {
+  require word != 0
+  claim result.trailing_zeros() > word.trailing_zeros()
+  claim every bit in word.trailing_zeros() + 1..64 { (result >> bit) & 1 == (word >> bit) & 1 }
+  claim every bit in 0..result.trailing_zeros() {
+    ((word >> bit) & 1 == 1) == (bit == word.trailing_zeros())
+  }
+
+  word & (word - 1)
 }
 
 // Counts the moves that `cancel` and `unsettle` can take back.

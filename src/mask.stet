@@ -34,7 +34,7 @@ pub inline fn Mask.points<n>(self) -> Points<n> {
 
 // Has the effect of assigning `points()`, which would copy the words through the stack.
 pub inline fn Mask.store<n>(self, edit points: Points<n>) {
-  claim points == @points()
+  claim points == @points() and Mask<n>.of(points) == self
 
   points.set_words(@words)
 }

@@ -1,0 +1,138 @@
+// What it means for a table's settled groups to be the ones on the board.
+//
+// A side is a color's number, which is what the table's arrays are indexed by.
+part of group_table
+
+// Which stones are in which slot. It leaves the liberties out, so it stays the same while those are
+// worked out.
+spec data Layout<n> {
+  stones: [Mask<n>; 2],
+  chains: List<Chain<n>>,
+  colors: List<Color>,
+  slot_of: List<[u32; 2]>,
+}
+
+// All that a table has settled.
+spec data Snapshot<n> {
+  layout: Layout<n>,
+  liberties: List<Mask<n>>,
+  atari: Mask<n>,
+  retired: List<u32>,
+}
+
+spec fn Slot.liberties<n>(self) -> Mask<n> { Mask<n>.of(@group.liberties) }
+
+spec fn GroupTable.layout<n>(self) -> Layout<n> {
+  Layout {
+    stones: @stones[0],
+    chains: @slots.map(slot => slot.chain),
+    colors: @slots.map(slot => slot.group.color),
+    slot_of: @slot_of,
+  }
+}
+
+spec fn GroupTable.snapshot<n>(self) -> Snapshot<n> {
+  Snapshot {
+    layout: @layout(),
+    liberties: @slots.map(slot => slot.liberties()),
+    atari: @atari,
+    retired: @retired,
+  }
+}
+
+spec fn Layout.is_occupied<n>(self, point: Point) -> Bool {
+  @stones[0].holds(point) or @stones[1].holds(point)
+}
+
+// Each point leads to a slot, and no_slot is empty.
+spec fn Layout.is_in_range<n>(self, board: Board<n>) -> Bool {
+  @slot_of.size == board.size()
+    and @colors.size == @chains.size
+    and @chains.size > 0
+    and @chains[no_slot] == Chain<n>.empty()
+    and rules.fits(board, @stones[0], @stones[1])
+    and every point in 0..@slot_of.size {
+      every side in 0..2 { @slot_of[point][side] < @chains.size }
+    }
+}
+
+// A stone's slot has its whole group and nothing more, and the rest of that group leads there too.
+spec fn Layout.is_filed<n>(self, board: Board<n>, stone: Point, side: Int) -> Bool {
+  require 0 <= side < 2, 0 <= stone < @slot_of.size
+
+  at = @slot_of[stone][side]
+  no_slot < at < min(@chains.size, @colors.size)
+    and Int(@colors[at]) == side
+    and @chains[at].stones == board.group(@stones[side], stone)
+    and board.is_border(@chains[at].border, @chains[at].stones)
+    and every other in 0..@slot_of.size {
+      if @chains[at].stones.holds(other) { @slot_of[other][side] == at }
+    }
+}
+
+spec fn Layout.is_sound<n>(self, board: Board<n>) -> Bool {
+  @is_in_range(board) and every point in 0..@slot_of.size {
+    every side in 0..2 {
+      if @stones[side].holds(point) {
+        @is_filed(board, point, side)
+      } else {
+        @slot_of[point][side] == no_slot
+      }
+    }
+  }
+}
+
+// The liberties of a stone's slot are up to date, and so is the stone's bit in atari.
+spec fn Snapshot.is_current<n>(self, stone: Point, side: Int) -> Bool {
+  require 0 <= side < 2, 0 <= stone < @layout.slot_of.size
+
+  at = @layout.slot_of[stone][side]
+  at < min(@liberties.size, @layout.chains.size)
+    and @atari.holds(stone) == (@liberties[at].size() == 1)
+    and are_empty_points(@liberties[at], @layout.chains[at].border, @layout.stones)
+}
+
+// Whether points are exactly those of a border that have no stone.
+spec fn are_empty_points<n>(points: Mask<n>, border: Mask<n>, stones: [Mask<n>; 2]) -> Bool {
+  every point: Point {
+    points.holds(point)
+      == (border.holds(point) and not (stones[0].holds(point) or stones[1].holds(point)))
+  }
+}
+
+spec fn Snapshot.is_sound<n>(self, board: Board<n>) -> Bool {
+  opaque
+  @layout.is_sound(board)
+    and @liberties.size == @layout.chains.size
+    and @liberties[no_slot] == Mask<n>()
+    and (every point: Point {
+      if @atari.holds(point) { @layout.is_occupied(point) }
+    })
+    and every point in 0..@layout.slot_of.size {
+      every side in 0..2 {
+        if @layout.stones[side].holds(point) { @is_current(point, side) }
+      }
+    }
+}
+
+// The same while a table is being set up, when only the stones that are done have slots.
+spec fn Snapshot.has_filed<n>(self, board: Board<n>, done: Mask<n>) -> Bool {
+  @layout.is_in_range(board)
+    and @liberties.size == @layout.chains.size
+    and @liberties[no_slot] == Mask<n>()
+    and @atari.is_in(done)
+    and every point in 0..@layout.slot_of.size {
+      every side in 0..2 {
+        if done.holds(point) and @layout.stones[side].holds(point) {
+          @layout.is_filed(board, point, side) and @is_current(point, side)
+        } else {
+          @layout.slot_of[point][side] == no_slot
+        }
+      }
+    }
+}
+
+// What a new table is like. Some of its groups may have no liberty.
+pub spec fn GroupTable.is_set_up<n>(self, board: Board<n>) -> Bool {
+  @snapshot().is_sound(board) and @moves_to_undo() == 0
+}
