@@ -109,8 +109,8 @@ internal inline fn Board.mask_around<n>(self, point: Point) -> Mask<n> {
 // The same points as `neighbors`, from the lowest up.
 pub inline fn Board.neighbor_list<n>(self, point: Point) -> [Point] { @lists.around(point) }
 
-// Visits each of a point's neighbors, and perhaps the point itself.
-internal inline fn Board.each_near<n>(self, point: Point, visit: fn(Point)) {
+// Visits each of a point's neighbors, and perhaps the point itself. The calls are numbered from 0.
+internal inline fn Board.each_near<n>(self, point: Point, visit: fn(Int, Point)) {
   @lists.each_near(point, visit)
 }
 
@@ -253,6 +253,26 @@ proof fn Board.edges_go_both_ways<n>(self, point: Point, next: Point) {
     and point != next
     and 0 <= point < @masks.size
     and 0 <= next < @masks.size
+}
+
+// The points that `each_near` visits, in order.
+internal spec fn Board.near<n>(self, point: Point) -> [Point] {
+  claim if @has(point) {
+    (every next in result { next == point or @joins(point, next) }) and every next: Point {
+      if @joins(point, next) { result.has(next) }
+    }
+  }
+
+  @lists.near(point)
+}
+
+// Whether one of the first calls of `each_near` is for a point of this region.
+internal spec fn Board.has_visited<n>(self, point: Point, calls: Int, region: Mask<n>) -> Bool {
+  claim if @has(point) and calls >= @near(point).size and not region.holds(point) {
+    result == @touches(point, region)
+  }
+
+  any i, next in @near(point) { i < calls and region.holds(next) }
 }
 
 proof fn Board.strides_follow_edges<n>(self) {

@@ -255,7 +255,7 @@ inline fn Game.attack<n>(self, depth: Size, defender: Color, point: Point) -> Ou
 
   // Most of the defender's other groups are plainly alive, and this finds them with no branch.
   var breathing = Mask<n>()
-  @board.each_near(point, neighbor => {
+  @board.each_near(point, (_, neighbor) => {
     chain = @table.chain_at(defender, neighbor)
     breathing = breathing.union(chain.stones.only_if(chain.border.has_any(empty)))
   })
@@ -324,7 +324,7 @@ inline fn Game.join<n>(
 ) -> Chain<n> {
   // The game's groups around the point are usually all still there, and they take no branch to add.
   var friends = Chain<n>.empty()
-  @board.each_near(point, neighbor => {
+  @board.each_near(point, (_, neighbor) => {
     friends = friends.union(@table.chain_at(defender, neighbor))
   })
 

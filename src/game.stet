@@ -55,6 +55,7 @@ pub type Game<n> {
   // Room for a chase, which is kept so that the next needn't allocate it.
   turns: List<Turn<n>> = [],
 } where n > 0
+  claim @table.is_exact(@board)
   claim every pub method {
     if (old self).is_recorded() { @is_recorded() }
   }
@@ -242,7 +243,7 @@ inline fn Game.position_given<n>(
   neighbors = @board.mask_around(point)
   in_atari = neighbors.intersection(all_in_atari)
   if in_atari.has_any(enemy) {
-    captured = @table.chains_of(color.opponent(), in_atari.intersection(enemy))
+    captured = @table.chains_of(proof_only(@board), color.opponent(), in_atari.intersection(enemy))
     return (
       Sides { color, own: own.union(stone), enemy: enemy.difference(captured.stones) },
       captured,
@@ -254,6 +255,7 @@ inline fn Game.position_given<n>(
   }
 
   if @self_capture is :forbidden { fail :self_capture }
-  lost = @table.chains_of(color, in_atari).union(Chain { stones: stone, border: neighbors })
+  lost = @table.chains_of(proof_only(@board), color, in_atari)
+    .union(Chain { stones: stone, border: neighbors })
   (Sides { color, own: own.difference(lost.stones), enemy }, lost)
 }

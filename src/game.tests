@@ -6,7 +6,7 @@ import /tests/pair { Pair }
 fn Game.expect_exact_borders<n>(self) {
   for color in Color.all {
     for group in @groups(color) {
-      chain = @table.chains_of(color, Mask<n>.of(group.stones))
+      chain = @table.chains_of(proof_only(@board), color, Mask<n>.of(group.stones))
       expect chain.stones.points() == group.stones
       expect chain.border.points() == @board.around(group.stones)
     }

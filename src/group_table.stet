@@ -3,7 +3,7 @@
 // A search takes most of its moves back at once, so a move is made in two stages. `preview` writes
 // the groups that it changes beside the settled ones, which makes `cancel` a single store. `settle`
 // then makes those the real ones, and keeps what `unsettle` needs to go back.
-part proofs/table
+part proofs/pending, proofs/table
 
 import ./board { Board }
 import ./chain { Chain }
@@ -146,10 +146,46 @@ pub inline fn GroupTable.stones_with<n>(self, color: Color, stone: Point) -> Mas
 }
 
 // Returns the groups that have one of the seeds, which have to be stones of this color.
-pub inline fn GroupTable.chains_of<n>(self, color: Color, seeds: Mask<n>) -> Chain<n> {
+pub inline fn GroupTable.chains_of<n>(
+  self,
+  board: ProofOnly<Board<n>>,
+  color: Color,
+  seeds: Mask<n>,
+) -> Chain<n> {
+  spec own = @sides(color).own
+
+  proved require @is_exact(board), seeds.is_in(own)
+  claim every stone: Point {
+    result.stones.holds(stone) == board.group(own, stone).meets(seeds)
+  }
+
+  claim board.is_border(result.border, result.stones)
+
+  proof {
+    @can_stand(board, color)
+    board.groups_are_apart(own)
+  }
+
+  prove every stone: Point {
+    if seeds.holds(stone) {
+      @chain_with(color, stone).stones == board.group(own, stone)
+        and board.is_border(@chain_with(color, stone).border, board.group(own, stone))
+    }
+  } by {
+    @chain_is_exact(board, color, stone)
+  }
+
   var chain = Chain<n>.empty()
   if @is_pending and @joined_chain.stones.has_any(seeds) { chain = @joined_chain }
   while seeds.difference(chain.stones).first() is some(stone) {
+    invariant board.is_border(chain.border, chain.stones)
+    invariant every other: Point {
+      if chain.stones.holds(other) {
+        board.group(own, other).meets(seeds) and board.group(own, other).is_in(chain.stones)
+      }
+    }
+
+    prove @chain_at(color, stone) == @chain_with(color, stone)
     chain = chain.union(@chain_at(color, stone))
   }
 
@@ -158,24 +194,67 @@ pub inline fn GroupTable.chains_of<n>(self, color: Color, seeds: Mask<n>) -> Cha
 
 // Returns the stones of both colors whose group has one liberty.
 pub inline fn GroupTable.in_atari<n>(self, board: Board<n>) -> Mask<n> {
-  if not @is_pending { return @atari }
+  proved require @is_exact(board)
+  claim rules.are_in_atari(board, @sides(:black), result)
 
-  var atari = @atari
-  board.each_near(@move.point, neighbor => {
-    enemy = @slots[@slot_of[neighbor][1 - Int(@move.color)]]
-    atari = atari.union(enemy.chain.stones.only_if(enemy.touched.liberty_count == 1))
-  })
+  if @is_pending { return @pending_atari(board) }
+  proof @atari_is_exact(board)
+  @atari
+}
+
+inline fn GroupTable.pending_atari<n>(self, board: Board<n>) -> Mask<n> {
+  proved require @is_exact(board), @is_pending
+  claim rules.are_in_atari(board, @sides(:black), result)
+
+  proof @pending_move_is_open(board)
+  enemies = @enemies_put_in_atari(board)
+  var atari = @atari.union(enemies)
 
   // A group that's next to a removed stone has that point, as well as any liberty that it had.
   occupied = @sides(:black).occupied()
   var remaining = @freed_border.intersection(occupied).difference(@joined_chain.stones)
+  proof @marking_starts(board, enemies, remaining)
   while remaining.first() is some(stone) {
+    invariant remaining.is_in(@freed_border.intersection(occupied).difference(@joined_chain.stones))
+    invariant @marks_all_but(board, atari, remaining)
+
     slot = @slots[@slot_at(stone)]
+    proof @marking_goes_on(board, atari, remaining, stone, slot)
     atari = with_atari(atari, slot.chain.stones, slot.touched.liberty_count)
     remaining = remaining.difference(slot.chain.stones)
   }
 
+  proof @marking_ends(board, atari, remaining)
   with_atari(atari, @joined_chain.stones, @joined.liberty_count).intersection(occupied)
+}
+
+// Returns the enemy's groups that are next to the pending move, and have one liberty after it.
+inline fn GroupTable.enemies_put_in_atari<n>(self, board: Board<n>) -> Mask<n> {
+  proved require @snapshot().is_sound(board), rules.is_open(board, @before_move(), @move.point)
+  claim @are_put_in_atari(result)
+
+  proof @slots_are_apart(board)
+  var stones = Mask<n>()
+  board.each_near(@move.point, (_calls, neighbor) => {
+    invariant every stone in 0..@slot_of.size {
+      slot = @slot(stone, 1 - Int(@move.color))
+      stones.holds(stone)
+        == (slot.touched.liberty_count == 1
+          and board.has_visited(@move.point, _calls, slot.chain.stones))
+    }
+
+    prove neighbor == board.near(@move.point)[_calls]
+    enemy = @slots[@slot_of[neighbor][1 - Int(@move.color)]]
+    stones = stones.union(enemy.chain.stones.only_if(enemy.touched.liberty_count == 1))
+  })
+
+  prove every stone in 0..@slot_of.size {
+    chain = @slot(stone, 1 - Int(@move.color)).chain
+    board.has_visited(@move.point, board.near(@move.point).size, chain.stones)
+      == chain.border.holds(@move.point)
+  }
+
+  stones
 }
 
 inline fn with_atari<n>(atari: Mask<n>, stones: Mask<n>, liberty_count: Int) -> Mask<n> {
@@ -188,6 +267,10 @@ inline fn with_atari<n>(atari: Mask<n>, stones: Mask<n>, liberty_count: Int) -> 
 
 // Returns the slot of the settled stone at a point, whatever its color.
 inline fn GroupTable.slot_at<n>(self, point: Point) -> u32 {
+  claim every side in 0..2 {
+    if @slot_of[point][1 - side] == no_slot { result == @slot_of[point][side] }
+  }
+
   @slot_of[point][0] | @slot_of[point][1]
 }
 
@@ -210,7 +293,7 @@ pub inline fn GroupTable.preview<n>(
 
   // A group can touch a point from several sides, so each of these steps may be repeated.
   var joined = Chain { stones: Mask<n>.only(point), border: board.mask_around(point) }
-  board.each_near(point, neighbor => {
+  board.each_near(point, (_, neighbor) => {
     joined = joined.union(@chain_at(color, neighbor))
     edit enemy = @slots[@slot_of[neighbor][1 - Int(color)]]
     enemy.touched.set_liberties(
@@ -280,7 +363,7 @@ inline fn GroupTable.find_home<n>(edit self, board: Board<n>) -> Size {
   if not @stones[1][Int(color)].has(point) { return no_slot }
 
   var home: Size = no_slot, largest = 0
-  board.each_near(point, neighbor => {
+  board.each_near(point, (_, neighbor) => {
     slot = Int(@slot_of[neighbor][Int(color)])
     size = @slots[slot].group.size
     home += Int(size > largest) * (slot - home)
@@ -353,7 +436,7 @@ inline fn GroupTable.refresh_around<n>(
   empty: Mask<n>,
 ) {
   var atari = @atari.difference(empty)
-  board.each_near(move.point, neighbor => {
+  board.each_near(move.point, (_, neighbor) => {
     atari = @slots[@slot_of[neighbor][1 - Int(move.color)]].refresh(empty, atari)
   })
 

@@ -75,17 +75,18 @@ pub inline fn NeighborLists.around(self, point: Point) -> [Point] {
 }
 
 // Visits each of a point's neighbors, and perhaps the point itself. On a square or hex map, that's
-// a fixed number of calls, with no branch that depends on the point.
-pub inline fn NeighborLists.each_near(self, point: Point, visit: fn(Point)) {
+// a fixed number of calls, with no branch that depends on the point. Each call is first told how
+// many came before it, which an invariant needs.
+pub inline fn NeighborLists.each_near(self, point: Point, visit: fn(Int, Point)) {
   if @most_neighbors > row_size {
-    for neighbor in @around(point) { visit(neighbor) }
+    for i, neighbor in @around(point) { visit(i, neighbor) }
     return
   }
 
   row = @rows[point]
-  for i in 0..4 { visit(row[i]) }
+  for i in 0..4 { visit(i, row[i]) }
   if @most_neighbors > 4 {
-    for i in 4..row_size { visit(row[i]) }
+    for i in 4..row_size { visit(i, row[i]) }
   }
 }
 

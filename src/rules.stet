@@ -4,6 +4,7 @@ part proofs/rules
 
 import ./board { Board }
 import ./game { Refusal, SelfCapture }
+import ./group { Group }
 import ./mask { Mask }
 import ./points { Point }
 import ./position { Position }
@@ -32,6 +33,27 @@ pub spec fn is_in_atari<n>(board: Board<n>, own: Mask<n>, enemy: Mask<n>, stone:
   own.holds(stone) and liberties(board, own, enemy, stone).size() == 1
 }
 
+// Whether these are exactly the stones, of both colors, whose group has one liberty.
+pub spec fn are_in_atari<n>(board: Board<n>, sides: Sides<n>, stones: Mask<n>) -> Bool {
+  every stone: Point {
+    stones.holds(stone)
+      == (is_in_atari(board, sides.own, sides.enemy, stone)
+        or is_in_atari(board, sides.enemy, sides.own, stone))
+  }
+}
+
+// Whether all that a Group says is true of the group that has this stone, which is one of own.
+pub spec fn is_group_at<n>(
+  board: Board<n>,
+  sides: Sides<n>,
+  stone: Point,
+  group: Group<n>,
+) -> Bool {
+  group.color == sides.color
+    and group.has_stones(board.group(sides.own, stone))
+    and group.has_liberties(liberties(board, sides.own, sides.enemy, stone))
+}
+
 // The stones of own that are left once each group with no liberty is removed.
 spec fn survivors<n>(board: Board<n>, own: Mask<n>, enemy: Mask<n>) -> Mask<n> {
   opaque
@@ -52,6 +74,23 @@ pub spec fn after_move<n>(board: Board<n>, before: Sides<n>, point: Point) -> Si
   placed = board.adding(before.own, point)
   enemy = survivors(board, before.enemy, placed)
   Sides { color: before.color, own: survivors(board, placed, enemy), enemy }
+}
+
+// The stones that a move takes off the board, which may include its own.
+pub spec fn removed<n>(board: Board<n>, before: Sides<n>, point: Point) -> Mask<n> {
+  opaque
+
+  claim every stone: Point {
+    result.holds(stone) == (board.has(stone) and is_removed(board, before, point, stone))
+  }
+
+  board.points_where(stone => is_removed(board, before, point, stone))
+}
+
+spec fn is_removed<n>(board: Board<n>, before: Sides<n>, point: Point, stone: Point) -> Bool {
+  after = after_move(board, before, point)
+  (stone == point or before.own.holds(stone) or before.enemy.holds(stone))
+    and not (after.own.holds(stone) or after.enemy.holds(stone))
 }
 
 // Why a move is refused, given the positions that have stood. It's none if the move is legal.

@@ -270,3 +270,36 @@ pub proof fn move_can_stand<n>(board: Board<n>, before: Sides<n>, point: Point) 
       .is_in(liberties(board, after.enemy, after.own, stone))
   }
 }
+
+// All that the table needs to know about which stones a move leaves.
+pub proof fn stones_after_move<n>(board: Board<n>, before: Sides<n>, point: Point) {
+  require is_open(board, before, point)
+
+  spec after = after_move(board, before, point)
+  spec group = joined(board, before.own, point)
+  claim every stone: Point {
+    group.holds(stone) == (stone == point or board.touches(point, board.group(before.own, stone)))
+  }
+
+  claim every stone: Point {
+    after.own.holds(stone)
+      == if group.holds(stone) { after.own.holds(point) } else { before.own.holds(stone) }
+  }
+
+  claim after.enemy.is_in(before.enemy)
+  claim every stone: Point {
+    if before.enemy.holds(stone) {
+      after.enemy.holds(stone) or board.touches(point, board.group(before.enemy, stone))
+    }
+  }
+
+  claim every stone: Point {
+    if after.enemy.holds(stone) { board.group(before.enemy, stone).is_in(after.enemy) }
+  } by {
+    groups_after_move(board, before, point, stone)
+  }
+
+  stone_joins_its_neighbors(board, before.own, point)
+  self_capture_takes_one_group(board, before, point)
+  move_captures_ataris(board, before, point)
+}

@@ -22,6 +22,15 @@ spec data Snapshot<n> {
 
 spec fn Slot.liberties<n>(self) -> Mask<n> { Mask<n>.of(@group.liberties) }
 
+// The slot that a point leads to. Unlike an index, it can be asked of any point.
+spec fn GroupTable.slot<n>(self, point: Point, side: Int) -> Slot<n> {
+  if 0 <= point < @slot_of.size and 0 <= side < 2 and @slot_of[point][side] < @slots.size {
+    @slots[@slot_of[point][side]]
+  } else {
+    Slot<n>.empty()
+  }
+}
+
 spec fn GroupTable.layout<n>(self) -> Layout<n> {
   Layout {
     stones: @stones[0],
@@ -135,4 +144,25 @@ spec fn Snapshot.has_filed<n>(self, board: Board<n>, done: Mask<n>) -> Bool {
 // What a new table is like. Some of its groups may have no liberty.
 pub spec fn GroupTable.is_set_up<n>(self, board: Board<n>) -> Bool {
   @snapshot().is_sound(board) and @moves_to_undo() == 0
+}
+
+// A chain that a point leads to has just the stones that lead to its slot.
+proof fn GroupTable.slots_are_apart<n>(self, board: Board<n>) {
+  require @snapshot().is_sound(board)
+  claim @slot_of.size == board.size() and rules.fits(board, @stones[0][0], @stones[0][1])
+  claim @slots.size > 0 and @slots[no_slot].chain == Chain<n>.empty()
+  claim every point in 0..@slot_of.size {
+    every side in 0..2 {
+      at = @slot_of[point][side]
+      at < @slots.size
+        and (at != no_slot) == @stones[0][side].holds(point)
+        and board.is_border(@slots[at].chain.border, @slots[at].chain.stones)
+        and every other: Point {
+          @slots[at].chain.stones.holds(other)
+            == (at != no_slot and board.has(other) and @slot_of[other][side] == at)
+        }
+    }
+  }
+
+  unfold @snapshot().is_sound(board)
 }
