@@ -208,7 +208,7 @@ pub inline fn Game.undo<n>(edit self) -> ignorable Move? {
   if not @table.is_pending { return @undo_settled() }
   @history.pop()
   @position = @history.positions[@move_count()]
-  @table.cancel()
+  @table.cancel(proof_only(@board))
 }
 
 simd fn Game.undo_settled<n>(edit self) -> Move {

@@ -3,7 +3,7 @@
 // A search takes most of its moves back at once, so a move is made in two stages. `preview` writes
 // the groups that it changes beside the settled ones, which makes `cancel` a single store. `settle`
 // then makes those the real ones, and keeps what `unsettle` needs to go back.
-part proofs/pending, proofs/table
+part proofs/pending, proofs/preview, proofs/table
 
 import ./board { Board }
 import ./chain { Chain }
@@ -233,7 +233,6 @@ inline fn GroupTable.enemies_put_in_atari<n>(self, board: Board<n>) -> Mask<n> {
   proved require @snapshot().is_sound(board), rules.is_open(board, @before_move(), @move.point)
   claim @are_put_in_atari(result)
 
-  proof @slots_are_apart(board)
   var stones = Mask<n>()
   board.each_near(@move.point, (_calls, neighbor) => {
     invariant every stone in 0..@slot_of.size {
@@ -244,16 +243,12 @@ inline fn GroupTable.enemies_put_in_atari<n>(self, board: Board<n>) -> Mask<n> {
     }
 
     prove neighbor == board.near(@move.point)[_calls]
+    proof @visit_finds_a_slot(board, @move.point, _calls, 1 - Int(@move.color))
     enemy = @slots[@slot_of[neighbor][1 - Int(@move.color)]]
     stones = stones.union(enemy.chain.stones.only_if(enemy.touched.liberty_count == 1))
   })
 
-  prove every stone in 0..@slot_of.size {
-    chain = @slot(stone, 1 - Int(@move.color)).chain
-    board.has_visited(@move.point, board.near(@move.point).size, chain.stones)
-      == chain.border.holds(@move.point)
-  }
-
+  proof @visits_find_the_neighbors(board, @move.point, 1 - Int(@move.color))
   stones
 }
 
@@ -286,21 +281,20 @@ pub inline fn GroupTable.preview<n>(
   next: Sides<n>,
   removed: Chain<n>,
 ) {
+  proved require @is_exact(board), not @is_pending
+  proved require rules.is_outcome(board, @sides(next.color), point, next, removed)
+  claim @is_exact(board) and @is_pending and @sides(next.color) == next
+  claim @move == Move { color: next.color, point }
+  claim @snapshot() == (old self).snapshot() and @undos == old @undos
+
+  spec before = self
+  proof unfold @is_exact(board)
   color = next.color
   empty = board.all.difference(next.occupied())
   @stones[1][Int(color)] = next.own
   @stones[1][1 - Int(color)] = next.enemy
-
-  // A group can touch a point from several sides, so each of these steps may be repeated.
-  var joined = Chain { stones: Mask<n>.only(point), border: board.mask_around(point) }
-  board.each_near(point, (_, neighbor) => {
-    joined = joined.union(@chain_at(color, neighbor))
-    edit enemy = @slots[@slot_of[neighbor][1 - Int(color)]]
-    enemy.touched.set_liberties(
-      enemy.chain.border.intersection(empty),
-      enemy.group.liberty_count - 1,
-    )
-  })
+  joined = @touch_neighbors(board, color, point, empty)
+  spec middle = self
 
   @is_pending = true
   @move = Move { color, point }
@@ -309,17 +303,115 @@ pub inline fn GroupTable.preview<n>(
   @freed_border = removed.border
 
   // The groups around removed stones gain their points.
-  var remaining = removed.border.difference(empty).difference(joined.stones)
+  freed = removed.border.difference(empty).difference(joined.stones)
+  @touch_groups(proof_only(board), freed, empty)
+  prove @follows_rules(board)
+  proof @bystanders_are_counted(board, middle, freed, empty)
+  prove @is_previewed(board)
+}
+
+// Takes a point from the liberties of the enemy's groups around it, and returns the chain that a
+// stone there would be part of.
+inline fn GroupTable.touch_neighbors<n>(
+  edit self,
+  board: Board<n>,
+  color: Color,
+  point: Point,
+  empty: Mask<n>,
+) -> Chain<n> {
+  spec before = old self
+  spec enemies = 1 - Int(color)
+
+  proved require @snapshot().is_sound(board),
+    not @is_pending,
+    rules.is_open(board, @sides(color), point)
+  claim @only_touched_since(before) and @snapshot() == before.snapshot()
+  claim result.stones == rules.joined(board, @stones[0][Int(color)], point)
+  claim board.is_border(result.border, result.stones)
+  claim @enemies_lost(point, enemies, empty)
+
+  proof @slots_are_apart(board)
+
+  // A group can touch a point from several sides, so each of these steps may be repeated.
+  var joined = Chain { stones: Mask<n>.only(point), border: board.mask_around(point) }
+  board.each_near(point, (_calls, neighbor) => {
+    invariant @only_touched_since(before), board.is_border(joined.border, joined.stones)
+    invariant every stone: Point {
+      joined.stones.holds(stone)
+        == (stone == point
+          or board.has_visited(point, _calls, before.slot(stone, Int(color)).chain.stones))
+    }
+
+    invariant every i, stone in board.near(point) {
+      i >= _calls or @slot(stone, enemies).has_lost_a_liberty(empty)
+    }
+
+    prove neighbor == board.near(point)[_calls]
+    proof before.visit_finds_a_slot(board, point, _calls, Int(color))
+    proof union_has_its_border(board, joined, @chain_at(color, neighbor))
+    joined = joined.union(@chain_at(color, neighbor))
+    @slots[@slot_of[neighbor][1 - Int(color)]].lose_a_liberty(empty)
+  })
+
+  proof before.visits_find_the_neighbors(board, point, enemies)
+  proof before.visits_find_the_joined(board, color, point, joined.stones)
+  proof @has_same_snapshot(before)
+  joined
+}
+
+inline fn Slot.lose_a_liberty<n>(edit self, empty: Mask<n>) {
+  claim @has_lost_a_liberty(empty) and @chain == old @chain and @group == old @group
+
+  @touched.set_liberties(@chain.border.intersection(empty), @group.liberty_count - 1)
+}
+
+// Works out the liberties that a pending move leaves each group that has one of the seeds.
+inline fn GroupTable.touch_groups<n>(
+  edit self,
+  board: ProofOnly<Board<n>>,
+  seeds: Mask<n>,
+  empty: Mask<n>,
+) {
+  spec before = old self
+
+  proved require @snapshot().is_sound(board)
+  claim @only_touched_since(before) and @snapshot() == before.snapshot()
+  claim @has_recounted(before, seeds, empty)
+
+  proof @slots_are_apart(board)
+  var remaining = seeds
   while remaining.first() is some(stone) {
+    invariant @only_touched_since(before)
+    invariant every at, slot in @slots { slot == before.slots[at] or slot.is_recounted(empty) }
+    invariant every seed in 0..@slot_of.size {
+      every side in 0..2 {
+        if seeds.holds(seed) and @stones[0][side].holds(seed) {
+          remaining.holds(seed) or @slot(seed, side).is_recounted(empty)
+        }
+      }
+    }
+
     edit slot = @slots[@slot_at(stone)]
-    liberties = slot.chain.border.intersection(empty)
-    slot.touched.set_liberties(liberties, liberties.count())
+    slot.recount(empty)
     remaining = remaining.difference(slot.chain.stones)
   }
+
+  proof @has_same_snapshot(before)
+}
+
+inline fn Slot.recount<n>(edit self, empty: Mask<n>) {
+  claim @is_recounted(empty) and @chain == old @chain and @group == old @group
+
+  liberties = @chain.border.intersection(empty)
+  @touched.set_liberties(liberties, liberties.count())
 }
 
 // Drops the pending move, and returns it.
-pub inline fn GroupTable.cancel<n>(edit self) -> Move {
+pub inline fn GroupTable.cancel<n>(edit self, board: ProofOnly<Board<n>>) -> Move {
+  proved require @is_exact(board)
+  claim @is_exact(board) and result == old @move
+  claim identical(self, GroupTable { ..old self, is_pending: false })
+
   @is_pending = false
   @move
 }

@@ -3,6 +3,7 @@
 part proofs/rules
 
 import ./board { Board }
+import ./chain { Chain }
 import ./game { Refusal, SelfCapture }
 import ./group { Group }
 import ./mask { Mask }

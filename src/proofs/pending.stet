@@ -22,14 +22,18 @@ spec fn GroupTable.is_previewed<n>(self, board: Board<n>) -> Bool {
     and @joined.color == @move.color
     and @joined.has_stones(@joined_chain.stones)
     and is_counted(@joined, @joined_chain, @stones[1])
-    and every stone in 0..@slot_of.size {
-      every side in 0..2 {
-        at = @slot_of[stone][side]
-        if @is_bystander(stone, side) and at < @slots.size and @reaches(@slots[at].chain) {
-          is_counted(@slots[at].touched, @slots[at].chain, @stones[1])
-        }
+    and @counts_bystanders()
+}
+
+spec fn GroupTable.counts_bystanders<n>(self) -> Bool {
+  every stone: Point {
+    every side in 0..2 {
+      slot = @slot(stone, side)
+      if @is_bystander(stone, side) and @reaches(slot.chain) {
+        is_counted(slot.touched, slot.chain, @stones[1])
       }
     }
+  }
 }
 
 spec fn GroupTable.follows_rules<n>(self, board: Board<n>) -> Bool {

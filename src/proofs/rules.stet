@@ -9,6 +9,20 @@ pub spec fn is_open<n>(board: Board<n>, before: Sides<n>, point: Point) -> Bool 
     and not (before.own.holds(point) or before.enemy.holds(point))
 }
 
+// Whether a stone at this point leads to next, by taking a chain off the board.
+pub spec fn is_outcome<n>(
+  board: Board<n>,
+  before: Sides<n>,
+  point: Point,
+  next: Sides<n>,
+  taken: Chain<n>,
+) -> Bool {
+  is_open(board, before, point)
+    and next == after_move(board, before, point)
+    and taken.stones == removed(board, before, point)
+    and board.is_border(taken.border, taken.stones)
+}
+
 // The group that a new stone is part of, before anything is removed.
 pub spec fn joined<n>(board: Board<n>, own: Mask<n>, point: Point) -> Mask<n> {
   board.group(board.adding(own, point), point)

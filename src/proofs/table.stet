@@ -166,3 +166,49 @@ proof fn GroupTable.slots_are_apart<n>(self, board: Board<n>) {
 
   unfold @snapshot().is_sound(board)
 }
+
+// Each call of `Board.each_near` accounts for all the stones of one slot.
+proof fn GroupTable.visit_finds_a_slot<n>(
+  self,
+  board: Board<n>,
+  point: Point,
+  calls: Int,
+  side: Int,
+) {
+  require @snapshot().is_sound(board),
+    board.has(point),
+    0 <= calls < board.near(point).size,
+    0 <= side < 2
+
+  spec found = @slot(board.near(point)[calls], side)
+  claim every stone: Point {
+    stones = @slot(stone, side).chain.stones
+    board.has_visited(point, calls + 1, stones)
+      == (board.has_visited(point, calls, stones) or found.chain.stones.holds(stone))
+  }
+
+  claim every stone: Point {
+    if found.chain.stones.holds(stone) { @slot(stone, side) == found }
+  }
+
+  @slots_are_apart(board)
+}
+
+// Together, they find the chains that are next to an empty point.
+proof fn GroupTable.visits_find_the_neighbors<n>(self, board: Board<n>, point: Point, side: Int) {
+  require @snapshot().is_sound(board),
+    board.has(point),
+    0 <= side < 2,
+    not @stones[0][side].holds(point)
+  claim every stone: Point {
+    chain = @slot(stone, side).chain
+    board.has_visited(point, board.near(point).size, chain.stones) == chain.border.holds(point)
+  }
+
+  @slots_are_apart(board)
+}
+
+pub proof fn union_has_its_border<n>(board: Board<n>, a: Chain<n>, b: Chain<n>) {
+  require board.is_border(a.border, a.stones), board.is_border(b.border, b.stones)
+  claim board.is_border(a.union(b).border, a.union(b).stones)
+}
