@@ -3,7 +3,7 @@
 // A search takes most of its moves back at once, so a move is made in two stages. `preview` writes
 // the groups that it changes beside the settled ones, which makes `cancel` a single store. `settle`
 // then makes those the real ones, and keeps what `unsettle` needs to go back.
-part proofs/pending, proofs/preview, proofs/table
+part proofs/pending, proofs/preview, proofs/refresh, proofs/table
 
 import ./board { Board }
 import ./chain { Chain }
@@ -97,16 +97,12 @@ inline fn GroupTable.add_groups<n>(
     invariant @snapshot().has_filed(board, filed)
 
     (stones, border) = board.flood(start, remaining)
-    prove every stone: Point {
-      if stones.holds(stone) { board.group(own, stone) == stones }
-    } by {
-      board.is_the_group(stones, own, stone)
-    }
-
+    spec before = @snapshot()
     slot = @slots.size
     @slots.push(Slot<n>.empty())
     @fill(slot, color, Chain { stones, border }, empty)
     assign(edit @slot_of, @slots[slot].group, slot)
+    proof @snapshot().files_a_group(board, before, filed, color, Chain { stones, border }, empty)
     remaining = remaining.difference(stones)
     spec filed = filed.union(stones)
   }
@@ -127,6 +123,8 @@ pub inline fn GroupTable.sides<n>(self, color: Color) -> Sides<n> {
 
 // The point has to have a stone of this color.
 pub inline fn GroupTable.group_of<n>(self, color: Color, stone: Point) -> read Group<n> {
+  claim result == @group_with(color, stone)
+
   slot = @slots[@slot_of[stone][Int(color)]]
   if not @is_pending { return slot.group }
   if @joined_chain.stones.has(stone) { return @joined }
@@ -527,36 +525,68 @@ inline fn GroupTable.refresh_around<n>(
   others: Mask<n>,
   empty: Mask<n>,
 ) {
+  spec before = (old self).snapshot()
+  spec enemies = 1 - Int(move.color)
+
+  proved require before.can_refresh(board, empty),
+    before.is_current_except(move, others),
+    board.has(move.point)
+  claim @snapshot().is_sound(board) and @snapshot().only_counts_since(before)
+  claim identical(self, GroupTable { ..old self, atari: @atari, slots: @slots })
+
   var atari = @atari.difference(empty)
-  board.each_near(move.point, (_, neighbor) => {
-    atari = @slots[@slot_of[neighbor][1 - Int(move.color)]].refresh(empty, atari)
+  proof before.refreshing_starts(board, empty)
+  board.each_near(move.point, (_calls, neighbor) => {
+    invariant @snapshot_with(atari).improves_on(before)
+    invariant every i, stone in board.near(move.point) {
+      i >= _calls or @snapshot_with(atari).is_fresh(stone, enemies)
+    }
+
+    prove neighbor == board.near(move.point)[_calls]
+    proof @snapshot_with(atari).refreshing_goes_on(board, before, empty, neighbor, enemies)
+    atari = @refresh(@slot_of[neighbor][1 - Int(move.color)], empty, atari)
   })
 
   var remaining = others.difference(empty)
   while remaining.first() is some(stone) {
-    edit slot = @slots[@slot_at(stone)]
-    atari = slot.refresh(empty, atari)
-    remaining = remaining.difference(slot.chain.stones)
+    invariant @snapshot_with(atari).improves_on(before)
+    invariant every next in board.near(move.point) { @snapshot_with(atari).is_fresh(next, enemies) }
+
+    invariant every other: Point {
+      every side in 0..2 {
+        if others.holds(other) {
+          remaining.holds(other) or @snapshot_with(atari).is_fresh(other, side)
+        }
+      }
+    }
+
+    at = @slot_at(stone)
+    spec owner = Int(@stones[0][1].holds(stone))
+    proof @snapshot_with(atari).refreshing_goes_on(board, before, empty, stone, owner)
+    prove at == @slot_of[stone][owner]
+    atari = @refresh(at, empty, atari)
+    prove @slots[at].chain == before.layout.chain(stone, owner)
+    remaining = remaining.difference(@slots[at].chain.stones)
   }
 
+  proof @snapshot_with(atari).refreshing_ends(board, before, empty, move, others)
   @atari = atari
 }
 
-// Returns the stones in atari, brought up to date for this group.
-inline fn Slot.refresh<n>(edit self, empty: Mask<n>, atari: Mask<n>) -> Mask<n> {
-  liberties = @chain.border.intersection(empty)
+// Works out one slot's liberties. Returns the stones in atari, brought up to date for its group.
+inline fn GroupTable.refresh<n>(edit self, at: Size, empty: Mask<n>, atari: Mask<n>) -> Mask<n> {
+  claim @snapshot_with(result) == (old self).snapshot_with(atari).refreshed(at, empty)
+  claim identical(self, GroupTable { ..old self, slots: @slots })
+
+  edit slot = @slots[at]
+  liberties = slot.chain.border.intersection(empty)
   count = liberties.count()
-  @group.set_liberties(liberties, count)
-  with_atari(atari, @chain.stones, count)
+  slot.group.set_liberties(liberties, count)
+  with_atari(atari, slot.chain.stones, count)
 }
 
 inline fn assign<n>(edit slot_of: [[u32; 2]], group: Group<n>, slot: Size) {
-  claim every point in 0..slot_of.size {
-    every side in 0..2 {
-      is_member = side == Int(group.color) and Mask<n>.of(group.stones).holds(point)
-      slot_of[point][side] == if is_member { slot } else { (old slot_of)[point][side] }
-    }
-  }
+  claim is_assigned(slot_of, old slot_of, Mask<n>.of(group.stones), Int(group.color), slot)
 
   for i, word in group.stones.words {
     invariant every point in 0..slot_of.size {

@@ -69,6 +69,13 @@ spec fn GroupTable.chain_with<n>(self, color: Color, stone: Point) -> Chain<n> {
   @slot(stone, Int(color)).chain
 }
 
+// The record that `group_of` reads.
+pub spec fn GroupTable.group_with<n>(self, color: Color, stone: Point) -> Group<n> {
+  if @is_pending and @joined_chain.stones.holds(stone) { return @joined }
+  slot = @slot(stone, Int(color))
+  if @is_pending and @reaches(slot.chain) { slot.touched } else { slot.group }
+}
+
 pub proof fn GroupTable.can_stand<n>(self, board: Board<n>, color: Color) {
   require @is_exact(board)
   claim rules.can_stand(board, @sides(color).own, @sides(color).enemy)
@@ -98,6 +105,9 @@ proof fn GroupTable.slot_is_exact<n>(self, board: Board<n>, stone: Point, side: 
   claim @slots[no_slot].chain == Chain<n>.empty()
 
   unfold @snapshot().is_sound(board)
+  unfold @snapshot().is_current(stone, side)
+  @layout().look_up(board, stone, side)
+  @layout().look_up(board, stone, 1 - side)
 }
 
 proof fn GroupTable.chain_is_exact<n>(self, board: Board<n>, color: Color, stone: Point) {
@@ -134,7 +144,7 @@ proof fn GroupTable.keeps_liberties<n>(self, board: Board<n>, chain: Chain<n>) {
 
 pub proof fn GroupTable.group_is_exact<n>(self, board: Board<n>, color: Color, stone: Point) {
   require @is_exact(board) or @is_set_up(board), @sides(color).own.holds(stone)
-  claim rules.is_group_at(board, @sides(color), stone, @group_of(color, stone))
+  claim rules.is_group_at(board, @sides(color), stone, @group_with(color, stone))
 
   unfold @is_exact(board)
   if @stones[0][Int(color)].holds(stone) { @slot_is_exact(board, stone, Int(color)) }
@@ -145,7 +155,7 @@ pub proof fn GroupTable.group_is_exact<n>(self, board: Board<n>, color: Color, s
     if not @reaches(chain) { @keeps_liberties(board, chain) }
   }
 
-  (group, now) = (@group_of(color, stone), @sides(color))
+  (group, now) = (@group_with(color, stone), @sides(color))
   prove is_counted(group, chain, @stones[Int(@is_pending)])
   Mask<n>.of(group.liberties).same_points(rules.liberties(board, now.own, now.enemy, stone))
 }

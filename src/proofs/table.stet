@@ -49,6 +49,19 @@ spec fn GroupTable.snapshot<n>(self) -> Snapshot<n> {
   }
 }
 
+// Unlike indexes, these two can be asked of any point.
+spec fn Layout.slot<n>(self, point: Point, side: Int) -> Int {
+  if 0 <= point < @slot_of.size and 0 <= side < 2 { @slot_of[point][side] } else { no_slot }
+}
+
+spec fn Layout.chain<n>(self, point: Point, side: Int) -> Chain<n> {
+  @chains.get(@slot(point, side)) else Chain<n>.empty()
+}
+
+spec fn Layout.has_stone<n>(self, point: Point, side: Int) -> Bool {
+  0 <= side < 2 and @stones[side].holds(point)
+}
+
 spec fn Layout.is_occupied<n>(self, point: Point) -> Bool {
   @stones[0].holds(point) or @stones[1].holds(point)
 }
@@ -80,6 +93,7 @@ spec fn Layout.is_filed<n>(self, board: Board<n>, stone: Point, side: Int) -> Bo
 }
 
 spec fn Layout.is_sound<n>(self, board: Board<n>) -> Bool {
+  opaque
   @is_in_range(board) and every point in 0..@slot_of.size {
     every side in 0..2 {
       if @stones[side].holds(point) {
@@ -91,14 +105,14 @@ spec fn Layout.is_sound<n>(self, board: Board<n>) -> Bool {
   }
 }
 
-// The liberties of a stone's slot are up to date, and so is the stone's bit in atari.
+// If there's such a stone, its slot's liberties are up to date, and so is its bit in atari.
 spec fn Snapshot.is_current<n>(self, stone: Point, side: Int) -> Bool {
-  require 0 <= side < 2, 0 <= stone < @layout.slot_of.size
-
-  at = @layout.slot_of[stone][side]
-  at < min(@liberties.size, @layout.chains.size)
-    and @atari.holds(stone) == (@liberties[at].size() == 1)
-    and are_empty_points(@liberties[at], @layout.chains[at].border, @layout.stones)
+  opaque
+  at = @layout.slot(stone, side)
+  not @layout.has_stone(stone, side)
+    or (at < @liberties.size
+      and @atari.holds(stone) == (@liberties[at].size() == 1)
+      and are_empty_points(@liberties[at], @layout.chain(stone, side).border, @layout.stones))
 }
 
 // Whether points are exactly those of a border that have no stone.
@@ -111,21 +125,23 @@ spec fn are_empty_points<n>(points: Mask<n>, border: Mask<n>, stones: [Mask<n>; 
 
 spec fn Snapshot.is_sound<n>(self, board: Board<n>) -> Bool {
   opaque
-  @layout.is_sound(board)
-    and @liberties.size == @layout.chains.size
-    and @liberties[no_slot] == Mask<n>()
-    and (every point: Point {
+  @layout.is_sound(board) and @is_tidy() and every stone: Point {
+    every side in 0..2 { @is_current(stone, side) }
+  }
+}
+
+// Nothing is recorded for stones that aren't there.
+spec fn Snapshot.is_tidy<n>(self) -> Bool {
+  @liberties.size == @layout.chains.size
+    and @liberties.get(no_slot) == Mask<n>()
+    and every point: Point {
       if @atari.holds(point) { @layout.is_occupied(point) }
-    })
-    and every point in 0..@layout.slot_of.size {
-      every side in 0..2 {
-        if @layout.stones[side].holds(point) { @is_current(point, side) }
-      }
     }
 }
 
 // The same while a table is being set up, when only the stones that are done have slots.
 spec fn Snapshot.has_filed<n>(self, board: Board<n>, done: Mask<n>) -> Bool {
+  opaque
   @layout.is_in_range(board)
     and @liberties.size == @layout.chains.size
     and @liberties[no_slot] == Mask<n>()
@@ -139,6 +155,64 @@ spec fn Snapshot.has_filed<n>(self, board: Board<n>, done: Mask<n>) -> Bool {
         }
       }
     }
+}
+
+// Whether some stones of one side now lead to a slot, and every other point leads where it did.
+spec fn is_assigned<n>(
+  now: [[u32; 2]],
+  before: [[u32; 2]],
+  stones: Mask<n>,
+  owner: Int,
+  at: Int,
+) -> Bool {
+  now.size == before.size and every point in 0..now.size {
+    every side in 0..2 {
+      now[point][side]
+        == if side == owner and stones.holds(point) { at } else { before[point][side] }
+    }
+  }
+}
+
+proof fn Snapshot.files_a_group<n>(
+  self,
+  board: Board<n>,
+  before: Snapshot<n>,
+  done: Mask<n>,
+  color: Color,
+  chain: Chain<n>,
+  empty: Mask<n>,
+) {
+  spec was = before.layout
+  spec liberties = chain.border.intersection(empty)
+
+  require before.has_filed(board, done),
+    not done.meets(chain.stones),
+    are_empty_points(empty, board.all, was.stones)
+  require board.is_group(chain.stones, was.stones[Int(color)]),
+    board.is_border(chain.border, chain.stones)
+  require @layout.stones == was.stones,
+    @layout.chains == was.chains + [chain],
+    @layout.colors == was.colors + [color]
+  require is_assigned(@layout.slot_of, was.slot_of, chain.stones, Int(color), was.chains.size)
+  require @liberties == before.liberties + [liberties],
+    @atari == with_atari(before.atari, chain.stones, liberties.count())
+
+  claim @has_filed(board, done.union(chain.stones))
+
+  unfold before.has_filed(board, done)
+  prove every stone in 0..was.slot_of.size {
+    every side in 0..2 {
+      if was.stones[side].holds(stone) and (done.holds(stone) or chain.stones.holds(stone)) {
+        @layout.is_filed(board, stone, side) and @is_current(stone, side)
+      }
+    }
+  } by {
+    unfold before.is_current(stone, side)
+    unfold @is_current(stone, side)
+    if chain.stones.holds(stone) { board.is_the_group(chain.stones, was.stones[side], stone) }
+  }
+
+  unfold @has_filed(board, done.union(chain.stones))
 }
 
 // What a new table is like. Some of its groups may have no liberty.
@@ -211,4 +285,29 @@ proof fn GroupTable.visits_find_the_neighbors<n>(self, board: Board<n>, point: P
 pub proof fn union_has_its_border<n>(board: Board<n>, a: Chain<n>, b: Chain<n>) {
   require board.is_border(a.border, a.stones), board.is_border(b.border, b.stones)
   claim board.is_border(a.union(b).border, a.union(b).stones)
+}
+
+// What a sound layout says of one point.
+proof fn Layout.look_up<n>(self, board: Board<n>, point: Point, side: Int) {
+  require @is_sound(board), 0 <= side < 2
+
+  spec at = @slot(point, side)
+  spec chain = @chain(point, side)
+  claim @slot_of.size == board.size() and rules.fits(board, @stones[0], @stones[1])
+  claim at < @chains.size == @colors.size and @chains[no_slot] == Chain<n>.empty()
+  claim (at != no_slot) == @stones[side].holds(point)
+    and board.is_border(chain.border, chain.stones)
+  claim if at != no_slot {
+    Int(@colors[at]) == side
+      and chain.stones == board.group(@stones[side], point)
+      and chain.stones.holds(point)
+  }
+
+  claim every other: Point {
+    chain.stones.holds(other) == (at != no_slot and @slot(other, side) == at)
+  }
+
+  claim every other: Point { at == no_slot or @slot(other, 1 - side) != at }
+
+  unfold @is_sound(board)
 }
