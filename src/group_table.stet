@@ -3,7 +3,7 @@
 // A search takes most of its moves back at once, so a move is made in two stages. `preview` writes
 // the groups that it changes beside the settled ones, which makes `cancel` a single store. `settle`
 // then makes those the real ones, and keeps what `unsettle` needs to go back.
-part proofs/pending, proofs/preview, proofs/refresh, proofs/table
+part proofs/pending, proofs/preview, proofs/refresh, proofs/settle, proofs/table
 
 import ./board { Board }
 import ./chain { Chain }
@@ -268,6 +268,8 @@ inline fn GroupTable.slot_at<n>(self, point: Point) -> u32 {
 }
 
 inline fn GroupTable.settled_empty<n>(self, board: Board<n>) -> Mask<n> {
+  claim are_empty_points(result, board.all, @stones[0])
+
   board.all.difference(@stones[0][0].union(@stones[0][1]))
 }
 
@@ -415,45 +417,122 @@ pub inline fn GroupTable.cancel<n>(edit self, board: ProofOnly<Board<n>>) -> Mov
 }
 
 pub inline fn GroupTable.settle<n>(edit self, board: Board<n>) {
+  spec before = old self
+
+  proved require @is_exact(board), @is_pending
+  claim @is_exact(board) and not @is_pending and @stones[0] == before.stones[1]
+  claim @undos.size == before.undos.size + 1 and before.undos.is_prefix_of(@undos)
+  claim before.snapshot().leads_to(board, @undos[before.undos.size], @snapshot())
+
+  proof @pending_move_is_open(board)
   Move { color, point } = @move
   home = @find_home(board)
   retired_size = @retired.size
+  @retire_neighbors(board, home, proof_only(before.layout()))
+  spec reassigned = @slot_of
 
-  // Every neighboring group is absorbed or removed, but for the home and the enemies that survive.
-  staying = @slots[home].chain.stones.union(@stones[1][1 - Int(color)])
-  var remaining = board.mask_around(point).difference(@settled_empty(board).union(staying))
-  while remaining.first() is some(stone) {
-    slot = @slot_at(stone)
-    @retired.push(slot)
-    group = @slots[slot].group
-    assign(edit @slot_of, group, if group.color == color { home } else { no_slot })
-    remaining = remaining.difference(@slots[slot].chain.stones)
-  }
-
-  @undos.push(Undo {
+  undo = Undo {
     point: u32(point),
     color,
     home: u32(home),
     retired_count: u32(@retired.size - retired_size),
-  })
+  }
 
+  @undos.push(undo)
   @is_pending = false
   @stones[0][0] = @stones[1][0]
   @stones[0][1] = @stones[1][1]
   @slot_of[point][Int(color)] = u32(home)
   empty = @settled_empty(board)
   if home != no_slot { @fill(home, color, @joined_chain, empty) }
+
+  prove @stones[0] == before.stones[1]
+  spec placed = @snapshot()
+  spec step = undo.step(before.stones[1])
+  prove before.layout().moves_stones(step, @retired[retired_size..], placed.layout) by {
+    unfold before.layout().has_retired(step, Mask<n>(), @retired[retired_size..], reassigned)
+  }
+
+  prove before.layout().fills_home(board, step, placed.layout)
+  proof unfold before.layout().leads_to(board, step, @retired[retired_size..], placed.layout)
+  prove placed.counts_only_home(before.snapshot(), home, empty) by {
+    before.layout().look_up(board, 0, 0)
+  }
+
+  proof before.placing_is_a_step(board, undo, placed, empty)
   @refresh_around(board, @move, @freed_border.difference(@joined_chain.stones), empty)
+  proof before.snapshot().step_is_counted(board, undo, placed, @snapshot())
+  proof before.can_stand(board, :black)
+}
+
+// Every neighboring group is absorbed or removed, but for the home and the enemies that survive.
+// The layout is the table's own, from before a slot was added for the home.
+inline fn GroupTable.retire_neighbors<n>(
+  edit self,
+  board: Board<n>,
+  home: Size,
+  layout: ProofOnly<Layout<n>>,
+) {
+  spec step = Step { move: old @move, home, stones: (old @stones)[1] }
+  spec kept = old @retired
+
+  proved require layout.allows(board, step), layout.is_start_of(@layout())
+  claim kept.is_prefix_of(@retired)
+  claim layout.has_retired(step, Mask<n>(), @retired[kept.size..], @slot_of)
+  claim identical(self, GroupTable { ..old self, slot_of: @slot_of, retired: @retired })
+
+  Move { color, point } = @move
+  staying = @slots[home].chain.stones.union(@stones[1][1 - Int(color)])
+  var remaining = board.mask_around(point).difference(@settled_empty(board).union(staying))
+  proof layout.retiring_starts(board, step, remaining)
+  spec var retired = List<u32>()
+  while remaining.first() is some(stone) {
+    invariant @retired == kept + retired
+    invariant layout.has_retired(step, remaining, retired, @slot_of)
+
+    spec before = @slot_of
+    spec owner = layout.side_at(stone)
+    proof layout.next_to_retire(board, step, remaining, retired, before, stone)
+    slot = @slot_at(stone)
+    prove slot == layout.slot(stone, owner)
+    prove @slots[slot].chain == layout.chain(stone, owner)
+      and Int(@slots[slot].group.color) == owner
+    @retired.push(slot)
+    group = @slots[slot].group
+    assign(edit @slot_of, group, if group.color == color { home } else { no_slot })
+    proof layout.retiring_goes_on(board, step, remaining, retired, before, stone, @slot_of)
+    remaining = remaining.difference(@slots[slot].chain.stones)
+    spec retired = retired + [slot]
+  }
+
+  proof remaining.same_points(Mask<n>())
+  prove @retired[kept.size..] == retired
 }
 
 // Returns the slot for the pending stone. It joins its largest neighbor, so that the fewest stones
 // change slots. If it's alone it gets a new slot, and after a self-capture it has none.
 inline fn GroupTable.find_home<n>(edit self, board: Board<n>) -> Size {
+  spec before = (old self).snapshot()
+
+  proved require @snapshot().is_sound(board), @follows_rules(board)
+  claim before.layout.has_home(Step { move: @move, home: result, stones: @stones[1] })
+  claim identical(self, GroupTable { ..old self, slots: @slots })
+  claim @slots == if result < old @slots.size { old @slots } else { old @slots + [Slot<n>.empty()] }
+
   Move { color, point } = @move
   if not @stones[1][Int(color)].has(point) { return no_slot }
 
   var home: Size = no_slot, largest = 0
-  board.each_near(point, (_, neighbor) => {
+  proof {
+    unfold before.is_sound(board)
+    before.layout.look_up(board, point, Int(color))
+  }
+
+  board.each_near(point, (_calls, neighbor) => {
+    invariant home == no_slot or before.layout.is_friend(@move, home)
+
+    prove neighbor == board.near(point)[_calls]
+    proof before.layout.finds_a_friend(board, @move, neighbor)
     slot = Int(@slot_of[neighbor][Int(color)])
     size = @slots[slot].group.size
     home += Int(size > largest) * (slot - home)
