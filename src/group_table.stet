@@ -3,7 +3,7 @@
 // A search takes most of its moves back at once, so a move is made in two stages. `preview` writes
 // the groups that it changes beside the settled ones, which makes `cancel` a single store. `settle`
 // then makes those the real ones, and keeps what `unsettle` needs to go back.
-part proofs/pending, proofs/preview, proofs/refresh, proofs/settle, proofs/table
+part proofs/pending, proofs/preview, proofs/refresh, proofs/settle, proofs/table, proofs/unsettle
 
 import ./board { Board }
 import ./chain { Chain }
@@ -37,6 +37,7 @@ pub type GroupTable<n> {
   slot_of: List<[u32; 2]>,  // By point, and then by color.
   undos: List<Undo> = [],
   retired: List<u32> = [],
+  earlier: ProofOnly<List<Snapshot<n>>> = proof_only([]),  // What each undo has to bring back.
 
   // The rest describes the pending move. joined is its stone, and the groups which that joins.
   pub readonly is_pending: Bool = false,
@@ -285,7 +286,7 @@ pub inline fn GroupTable.preview<n>(
   proved require rules.is_outcome(board, @sides(next.color), point, next, removed)
   claim @is_exact(board) and @is_pending and @sides(next.color) == next
   claim @move == Move { color: next.color, point }
-  claim @snapshot() == (old self).snapshot() and @undos == old @undos
+  claim @stood() == (old self).stood() + [@sides(:black)]
 
   spec before = self
   proof unfold @is_exact(board)
@@ -421,8 +422,7 @@ pub inline fn GroupTable.settle<n>(edit self, board: Board<n>) {
 
   proved require @is_exact(board), @is_pending
   claim @is_exact(board) and not @is_pending and @stones[0] == before.stones[1]
-  claim @undos.size == before.undos.size + 1 and before.undos.is_prefix_of(@undos)
-  claim before.snapshot().leads_to(board, @undos[before.undos.size], @snapshot())
+  claim @stood() == before.stood()
 
   proof @pending_move_is_open(board)
   Move { color, point } = @move
@@ -439,6 +439,7 @@ pub inline fn GroupTable.settle<n>(edit self, board: Board<n>) {
   }
 
   @undos.push(undo)
+  @earlier = proof_only(@earlier + [before.snapshot()])
   @is_pending = false
   @stones[0][0] = @stones[1][0]
   @stones[0][1] = @stones[1][1]
@@ -463,6 +464,7 @@ pub inline fn GroupTable.settle<n>(edit self, board: Board<n>) {
   @refresh_around(board, @move, @freed_border.difference(@joined_chain.stones), empty)
   proof before.snapshot().step_is_counted(board, undo, placed, @snapshot())
   proof before.can_stand(board, :black)
+  proof record_grows(board, before.earlier, before.undos, before.snapshot(), undo, @snapshot())
 }
 
 // Every neighboring group is absorbed or removed, but for the home and the enemies that survive.
@@ -546,39 +548,100 @@ inline fn GroupTable.find_home<n>(edit self, board: Board<n>) -> Size {
 
 // Takes back the latest settled move, given the position before it, as Black sees it.
 pub inline fn GroupTable.unsettle<n>(edit self, board: Board<n>, before: Sides<n>) -> Move {
+  proved require @is_exact(board), not @is_pending, @stood().size > 1
+  proved require before == @stood()[@stood().size - 2]
+  claim @is_exact(board) and not @is_pending
+  claim @stood() == (old self).stood()[..(old self).stood().size - 1]
+
+  // Every slot is as it was before the move was settled.
+  claim @earlier + [@snapshot()] == old @earlier
+  claim (old self).sides(result.color)
+    == rules.after_move(board, @sides(result.color), result.point)
+
+  spec (goal, start) = (@earlier[@earlier.size - 1], @snapshot())
+  proof {
+    unfold @is_exact(board)
+    record_shrinks(board, @earlier, @undos, start)
+  }
+
   undo = @undos.pop() else panic("there's a move to take back")
+  @earlier = proof_only(@earlier[..@earlier.size - 1])
+  spec reversal = Reversal { board, goal, undo, start }
+  proof reversal.basics()
+
   (move, home) = (Move { color: undo.color, point: undo.point }, undo.home)
   was_empty = @settled_empty(board)
   @stones[0][0] = before.own
   @stones[0][1] = before.enemy
   @slot_of[move.point][Int(move.color)] = no_slot
+  prove @stones[0] == goal.layout.stones
 
   var added = Chain { stones: Mask<n>.only(move.point), border: board.mask_around(move.point) }
   var refilled_border = Mask<n>()
   retired_size = @retired.size - undo.retired_count
-  for retired in @retired[retired_size..] {
+  proof reversal.reviving_starts(Revived {
+    slot_of: @slot_of,
+    atari: @atari,
+    added,
+    refilled_border,
+  })
+
+  for done, retired in @retired[retired_size..] {
+    spec so_far = Revived { slot_of: @slot_of, atari: @atari, added, refilled_border }
+
+    invariant reversal.has_revived(done, so_far)
+
+    spec previous = Revived { slot_of: @slot_of, atari: @atari, added, refilled_border }
     slot = @slots[retired]
     assign(edit @slot_of, slot.group, retired)
     added = added.union(slot.chain)
     @atari = with_atari(@atari, slot.chain.stones, slot.group.liberty_count)
     refilled_border =
       refilled_border.union(slot.chain.border.only_if(slot.chain.stones.has_any(was_empty)))
+    proof reversal.reviving_goes_on(done, slot, was_empty, previous, Revived {
+      slot_of: @slot_of,
+      atari: @atari,
+      added,
+      refilled_border,
+    })
   }
 
+  spec revived = Revived { slot_of: @slot_of, atari: @atari, added, refilled_border }
   @retired.truncate(retired_size)
   empty = @settled_empty(board)
   stones = @slots[home].chain.stones.difference(added.stones)
+  proof reversal.home_splits(revived, stones)
   if not stones.is_empty() {
-    // Only the points around what the move added can drop out of the home's border.
-    border =
-      @slots[home].chain.border.difference(added.border).union(board.touching(added.border, stones))
+    border = border_of_rest(board, @slots[home].chain, added, stones)
+    proof border.same_points(goal.layout.chains[home].border)
     @fill(home, move.color, Chain { stones, border }, empty)
   } else if home != no_slot {
     @slots.truncate(home)
   }
 
+  proof reversal.reviving_ends(revived)
+  prove @layout() == goal.layout
+  proof reversal.only_neighbors_are_due(revived, @snapshot(), empty)
+  spec placed = @snapshot()
   @refresh_around(board, move, refilled_border, empty)
+  proof @snapshot().is_restored(board, placed, goal)
   move
+}
+
+// Returns the border of the stones that are left of a chain once others are taken out of it. Only
+// the points around those can drop out of the border.
+inline fn border_of_rest<n>(
+  board: Board<n>,
+  chain: Chain<n>,
+  taken: Chain<n>,
+  rest: Mask<n>,
+) -> Mask<n> {
+  proved require board.is_border(chain.border, chain.stones),
+    board.is_border(taken.border, taken.stones)
+  proved require rest == chain.stones.difference(taken.stones)
+  claim board.is_border(result, rest)
+
+  chain.border.difference(taken.border).union(board.touching(taken.border, rest))
 }
 
 inline fn GroupTable.fill<n>(edit self, at: Size, color: Color, chain: Chain<n>, empty: Mask<n>) {
@@ -705,6 +768,13 @@ inline fn without_lowest_bit(word: u64) -> u64 {
   }
 
   word & (word - 1)
+}
+
+// The positions that `cancel` and `unsettle` can go back to, and then the current one.
+pub spec fn GroupTable.stood<n>(self) -> [Sides<n>] {
+  settled = @earlier.map(snapshot => sides_of(snapshot.layout.stones, :black))
+    + [sides_of(@stones[0], :black)]
+  if @is_pending { settled + [@sides(:black)] } else { settled }
 }
 
 // Counts the moves that `cancel` and `unsettle` can take back.

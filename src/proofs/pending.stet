@@ -6,6 +6,7 @@ pub spec fn GroupTable.is_exact<n>(self, board: Board<n>) -> Bool {
   @snapshot().is_sound(board)
     and rules.can_stand(board, @stones[0][0], @stones[0][1])
     and (not @is_pending or @is_previewed(board))
+    and is_record(board, @earlier, @undos, @snapshot())
 }
 
 // The settled stones, as the pending move's color sees them.

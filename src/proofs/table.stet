@@ -217,7 +217,7 @@ proof fn Snapshot.files_a_group<n>(
 
 // What a new table is like. Some of its groups may have no liberty.
 pub spec fn GroupTable.is_set_up<n>(self, board: Board<n>) -> Bool {
-  @snapshot().is_sound(board) and @moves_to_undo() == 0
+  @snapshot().is_sound(board) and not @is_pending and @undos.is_empty() and @earlier.is_empty()
 }
 
 // A chain that a point leads to has just the stones that lead to its slot.
