@@ -11,7 +11,6 @@ type Safety = liberties.Safety<361>
 
 // Whatever a move captures, undoing it puts every stone back, and forgets its position.
 pub fn play_then_undo(edit game: Game, color: Color, point: Point) {
-  proved require game.is_recorded()
   claim game.position == old game.position and game.positions() == (old game).positions()
 
   game.play(color, point)

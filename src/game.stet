@@ -55,24 +55,29 @@ pub type Game<n> {
   // Room for a chase, which is kept so that the next needn't allocate it.
   turns: List<Turn<n>> = [],
 } where n > 0
-  claim @table.is_exact(@board)
+  // The table has the groups that are on the board, and can go back to each earlier position.
+  claim @table.is_exact(@board) and @table.sides(:black) == Sides<n>.of(@position, :black)
+  claim @table.stood() == @history.positions.map(position => Sides<n>.of(position, :black))
+  claim @history.positions.last() == @position
   claim every pub method {
-    if (old self).is_recorded() { @is_recorded() }
+    identical(@board, old @board) and @self_capture == old @self_capture
   }
 
-// The table has exactly one move to undo for each position in the history after its first, and the
-// history ends with the current position.
-pub spec fn Game.is_recorded<n>(self) -> Bool {
-  @history.positions.size == @table.moves_to_undo() + 1
-    and @history.positions[@table.moves_to_undo()] == @position
+internal spec fn Game.sides<n>(self, color: Color) -> Sides<n> { Sides<n>.of(@position, color) }
+
+// Why the rules refuse a move, or none if they allow it.
+pub spec fn Game.ruling<n>(self, color: Color, point: Point) -> Refusal? {
+  rules.refusal(@board, @self_capture, @history.positions, @sides(color), point)
 }
 
 // Starts a game on an empty board.
 pub fn Game.new<n>(take board: Board<n>, self_capture: SelfCapture = :forbidden) -> Game<n> {
   require n > 0
-  claim result.is_recorded() and result.move_count() == 0
+  claim result.starts_from(board, Position<n>.empty(), self_capture)
 
-  set_up(board, Position<n>.empty(), self_capture)
+  position = Position<n>.empty()
+  table = GroupTable<n>(board, position, expected_moves(board))
+  set_up(board, position, self_capture, table)
 }
 
 // Starts a game with some stones in place. It knows of no position before that one.
@@ -82,30 +87,62 @@ pub fn Game.from_position<n>(
   self_capture: SelfCapture = :forbidden,
 ) -> Game<n> fails SetupError {
   require n > 0
-  claim if succeeds { result.is_recorded() and result.move_count() == 0 }
+  spec black = Mask<n>.of(position.black)
+  spec white = Mask<n>.of(position.white)
+  claim succeeds == rules.can_stand(board, black, white)
+  claim if succeeds { result.starts_from(board, position, self_capture) }
 
   if position.occupied().difference(board.points).first() is some(point) { fail :off_board(point) }
   if position.black.intersection(position.white).first() is some(point) { fail :both_colors(point) }
 
-  game = set_up(board, position, self_capture)
-  for stone in position.occupied().list() {
-    if game.group_at(stone)?.liberty_count == 0 { fail :no_liberty(stone) }
+  table = GroupTable<n>(board, position, expected_moves(board))
+  for stone in 0..board.size() {
+    invariant every done in 0..stone {
+      (not black.holds(done) or rules.breathes(board, black, white, done))
+        and (not white.holds(done) or rules.breathes(board, white, black, done))
+    }
+
+    color = position.color_at(stone) else continue
+    group = table.group_of(color, stone)
+    proof {
+      table.group_is_exact(board, color, stone)
+      Mask<n>.of(group.liberties).size_is_zero()
+    }
+
+    if group.liberty_count == 0 { fail :no_liberty(stone) }
   }
 
-  game
+  set_up(board, position, self_capture, table)
 }
 
-fn set_up<n>(take board: Board<n>, position: Position<n>, self_capture: SelfCapture) -> Game<n> {
-  proved require rules.fits(board, Mask<n>.of(position.black), Mask<n>.of(position.white))
-  claim result.is_recorded() and result.move_count() == 0
+// A list that grows leaves its old blocks behind, so each starts with room for a usual game.
+fn expected_moves<n>(board: Board<n>) -> Size { min(2 * board.size(), 1024) }
 
-  // A list that grows leaves its old blocks behind, so these start with room for a usual game.
-  expected_moves = min(2 * board.size(), 1024)
-  table = GroupTable<n>(board, position, expected_moves)
-  var history = History<n>(expected_moves + 1)
+fn set_up<n>(
+  take board: Board<n>,
+  position: Position<n>,
+  self_capture: SelfCapture,
+  take table: GroupTable<n>,
+) -> Game<n> {
+  spec sides = Sides<n>.of(position, :black)
+
+  proved require table.is_set_up(board), table.sides(:black) == sides
+  proved require rules.can_stand(board, sides.own, sides.enemy)
+  claim result.starts_from(board, position, self_capture)
+
+  var history = History<n>(expected_moves(board) + 1)
   history.push(Sides<n>.of(position, :black))
   history.link_newest()
   Game { board, self_capture, position, table, history }
+}
+
+spec fn Game.starts_from<n>(
+  self,
+  board: Board<n>,
+  position: Position<n>,
+  self_capture: SelfCapture,
+) -> Bool {
+  identical(@board, board) and @self_capture == self_capture and @history.positions == [position]
 }
 
 // Returns the positions that no move may repeat, from the starting one to the current one.
@@ -115,14 +152,56 @@ pub fn Game.empty_points<n>(self) -> Points<n> { @board.points.difference(@posit
 
 // Returns the group that has a stone at this point, if there is one.
 pub inline fn Game.group_at<n>(self, point: Point) -> read Group<n>? {
-  @table.group_of(try @position.color_at(point), point)
+  claim if @position.color_at(point) is some(color) {
+    result is some(group) and rules.is_group_at(@board, @sides(color), point, group)
+  } else {
+    result is none
+  }
+
+  color = try @position.color_at(point)
+  proof @table.group_is_exact(@board, color, point)
+  @table.group_of(color, point)
 }
 
 // Returns one color's groups, in the order of their lowest stones.
 pub fn Game.groups<n>(self, color: Color) -> List<Group<n>> {
+  spec own = @sides(color).own
+
+  claim every group in result {
+    any stone: Point {
+      own.holds(stone) and rules.is_group_at(@board, @sides(color), stone, group)
+    }
+  }
+
+  claim every stone: Point {
+    result.count(group => Mask<n>.of(group.stones).holds(stone)) == Int(own.holds(stone))
+  }
+
+  proof {
+    @table.can_stand(@board, color)
+    @board.groups_are_apart(own)
+  }
+
   var groups = List<Group<n>>(), remaining = @position.stones(color)
   groups.reserve(min(remaining.count(), 32))
   while remaining.first() is some(stone) {
+    invariant every group in groups {
+      any other: Point {
+        own.holds(other) and rules.is_group_at(@board, @sides(color), other, group)
+      }
+    }
+
+    invariant every other: Point {
+      groups.count(group => Mask<n>.of(group.stones).holds(other))
+          + Int(Mask<n>.of(remaining).holds(other))
+        == Int(own.holds(other))
+    }
+
+    invariant @board.is_closed(Mask<n>.of(remaining), own)
+
+    prove Mask<n>.of(remaining).holds(stone)
+    proof @table.group_is_exact(@board, color, stone)
+    proof @board.stays_inside(@board.group(own, stone), Mask<n>.of(remaining), own)
     group = @table.group_of(color, stone)
     groups.push(group)
     remaining = remaining.difference(group.stones)
@@ -133,6 +212,8 @@ pub fn Game.groups<n>(self, color: Color) -> List<Group<n>> {
 
 // Returns why `play` would refuse this move, or none if it's legal.
 pub simd fn Game.refusal<n>(self, color: Color, point: Point) -> Refusal? {
+  claim result == @ruling(color, point)
+
   (next, _) = @position_after(color, point) catch reason { return reason }
   if @history.has(next) { :repetition } else { none }
 }
@@ -169,7 +250,18 @@ pub simd fn Game.legal_moves<n>(self, color: Color) -> Points<n> {
 // to pass, do nothing.
 pub simd fn Game.play<n>(edit self, color: Color, point: Point) -> ignorable Points<n>
     fails Refusal {
-  claim if fails { identical(self, old self) }
+  spec before = (old self).sides(color)
+  spec after = rules.after_move(old @board, before, point)
+
+  claim if fails reason {
+    (old self).ruling(color, point) == reason and identical(self, old self)
+  }
+
+  claim if succeeds {
+    (old self).ruling(color, point) is none
+      and @sides(color) == after
+      and result == rules.removed(@board, before, point).points()
+  }
 
   // No position is ever repeated, and only a whole earlier position can forbid a move.
   claim if succeeds {
@@ -177,7 +269,7 @@ pub simd fn Game.play<n>(edit self, color: Color, point: Point) -> ignorable Poi
       and @positions() == (old self).positions() + [@position]
   }
 
-  claim if fails :repetition { @positions().has(@position_after(color, point).0.position()) }
+  claim if fails :repetition { @positions().has(after.position()) }
 
   (next, removed) = @position_after(color, point)
   if @history.has(next) { fail :repetition }
@@ -190,6 +282,9 @@ pub simd fn Game.play<n>(edit self, color: Color, point: Point) -> ignorable Poi
 }
 
 simd fn Game.settle<n>(edit self) {
+  proved require @table.is_pending
+  claim not @table.is_pending and @history.positions == old @history.positions
+
   @table.settle(@board)
   @history.link_newest()
 }
@@ -198,23 +293,31 @@ simd fn Game.settle<n>(edit self) {
 // that the move made is forgotten, so it may be played again.
 pub inline fn Game.undo<n>(edit self) -> ignorable Move? {
   claim (result is none) == ((old self).move_count() == 0)
-  claim if result is none {
-    identical(self, old self)
+  claim if result is some(move) {
+    @has_taken_back(move, old self)
   } else {
-    @positions() == (old self).positions()[..(old self).positions().size - 1]
+    identical(self, old self)
   }
 
   if @move_count() == 0 { return none }
   if not @table.is_pending { return @undo_settled() }
   @history.pop()
-  @position = @history.positions[@move_count()]
+  @position = @history.positions[@history.positions.size - 1]
   @table.cancel(proof_only(@board))
 }
 
+spec fn Game.has_taken_back<n>(self, move: Move, later: Game<n>) -> Bool {
+  @positions() + [later.position] == later.positions()
+    and rules.after_move(@board, @sides(move.color), move.point) == later.sides(move.color)
+}
+
 simd fn Game.undo_settled<n>(edit self) -> Move {
+  proved require not @table.is_pending, @move_count() > 0
+  claim @has_taken_back(result, old self)
+
   @history.unlink_newest()
   @history.pop()
-  @position = @history.positions[@move_count()]
+  @position = @history.positions[@history.positions.size - 1]
   @table.unsettle(@board, Sides<n>.of(@position, :black))
 }
 
@@ -224,11 +327,30 @@ pub inline fn Game.move_count<n>(self) -> Size { @history.positions.size - 1 }
 // Applies every rule but the ban on repetition. Also returns the groups that the move removes.
 inline fn Game.position_after<n>(self, color: Color, point: Point) -> (Sides<n>, Chain<n>)
     fails Refusal {
+  claim if fails reason {
+    @ruling(color, point) == reason and reason is not :repetition
+  }
+
+  claim if succeeds { @allows(@sides(color), point, result.0, result.1) }
+
+  proof @table.can_stand(@board, color)
+
   if not @board.has(point) { fail :off_board }
 
   now = @table.sides(color)
   if now.occupied().has_any(Mask<n>.only(point)) { fail :occupied }
   @position_given(now, @table.in_atari(@board), point)
+}
+
+spec fn Game.allows<n>(
+  self,
+  now: Sides<n>,
+  point: Point,
+  next: Sides<n>,
+  removed: Chain<n>,
+) -> Bool {
+  rules.is_outcome(@board, now, point, next, removed)
+    and (next.own.holds(point) or @self_capture is :allowed)
 }
 
 // The same for an empty point, given the current position and its stones in atari.
@@ -238,24 +360,38 @@ inline fn Game.position_given<n>(
   all_in_atari: Mask<n>,
   point: Point,
 ) -> (Sides<n>, Chain<n>) fails Refusal {
+  proved require now == @table.sides(now.color), rules.is_open(@board, now, point)
+  proved require rules.are_in_atari(@board, now, all_in_atari)
+  claim if succeeds { @allows(now, point, result.0, result.1) }
+  claim if fails reason {
+    reason is :self_capture
+      and @self_capture is :forbidden
+      and not rules.after_move(@board, now, point).own.holds(point)
+  }
+
   Sides { color, own, enemy } = now
   stone = Mask<n>.only(point)
   neighbors = @board.mask_around(point)
   in_atari = neighbors.intersection(all_in_atari)
+  proof rules.stone_stays_if_it_breathes(@board, now, point)
   if in_atari.has_any(enemy) {
     captured = @table.chains_of(proof_only(@board), color.opponent(), in_atari.intersection(enemy))
-    return (
-      Sides { color, own: own.union(stone), enemy: enemy.difference(captured.stones) },
-      captured,
-    )
+    next = Sides { color, own: own.union(stone), enemy: enemy.difference(captured.stones) }
+    proof rules.ataris_decide(@board, now, point, all_in_atari, next, captured.stones)
+    return (next, captured)
   }
 
   if not enemy.union(in_atari).has_all(neighbors) {
-    return (Sides { color, own: own.union(stone), enemy }, Chain<n>.empty())
+    next = Sides { color, own: own.union(stone), enemy }
+    proof rules.ataris_decide(@board, now, point, all_in_atari, next, Mask<n>())
+    return (next, Chain<n>.empty())
   }
 
+  prove not rules.after_move(@board, now, point).own.holds(point)
   if @self_capture is :forbidden { fail :self_capture }
   lost = @table.chains_of(proof_only(@board), color, in_atari)
     .union(Chain { stones: stone, border: neighbors })
-  (Sides { color, own: own.difference(lost.stones), enemy }, lost)
+  next = Sides { color, own: own.difference(lost.stones), enemy }
+  proof rules.ataris_decide(@board, now, point, all_in_atari, next, lost.stones)
+  (next, lost)
 }

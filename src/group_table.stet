@@ -409,8 +409,10 @@ inline fn Slot.recount<n>(edit self, empty: Mask<n>) {
 
 // Drops the pending move, and returns it.
 pub inline fn GroupTable.cancel<n>(edit self, board: ProofOnly<Board<n>>) -> Move {
-  proved require @is_exact(board)
-  claim @is_exact(board) and result == old @move
+  proved require @is_exact(board), @is_pending
+  claim @is_exact(board)
+  claim (old self).sides(result.color)
+    == rules.after_move(board, @sides(result.color), result.point)
   claim identical(self, GroupTable { ..old self, is_pending: false })
 
   @is_pending = false
@@ -776,9 +778,6 @@ pub spec fn GroupTable.stood<n>(self) -> [Sides<n>] {
     + [sides_of(@stones[0], :black)]
   if @is_pending { settled + [@sides(:black)] } else { settled }
 }
-
-// Counts the moves that `cancel` and `unsettle` can take back.
-pub spec fn GroupTable.moves_to_undo<n>(self) -> Int { @undos.size + Int(@is_pending) }
 
 // Whether an edge of the board joins a point to the owner's group that has this stone. All that it
 // takes from the table is the stones of the groups that stand in the position.

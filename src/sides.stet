@@ -46,7 +46,7 @@ pub inline fn Sides.equals<n>(self, position: Position<n>) -> Bool {
 }
 
 pub inline fn Sides.store<n>(self, edit position: Position<n>) {
-  claim position == @position()
+  claim position == @position() and Sides<n>.of(position, @color) == self
 
   @own.store(edit position.stones(@color))
   @enemy.store(edit position.stones(@color.opponent()))

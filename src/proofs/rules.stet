@@ -317,3 +317,62 @@ pub proof fn stones_after_move<n>(board: Board<n>, before: Sides<n>, point: Poin
   self_capture_takes_one_group(board, before, point)
   move_captures_ataris(board, before, point)
 }
+
+// Whether a stone's group has one that's in atari, and is next to this point.
+pub spec fn is_doomed<n>(
+  board: Board<n>,
+  stones: Mask<n>,
+  in_atari: Mask<n>,
+  point: Point,
+  stone: Point,
+) -> Bool {
+  any next: Point {
+    board.joins(point, next) and in_atari.holds(next) and board.group(stones, stone).holds(next)
+  }
+}
+
+// A move removes the enemy's doomed groups, or if its stone has no breath, the mover's.
+pub proof fn ataris_decide<n>(
+  board: Board<n>,
+  before: Sides<n>,
+  point: Point,
+  in_atari: Mask<n>,
+  next: Sides<n>,
+  taken: Mask<n>,
+) {
+  spec after = after_move(board, before, point)
+
+  require is_open(board, before, point),
+    are_in_atari(board, before, in_atari),
+    next.color == before.color
+  require every stone: Point {
+    taken.holds(stone)
+      == if after.own.holds(point) {
+        is_doomed(board, before.enemy, in_atari, point, stone)
+      } else {
+        stone == point or is_doomed(board, before.own, in_atari, point, stone)
+      }
+  }
+
+  require every stone: Point {
+    next.own.holds(stone)
+        == ((stone == point or before.own.holds(stone)) and not taken.holds(stone))
+      and next.enemy.holds(stone) == (before.enemy.holds(stone) and not taken.holds(stone))
+  }
+
+  claim next == after and taken == removed(board, before, point)
+
+  stone_stays_if_it_breathes(board, before, point)
+  prove every stone: Point { next.enemy.holds(stone) == after.enemy.holds(stone) } by {
+    move_captures_ataris(board, before, point)
+    liberties_are_shared(board, before.enemy, before.own, stone)
+  }
+
+  prove every stone: Point { next.own.holds(stone) == after.own.holds(stone) } by {
+    stones_after_move(board, before, point)
+  }
+
+  next.own.same_points(after.own)
+  next.enemy.same_points(after.enemy)
+  taken.same_points(removed(board, before, point))
+}
