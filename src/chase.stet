@@ -54,6 +54,11 @@ pub simd fn Game.read_chase<n>(
   first: Color,
   max_moves: Size? = none,
 ) -> Chase fails ChaseError {
+  // Even if it runs out of moves. The groups and the legal moves follow from these.
+  claim @position == old @position and @positions() == (old self).positions()
+  claim (fails :no_stone) == (@position.color_at(prey) is none)
+  claim if max_moves is none { never fails :out_of_moves }
+
   defender = @position.color_at(prey) else fail :no_stone
   if @table.is_pending { @settle() }
 

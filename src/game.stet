@@ -1,5 +1,5 @@
 // A game in progress: its stones, its groups and the positions that it has been in.
-part chase, safety
+part chase, safety, proofs/legal_moves
 
 import ./board { Board }
 import ./chain { Chain }
@@ -219,6 +219,9 @@ pub simd fn Game.refusal<n>(self, color: Color, point: Point) -> Refusal? {
 }
 
 pub simd fn Game.legal_moves<n>(self, color: Color) -> Points<n> {
+  claim every point: Point { result.has(point) == (@ruling(color, point) is none) }
+
+  proof @table.can_stand(@board, color)
   now = @table.sides(color)
   in_atari = @table.in_atari(@board)
   empty = @board.all.difference(now.occupied())
@@ -227,21 +230,31 @@ pub simd fn Game.legal_moves<n>(self, color: Color) -> Points<n> {
   // captures.
   capturable = now.enemy.intersection(in_atari)
   breathing = @board.touching(empty, empty.union(now.own.difference(in_atari)).union(capturable))
+  proof @breath_decides(color, in_atari, breathing)
 
   // Such a move can only repeat a position if its stone has been there before. So must all the
   // stones that it leaves on the board.
   held = @history.ever_held(color)
   var legal = breathing
   var doubtful = breathing.intersection(held.own).only_if(capturable.has_all(now.beyond(held)))
+  proof @repetitions_are_doubtful(color, in_atari, breathing)
   if @self_capture is :allowed {
     legal = empty
     doubtful = doubtful.union(empty.difference(breathing))
   }
 
-  doubtful.each(point => {
+  spec playable = legal
+  while doubtful.first() is some(point) {
+    invariant doubtful.is_in(playable)
+    invariant every other: Point {
+      legal.holds(other)
+        == (playable.holds(other) and (doubtful.holds(other) or not @repeats(color, other)))
+    }
+
     (next, _) = @position_given(now, in_atari, point) catch _ { panic("the stone can be placed") }
     legal = legal.difference(Mask<n>.only(point).only_if(@history.has(next)))
-  })
+    doubtful = doubtful.difference(Mask<n>.only(point))
+  }
 
   legal.points()
 }

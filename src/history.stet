@@ -48,6 +48,11 @@ pub fn History.new<n>(expected_size: Size = 0) -> History<n> {
 
 // Returns the linked positions, laid over each other.
 pub inline fn History.ever_held<n>(self, color: Color) -> Sides<n> {
+  claim result.color == color and every at in 0..@positions.size - 1 {
+    earlier = Sides<n>.of(@positions[at], color)
+    earlier.own.is_in(result.own) and earlier.enemy.is_in(result.enemy)
+  }
+
   Sides { color, own: @held[Int(color)], enemy: @held[1 - Int(color)] }
 }
 

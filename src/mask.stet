@@ -219,15 +219,6 @@ pub inline fn Mask.last<n>(self) -> Point? {
   64 * i + 63 - @words[i].leading_zeros()
 }
 
-// Calls visit with each point, from the lowest up.
-pub inline fn Mask.each<n>(self, visit: fn(Point)) {
-  var remaining = self
-  while remaining.first() is some(point) {
-    visit(point)
-    remaining = remaining.difference(Mask<n>.only(point))
-  }
-}
-
 pub type Distance = Int where 1 <= it <= 64
 
 // Adds a distance to each point, and returns those that land within a set.
