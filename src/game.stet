@@ -1,5 +1,5 @@
 // A game in progress: its stones, its groups and the positions that it has been in.
-part chase, safety, proofs/legal_moves
+part chase, safety, proofs/legal_moves, proofs/survival
 
 import ./board { Board }
 import ./chain { Chain }
@@ -152,6 +152,7 @@ pub fn Game.empty_points<n>(self) -> Points<n> { @board.points.difference(@posit
 
 // Returns the group that has a stone at this point, if there is one.
 pub inline fn Game.group_at<n>(self, point: Point) -> read Group<n>? {
+  claim never panics
   claim if @position.color_at(point) is some(color) {
     result is some(group) and rules.is_group_at(@board, @sides(color), point, group)
   } else {

@@ -140,6 +140,8 @@ pub inline fn GroupTable.chain_at<n>(self, color: Color, point: Point) -> Chain<
 
 // Returns the stones of the group at a point, which has to have a stone of this color.
 pub inline fn GroupTable.stones_with<n>(self, color: Color, stone: Point) -> Mask<n> {
+  claim result == @chain_with(color, stone).stones
+
   settled = @chain_at(color, stone).stones
   if @is_pending & @joined_chain.stones.has(stone) { @joined_chain.stones } else { settled }
 }
@@ -178,6 +180,7 @@ pub inline fn GroupTable.chains_of<n>(
   if @is_pending and @joined_chain.stones.has_any(seeds) { chain = @joined_chain }
   while seeds.difference(chain.stones).first() is some(stone) {
     invariant board.is_border(chain.border, chain.stones)
+    invariant not (@is_pending and @joined_chain.stones.meets(seeds.difference(chain.stones)))
     invariant every other: Point {
       if chain.stones.holds(other) {
         board.group(own, other).meets(seeds) and board.group(own, other).is_in(chain.stones)
@@ -777,28 +780,4 @@ pub spec fn GroupTable.stood<n>(self) -> [Sides<n>] {
   settled = @earlier.map(snapshot => sides_of(snapshot.layout.stones, :black))
     + [sides_of(@stones[0], :black)]
   if @is_pending { settled + [@sides(:black)] } else { settled }
-}
-
-// Whether an edge of the board joins a point to the owner's group that has this stone. All that it
-// takes from the table is the stones of the groups that stand in the position.
-pub spec fn GroupTable.touches_group<n>(
-  self,
-  board: Board<n>,
-  position: Position<n>,
-  owner: Color,
-  point: Point,
-  stone: Point,
-) -> Bool {
-  any member, slots in @slot_of {
-    slot = slots[Int(owner)]
-    position.stones(owner).has(member)
-      and slot < @slots.size
-      and @recorded_stones(member, @slots[slot]).holds(stone)
-      and board.touches(point, @recorded_stones(member, @slots[slot]))
-  }
-}
-
-spec fn GroupTable.recorded_stones<n>(self, member: Point, settled: Slot<n>) -> Mask<n> {
-  if @is_pending and @joined_chain.stones.holds(member) { return @joined_chain.stones }
-  settled.chain.stones
 }

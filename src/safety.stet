@@ -87,9 +87,9 @@ inline fn Game.enclosures<n>(self, owner: Color) -> List<Enclosure<n>> {
   enclosures
 }
 
-// Returns the stones of each of the owner's groups that's next to every one of points. It asks the
-// board, so that a certificate doesn't rest on the groups' recorded borders.
+// Returns the stones of each of the owner's groups that's next to every one of points.
 inline fn Game.groups_touching_all<n>(self, owner: Color, points: Mask<n>) -> Mask<n> {
+  claim result.is_in(@sides(owner).own)
   claim every stone: Point {
     every point: Point {
       if result.holds(stone) and points.holds(point) { @touches_group(owner, point, stone) }
@@ -116,6 +116,14 @@ inline fn Game.groups_touching_all<n>(self, owner: Color, points: Mask<n>) -> Ma
     }
 
     group = @table.stones_with(owner, member)
+    prove every stone: Point {
+      if group.holds(stone) { @board.group(@sides(owner).own, stone) == group }
+    } by {
+      @table.can_stand(@board, owner)
+      @table.chain_is_exact(@board, owner, member)
+      @board.is_the_group(group, @sides(owner).own, stone)
+    }
+
     is_served = around.has_any(group) & @board.all_touch(others, group)
     prove every point: Point {
       if is_served and points.holds(point) { @board.touches(point, group) }
@@ -128,7 +136,7 @@ inline fn Game.groups_touching_all<n>(self, owner: Color, points: Mask<n>) -> Ma
   stones
 }
 
-// What `certify` is proved to return. proved.stet shows that no attack can break it.
+// What `certify` is proved to return. proofs/survival.stet shows that no attack can break it.
 pub spec fn Game.is_certificate<n>(self, owner: Color, safety: Safety<n>) -> Bool {
   @are_enclosures(owner, safety.enclosures)
     and (every enclosure in safety.enclosures { @board.is_walled(enclosure.points, safety.stones) })
@@ -155,6 +163,8 @@ pub spec fn Game.are_enclosures<n>(self, owner: Color, enclosures: [Enclosure<n>
 pub spec fn Game.is_enclosure<n>(self, owner: Color, enclosure: Enclosure<n>) -> Bool {
   (any point: Point { enclosure.points.has(point) })
     and are_apart(enclosure.points, @position.stones(owner))
+    and Mask<n>.of(enclosure.points).is_in(@board.all)
+    and Mask<n>.of(enclosure.served).is_in(@sides(owner).own)
     and @board.is_walled(enclosure.points, enclosure.walls)
     and every stone: Point {
       every point: Point {
@@ -168,7 +178,7 @@ pub spec fn Game.is_enclosure<n>(self, owner: Color, enclosure: Enclosure<n>) ->
 
 // Whether an edge of the board joins a point to the owner's group that has this stone.
 pub spec fn Game.touches_group<n>(self, owner: Color, point: Point, stone: Point) -> Bool {
-  @table.touches_group(@board, @position, owner, point, stone)
+  @board.touches(point, @board.group(@sides(owner).own, stone))
 }
 
 pub spec fn are_apart<n>(a: Points<n>, b: Points<n>) -> Bool {

@@ -65,7 +65,7 @@ spec fn is_counted<n>(group: Group<n>, chain: Chain<n>, stones: [Mask<n>; 2]) ->
 }
 
 // The chain that has a stone, once any pending move is taken into account.
-spec fn GroupTable.chain_with<n>(self, color: Color, stone: Point) -> Chain<n> {
+pub spec fn GroupTable.chain_with<n>(self, color: Color, stone: Point) -> Chain<n> {
   if @is_pending and @joined_chain.stones.holds(stone) { return @joined_chain }
   @slot(stone, Int(color)).chain
 }
@@ -111,7 +111,7 @@ proof fn GroupTable.slot_is_exact<n>(self, board: Board<n>, stone: Point, side: 
   @layout().look_up(board, stone, 1 - side)
 }
 
-proof fn GroupTable.chain_is_exact<n>(self, board: Board<n>, color: Color, stone: Point) {
+pub proof fn GroupTable.chain_is_exact<n>(self, board: Board<n>, color: Color, stone: Point) {
   require @is_exact(board), @sides(color).own.holds(stone)
 
   spec chain = @chain_with(color, stone)
@@ -146,9 +146,15 @@ proof fn GroupTable.keeps_liberties<n>(self, board: Board<n>, chain: Chain<n>) {
 pub proof fn GroupTable.group_is_exact<n>(self, board: Board<n>, color: Color, stone: Point) {
   require @is_exact(board) or @is_set_up(board), @sides(color).own.holds(stone)
   claim rules.is_group_at(board, @sides(color), stone, @group_with(color, stone))
+  claim 0 <= stone < @slot_of.size and @slot_of[stone][Int(color)] < @slots.size
 
   unfold @is_exact(board)
   if @stones[0][Int(color)].holds(stone) { @slot_is_exact(board, stone, Int(color)) }
+  prove 0 <= stone < @slot_of.size and @slot_of[stone][Int(color)] < @slots.size by {
+    if @is_pending { @can_stand(board, color) }
+    @slots_are_apart(board)
+  }
+
   chain = @chain_with(color, stone)
   if @is_pending {
     @chain_is_exact(board, color, stone)

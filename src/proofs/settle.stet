@@ -508,6 +508,9 @@ proof fn GroupTable.placing_is_a_step<n>(
     chain = @slot(stone, side).chain
     prove placed.layout.chain(stone, side) == chain == before.layout.chain(stone, side)
     @keeps_liberties(board, chain)
+    prove not chain.border.holds(@move.point)
+    prove placed.liberties.get(placed.layout.slot(stone, side)) == @slot(stone, side).liberties()
+    prove placed.atari.holds(stone) == @atari.holds(stone)
   }
 
   unfold placed.is_current_except(@move, others)
