@@ -1,5 +1,5 @@
 // Laws that span several calls. This file is only here for its proofs, and users can't import it.
-import ./liberties { Color, Game, Move, Point, Points }
+import ./liberties { Board, Color, Game, Move, Point, Points }
 
 // A certified stone is still there after any number of the opponent's moves, legal or not.
 fn certify_then_attack<n>(edit game: Game<n>, owner: Color, attack: [Point]) -> Points<n> {
@@ -54,7 +54,26 @@ spec fn is_continued<n>(game: Game<n>, start: Game<n>) -> Bool {
     and start.positions().is_prefix_of(game.positions())
 }
 
-pub fn laws_for_361(edit game: Game<361>, color: Color, points: [Point], moves: [Move]) {
-  play_then_undo(edit game, moves, moves, none)
-  _ = certify_then_attack(edit game, color, points)
+// A proof covers one n at a time, and only the code that's called with it. So this calls everything
+// that has a claim. Each claim is still proved for all arguments, and not just for these.
+fn call_everything<n>(other: Game<n>, points: Points<n>) {
+  var game = Game<n>.from_position(Board<n>(n, []), other.position)
+  _ = Game<n>(other.board)
+  _ = game.board.around(points).has_any(game.board.neighbors(0))
+  _ = game.groups(:black)
+  _ = game.group_at(0)
+  _ = game.refusal(:black, 0)
+  _ = game.legal_moves(:black).has_all(points)
+  _ = certify_then_attack(edit game, :black, [])
+  play_then_undo(edit game, [], [], none)
 }
+
+// There's one of these for each form that the masks take. A set has 1, 2, 3, 4, 6, 8 or 18 words,
+// and its mask has 2, 2, 4, 4, 8, 8 or 24.
+pub fn prove_for_64(game: Game<64>, points: Points<64>) { call_everything(game, points) }
+pub fn prove_for_128(game: Game<128>, points: Points<128>) { call_everything(game, points) }
+pub fn prove_for_180(game: Game<180>, points: Points<180>) { call_everything(game, points) }
+pub fn prove_for_256(game: Game<256>, points: Points<256>) { call_everything(game, points) }
+pub fn prove_for_361(game: Game<361>, points: Points<361>) { call_everything(game, points) }
+pub fn prove_for_512(game: Game<512>, points: Points<512>) { call_everything(game, points) }
+pub fn prove_for_1100(game: Game<1100>, points: Points<1100>) { call_everything(game, points) }

@@ -117,6 +117,12 @@ pub inline fn Mask.only_if<n>(self, condition: Bool) -> Mask<n> {
 
 // For a mask of up to 8 words, returns a bit for each one that has a point.
 inline fn Mask.used_words<n>(self) -> u8 {
+  claim if @words.size <= 8 {
+    every i in 0..8 {
+      ((result >> i) & 1 == 1) == (i < @words.size and @words[i] != 0)
+    }
+  }
+
   var used: u8 = 0
   for i in 0..@words.size {
     used |= if @words[i] != 0 { u8(1) << (i & 7) } else { 0 }
@@ -187,11 +193,12 @@ pub inline fn Mask.first<n>(self) -> Point? {
 
   var i = 0
   if n <= 512 {
-    i = @used_words().trailing_zeros()
+    i = lowest_bit(@used_words())
   } else {
     while @words[i] == 0 { i += 1 }
   }
 
+  proof @word_has_its_ends(i)
   64 * i + @words[i].trailing_zeros()
 }
 
@@ -211,12 +218,25 @@ pub inline fn Mask.last<n>(self) -> Point? {
 
   var i = @words.size - 1
   if n <= 512 {
-    i = 7 - @used_words().leading_zeros()
+    i = highest_bit(@used_words())
   } else {
     while @words[i] == 0 { i -= 1 }
   }
 
+  proof @word_has_its_ends(i)
   64 * i + 63 - @words[i].leading_zeros()
+}
+
+inline fn lowest_bit(byte: u8) -> Int {
+  claim byte == 0 or (0 <= result < 8 and (byte >> result) & 1 == 1)
+
+  byte.trailing_zeros()
+}
+
+inline fn highest_bit(byte: u8) -> Int {
+  claim byte == 0 or (0 <= result < 8 and (byte >> result) & 1 == 1)
+
+  7 - byte.leading_zeros()
 }
 
 pub type Distance = Int where 1 <= it <= 64
@@ -257,6 +277,12 @@ pub inline fn Mask.lowered_into<n>(self, within: Mask<n>, distance: Distance) ->
   }
 
   Mask { words }
+}
+
+proof fn Mask.word_has_its_ends<n>(self, i: Int) {
+  require 0 <= i < @words.size, @words[i] != 0
+  claim @holds(64 * i + @words[i].trailing_zeros())
+    and @holds(64 * i + 63 - @words[i].leading_zeros())
 }
 
 proof fn Mask.size_of_word<n>(self, i: Int) {

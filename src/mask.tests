@@ -18,9 +18,13 @@ fn expect_like_points<n>(left: [Spot], right: [Spot]) {
 
 test "it agrees with Points at each width" (left: List<Spot>, right: List<Spot>) {
   expect_like_points<1>(left, right)
+  expect_like_points<64>(left, right)
+  expect_like_points<65>(left, right)
   expect_like_points<128>(left, right)
   expect_like_points<129>(left, right)
+  expect_like_points<256>(left, right)
   expect_like_points<257>(left, right)
   expect_like_points<512>(left, right)
+  expect_like_points<513>(left, right)
   expect_like_points<1100>(left, right)
 }

@@ -170,5 +170,10 @@ proof fn Snapshot.refreshing_ends<n>(
     } by {
       unfold @is_fresh(other, side)
     }
+
+    prove not @layout.chain(stone, side).stones.meets(others)
+    prove side == 1 - Int(move.color)
+    prove board.touches(move.point, @layout.chain(stone, side).stones)
+    prove every next in board.near(move.point) { not @layout.chain(stone, side).stones.holds(next) }
   }
 }

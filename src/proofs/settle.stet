@@ -115,6 +115,10 @@ proof fn Layout.retires_whole_groups<n>(
   } by {
     @look_up(board, stone, side)
     @look_up(board, other, side)
+    prove @chain(other, side) == @chain(stone, side)
+    prove board.group(@stones[side], other).holds(stone)
+      and board.group(@stones[side], stone).holds(other)
+    prove side == Int(step.move.color) or side == 1 - Int(step.move.color)
     unfold @retires(step, stone, side)
     unfold @retires(step, other, side)
     rules.stones_after_move(board, sides_of(@stones, step.move.color), step.move.point)

@@ -95,7 +95,15 @@ proof fn Game.eye_is_never_full<n>(self, owner: Color, safe: Mask<n>, stone: Poi
     if eye.holds(point) { not eye.is_in(now.enemy) }
   } by {
     @board.stays_inside(@board.group(now.enemy, point), eye, now.enemy)
-    unfold rules.all_breathe(@board, now.enemy, now.own)
+    prove rules.breathes(@board, now.enemy, now.own, point) by {
+      unfold rules.all_breathe(@board, now.enemy, now.own)
+    }
+
+    prove every next: Point {
+      if @board.touches(next, @board.group(now.enemy, point)) {
+        eye.holds(next) or safe.holds(next)
+      }
+    }
   }
 }
 

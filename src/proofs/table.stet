@@ -83,7 +83,8 @@ spec fn Layout.is_filed<n>(self, board: Board<n>, stone: Point, side: Int) -> Bo
   require 0 <= side < 2, 0 <= stone < @slot_of.size
 
   at = @slot_of[stone][side]
-  no_slot < at < min(@chains.size, @colors.size)
+  stone < n
+    and no_slot < at < min(@chains.size, @colors.size)
     and Int(@colors[at]) == side
     and @chains[at].stones == board.group(@stones[side], stone)
     and board.is_border(@chains[at].border, @chains[at].stones)
