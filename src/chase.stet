@@ -196,11 +196,20 @@ inline fn Game.begin_turn<n>(
 // Returns the scene's weak stones once nothing is unchecked, and the points that would capture an
 // attacking group next to the prey.
 inline fn Game.find_ataris<n>(self, scene: Scene<n>, attacker: Color) -> (Mask<n>, Mask<n>) {
+  proved require @can_group(scene, attacker, scene.attackers),
+    scene.knows_ataris(@board, scene.weak, scene.unchecked)
+  claim scene.knows_ataris(@board, result.0, Mask<n>()) and result.1.is_in(scene.empty(@board))
+
   empty = @empty_in(scene)
   var weak = scene.weak, captures = Mask<n>()
   var remaining =
     scene.unchecked.union(weak.intersection(scene.prey.border)).intersection(scene.attackers)
   while remaining.first() is some(stone) {
+    invariant scene.knows_ataris(@board, weak, remaining),
+      remaining.is_in(scene.attackers),
+      captures.is_in(empty)
+
+    spec was_weak = weak
     chain = @grow_until(
       scene,
       attacker,
@@ -215,9 +224,11 @@ inline fn Game.find_ataris<n>(self, scene: Scene<n>, attacker: Color) -> (Mask<n
       if chain.stones.has_any(scene.prey.border) { captures = captures.union(liberties) }
     }
 
+    proof scene.checks_a_group(@board, was_weak, remaining, stone, chain, weak)
     remaining = remaining.difference(chain.stones)
   }
 
+  proof remaining.same_points(Mask<n>())
   (weak, captures)
 }
 
@@ -327,22 +338,71 @@ inline fn Game.join<n>(
   point: Point,
   known: Chain<n>,
 ) -> Chain<n> {
-  // The game's groups around the point are usually all still there, and they take no branch to add.
-  var friends = Chain<n>.empty()
-  @board.each_near(point, (_, neighbor) => {
-    friends = friends.union(@table.chain_at(defender, neighbor))
-  })
+  spec stones = @board.adding(scene.defenders, point)
 
-  var chain = known.union(@lone_stone(point))
+  proved require @can_group(scene, defender, scene.defenders),
+    @board.has(point),
+    not scene.defenders.holds(point)
+  proved require known.stones.is_in(@board.group(stones, point)),
+    @board.is_border(known.border, known.stones)
+  claim result.stones == @board.group(stones, point)
+    and @board.is_border(result.border, result.stones)
+
+  // The game's groups around the point are usually all still there, and they take no branch to add.
+  friends = @groups_near(defender, point)
+  lone = @lone_stone(point)
+  proof group_table.union_has_its_border(@board, known, lone)
+  var chain = known.union(lone)
   if scene.defenders.difference(scene.placed).has_all(friends.stones) {
+    proof @old_friends_join(scene, defender, point, friends.stones)
+    proof group_table.union_has_its_border(@board, chain, friends)
     chain = chain.union(friends)
   }
 
   while chain.border.intersection(scene.defenders).difference(chain.stones).first() is some(stone) {
-    chain = chain.union(@chain_in(scene, defender, stone))
+    invariant is_part(@board, chain, stones, point)
+
+    added = @chain_in(scene, defender, proof_only(scene.defenders), stone)
+    prove is_part(@board, added, stones, stone) by {
+      placing_keeps_groups(@board, @sides(defender).own, scene.placed, scene.defenders, point)
+    }
+
+    proof part_grows(@board, chain, stones, point, added, stone)
+    chain = chain.union(added)
   }
 
+  proof part_is_whole(@board, chain, stones, point)
   chain
+}
+
+// Returns the game's groups of one color that `Board.each_near` finds around a point.
+inline fn Game.groups_near<n>(self, color: Color, point: Point) -> Chain<n> {
+  spec start = @sides(color).own
+
+  proved require not @table.is_pending, @board.has(point)
+  claim @board.is_border(result.border, result.stones)
+  claim every stone: Point {
+    result.stones.holds(stone)
+      == @board.has_visited(point, @board.near(point).size, @board.group(start, stone))
+  }
+
+  proof @table.can_stand(@board, color)
+  var groups = Chain<n>.empty()
+  @board.each_near(point, (_calls, neighbor) => {
+    invariant @board.is_border(groups.border, groups.stones)
+    invariant every stone: Point {
+      groups.stones.holds(stone) == @board.has_visited(point, _calls, @board.group(start, stone))
+    }
+
+    prove neighbor == @board.near(point)[_calls]
+    proof @table.settled_chain_is_exact(@board, color, neighbor)
+    proof visit_finds_a_group(@board, start, point, _calls)
+    group = @table.chain_at(color, neighbor)
+    proof group_table.union_has_its_border(@board, groups, group)
+    groups = groups.union(group)
+  })
+
+  groups
 }
 
 // Returns the groups that have one of the seeds, and no liberty. friends are all that color's
@@ -355,9 +415,27 @@ inline fn Game.smothered<n>(
   seeds: Mask<n>,
   empty: Mask<n>,
 ) -> Mask<n> {
+  proved require @can_group(scene, color, friends), seeds.is_in(friends)
+  claim every stone: Point {
+    group = @board.group(friends, stone)
+    result.holds(stone) == (group.meets(seeds) and not @board.reaches(group, empty))
+  }
+
   var stones = Mask<n>(), remaining = seeds
   while remaining.first() is some(seed) {
+    invariant remaining.is_in(seeds)
+    invariant every stone: Point {
+      group = @board.group(friends, stone)
+      if group.meets(seeds) and not @board.reaches(group, empty) {
+        stones.holds(stone) or group.meets(remaining)
+      } else {
+        not stones.holds(stone)
+      }
+    }
+
     chain = @grow_until(scene, color, friends, seed, border => border.has_any(empty))
+    prove chain.border.meets(empty) == @board.reaches(@board.group(friends, seed), empty)
+    proof group_is_shared(@board, friends, seed)
     stones = stones.union(chain.stones.only_if(not chain.border.has_any(empty)))
     remaining = remaining.difference(chain.stones)
   }
@@ -374,21 +452,43 @@ inline fn Game.grow_until<n>(
   stone: Point,
   is_enough: fn(Mask<n>) -> Bool,
 ) -> Chain<n> {
-  var chain = @chain_in(scene, color, stone)
+  proved require @can_group(scene, color, friends), friends.holds(stone)
+  claim is_part(@board, result, friends, stone)
+  claim is_enough(result.border) or result.stones == @board.group(friends, stone)
+
+  var chain = @chain_in(scene, color, proof_only(friends), stone)
   while not is_enough(chain.border) {
+    invariant is_part(@board, chain, friends, stone)
+
     friend = chain.border.intersection(friends).difference(chain.stones).first() else break
-    chain = chain.union(@chain_in(scene, color, friend))
+    added = @chain_in(scene, color, proof_only(friends), friend)
+    proof part_grows(@board, chain, friends, stone, added, friend)
+    chain = chain.union(added)
   }
 
+  proof part_is_whole(@board, chain, friends, stone)
   chain
 }
 
 // A stone that the chase didn't place still has all of the group that it had in the game.
-inline fn Game.chain_in<n>(self, scene: Scene<n>, color: Color, stone: Point) -> Chain<n> {
+inline fn Game.chain_in<n>(
+  self,
+  scene: Scene<n>,
+  color: Color,
+  friends: ProofOnly<Mask<n>>,
+  stone: Point,
+) -> Chain<n> {
+  proved require @can_group(scene, color, friends), friends.holds(stone)
+  claim is_part(@board, result, friends, stone)
+
+  proof @table.settled_chain_is_exact(@board, color, stone)
+  proof unfold keeps_groups(@board, @sides(color).own, scene.placed, friends)
   if scene.placed.has(stone) { @lone_stone(stone) } else { @table.chain_at(color, stone) }
 }
 
 inline fn Game.lone_stone<n>(self, point: Point) -> Chain<n> {
+  claim result.stones == Mask<n>.only(point) and @board.is_border(result.border, result.stones)
+
   Chain { stones: Mask<n>.only(point), border: @board.mask_around(point) }
 }
 

@@ -1,5 +1,5 @@
 // A game in progress: its stones, its groups and the positions that it has been in.
-part chase, safety, proofs/legal_moves, proofs/survival
+part chase, safety, proofs/legal_moves, proofs/scene, proofs/survival
 
 import ./board { Board }
 import ./chain { Chain }

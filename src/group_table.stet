@@ -135,6 +135,8 @@ pub inline fn GroupTable.group_of<n>(self, color: Color, stone: Point) -> read G
 
 // Returns the settled group of this color at a point. If there's none, the chain is empty.
 pub inline fn GroupTable.chain_at<n>(self, color: Color, point: Point) -> Chain<n> {
+  claim @is_pending or result == @chain_with(color, point)
+
   @slots[@slot_of[point][Int(color)]].chain
 }
 

@@ -318,6 +318,11 @@ pub proof fn Mask.one_more_than<n>(self, fewer: Mask<n>, extra: Point) {
   )
 }
 
+pub proof fn Mask.is_no_larger_than<n>(self, other: Mask<n>) {
+  require @is_in(other)
+  claim @size() <= other.size()
+}
+
 pub proof fn Mask.size_is_zero<n>(self) {
   claim @size() >= 0 and (@size() == 0) == every point: Point { not @holds(point) }
 }

@@ -31,6 +31,11 @@ internal spec fn Board.touches<n>(self, point: Point, targets: Mask<n>) -> Bool 
   any next: Point { @joins(point, next) and targets.holds(next) }
 }
 
+// Whether any of targets is next to a region.
+internal spec fn Board.reaches<n>(self, region: Mask<n>, targets: Mask<n>) -> Bool {
+  any point: Point { targets.holds(point) and @touches(point, region) }
+}
+
 // Whether border has exactly the points that are next to one of a region's.
 internal spec fn Board.is_border<n>(self, border: Mask<n>, region: Mask<n>) -> Bool {
   every point: Point { border.holds(point) == @touches(point, region) }

@@ -127,6 +127,25 @@ pub proof fn GroupTable.chain_is_exact<n>(self, board: Board<n>, color: Color, s
   if @stones[0][Int(color)].holds(stone) { @slot_is_exact(board, stone, Int(color)) }
 }
 
+// With no move pending, that's true of an empty point too.
+pub proof fn GroupTable.settled_chain_is_exact<n>(
+  self,
+  board: Board<n>,
+  color: Color,
+  point: Point,
+) {
+  require @is_exact(board), not @is_pending, board.has(point)
+
+  spec chain = @chain_with(color, point)
+  claim chain.stones == board.group(@sides(color).own, point)
+  claim board.is_border(chain.border, chain.stones)
+
+  unfold @is_exact(board)
+  unfold @snapshot().is_sound(board)
+  @layout().look_up(board, point, Int(color))
+  chain.stones.same_points(board.group(@sides(color).own, point))
+}
+
 // A group that the pending move doesn't reach keeps its liberties.
 proof fn GroupTable.keeps_liberties<n>(self, board: Board<n>, chain: Chain<n>) {
   require @follows_rules(board),
