@@ -68,11 +68,16 @@ pub simd fn Game.read_chase<n>(
   is_counted = max_moves is not none
   @begin_turn(0, @opening_scene(defender, prey), defender, is_defending, is_counted)
   while depth >= 0 {
-    point = @next_choice(depth) else {
+    invariant @is_searching(depth, defender, is_defending)
+
+    spec turns = @turns
+    point = @turns[depth].next_choice(@board) else {
+      proof @arena(defender).search_goes_on(turns, @turns, depth, is_defending)
       depth -= 2  // This side has lost, so it goes back to try something else.
       continue
     }
 
+    proof @arena(defender).search_goes_on(turns, @turns, depth, is_defending)
     outcome = if is_defending {
       @defend(depth, defender, point)
     } else {
@@ -88,6 +93,7 @@ pub simd fn Game.read_chase<n>(
     // If the defender can't make a move, they pass in its place, so that a lost chase is always
     // played out to the capture.
     @turns[depth].played = if outcome is :refused { a_pass } else { point }
+    proof @arena(defender).search_goes_on(turns, @turns, depth, is_defending)
     line_size = depth + 1
     is_defending = not is_defending
     match outcome {
@@ -120,6 +126,14 @@ inline fn line_of<n>(turns: [Turn<n>], first: Color) -> List<Move> {
 }
 
 inline fn Game.opening_scene<n>(self, defender: Color, prey: Point) -> Scene<n> {
+  proved require not @table.is_pending, @sides(defender).own.holds(prey)
+  claim @arena(defender).has_scene(result) and result.sides(defender) == @sides(defender)
+
+  proof {
+    @table.can_stand(@board, defender)
+    @table.chain_is_exact(@board, defender, prey)
+  }
+
   now = @table.sides(defender)
   Scene {
     attackers: now.enemy,
@@ -150,6 +164,20 @@ inline fn Game.begin_turn<n>(
   is_defending: Bool,
   is_counted: Bool,
 ) {
+  proved require @is_searching(depth - 1, defender, not is_defending),
+    @arena(defender).has_scene(scene)
+  proved require if depth == 0 {
+    scene.sides(defender) == @sides(defender)
+  } else {
+    @turns[depth - 1].scene.placed.is_in(scene.placed)
+  }
+
+  claim @is_searching(depth, defender, is_defending)
+    and @turns[depth].scene.sides(defender) == scene.sides(defender)
+  claim identical(self, Game { ..old self, turns: @turns })
+
+  proof unfold @arena(defender).has_scene(scene)
+
   empty = @empty_in(scene)
   liberties = scene.prey.border.intersection(empty)
   var choices = liberties, later = Later.nothing, weak = scene.weak, unchecked = scene.unchecked
@@ -171,6 +199,7 @@ inline fn Game.begin_turn<n>(
       // A new stone only helps if it captures, if the repeated position had it too, or if it would
       // be removed along with the prey.
       if not is_counted and @self_capture is :forbidden and liberties.first() is some(liberty) {
+        proof @arena(defender).prey_is_joined(scene, liberty)
         doomed = @join(scene, defender, liberty, scene.prey).border
         choices = choices.intersection(captures.union(earlier).union(doomed))
       }
@@ -178,6 +207,9 @@ inline fn Game.begin_turn<n>(
       (choices, later) = (captures.difference(liberties), Later.liberty)
     }
   }
+
+  spec checked = Scene { ..scene, weak, unchecked }
+  prove @arena(defender).has_scene(checked) by { unfold @arena(defender).has_scene(checked) }
 
   // Storing a whole Turn at once would copy it through the stack.
   if depth == @turns.size { @turns.push(Turn { scene, choices, later, played: a_pass }) }
@@ -191,6 +223,10 @@ inline fn Game.begin_turn<n>(
   turn.scene.unchecked = unchecked
   turn.choices = choices
   turn.later = later
+  prove @turns[depth].scene == checked
+  prove @turns[depth].is_ready(@board, is_defending) by {
+    unfold @turns[depth].is_ready(@board, is_defending)
+  }
 }
 
 // Returns the scene's weak stones once nothing is unchecked, and the points that would capture an
@@ -232,27 +268,40 @@ inline fn Game.find_ataris<n>(self, scene: Scene<n>, attacker: Color) -> (Mask<n
   (weak, captures)
 }
 
-inline fn Game.next_choice<n>(edit self, depth: Size) -> Point? {
-  edit turn = @turns[depth]
+inline fn Turn.next_choice<n>(edit self, board: Board<n>) -> Point? {
+  spec before = old self
+
+  claim @scene == before.scene
+  claim every is_defending: Bool {
+    if before.is_ready(board, is_defending) {
+      @is_ready(board, is_defending)
+        and if result is some(point) { @scene.offers(board, is_defending, point) }
+    }
+  }
+
   loop {
-    if turn.choices.last() is some(point) {
-      turn.choices = turn.choices.difference(Mask<n>.only(point))
+    invariant every is_defending: Bool {
+      if before.is_ready(board, is_defending) { @is_ready(board, is_defending) }
+    }
+
+    if @choices.last() is some(point) {
+      @choices = @choices.difference(Mask<n>.only(point))
       return point
     }
 
-    if turn.later is :nothing { return none }
-    if turn.later is :pass | :pass_then_liberty {
-      turn.later = if turn.later is :pass { :nothing } else { :liberty }
+    if @later is :nothing { return none }
+    if @later is :pass | :pass_then_liberty {
+      @later = if @later is :pass { :nothing } else { :liberty }
       return a_pass
     }
 
-    empty = @board.all.difference(turn.scene.attackers.union(turn.scene.defenders))
-    if turn.later is :liberty {
-      turn.choices = empty.intersection(turn.scene.prey.border)
-      turn.later = :nothing
+    empty = board.all.difference(@scene.attackers.union(@scene.defenders))
+    if @later is :liberty {
+      @choices = empty.intersection(@scene.prey.border)
+      @later = :nothing
     } else {
-      turn.choices = empty.difference(turn.scene.prey.border)
-      turn.later = :pass
+      @choices = empty.difference(@scene.prey.border)
+      @later = :pass
     }
   }
 }
@@ -260,7 +309,20 @@ inline fn Game.next_choice<n>(edit self, depth: Size) -> Point? {
 // Fills one of the prey's liberties. A self-capture is refused even where it's allowed, since it
 // would leave the prey its liberties.
 inline fn Game.attack<n>(self, depth: Size, defender: Color, point: Point) -> Outcome<n> {
+  proved require @is_searching(depth, defender, false),
+    @turns[depth].scene.offers(@board, false, point)
+  claim @judges_attack(depth, defender, @turns[depth].scene, point, result)
+
   scene = @turns[depth].scene
+  spec arena = @arena(defender)
+  prove arena.has_scene(scene)
+  proof {
+    unfold arena.has_scene(scene)
+    arena.attack_takes_prey(scene, point)
+  }
+
+  proof @new_stones_never_repeat(depth, false, arena.after_attack(scene, point), point)
+
   attacker = defender.opponent()
   stone = Mask<n>.only(point)
   neighbors = @board.mask_around(point)
@@ -270,17 +332,12 @@ inline fn Game.attack<n>(self, depth: Size, defender: Color, point: Point) -> Ou
   if takes_prey & is_new { return :wins }
 
   // Most of the defender's other groups are plainly alive, and this finds them with no branch.
-  var breathing = Mask<n>()
-  @board.each_near(point, (_, neighbor) => {
-    chain = @table.chain_at(defender, neighbor)
-    breathing = breathing.union(chain.stones.only_if(chain.border.has_any(empty)))
-  })
-
+  breathing = @breathing_near(defender, point, empty)
   bystanders = neighbors.intersection(scene.defenders)
     .difference(scene.prey.stones)
     .difference(breathing.difference(scene.placed))
-  captured = @smothered(scene, defender, scene.defenders, bystanders, empty)
-    .union(scene.prey.stones.only_if(takes_prey))
+  others = @smothered(scene, defender, scene.defenders, bystanders, empty)
+  captured = others.union(scene.prey.stones.only_if(takes_prey))
   next = Scene {
     ..scene,
     attackers: scene.attackers.union(stone),
@@ -289,20 +346,68 @@ inline fn Game.attack<n>(self, depth: Size, defender: Color, point: Point) -> Ou
     unchecked: scene.unchecked.union(stone),
   }
 
-  if not neighbors.has_any(empty.union(captured))
-      and not @smothered(next, attacker, next.attackers, stone, empty).is_empty() {
-    return :refused
+  proof arena.attack_captures(scene, point, breathing, bystanders, others, captured)
+  proof placing_keeps_groups(@board, arena.sides.enemy, scene.placed, scene.attackers, point)
+  is_self_capture = not neighbors.has_any(empty.union(captured))
+    and not @has_liberty(next, attacker, next.attackers, point, empty)
+  prove is_self_capture != arena.after_attack(scene, point).enemy.holds(point) by {
+    rules.stone_stays_if_it_reaches(@board, scene.attacking(defender), point, empty, captured)
   }
 
+  if is_self_capture { return :refused }
+  proof arena.attack_leads_to(scene, point, next)
   if not is_new and @has_stood(depth, next.sides(defender)) { return :refused }
   if takes_prey { :wins } else { :goes_on(next) }
 }
 
+// Returns the stones of those of the game's groups around a point that are next to one of empty.
+inline fn Game.breathing_near<n>(self, color: Color, point: Point, empty: Mask<n>) -> Mask<n> {
+  spec start = @sides(color).own
+
+  proved require not @table.is_pending, @board.has(point)
+  claim all_reach(@board, start, result, empty)
+
+  proof {
+    @table.can_stand(@board, color)
+    @board.groups_are_apart(start)
+  }
+
+  var breathing = Mask<n>()
+  @board.each_near(point, (_calls, neighbor) => {
+    invariant all_reach(@board, start, breathing, empty)
+
+    prove neighbor == @board.near(point)[_calls]
+    proof @table.settled_chain_is_exact(@board, color, neighbor)
+    chain = @table.chain_at(color, neighbor)
+    breathing = breathing.union(chain.stones.only_if(chain.border.has_any(empty)))
+    prove all_reach(@board, start, breathing, empty)
+  })
+
+  breathing
+}
+
 // Plays any move for the defender. A self-capture is refused if it would remove the prey.
 inline fn Game.defend<n>(self, depth: Size, defender: Color, point: Point) -> Outcome<n> {
+  proved require @is_searching(depth, defender, true),
+    @turns[depth].scene.offers(@board, true, point)
+  claim if point == a_pass {
+    result is :refused
+  } else {
+    @judges_defense(depth, defender, @turns[depth].scene, point, result)
+  }
+
   if point == a_pass { return :refused }
 
   scene = @turns[depth].scene
+  spec arena = @arena(defender)
+  prove arena.has_scene(scene) and scene.unchecked == Mask<n>()
+  proof {
+    unfold arena.has_scene(scene)
+    arena.prey_is_joined(scene, point)
+  }
+
+  proof @new_stones_never_repeat(depth, true, arena.after_defense(scene, point), point)
+
   stone = Mask<n>.only(point)
   neighbors = @board.mask_around(point)
   empty = @empty_in(scene).difference(stone)
@@ -310,11 +415,17 @@ inline fn Game.defend<n>(self, depth: Size, defender: Color, point: Point) -> Ou
   joins_prey = scene.prey.border.has_any(stone)
   joined = @join(scene, defender, point, scene.prey.only_if(joins_prey))
   prey = if joins_prey { joined } else { scene.prey }
+  proof arena.defense_leaves_prey(scene, point, joined, prey)
   if is_new & joins_prey & (prey.border.intersection(empty).count() > 2) { return :wins }
 
   suspects = neighbors.intersection(scene.attackers).intersection(scene.weak)
   captured = @smothered(scene, defender.opponent(), scene.attackers, suspects, empty)
+  proof arena.defense_captures(scene, point, suspects, captured)
   is_self_capture = not joined.border.has_any(empty.union(captured))
+  prove is_self_capture != arena.after_defense(scene, point).own.holds(point) by {
+    rules.stone_stays_if_it_reaches(@board, scene.sides(defender), point, empty, captured)
+  }
+
   if is_self_capture and (joins_prey or @self_capture is :forbidden) { return :refused }
 
   next = Scene {
@@ -326,6 +437,7 @@ inline fn Game.defend<n>(self, depth: Size, defender: Color, point: Point) -> Ou
     unchecked: neighbors,
   }
 
+  proof arena.defense_leads_to(scene, point, joined, captured, next)
   if (is_self_capture or not is_new) and @has_stood(depth, next.sides(defender)) { return :refused }
   if prey.border.intersection(empty.union(captured)).count() > 2 { :wins } else { :goes_on(next) }
 }
@@ -416,10 +528,7 @@ inline fn Game.smothered<n>(
   empty: Mask<n>,
 ) -> Mask<n> {
   proved require @can_group(scene, color, friends), seeds.is_in(friends)
-  claim every stone: Point {
-    group = @board.group(friends, stone)
-    result.holds(stone) == (group.meets(seeds) and not @board.reaches(group, empty))
-  }
+  claim are_smothered(@board, friends, seeds, empty, result)
 
   var stones = Mask<n>(), remaining = seeds
   while remaining.first() is some(seed) {
@@ -441,6 +550,20 @@ inline fn Game.smothered<n>(
   }
 
   stones
+}
+
+inline fn Game.has_liberty<n>(
+  self,
+  scene: Scene<n>,
+  color: Color,
+  friends: Mask<n>,
+  stone: Point,
+  empty: Mask<n>,
+) -> Bool {
+  proved require @can_group(scene, color, friends), friends.holds(stone)
+  claim result == @board.reaches(@board.group(friends, stone), empty)
+
+  @grow_until(scene, color, friends, stone, border => border.has_any(empty)).border.has_any(empty)
 }
 
 // Returns the group that has this stone, or just enough of it to have the border that's asked for.
@@ -494,8 +617,14 @@ inline fn Game.lone_stone<n>(self, point: Point) -> Chain<n> {
 
 // Returns true if a position has stood in the game, or in the chase up to this depth.
 inline fn Game.has_stood<n>(self, depth: Size, sides: Sides<n>) -> Bool {
+  proved require @turns.first() is some(turn)
+    and turn.scene.sides(sides.color) == @sides(sides.color)
+  claim result == @is_repeated(depth, sides)
+
   if @history.has(sides) { return true }
-  for turn in @turns[1..depth + 1] {
+  for done, turn in @turns[1..depth + 1] {
+    invariant every at in 1..done + 1 { @turns[at].scene.sides(sides.color) != sides }
+
     if sides.is_same_as(turn.scene.sides(sides.color)) { return true }
   }
 

@@ -1,5 +1,5 @@
 // A game in progress: its stones, its groups and the positions that it has been in.
-part chase, safety, proofs/legal_moves, proofs/scene, proofs/survival
+part chase, safety, proofs/chase, proofs/legal_moves, proofs/scene, proofs/survival
 
 import ./board { Board }
 import ./chain { Chain }
@@ -58,7 +58,7 @@ pub type Game<n> {
   // The table has the groups that are on the board, and can go back to each earlier position.
   claim @table.is_exact(@board) and @table.sides(:black) == Sides<n>.of(@position, :black)
   claim @table.stood() == @history.positions.map(position => Sides<n>.of(position, :black))
-  claim @history.positions.last() == @position
+  claim @history.positions.last() == @position and @history.is_linked() != @table.is_pending
   claim every pub method {
     identical(@board, old @board) and @self_capture == old @self_capture
   }

@@ -48,7 +48,7 @@ pub fn History.new<n>(expected_size: Size = 0) -> History<n> {
 
 // Returns the linked positions, laid over each other.
 pub inline fn History.ever_held<n>(self, color: Color) -> Sides<n> {
-  claim result.color == color and every at in 0..@positions.size - 1 {
+  claim result.color == color and every at in 0..@positions.size - Int(not @is_linked()) {
     earlier = Sides<n>.of(@positions[at], color)
     earlier.own.is_in(result.own) and earlier.enemy.is_in(result.enemy)
   }
@@ -66,7 +66,7 @@ pub inline fn History.has<n>(self, sides: Sides<n>) -> Bool {
 
 pub inline fn History.push<n>(edit self, sides: Sides<n>) {
   require @is_linked()
-  claim @positions == old @positions + [sides.position()]
+  claim @positions == old @positions + [sides.position()] and not @is_linked()
 
   @positions.push(Position<n>.empty())
   sides.store(edit @positions[@positions.size - 1])
@@ -75,7 +75,7 @@ pub inline fn History.push<n>(edit self, sides: Sides<n>) {
 // Forgets the newest position.
 pub inline fn History.pop<n>(edit self) {
   require not @is_linked()
-  claim @positions == (old @positions)[..old @positions.size - 1]
+  claim @positions == (old @positions)[..old @positions.size - 1] and @is_linked()
 
   @positions.truncate(@positions.size - 1)
 }
@@ -83,7 +83,7 @@ pub inline fn History.pop<n>(edit self) {
 pub inline fn History.is_linked<n>(self) -> Bool { @links.size == @positions.size }
 
 pub inline fn History.link_newest<n>(edit self) {
-  claim @positions == old @positions
+  claim @positions == old @positions and @is_linked()
 
   require not @is_linked()
 
@@ -97,7 +97,7 @@ pub inline fn History.link_newest<n>(edit self) {
 }
 
 pub inline fn History.unlink_newest<n>(edit self) {
-  claim @positions == old @positions
+  claim @positions == old @positions and not @is_linked()
 
   require @is_linked(), not @positions.is_empty()
 

@@ -30,7 +30,15 @@ pub inline fn Sides.beyond<n>(self, other: Sides<n>) -> Mask<n> {
 
 // Both have to be seen by the same color.
 pub inline fn Sides.is_same_as<n>(self, other: Sides<n>) -> Bool {
-  @beyond(other).union(other.beyond(self)).is_empty()
+  claim result == (@own == other.own and @enemy == other.enemy)
+
+  is_same = @beyond(other).union(other.beyond(self)).is_empty()
+  proof if is_same {
+    @own.same_points(other.own)
+    @enemy.same_points(other.enemy)
+  }
+
+  is_same
 }
 
 pub inline fn Sides.equals<n>(self, position: Position<n>) -> Bool {

@@ -376,3 +376,146 @@ pub proof fn ataris_decide<n>(
   next.enemy.same_points(after.enemy)
   taken.same_points(removed(board, before, point))
 }
+
+// Whether these are the points that are still empty once a stone is placed.
+pub spec fn are_left_empty<n>(
+  board: Board<n>,
+  before: Sides<n>,
+  point: Point,
+  empty: Mask<n>,
+) -> Bool {
+  every other: Point {
+    empty.holds(other)
+      == (board.has(other)
+        and other != point
+        and not before.own.holds(other)
+        and not before.enemy.holds(other))
+  }
+}
+
+// A chase doesn't know which groups are in atari, so it asks whether each still has a liberty.
+pub proof fn enemy_stays_if_it_reaches<n>(
+  board: Board<n>,
+  before: Sides<n>,
+  point: Point,
+  empty: Mask<n>,
+  stone: Point,
+) {
+  require is_open(board, before, point), are_left_empty(board, before, point, empty)
+  claim after_move(board, before, point).enemy.holds(stone)
+    == board.reaches(board.group(before.enemy, stone), empty)
+
+  unfold after_move(board, before, point)
+  left = liberties(board, before.enemy, board.adding(before.own, point), stone)
+  prove every other: Point {
+    left.holds(other)
+      == (empty.holds(other) and board.touches(other, board.group(before.enemy, stone)))
+  }
+}
+
+pub spec fn are_captured<n>(
+  board: Board<n>,
+  before: Sides<n>,
+  point: Point,
+  captured: Mask<n>,
+) -> Bool {
+  every stone: Point {
+    captured.holds(stone)
+      == (before.enemy.holds(stone) and not after_move(board, before, point).enemy.holds(stone))
+  }
+}
+
+pub proof fn stone_stays_if_it_reaches<n>(
+  board: Board<n>,
+  before: Sides<n>,
+  point: Point,
+  empty: Mask<n>,
+  captured: Mask<n>,
+) {
+  require is_open(board, before, point),
+    are_left_empty(board, before, point, empty),
+    are_captured(board, before, point, captured)
+
+  spec after = after_move(board, before, point)
+  spec group = joined(board, before.own, point)
+  claim after.own.holds(point)
+      == (board.reaches(group, empty) or board.reaches(group, captured)) by {
+    unfold after_move(board, before, point)
+    left = liberties(board, board.adding(before.own, point), after.enemy, point)
+    prove every other: Point {
+      left.holds(other)
+        == ((empty.holds(other) or captured.holds(other)) and board.touches(other, group))
+    }
+  }
+
+  claim board.reaches(group, captured) == board.touches(point, captured) by {
+    prove every stone: Point {
+      if captured.holds(stone) { board.touches(point, captured) }
+    } by {
+      move_captures_ataris(board, before, point)
+      liberties_are_shared(board, before.enemy, before.own, stone)
+    }
+  }
+}
+
+// A move can only put a group in atari by filling one of its liberties.
+pub proof fn distant_ataris_are_old<n>(
+  board: Board<n>,
+  before: Sides<n>,
+  point: Point,
+  stone: Point,
+) {
+  require is_open(board, before, point)
+
+  spec after = after_move(board, before, point)
+  claim if is_in_atari(board, after.own, after.enemy, stone) {
+    joined(board, before.own, point).holds(stone)
+      or is_in_atari(board, before.own, before.enemy, stone)
+  } by {
+    if not joined(board, before.own, point).holds(stone) {
+      has_had_no_more(
+        board,
+        before.own,
+        before.enemy,
+        stone,
+        liberties(board, after.own, after.enemy, stone),
+      )
+    }
+  }
+
+  claim if is_in_atari(board, after.enemy, after.own, stone) {
+    board.touches(point, board.group(before.enemy, stone))
+      or is_in_atari(board, before.enemy, before.own, stone)
+  } by {
+    if not board.touches(point, board.group(before.enemy, stone)) {
+      has_had_no_more(
+        board,
+        before.enemy,
+        before.own,
+        stone,
+        liberties(board, after.enemy, after.own, stone),
+      )
+    }
+  }
+
+  stones_after_move(board, before, point)
+  groups_after_move(board, before, point, stone)
+}
+
+proof fn has_had_no_more<n>(
+  board: Board<n>,
+  own: Mask<n>,
+  enemy: Mask<n>,
+  stone: Point,
+  later: Mask<n>,
+) {
+  require all_breathe(board, own, enemy),
+    own.holds(stone),
+    liberties(board, own, enemy, stone).is_in(later),
+    later.size() == 1
+  claim is_in_atari(board, own, enemy, stone)
+
+  unfold all_breathe(board, own, enemy)
+  liberties(board, own, enemy, stone).size_is_zero()
+  liberties(board, own, enemy, stone).is_no_larger_than(later)
+}

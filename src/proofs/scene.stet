@@ -25,6 +25,27 @@ spec fn Game.can_group<n>(self, scene: Scene<n>, color: Color, stones: Mask<n>) 
     and keeps_groups(@board, @sides(color).own, scene.placed, stones)
 }
 
+// Whether these are exactly the groups of friends that have a seed, and are next to none of empty.
+spec fn are_smothered<n>(
+  board: Board<n>,
+  friends: Mask<n>,
+  seeds: Mask<n>,
+  empty: Mask<n>,
+  stones: Mask<n>,
+) -> Bool {
+  every stone: Point {
+    group = board.group(friends, stone)
+    stones.holds(stone) == (group.meets(seeds) and not board.reaches(group, empty))
+  }
+}
+
+// Whether each of these stones is in a group of friends that's next to one of empty.
+spec fn all_reach<n>(board: Board<n>, friends: Mask<n>, stones: Mask<n>, empty: Mask<n>) -> Bool {
+  every stone: Point {
+    if stones.holds(stone) { board.reaches(board.group(friends, stone), empty) }
+  }
+}
+
 // Whether a chain has this stone, and perhaps more of its group.
 spec fn is_part<n>(board: Board<n>, chain: Chain<n>, stones: Mask<n>, stone: Point) -> Bool {
   chain.stones.holds(stone)
