@@ -72,9 +72,13 @@ test "there has to be a stone to chase" {
   expect game.read_chase(each(-1, 0, 361), :black) fails :no_stone
 }
 
-// Checks the verdict against the model's, and then plays the line out on the model.
+// Checks the verdict against the model's, and then plays the line out on the model. A search with
+// no limit skips more moves, so it's read both ways.
 fn expect_same_reading(edit pair: Pair<64>, prey: Int, defender: Color, first: Color) {
-  (is_caught, line) = match pair.game.read_chase(prey, first) {
+  chase = pair.game.read_chase(prey, first)
+  expect pair.game.read_chase(prey, first, max_moves: 1_000_000) == chase
+
+  (is_caught, line) = match chase {
     :captured(moves) => (true, moves)
     :escaped(moves) => (false, moves)
   }
@@ -93,6 +97,66 @@ fn expect_same_reading(edit pair: Pair<64>, prey: Int, defender: Color, first: C
 
   expect is_caught == (pair.model.cells[prey] is none)
   for _ in line { pair.model.undo() }
+}
+
+// The prey has one liberty, and it's only saved by a move elsewhere. Each case needs one of the
+// kinds of move that a search with no limit has to keep.
+fn expect_escape_by_repetition(
+  take pair: Pair<64>,
+  start: [(Color, Int)],
+  moves: [(Color, Int)],
+  prey: Int,
+) {
+  for (color, point) in start { expect pair.play(color, point) }
+  pair.restart()
+  for (color, point) in moves { expect pair.play(color, point) }
+
+  defender = pair.game.position.color_at(prey) else panic("the prey is on the board")
+  expect pair.game.group_at(prey)?.liberty_count == 1
+  expect pair.game.read_chase(prey, defender) is :escaped(_)
+  expect_same_reading(edit pair, prey, defender, defender)
+}
+
+test "the defender may put back a stone, so that the capture would repeat a position" {
+  row = Pair<64>.grid(4, 1, :forbidden)
+  expect_escape_by_repetition(
+    row,
+    [(:black, 1), (:white, 3)],
+    [(:black, 2), (:black, 3), (:white, 0)],
+    prey: 0,
+  )
+}
+
+test "the defender may add a stone that would be captured along with the prey" {
+  row = Pair<64>.grid(4, 1, :forbidden)
+  expect_escape_by_repetition(row, [(:black, 2)], [(:black, 3), (:white, 1), (:white, 3)], prey: 3)
+}
+
+test "where self-capture is allowed, any other move may bring the repetition about" {
+  pair = Pair<64>(6, [(0, 1), (0, 2), (1, 3), (1, 4), (2, 4), (3, 5)], :allowed)
+  expect_escape_by_repetition(pair, [(:white, 1)], [(:white, 4), (:black, 0), (:black, 3)], prey: 0)
+}
+
+fn read_every_chase_of_every_game(edit pair: Pair<64>, moves_left: Size) {
+  for group in pair.game.groups(:black) + pair.game.groups(:white) {
+    for first in Color.all {
+      expect_same_reading(edit pair, group.stones.list()[0], group.color, first)
+    }
+  }
+
+  if moves_left == 0 { return }
+  for point in pair.model.points_with(none) {
+    for color in Color.all {
+      if not pair.play(color, point) { continue }
+      read_every_chase_of_every_game(edit pair, moves_left - 1)
+      pair.undo()
+    }
+  }
+}
+
+test "it agrees with the model after every game of five moves on a short row" {
+  var pair = Pair<64>.grid(4, 1, each(SelfCapture.all))
+  read_every_chase_of_every_game(edit pair, 5)
 }
 
 // With restarts, each chase is read in a game that has just been set up.
@@ -125,4 +189,9 @@ test "on any map, it agrees with a search that tries every defense" {
   self_capture = each(SelfCapture.all)
   restarts = each(false, true)
   for _ in 0..60 { read_every_chase_of_a_game(edit rng, self_capture, restarts) }
+}
+
+test "it also agrees on generated games" (seed: u64, self_capture: SelfCapture, restarts: Bool) {
+  var rng = random.new(seed)
+  read_every_chase_of_a_game(edit rng, self_capture, restarts)
 }
