@@ -193,7 +193,7 @@ inline fn Game.begin_turn<n>(
       (choices, later) = (Mask<n>(), Later.pass)
     } else if depth == 0 and liberties.count() == 2 {
       later = :others_then_pass
-    } else if @defenders_around_hole(depth, scene, defender) is some(earlier) {
+    } else if @defenders_around_hole(scene, defender) is some(earlier) {
       (choices, later) = (empty.difference(liberties), Later.pass_then_liberty)
 
       // A new stone only helps if it captures, if the repeated position had it too, or if it would
@@ -632,33 +632,19 @@ inline fn Game.has_stood<n>(self, depth: Size, sides: Sides<n>) -> Bool {
 }
 
 // A capture leaves a hole in the shape of the prey, inside a ring of the attacker's stones, so it
-// can only repeat a position that had the same hole. Returns none if there isn't one, and otherwise
-// the points at which the defender had a stone in any of them.
-inline fn Game.defenders_around_hole<n>(
-  self,
-  depth: Size,
-  scene: Scene<n>,
-  defender: Color,
-) -> Mask<n>? {
+// can only repeat a position that had the same hole. That has to be one of the game's, since the
+// prey stands all through the chase. Returns none if there isn't one, and otherwise the points at
+// which the defender had a stone in any of them.
+inline fn Game.defenders_around_hole<n>(self, scene: Scene<n>, defender: Color) -> Mask<n>? {
   hole = scene.prey.stones
   ring = scene.prey.border.difference(hole)
-  held = @history.ever_held(defender).enemy
-  if not held.union(scene.placed).has_all(ring) { return none }
+  if not @history.ever_held(defender).enemy.has_all(ring) { return none }
 
   var is_found = false, defenders = Mask<n>()
-  for turn in @turns[..depth] {
-    earlier = turn.scene.sides(defender)
+  for position in @history.positions {
+    earlier = Sides<n>.of(position, defender)
     if has_hole(earlier, hole, ring) {
       (is_found, defenders) = (true, defenders.union(earlier.own))
-    }
-  }
-
-  if held.has_all(ring) {
-    for position in @history.positions {
-      earlier = Sides<n>.of(position, defender)
-      if has_hole(earlier, hole, ring) {
-        (is_found, defenders) = (true, defenders.union(earlier.own))
-      }
     }
   }
 
