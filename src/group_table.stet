@@ -3,6 +3,9 @@
 // A search takes most of its moves back at once, so a move is made in two stages. `preview` writes
 // the groups that it changes beside the settled ones, which makes `cancel` a single store. `settle`
 // then makes those the real ones, and keeps what `unsettle` needs to go back.
+//
+// Its calls are `internal`. If one with a `proved require` were `pub`, each program that imports
+// the package would have to prove all of this again.
 part proofs/pending, proofs/preview, proofs/refresh, proofs/settle, proofs/table, proofs/unsettle
 
 import ./board { Board }
@@ -47,7 +50,7 @@ pub type GroupTable<n> {
   freed_border: Mask<n>,  // The border of the stones that it removes.
 } where n > 0
 
-pub simd fn GroupTable.new<n>(
+internal simd fn GroupTable.new<n>(
   board: Board<n>,
   position: Position<n>,
   expected_moves: Size,
@@ -117,13 +120,13 @@ inline fn Slot.empty<n>() -> Slot<n> {
   Slot { chain: Chain<n>.empty(), group: Group<n>.empty(), touched: Group<n>.empty() }
 }
 
-pub inline fn GroupTable.sides<n>(self, color: Color) -> Sides<n> {
+internal inline fn GroupTable.sides<n>(self, color: Color) -> Sides<n> {
   now = Int(@is_pending)
   Sides { color, own: @stones[now][Int(color)], enemy: @stones[now][1 - Int(color)] }
 }
 
 // The point has to have a stone of this color.
-pub inline fn GroupTable.group_of<n>(self, color: Color, stone: Point) -> read Group<n> {
+internal inline fn GroupTable.group_of<n>(self, color: Color, stone: Point) -> read Group<n> {
   claim result == @group_with(color, stone)
 
   slot = @slots[@slot_of[stone][Int(color)]]
@@ -134,14 +137,14 @@ pub inline fn GroupTable.group_of<n>(self, color: Color, stone: Point) -> read G
 }
 
 // Returns the settled group of this color at a point. If there's none, the chain is empty.
-pub inline fn GroupTable.chain_at<n>(self, color: Color, point: Point) -> Chain<n> {
+internal inline fn GroupTable.chain_at<n>(self, color: Color, point: Point) -> Chain<n> {
   claim @is_pending or result == @chain_with(color, point)
 
   @slots[@slot_of[point][Int(color)]].chain
 }
 
 // Returns the stones of the group at a point, which has to have a stone of this color.
-pub inline fn GroupTable.stones_with<n>(self, color: Color, stone: Point) -> Mask<n> {
+internal inline fn GroupTable.stones_with<n>(self, color: Color, stone: Point) -> Mask<n> {
   claim result == @chain_with(color, stone).stones
 
   settled = @chain_at(color, stone).stones
@@ -149,7 +152,7 @@ pub inline fn GroupTable.stones_with<n>(self, color: Color, stone: Point) -> Mas
 }
 
 // Returns the groups that have one of the seeds, which have to be stones of this color.
-pub inline fn GroupTable.chains_of<n>(
+internal inline fn GroupTable.chains_of<n>(
   self,
   board: ProofOnly<Board<n>>,
   color: Color,
@@ -197,7 +200,7 @@ pub inline fn GroupTable.chains_of<n>(
 }
 
 // Returns the stones of both colors whose group has one liberty.
-pub inline fn GroupTable.in_atari<n>(self, board: Board<n>) -> Mask<n> {
+internal inline fn GroupTable.in_atari<n>(self, board: Board<n>) -> Mask<n> {
   proved require @is_exact(board)
   claim rules.are_in_atari(board, @sides(:black), result)
 
@@ -280,7 +283,7 @@ inline fn GroupTable.settled_empty<n>(self, board: Board<n>) -> Mask<n> {
 }
 
 // Makes a move pending, given the position that it leads to and the groups that it removes.
-pub inline fn GroupTable.preview<n>(
+internal inline fn GroupTable.preview<n>(
   edit self,
   board: Board<n>,
   point: Point,
@@ -413,7 +416,7 @@ inline fn Slot.recount<n>(edit self, empty: Mask<n>) {
 }
 
 // Drops the pending move, and returns it.
-pub inline fn GroupTable.cancel<n>(edit self, board: ProofOnly<Board<n>>) -> Move {
+internal inline fn GroupTable.cancel<n>(edit self, board: ProofOnly<Board<n>>) -> Move {
   proved require @is_exact(board), @is_pending
   claim @is_exact(board)
   claim (old self).sides(result.color)
@@ -424,7 +427,7 @@ pub inline fn GroupTable.cancel<n>(edit self, board: ProofOnly<Board<n>>) -> Mov
   @move
 }
 
-pub inline fn GroupTable.settle<n>(edit self, board: Board<n>) {
+internal inline fn GroupTable.settle<n>(edit self, board: Board<n>) {
   spec before = old self
 
   proved require @is_exact(board), @is_pending
@@ -554,7 +557,7 @@ inline fn GroupTable.find_home<n>(edit self, board: Board<n>) -> Size {
 }
 
 // Takes back the latest settled move, given the position before it, as Black sees it.
-pub inline fn GroupTable.unsettle<n>(edit self, board: Board<n>, before: Sides<n>) -> Move {
+internal inline fn GroupTable.unsettle<n>(edit self, board: Board<n>, before: Sides<n>) -> Move {
   proved require @is_exact(board), not @is_pending, @stood().size > 1
   proved require before == @stood()[@stood().size - 2]
   claim @is_exact(board) and not @is_pending

@@ -9,7 +9,9 @@ test "it agrees with the built-in Set" (left: List<Small>, right: List<Small>, p
   (a, b) = (Points<130>.of(xs), Points<130>.of(ys))
   (plain_a, plain_b) = (Set.of(xs), Set.of(ys))
 
-  expect a.list() == sorted(plain_a)
+  var visited = List<Point>()
+  a.each(point => visited.push(point))
+  expect a.list() == sorted(plain_a) and visited == a.list()
   expect a.count() == plain_a.size and a.is_empty() == xs.is_empty() and a.first() == xs.min()
   expect a.has(probe) == plain_a.has(probe)
   expect a.union(b).list() == sorted(plain_a.union(plain_b))

@@ -85,6 +85,21 @@ proof fn groups_survive_whole<n>(board: Board<n>, own: Mask<n>, enemy: Mask<n>, 
   board.is_the_group(board.group(own, stone), survivors(board, own, enemy), stone)
 }
 
+pub proof fn groups_are_captured_whole<n>(
+  board: Board<n>,
+  before: Sides<n>,
+  point: Point,
+  stone: Point,
+  other: Point,
+) {
+  require is_open(board, before, point), board.group(before.enemy, stone).holds(other)
+  claim after_move(board, before, point).enemy.holds(stone)
+    == after_move(board, before, point).enemy.holds(other)
+
+  unfold after_move(board, before, point)
+  liberties_are_shared(board, before.enemy, board.adding(before.own, point), stone)
+}
+
 pub proof fn move_captures_ataris<n>(board: Board<n>, before: Sides<n>, point: Point) {
   require is_open(board, before, point)
   claim every stone: Point {

@@ -113,15 +113,23 @@ proof fn Layout.retires_whole_groups<n>(
       @retires(step, other, side) == @retires(step, stone, side)
     }
   } by {
-    @look_up(board, stone, side)
-    @look_up(board, other, side)
     prove @chain(other, side) == @chain(stone, side)
-    prove board.group(@stones[side], other).holds(stone)
-      and board.group(@stones[side], stone).holds(other)
-    prove side == Int(step.move.color) or side == 1 - Int(step.move.color)
+        and @has_stone(other, side)
+        and @has_stone(stone, side)
+        and board.group(@stones[side], stone).holds(other) by {
+      @look_up(board, stone, side)
+    }
+
+    before = sides_of(@stones, step.move.color)
+    prove if side != Int(step.move.color) {
+      step.stones[side].holds(other) == step.stones[side].holds(stone)
+    } by {
+      prove @stones[side] == before.enemy
+      rules.groups_are_captured_whole(board, before, step.move.point, stone, other)
+    }
+
     unfold @retires(step, stone, side)
     unfold @retires(step, other, side)
-    rules.stones_after_move(board, sides_of(@stones, step.move.color), step.move.point)
   }
 }
 
