@@ -31,12 +31,11 @@ fn play_then_undo<n>(edit game: Game<n>, moves: [Move], chases: [Move], max_move
 
   count = game.move_count()
   for move in moves {
+    // The starting position stays in the history, and decides every answer.
     invariant is_continued(game, start)
 
     _ = game.play(move.color, move.point) catch _ {}
     for chase in chases {
-      invariant is_continued(game, start)
-
       _ = game.read_chase(chase.point, chase.color, max_moves) catch _ {}
     }
   }

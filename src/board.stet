@@ -46,11 +46,7 @@ pub fn Board.new<n>(size: Size, edges: [(Point, Point)]) -> Board<n> fails Board
   if size > n { fail :too_many_points }
 
   var all = Mask<n>(), masks = List.filled(size, Mask<n>())
-  for point in 0..size {
-    invariant every other: Point { all.holds(other) == (0 <= other < point) }
-
-    all = all.union(Mask<n>.only(point))
-  }
+  for point in 0..size { all = all.union(Mask<n>.only(point)) }
 
   for done, (a, b) in edges {
     invariant every (from, to) in edges[..done] {
@@ -120,7 +116,6 @@ internal inline fn Board.touching<n>(self, candidates: Mask<n>, targets: Mask<n>
     result.holds(point) == (candidates.holds(point) and @touches(point, targets))
   }
 
-  proof @strides_follow_edges()
   var found = @strides.next_to(targets).intersection(candidates)
   var remaining = candidates.intersection(@strides.far).difference(found)
   while remaining.first() is some(point) {
@@ -159,7 +154,6 @@ inline fn Board.next_to<n>(self, points: Mask<n>) -> Mask<n> {
   proof @strides_follow_edges()
   var next = @strides.next_to(points), remaining = points.intersection(@strides.far)
   while remaining.first() is some(point) {
-    invariant points.has_all(remaining)
     invariant every other: Point {
       @touches(other, points) == (next.holds(other) or @touches(other, remaining))
     }
@@ -209,10 +203,10 @@ internal inline fn Board.flood<n>(self, start: Point, within: Mask<n>) -> (Mask<
       @is_connected(region),
       @is_border(seen, region)
 
-    spec before = region
+    // The new point is next to the region.
+    proof @stays_connected(region, point, region.union(Mask<n>.only(point)))
     region = region.union(Mask<n>.only(point))
     seen = seen.union(@mask_around(point))
-    proof @stays_connected(before, point, region)
   }
 
   (region, seen)

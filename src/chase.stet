@@ -72,7 +72,6 @@ pub simd fn Game.read_chase<n>(
 
     spec turns = @turns
     point = @turns[depth].next_choice(@board) else {
-      proof @arena(defender).search_goes_on(turns, @turns, depth, is_defending)
       depth -= 2  // This side has lost, so it goes back to try something else.
       continue
     }
@@ -93,7 +92,6 @@ pub simd fn Game.read_chase<n>(
     // If the defender can't make a move, they pass in its place, so that a lost chase is always
     // played out to the capture.
     @turns[depth].played = if outcome is :refused { a_pass } else { point }
-    proof @arena(defender).search_goes_on(turns, @turns, depth, is_defending)
     line_size = depth + 1
     is_defending = not is_defending
     match outcome {
@@ -209,7 +207,7 @@ inline fn Game.begin_turn<n>(
   }
 
   spec checked = Scene { ..scene, weak, unchecked }
-  prove @arena(defender).has_scene(checked) by { unfold @arena(defender).has_scene(checked) }
+  prove @arena(defender).has_scene(checked)
 
   // Storing a whole Turn at once would copy it through the stack.
   if depth == @turns.size { @turns.push(Turn { scene, choices, later, played: a_pass }) }
@@ -224,9 +222,7 @@ inline fn Game.begin_turn<n>(
   turn.choices = choices
   turn.later = later
   prove @turns[depth].scene == checked
-  prove @turns[depth].is_ready(@board, is_defending) by {
-    unfold @turns[depth].is_ready(@board, is_defending)
-  }
+  prove @turns[depth].is_ready(@board, is_defending)
 }
 
 // Returns the scene's weak stones once nothing is unchecked, and the points that would capture an
@@ -498,7 +494,6 @@ inline fn Game.groups_near<n>(self, color: Color, point: Point) -> Chain<n> {
       == @board.has_visited(point, @board.near(point).size, @board.group(start, stone))
   }
 
-  proof @table.can_stand(@board, color)
   var groups = Chain<n>.empty()
   @board.each_near(point, (_calls, neighbor) => {
     invariant @board.is_border(groups.border, groups.stones)
@@ -510,7 +505,6 @@ inline fn Game.groups_near<n>(self, color: Color, point: Point) -> Chain<n> {
     proof @table.settled_chain_is_exact(@board, color, neighbor)
     proof visit_finds_a_group(@board, start, point, _calls)
     group = @table.chain_at(color, neighbor)
-    proof group_table.union_has_its_border(@board, groups, group)
     groups = groups.union(group)
   })
 
@@ -543,7 +537,6 @@ inline fn Game.smothered<n>(
     }
 
     chain = @grow_until(scene, color, friends, seed, border => border.has_any(empty))
-    prove chain.border.meets(empty) == @board.reaches(@board.group(friends, seed), empty)
     proof group_is_shared(@board, friends, seed)
     stones = stones.union(chain.stones.only_if(not chain.border.has_any(empty)))
     remaining = remaining.difference(chain.stones)
@@ -581,8 +574,6 @@ inline fn Game.grow_until<n>(
 
   var chain = @chain_in(scene, color, proof_only(friends), stone)
   while not is_enough(chain.border) {
-    invariant is_part(@board, chain, friends, stone)
-
     friend = chain.border.intersection(friends).difference(chain.stones).first() else break
     added = @chain_in(scene, color, proof_only(friends), friend)
     proof part_grows(@board, chain, friends, stone, added, friend)
@@ -605,7 +596,6 @@ inline fn Game.chain_in<n>(
   claim is_part(@board, result, friends, stone)
 
   proof @table.settled_chain_is_exact(@board, color, stone)
-  proof unfold keeps_groups(@board, @sides(color).own, scene.placed, friends)
   if scene.placed.has(stone) { @lone_stone(stone) } else { @table.chain_at(color, stone) }
 }
 
@@ -622,9 +612,7 @@ inline fn Game.has_stood<n>(self, depth: Size, sides: Sides<n>) -> Bool {
   claim result == @is_repeated(depth, sides)
 
   if @history.has(sides) { return true }
-  for done, turn in @turns[1..depth + 1] {
-    invariant every at in 1..done + 1 { @turns[at].scene.sides(sides.color) != sides }
-
+  for turn in @turns[1..depth + 1] {
     if sides.is_same_as(turn.scene.sides(sides.color)) { return true }
   }
 

@@ -110,8 +110,6 @@ inline fn GroupTable.add_groups<n>(
     remaining = remaining.difference(stones)
     spec filed = filed.union(stones)
   }
-
-  proof filed.same_points(done.union(own))
 }
 
 inline fn Slot.empty<n>() -> Slot<n> {
@@ -184,7 +182,6 @@ internal inline fn GroupTable.chains_of<n>(
   var chain = Chain<n>.empty()
   if @is_pending and @joined_chain.stones.has_any(seeds) { chain = @joined_chain }
   while seeds.difference(chain.stones).first() is some(stone) {
-    invariant board.is_border(chain.border, chain.stones)
     invariant not (@is_pending and @joined_chain.stones.meets(seeds.difference(chain.stones)))
     invariant every other: Point {
       if chain.stones.holds(other) {
@@ -213,7 +210,6 @@ inline fn GroupTable.pending_atari<n>(self, board: Board<n>) -> Mask<n> {
   proved require @is_exact(board), @is_pending
   claim rules.are_in_atari(board, @sides(:black), result)
 
-  proof @pending_move_is_open(board)
   enemies = @enemies_put_in_atari(board)
   var atari = @atari.union(enemies)
 
@@ -223,6 +219,8 @@ inline fn GroupTable.pending_atari<n>(self, board: Board<n>) -> Mask<n> {
   proof @marking_starts(board, enemies, remaining)
   while remaining.first() is some(stone) {
     invariant remaining.is_in(@freed_border.intersection(occupied).difference(@joined_chain.stones))
+
+    // Only the groups that are still to be visited may be marked wrongly.
     invariant @marks_all_but(board, atari, remaining)
 
     slot = @slots[@slot_at(stone)]
@@ -390,7 +388,6 @@ inline fn GroupTable.touch_groups<n>(
   proof @slots_are_apart(board)
   var remaining = seeds
   while remaining.first() is some(stone) {
-    invariant @only_touched_since(before)
     invariant every at, slot in @slots { slot == before.slots[at] or slot.is_recounted(empty) }
     invariant every seed in 0..@slot_of.size {
       every side in 0..2 {
@@ -404,8 +401,6 @@ inline fn GroupTable.touch_groups<n>(
     slot.recount(empty)
     remaining = remaining.difference(slot.chain.stones)
   }
-
-  proof @has_same_snapshot(before)
 }
 
 inline fn Slot.recount<n>(edit self, empty: Mask<n>) {
@@ -457,7 +452,6 @@ internal inline fn GroupTable.settle<n>(edit self, board: Board<n>) {
   empty = @settled_empty(board)
   if home != no_slot { @fill(home, color, @joined_chain, empty) }
 
-  prove @stones[0] == before.stones[1]
   spec placed = @snapshot()
   spec step = undo.step(before.stones[1])
   prove before.layout().moves_stones(step, @retired[retired_size..], placed.layout) by {
@@ -466,9 +460,7 @@ internal inline fn GroupTable.settle<n>(edit self, board: Board<n>) {
 
   prove before.layout().fills_home(board, step, placed.layout)
   proof unfold before.layout().leads_to(board, step, @retired[retired_size..], placed.layout)
-  prove placed.counts_only_home(before.snapshot(), home, empty) by {
-    before.layout().look_up(board, 0, 0)
-  }
+  prove placed.counts_only_home(before.snapshot(), home, empty)
 
   proof before.placing_is_a_step(board, undo, placed, empty)
   @refresh_around(board, @move, @freed_border.difference(@joined_chain.stones), empty)
@@ -499,16 +491,11 @@ inline fn GroupTable.retire_neighbors<n>(
   proof layout.retiring_starts(board, step, remaining)
   spec var retired = List<u32>()
   while remaining.first() is some(stone) {
-    invariant @retired == kept + retired
     invariant layout.has_retired(step, remaining, retired, @slot_of)
 
     spec before = @slot_of
-    spec owner = layout.side_at(stone)
     proof layout.next_to_retire(board, step, remaining, retired, before, stone)
     slot = @slot_at(stone)
-    prove slot == layout.slot(stone, owner)
-    prove @slots[slot].chain == layout.chain(stone, owner)
-      and Int(@slots[slot].group.color) == owner
     @retired.push(slot)
     group = @slots[slot].group
     assign(edit @slot_of, group, if group.color == color { home } else { no_slot })
@@ -518,7 +505,6 @@ inline fn GroupTable.retire_neighbors<n>(
   }
 
   proof remaining.same_points(Mask<n>())
-  prove @retired[kept.size..] == retired
 }
 
 // Returns the slot for the pending stone. It joins its largest neighbor, so that the fewest stones
@@ -535,10 +521,6 @@ inline fn GroupTable.find_home<n>(edit self, board: Board<n>) -> Size {
   if not @stones[1][Int(color)].has(point) { return no_slot }
 
   var home: Size = no_slot, largest = 0
-  proof {
-    unfold before.is_sound(board)
-    before.layout.look_up(board, point, Int(color))
-  }
 
   board.each_near(point, (_calls, neighbor) => {
     invariant home == no_slot or before.layout.is_friend(@move, home)
@@ -569,11 +551,7 @@ internal inline fn GroupTable.unsettle<n>(edit self, board: Board<n>, before: Si
     == rules.after_move(board, @sides(result.color), result.point)
 
   spec (goal, start) = (@earlier[@earlier.size - 1], @snapshot())
-  proof {
-    unfold @is_exact(board)
-    record_shrinks(board, @earlier, @undos, start)
-  }
-
+  proof record_shrinks(board, @earlier, @undos, start)
   undo = @undos.pop() else panic("there's a move to take back")
   @earlier = proof_only(@earlier[..@earlier.size - 1])
   spec reversal = Reversal { board, goal, undo, start }
@@ -599,6 +577,7 @@ internal inline fn GroupTable.unsettle<n>(edit self, board: Board<n>, before: Si
   for done, retired in @retired[retired_size..] {
     spec so_far = Revived { slot_of: @slot_of, atari: @atari, added, refilled_border }
 
+    // The slots that are done have their stones back.
     invariant reversal.has_revived(done, so_far)
 
     spec previous = Revived { slot_of: @slot_of, atari: @atari, added, refilled_border }
@@ -689,21 +668,18 @@ inline fn GroupTable.refresh_around<n>(
   var atari = @atari.difference(empty)
   proof before.refreshing_starts(board, empty)
   board.each_near(move.point, (_calls, neighbor) => {
+    // A group that was up to date stays so, and no unused slot changes.
     invariant @snapshot_with(atari).improves_on(before)
     invariant every i, stone in board.near(move.point) {
       i >= _calls or @snapshot_with(atari).is_fresh(stone, enemies)
     }
 
-    prove neighbor == board.near(move.point)[_calls]
     proof @snapshot_with(atari).refreshing_goes_on(board, before, empty, neighbor, enemies)
     atari = @refresh(@slot_of[neighbor][1 - Int(move.color)], empty, atari)
   })
 
   var remaining = others.difference(empty)
   while remaining.first() is some(stone) {
-    invariant @snapshot_with(atari).improves_on(before)
-    invariant every next in board.near(move.point) { @snapshot_with(atari).is_fresh(next, enemies) }
-
     invariant every other: Point {
       every side in 0..2 {
         if others.holds(other) {
@@ -717,7 +693,6 @@ inline fn GroupTable.refresh_around<n>(
     proof @snapshot_with(atari).refreshing_goes_on(board, before, empty, stone, owner)
     prove at == @slot_of[stone][owner]
     atari = @refresh(at, empty, atari)
-    prove @slots[at].chain == before.layout.chain(stone, owner)
     remaining = remaining.difference(@slots[at].chain.stones)
   }
 
@@ -741,13 +716,6 @@ inline fn assign<n>(edit slot_of: [[u32; 2]], group: Group<n>, slot: Size) {
   claim is_assigned(slot_of, old slot_of, Mask<n>.of(group.stones), Int(group.color), slot)
 
   for i, word in group.stones.words {
-    invariant every point in 0..slot_of.size {
-      every side in 0..2 {
-        is_done = side == Int(group.color) and group.stones.has(point) and point < 64 * i
-        slot_of[point][side] == if is_done { slot } else { (old slot_of)[point][side] }
-      }
-    }
-
     var remaining = word
     while remaining != 0 {
       invariant every bit in remaining.trailing_zeros()..64 {

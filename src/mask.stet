@@ -198,7 +198,6 @@ pub inline fn Mask.first<n>(self) -> Point? {
     while @words[i] == 0 { i += 1 }
   }
 
-  proof @word_has_its_ends(i)
   64 * i + @words[i].trailing_zeros()
 }
 
@@ -223,7 +222,6 @@ pub inline fn Mask.last<n>(self) -> Point? {
     while @words[i] == 0 { i -= 1 }
   }
 
-  proof @word_has_its_ends(i)
   64 * i + 63 - @words[i].leading_zeros()
 }
 
@@ -277,12 +275,6 @@ pub inline fn Mask.lowered_into<n>(self, within: Mask<n>, distance: Distance) ->
   }
 
   Mask { words }
-}
-
-proof fn Mask.word_has_its_ends<n>(self, i: Int) {
-  require 0 <= i < @words.size, @words[i] != 0
-  claim @holds(64 * i + @words[i].trailing_zeros())
-    and @holds(64 * i + 63 - @words[i].leading_zeros())
 }
 
 proof fn Mask.size_of_word<n>(self, i: Int) {

@@ -24,7 +24,6 @@ pub fn NeighborLists.new<n>(neighbors: [Mask<n>]) -> NeighborLists {
   all.rows.reserve_exact(neighbors.size)
   for point, around in neighbors {
     invariant all.rows.size == point and all.is_packed()
-    invariant every done in 0..point { lists_exactly(all.listed(done), neighbors[done]) }
 
     all.push(list_of(around))
   }
@@ -134,9 +133,4 @@ spec fn NeighborLists.is_packed(self) -> Bool {
 proof fn NeighborLists.near_has_the_listed<n>(self, point: Point, around: Mask<n>) {
   require @is_packed(), 0 <= point < @rows.size, lists_exactly(@listed(point), around)
   claim @are_near(point, around)
-
-  (near, listed) = (@near(point), @listed(point))
-  prove near.size >= listed.size
-  prove every i, next in listed { near[i] == next }
-  prove every i in listed.size..near.size { near[i] == point }
 }

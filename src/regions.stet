@@ -116,14 +116,6 @@ proof fn Board.stays_connected<n>(self, region: Mask<n>, next: Point, larger: Ma
   }
 
   claim @is_connected(larger)
-
-  prove every part: Mask<n> {
-    if part.meets(larger) and @is_closed(part, larger) { larger.is_in(part) }
-  } by {
-    prove @is_closed(part, region)
-    prove part.meets(region)
-    prove region.is_in(part)
-  }
 }
 
 // A connected region can't get out of a closed set.
@@ -133,8 +125,6 @@ internal proof fn Board.stays_inside<n>(self, region: Mask<n>, closed: Mask<n>, 
     @is_closed(closed, within),
     closed.meets(region)
   claim region.is_in(closed)
-
-  prove @is_closed(closed, region)
 }
 
 internal proof fn Board.is_the_group<n>(self, group: Mask<n>, stones: Mask<n>, stone: Point) {

@@ -109,12 +109,6 @@ inline fn Game.groups_touching_all<n>(self, owner: Color, points: Mask<n>) -> Ma
       }
     }
 
-    invariant every stone: Point {
-      every point: Point {
-        if stones.holds(stone) and points.holds(point) { @touches_group(owner, point, stone) }
-      }
-    }
-
     group = @table.stones_with(owner, member)
     prove every stone: Point {
       if group.holds(stone) { @board.group(@sides(owner).own, stone) == group }
@@ -125,9 +119,6 @@ inline fn Game.groups_touching_all<n>(self, owner: Color, points: Mask<n>) -> Ma
     }
 
     is_served = around.has_any(group) & @board.all_touch(others, group)
-    prove every point: Point {
-      if is_served and points.holds(point) { @board.touches(point, group) }
-    }
 
     stones = stones.union(group.only_if(is_served))
     remaining = remaining.difference(group)

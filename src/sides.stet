@@ -45,10 +45,6 @@ pub inline fn Sides.equals<n>(self, position: Position<n>) -> Bool {
   claim result == (position == @position())
 
   is_same = @is_same_as(Sides<n>.of(position, @color))
-  prove if is_same { position == @position() } by {
-    position.black.same_points(@position().black)
-    position.white.same_points(@position().white)
-  }
 
   is_same
 }

@@ -62,7 +62,6 @@ fn Strides.add<n>(edit self, point: Point, neighbor: Point) {
 
   edit ends = if point < neighbor { @strides[at].lower_ends } else { @strides[at].upper_ends }
   ends = ends.union(Mask<n>.only(point))
-  prove @strides[at].joins(point, neighbor)
 }
 
 // Returns the points that a stride joins to one of these.
@@ -79,14 +78,6 @@ pub inline fn Strides.next_to<n>(self, points: Mask<n>) -> Mask<n> {
 
     reached = reached.union(points.raised_into(stride.upper_ends, stride.distance))
     reached = reached.union(points.lowered_into(stride.lower_ends, stride.distance))
-  }
-
-  prove every point: Point {
-    every stride in @strides {
-      if stride.leads_to(point, points) {
-        any next: Point { stride.joins(point, next) and points.holds(next) }
-      }
-    }
   }
 
   reached

@@ -192,18 +192,12 @@ proof fn move_keeps_groups<n>(
         or (before.enemy.holds(stone)
           and board.group(before.enemy, stone) == board.group(after.enemy, stone)))
   } by {
-    rules.stones_after_move(board, before, point)
     rules.groups_after_move(board, before, point, stone)
     joined = rules.joined(board, before.own, point)
     if joined.holds(stone) and before.own.holds(stone) {
       board.stays_inside(board.group(before.own, stone), joined, board.adding(before.own, point))
     }
   }
-
-  unfold keeps_groups(board, own, placed, before.own)
-  unfold keeps_groups(board, enemy, placed, before.enemy)
-  unfold keeps_groups(board, own, more, after.own)
-  unfold keeps_groups(board, enemy, more, after.enemy)
 }
 
 spec fn Scene.left_empty<n>(self, board: Board<n>, point: Point) -> Mask<n> {
@@ -223,7 +217,6 @@ proof fn Arena.attack_takes_prey<n>(self, scene: Scene<n>, point: Point) {
 
   claim scene.prey.border.meets(empty) or after.enemy.holds(point)
 
-  unfold @has_scene(scene)
   before = scene.attacking(@sides.color)
   prove every stone: Point {
     if scene.prey.stones.holds(stone) { after.own.holds(stone) == scene.prey.border.meets(empty) }
@@ -264,7 +257,6 @@ proof fn Arena.attack_captures<n>(
 
   claim rules.are_captured(@board, before, point, captured)
 
-  unfold @has_scene(scene)
   after = @after_attack(scene, point)
   prove every stone: Point {
     captured.holds(stone) == (scene.defenders.holds(stone) and not after.own.holds(stone))
@@ -284,12 +276,7 @@ proof fn Arena.attack_captures<n>(
           @board.is_the_group(scene.prey.stones, scene.defenders, next)
         }
       }
-
-      unfold keeps_groups(@board, @sides.own, scene.placed, scene.defenders)
-      prove @board.group(@sides.own, next).is_in(group)
     }
-
-    rules.move_captures_ataris(@board, before, point)
   }
 }
 
@@ -315,7 +302,6 @@ proof fn Arena.attack_leads_to<n>(self, scene: Scene<n>, point: Point, next: Sce
   claim next.sides(@sides.color) == after
   claim if scene.prey.stones.is_in(after.own) { @has_scene(next) }
 
-  unfold @has_scene(scene)
   before = scene.attacking(@sides.color)
   prove next.attackers == after.enemy and next.defenders == after.own by {
     rules.stones_after_move(@board, before, point)
@@ -330,15 +316,12 @@ proof fn Arena.attack_leads_to<n>(self, scene: Scene<n>, point: Point, next: Sce
   } by {
     rules.distant_ataris_are_old(@board, before, point, stone)
     rules.groups_after_move(@board, before, point, stone)
-    unfold scene.knows_ataris(@board, scene.weak, scene.unchecked)
   }
 
   rules.move_can_stand(@board, before, point)
   move_keeps_groups(@board, @sides.enemy, @sides.own, scene.placed, before, point)
   if not scene.prey.stones.is_in(after.own) { return }
   @board.is_the_group(scene.prey.stones, after.own, next.prey_stone())
-  unfold next.knows_ataris(@board, next.weak, next.unchecked)
-  unfold @has_scene(next)
 }
 
 proof fn Arena.prey_is_joined<n>(self, scene: Scene<n>, point: Point) {
@@ -415,7 +398,6 @@ proof fn Arena.defense_captures<n>(
 
   claim rules.are_captured(@board, before, point, captured)
 
-  unfold @has_scene(scene)
   prove every stone: Point {
     captured.holds(stone)
       == (scene.attackers.holds(stone) and not @after_defense(scene, point).enemy.holds(stone))
@@ -461,7 +443,6 @@ proof fn Arena.defense_leads_to<n>(
   claim next.sides(@sides.color) == after and @has_scene(next)
   claim liberties == rules.liberties(@board, after.own, after.enemy, scene.prey_stone())
 
-  unfold @has_scene(scene)
   prove next.attackers == after.enemy and next.defenders == after.own by {
     rules.stones_after_move(@board, before, point)
     next.attackers.same_points(after.enemy)
@@ -475,15 +456,11 @@ proof fn Arena.defense_leads_to<n>(
   } by {
     rules.distant_ataris_are_old(@board, before, point, stone)
     rules.groups_after_move(@board, before, point, stone)
-    unfold scene.knows_ataris(@board, scene.weak, scene.unchecked)
   }
 
   @defense_leaves_prey(scene, point, joined, next.prey)
-  prove after.own.holds(point) or not next.prey.border.meets(joined.stones)
   liberties.same_points(rules.liberties(@board, after.own, after.enemy, scene.prey_stone()))
   rules.move_can_stand(@board, before, point)
   move_keeps_groups(@board, @sides.own, @sides.enemy, scene.placed, before, point)
   @board.is_the_group(next.prey.stones, after.own, next.prey_stone())
-  unfold next.knows_ataris(@board, next.weak, next.unchecked)
-  unfold @has_scene(next)
 }

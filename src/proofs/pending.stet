@@ -81,7 +81,6 @@ pub proof fn GroupTable.can_stand<n>(self, board: Board<n>, color: Color) {
   require @is_exact(board)
   claim rules.can_stand(board, @sides(color).own, @sides(color).enemy)
 
-  unfold @is_exact(board)
   if @is_pending { rules.move_can_stand(board, @before_move(), @move.point) }
 }
 
@@ -105,10 +104,8 @@ proof fn GroupTable.slot_is_exact<n>(self, board: Board<n>, stone: Point, side: 
 
   claim @slots[no_slot].chain == Chain<n>.empty()
 
-  unfold @snapshot().is_sound(board)
   unfold @snapshot().is_current(stone, side)
   @layout().look_up(board, stone, side)
-  @layout().look_up(board, stone, 1 - side)
 }
 
 pub proof fn GroupTable.chain_is_exact<n>(self, board: Board<n>, color: Color, stone: Point) {
@@ -140,10 +137,7 @@ pub proof fn GroupTable.settled_chain_is_exact<n>(
   claim chain.stones == board.group(@sides(color).own, point)
   claim board.is_border(chain.border, chain.stones)
 
-  unfold @is_exact(board)
-  unfold @snapshot().is_sound(board)
   @layout().look_up(board, point, Int(color))
-  chain.stones.same_points(board.group(@sides(color).own, point))
 }
 
 // A group that the pending move doesn't reach keeps its liberties.
@@ -156,9 +150,6 @@ proof fn GroupTable.keeps_liberties<n>(self, board: Board<n>, chain: Chain<n>) {
       (@stones[1][0].holds(point) or @stones[1][1].holds(point))
         == (point == @move.point or @stones[0][0].holds(point) or @stones[0][1].holds(point))
     }
-  } by {
-    rules.stones_after_move(board, @before_move(), @move.point)
-    prove not rules.removed(board, @before_move(), @move.point).holds(point)
   }
 }
 
@@ -167,11 +158,9 @@ pub proof fn GroupTable.group_is_exact<n>(self, board: Board<n>, color: Color, s
   claim rules.is_group_at(board, @sides(color), stone, @group_with(color, stone))
   claim 0 <= stone < @slot_of.size and @slot_of[stone][Int(color)] < @slots.size
 
-  unfold @is_exact(board)
   if @stones[0][Int(color)].holds(stone) { @slot_is_exact(board, stone, Int(color)) }
   prove 0 <= stone < @slot_of.size and @slot_of[stone][Int(color)] < @slots.size by {
     if @is_pending { @can_stand(board, color) }
-    @slots_are_apart(board)
   }
 
   chain = @chain_with(color, stone)
@@ -204,7 +193,6 @@ proof fn GroupTable.count_is_exact<n>(self, board: Board<n>, stone: Point, side:
     side != Int(@move.color) and not @atari.holds(stone)
   }
 
-  unfold @is_exact(board)
   rules.stones_after_move(board, @before_move(), @move.point)
   if @stones[0][side].holds(stone) { @slot_is_exact(board, stone, side) }
   @group_is_exact(board, if side == 0 { :black } else { :white }, stone)
@@ -247,7 +235,9 @@ proof fn GroupTable.bystander_is_settled<n>(self, board: Board<n>, stone: Point,
     if group.holds(other) { @is_bystander(other, side) }
   } by {
     board.is_the_group(group, @stones[0][side], other)
-    cases side == Int(@move.color)
+    if side != Int(@move.color) {
+      rules.groups_are_captured_whole(board, @before_move(), @move.point, stone, other)
+    }
   }
 }
 
@@ -285,13 +275,11 @@ proof fn GroupTable.marking_starts<n>(self, board: Board<n>, enemies: Mask<n>, r
     == @freed_border.intersection(@sides(:black).occupied()).difference(@joined_chain.stones)
   claim @marks_all_but(board, @atari.union(enemies), remaining)
 
-  @pending_move_is_open(board)
   prove every stone: Point {
     every side in 0..2 { @marks(board, @atari.union(enemies), remaining, stone, side) }
   } by {
     @bystander_is_settled(board, stone, side)
     @count_is_exact(board, stone, side)
-    prove not @slot(stone, side).chain.stones.meets(@freed_border)
   }
 }
 
@@ -319,7 +307,6 @@ proof fn GroupTable.marking_goes_on<n>(
   spec left = remaining.difference(slot.chain.stones)
   claim @marks_all_but(board, marked, left)
 
-  @pending_move_is_open(board)
   owner = Int(@is_bystander(next, 1))
   @bystander_is_settled(board, next, owner)
   prove slot == @slot(next, owner)
@@ -331,7 +318,6 @@ proof fn GroupTable.marking_goes_on<n>(
     @bystander_is_settled(board, stone, side)
     @count_is_exact(board, stone, side)
     @can_stand(board, :black)
-    cases slot.chain.stones.holds(stone)
   }
 }
 
@@ -353,7 +339,6 @@ proof fn GroupTable.marking_ends<n>(self, board: Board<n>, atari: Mask<n>, remai
       }
     }
   } by {
-    prove @marks(board, atari, remaining, stone, side)
     @count_is_exact(board, stone, side)
   }
 }

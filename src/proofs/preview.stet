@@ -66,17 +66,7 @@ proof fn GroupTable.visits_find_the_joined<n>(
   spec own = @stones[0][Int(color)]
   claim stones == rules.joined(board, own, point)
 
-  @visits_find_the_neighbors(board, point, Int(color))
   rules.stone_joins_its_neighbors(board, own, point)
-  prove every stone: Point {
-    stones.holds(stone) == rules.joined(board, own, point).holds(stone)
-  } by {
-    if own.holds(stone) {
-      @slot_is_exact(board, stone, Int(color))
-    } else {
-      @slots_are_apart(board)
-    }
-  }
 
   stones.same_points(rules.joined(board, own, point))
 }

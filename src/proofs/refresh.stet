@@ -83,8 +83,6 @@ spec fn Snapshot.refreshed<n>(self, at: Int, empty: Mask<n>) -> Snapshot<n> {
 proof fn Snapshot.refreshing_starts<n>(self, board: Board<n>, empty: Mask<n>) {
   require @can_refresh(board, empty)
   claim Snapshot { ..self, atari: @atari.difference(empty) }.improves_on(self)
-
-  @layout.look_up(board, 0, 0)
 }
 
 proof fn Snapshot.refreshing_goes_on<n>(
@@ -159,7 +157,6 @@ proof fn Snapshot.refreshing_ends<n>(
   claim @is_sound(board) and @only_counts_since(before)
 
   unfold @improves_on(before)
-  unfold before.is_current_except(move, others)
   prove every stone: Point {
     every side in 0..2 { @is_current(stone, side) }
   } by {
@@ -167,13 +164,9 @@ proof fn Snapshot.refreshing_ends<n>(
     prove @layout.is_due(move, others, stone, side)
     prove every other: Point {
       if @layout.chain(stone, side).stones.holds(other) { not @is_fresh(other, side) }
-    } by {
-      unfold @is_fresh(other, side)
     }
 
-    prove not @layout.chain(stone, side).stones.meets(others)
     prove side == 1 - Int(move.color)
     prove board.touches(move.point, @layout.chain(stone, side).stones)
-    prove every next in board.near(move.point) { not @layout.chain(stone, side).stones.holds(next) }
   }
 }

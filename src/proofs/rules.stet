@@ -108,7 +108,6 @@ pub proof fn move_captures_ataris<n>(board: Board<n>, before: Sides<n>, point: P
         and not (board.touches(point, board.group(before.enemy, stone))
           and is_in_atari(board, before.enemy, before.own, stone)))
   } by {
-    unfold after_move(board, before, point)
     if before.enemy.holds(stone) { fills_a_liberty(board, before, point, stone) }
   }
 }
@@ -134,9 +133,6 @@ pub proof fn stone_stays_if_it_breathes<n>(board: Board<n>, before: Sides<n>, po
 
   after = after_move(board, before, point)
   left = liberties(board, board.adding(before.own, point), after.enemy, point)
-  prove after.own.holds(point) == any liberty: Point { left.holds(liberty) } by {
-    unfold after_move(board, before, point)
-  }
 
   prove every next: Point {
     if board.joins(point, next) and gives_breath(board, before, next) {
@@ -168,18 +164,11 @@ proof fn breath_is_a_liberty<n>(board: Board<n>, before: Sides<n>, point: Point,
 
   move_captures_ataris(board, before, point)
   placed = board.adding(before.own, point)
-  left = liberties(board, placed, after_move(board, before, point).enemy, point)
-  if not before.own.holds(next) {
-    prove left.holds(next)
-    return
-  }
+  if not before.own.holds(next) { return }
 
   had = liberties(board, before.own, before.enemy, next)
   had.size_is_one(point)
   board.stays_inside(board.group(before.own, next), joined(board, before.own, point), placed)
-  prove every other: Point {
-    if had.holds(other) and other != point { left.holds(other) }
-  }
 }
 
 proof fn liberty_is_a_breath<n>(board: Board<n>, before: Sides<n>, point: Point, liberty: Point) {
@@ -212,7 +201,6 @@ proof fn liberty_is_a_breath<n>(board: Board<n>, before: Sides<n>, point: Point,
   } by {
     liberties_are_shared(board, before.own, before.enemy, friend)
     liberties(board, before.own, before.enemy, friend).size_is_one(point)
-    prove liberties(board, before.own, before.enemy, friend).holds(liberty)
   }
 }
 
@@ -230,7 +218,6 @@ pub proof fn self_capture_takes_one_group<n>(board: Board<n>, before: Sides<n>, 
       }
   }
 
-  unfold after_move(board, before, point)
   placed = board.adding(before.own, point)
   liberties_are_shared(board, placed, after.enemy, point)
   prove every stone: Point {
@@ -240,9 +227,6 @@ pub proof fn self_capture_takes_one_group<n>(board: Board<n>, before: Sides<n>, 
   } by {
     stone_joins_its_neighbors(board, before.own, point)
     other_groups_stay(board, before.own, point, stone)
-    unfold all_breathe(board, before.own, before.enemy)
-    prove liberties(board, before.own, before.enemy, stone)
-      .is_in(liberties(board, placed, after.enemy, stone))
   }
 }
 
@@ -261,7 +245,6 @@ pub proof fn groups_after_move<n>(board: Board<n>, before: Sides<n>, point: Poin
       == if group.holds(stone) { group } else { board.group(before.own, stone) }
   }
 
-  unfold after_move(board, before, point)
   placed = board.adding(before.own, point)
   if after.enemy.holds(stone) { groups_survive_whole(board, before.enemy, placed, stone) }
   if not after.own.holds(stone) { return }
@@ -281,22 +264,17 @@ pub proof fn move_can_stand<n>(board: Board<n>, before: Sides<n>, point: Point) 
   spec after = after_move(board, before, point)
   claim can_stand(board, after.own, after.enemy)
 
-  unfold after_move(board, before, point)
   placed = board.adding(before.own, point)
   prove every stone: Point {
     if after.own.holds(stone) { breathes(board, after.own, after.enemy, stone) }
   } by {
     groups_survive_whole(board, placed, after.enemy, stone)
-    prove liberties(board, placed, after.enemy, stone)
-      .is_in(liberties(board, after.own, after.enemy, stone))
   }
 
   prove every stone: Point {
     if after.enemy.holds(stone) { breathes(board, after.enemy, after.own, stone) }
   } by {
     groups_survive_whole(board, before.enemy, placed, stone)
-    prove liberties(board, before.enemy, placed, stone)
-      .is_in(liberties(board, after.enemy, after.own, stone))
   }
 }
 
@@ -330,7 +308,6 @@ pub proof fn stones_after_move<n>(board: Board<n>, before: Sides<n>, point: Poin
 
   stone_joins_its_neighbors(board, before.own, point)
   self_capture_takes_one_group(board, before, point)
-  move_captures_ataris(board, before, point)
 }
 
 // Whether a stone's group has one that's in atari, and is next to this point.
@@ -419,13 +396,6 @@ pub proof fn enemy_stays_if_it_reaches<n>(
   require is_open(board, before, point), are_left_empty(board, before, point, empty)
   claim after_move(board, before, point).enemy.holds(stone)
     == board.reaches(board.group(before.enemy, stone), empty)
-
-  unfold after_move(board, before, point)
-  left = liberties(board, before.enemy, board.adding(before.own, point), stone)
-  prove every other: Point {
-    left.holds(other)
-      == (empty.holds(other) and board.touches(other, board.group(before.enemy, stone)))
-  }
 }
 
 pub spec fn are_captured<n>(
@@ -530,7 +500,6 @@ proof fn has_had_no_more<n>(
     later.size() == 1
   claim is_in_atari(board, own, enemy, stone)
 
-  unfold all_breathe(board, own, enemy)
   liberties(board, own, enemy, stone).size_is_zero()
   liberties(board, own, enemy, stone).is_no_larger_than(later)
 }

@@ -67,7 +67,6 @@ proof fn part_grows<n>(
   claim is_part(board, chain.union(added), stones, stone)
 
   board.is_the_group(board.group(stones, stone), stones, next)
-  group_table.union_has_its_border(board, chain, added)
 }
 
 // A part that has no more stones around it is the whole group.
@@ -129,7 +128,6 @@ proof fn placing_keeps_groups<n>(
   }
 
   unfold keeps_groups(board, start, placed, stones)
-  unfold keeps_groups(board, start, placed.union(Mask<n>.only(point)), more)
 }
 
 // The game's groups around a point are part of what a stone there joins, if they're untouched.
@@ -156,9 +154,6 @@ proof fn Game.old_friends_join<n>(
 
   prove every stone: Point {
     if friends.holds(stone) { @board.touches(point, @board.group(scene.defenders, stone)) }
-  } by {
-    unfold keeps_groups(@board, start, scene.placed, scene.defenders)
-    prove @board.group(start, stone).is_in(@board.group(scene.defenders, stone))
   }
 
   rules.stone_joins_its_neighbors(@board, scene.defenders, point)
@@ -209,5 +204,4 @@ proof fn Scene.checks_a_group<n>(
   rules.liberties_are_shared(board, @attackers, @defenders, stone)
   group_is_shared(board, @attackers, stone)
   unfold @knows_ataris(board, weak, unchecked)
-  unfold @knows_ataris(board, now_weak, unchecked.difference(chain.stones))
 }

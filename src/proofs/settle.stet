@@ -95,7 +95,6 @@ proof fn Layout.fate_of<n>(self, board: Board<n>, step: Step<n>, stone: Point, s
   }
 
   @look_up(board, stone, side)
-  unfold @retires(step, stone, side)
   rules.stones_after_move(board, sides_of(@stones, color), point)
   rules.groups_after_move(board, sides_of(@stones, color), point, stone)
 }
@@ -113,23 +112,12 @@ proof fn Layout.retires_whole_groups<n>(
       @retires(step, other, side) == @retires(step, stone, side)
     }
   } by {
-    prove @chain(other, side) == @chain(stone, side)
-        and @has_stone(other, side)
-        and @has_stone(stone, side)
-        and board.group(@stones[side], stone).holds(other) by {
-      @look_up(board, stone, side)
-    }
-
     before = sides_of(@stones, step.move.color)
     prove if side != Int(step.move.color) {
       step.stones[side].holds(other) == step.stones[side].holds(stone)
     } by {
-      prove @stones[side] == before.enemy
       rules.groups_are_captured_whole(board, before, step.move.point, stone, other)
     }
-
-    unfold @retires(step, stone, side)
-    unfold @retires(step, other, side)
   }
 }
 
@@ -218,7 +206,6 @@ proof fn Layout.home_has_its_stones<n>(self, board: Board<n>, step: Step<n>) {
   friend = range_list(0, @slot_of.size)
       .first_where(stone => @slot(stone, Int(step.move.color)) == step.home)
     else 0
-  unfold @is_sound(board)
   @look_up(board, friend, Int(step.move.color))
 }
 
@@ -244,10 +231,7 @@ proof fn Layout.next_to_retire<n>(
   claim board.has(next) and @retires(step, next, owner)
 
   unfold @has_retired(step, remaining, retired, slot_of)
-  unfold @retires(step, next, owner)
-  unfold @retires(step, next, 1 - owner)
   @look_up(board, next, owner)
-  @look_up(board, next, 1 - owner)
 }
 
 proof fn Layout.retiring_goes_on<n>(
@@ -295,9 +279,6 @@ proof fn Layout.retiring_goes_on<n>(
   prove every at: Int {
     is_listed(longer, at) == (is_listed(retired, at) or at == @slot(next, owner))
   }
-
-  unfold @has_retired(step, remaining, retired, slot_of)
-  unfold @has_retired(step, remaining.difference(stones), longer, assigned)
 }
 
 // How a step changes the layout, given the slots that it retires.
@@ -368,7 +349,6 @@ proof fn Layout.follow<n>(
 
   unfold @leads_to(board, step, retired, after)
   @fate_of(board, step, stone, side)
-  @look_up(board, stone, side)
 }
 
 proof fn Layout.step_files<n>(
@@ -408,13 +388,9 @@ proof fn Layout.step_is_sound<n>(
   claim after.is_sound(board)
 
   prove after.slot_of.size == board.size()
-      and rules.fits(board, after.stones[0], after.stones[1])
-      and after.colors.size == after.chains.size
-      and after.chains.get(no_slot) == Chain<n>.empty() by {
-    unfold @leads_to(board, step, retired, after)
-    @look_up(board, 0, 0)
-    rules.move_can_stand(board, sides_of(@stones, step.move.color), step.move.point)
-  }
+    and rules.fits(board, after.stones[0], after.stones[1])
+    and after.colors.size == after.chains.size
+    and after.chains.get(no_slot) == Chain<n>.empty()
 
   prove every stone in 0..board.size() {
     every side in 0..2 {
@@ -428,8 +404,6 @@ proof fn Layout.step_is_sound<n>(
     @follow(board, step, retired, after, stone, side)
     @step_files(board, step, retired, after, stone, side)
   }
-
-  unfold after.is_sound(board)
 }
 
 spec fn Undo.step<n>(self, stones: [Mask<n>; 2]) -> Step<n> {
@@ -510,22 +484,59 @@ proof fn GroupTable.placing_is_a_step<n>(
       placed.is_current(stone, side) or placed.layout.is_due(@move, others, stone, side)
     }
   } by {
-    unfold placed.is_current(stone, side)
+    prove placed.layout.has_stone(stone, side) by { unfold placed.is_current(stone, side) }
     prove board.has(stone) by { placed.layout.look_up(board, stone, side) }
-    before.layout.follow(board, step, retired, placed.layout, stone, side)
-    before.layout.fate_of(board, step, stone, side)
-    prove @is_bystander(stone, side)
-    @bystander_is_settled(board, stone, side)
-    @slot_is_exact(board, stone, side)
-    chain = @slot(stone, side).chain
-    prove placed.layout.chain(stone, side) == chain == before.layout.chain(stone, side)
-    @keeps_liberties(board, chain)
-    prove not chain.border.holds(@move.point)
-    prove placed.liberties.get(placed.layout.slot(stone, side)) == @slot(stone, side).liberties()
-    prove placed.atari.holds(stone) == @atari.holds(stone)
+    @placed_stone_is_current(board, step, retired, placed, empty, stone, side)
   }
 
   unfold placed.is_current_except(@move, others)
+}
+
+proof fn GroupTable.placed_stone_is_current<n>(
+  self,
+  board: Board<n>,
+  step: Step<n>,
+  retired: [u32],
+  placed: Snapshot<n>,
+  empty: Mask<n>,
+  stone: Point,
+  side: Int,
+) {
+  spec before = @snapshot()
+  spec others = @freed_border.difference(@joined_chain.stones)
+
+  require before.is_sound(board),
+    @follows_rules(board),
+    step.move == @move,
+    step.stones == @stones[1]
+  require before.layout.leads_to(board, step, retired, placed.layout)
+  require placed.counts_only_home(before, step.home, empty),
+    are_empty_points(empty, board.all, @stones[1])
+  require board.has(stone),
+    placed.layout.has_stone(stone, side),
+    not placed.layout.is_due(@move, others, stone, side)
+
+  claim placed.is_current(stone, side)
+
+  prove before.layout.allows(board, step)
+    and before.layout.fills_home(board, step, placed.layout)
+    and placed.layout.stones == step.stones
+  before.layout.follow(board, step, retired, placed.layout, stone, side)
+  before.layout.fate_of(board, step, stone, side)
+  unfold placed.is_current(stone, side)
+  if @joined_chain.stones.holds(stone) { return }
+
+  @bystander_is_settled(board, stone, side)
+  @slot_is_exact(board, stone, side)
+  slot = @slot(stone, side)
+  prove placed.layout.chain(stone, side) == slot.chain == before.layout.chain(stone, side)
+  prove placed.liberties.get(placed.layout.slot(stone, side)) == slot.liberties()
+  prove placed.atari.holds(stone) == @atari.holds(stone)
+
+  // The move doesn't reach this group, so the liberties that it had are still right.
+  prove not @reaches(slot.chain)
+  @keeps_liberties(board, slot.chain)
+  prove are_empty_points(slot.liberties(), slot.chain.border, @stones[1])
 }
 
 proof fn Snapshot.step_is_counted<n>(
@@ -539,7 +550,4 @@ proof fn Snapshot.step_is_counted<n>(
     after.only_counts_since(placed),
     after.liberties.size == placed.liberties.size
   claim @leads_to(board, undo, after)
-
-  unfold @leads_to(board, undo, placed)
-  prove after.keeps_unused_slots(self)
 }

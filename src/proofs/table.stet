@@ -238,8 +238,6 @@ proof fn GroupTable.slots_are_apart<n>(self, board: Board<n>) {
         }
     }
   }
-
-  unfold @snapshot().is_sound(board)
 }
 
 // Each call of `Board.each_near` accounts for all the stones of one slot.
@@ -309,6 +307,4 @@ proof fn Layout.look_up<n>(self, board: Board<n>, point: Point, side: Int) {
   }
 
   claim every other: Point { at == no_slot or @slot(other, 1 - side) != at }
-
-  unfold @is_sound(board)
 }

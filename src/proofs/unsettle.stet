@@ -25,9 +25,6 @@ proof fn record_grows<n>(
 ) {
   require is_record(board, earlier, undos, now), now.leads_to(board, undo, next)
   claim is_record(board, earlier + [now], undos + [undo], next)
-
-  unfold is_record(board, earlier, undos, now)
-  unfold is_record(board, earlier + [now], undos + [undo], next)
 }
 
 proof fn record_shrinks<n>(
@@ -41,9 +38,6 @@ proof fn record_shrinks<n>(
   spec last = earlier.size - 1
   claim undos.size == earlier.size and earlier[last].leads_to(board, undos[last], now)
   claim is_record(board, earlier[..last], undos[..last], earlier[last])
-
-  unfold is_record(board, earlier, undos, now)
-  unfold is_record(board, earlier[..last], undos[..last], earlier[last])
 }
 
 // The job of taking a table from start back to goal.
@@ -78,11 +72,6 @@ proof fn Reversal.basics<n>(self) {
   claim @goal.layout.leads_to(@board, @step(), @retired(), @start.layout)
   claim @goal.layout.allows(@board, @step())
     and @goal.layout.fills_home(@board, @step(), @start.layout)
-
-  unfold @goal.leads_to(@board, @undo, @start)
-  unfold @goal.layout.leads_to(@board, @step(), @retired(), @start.layout)
-  unfold @goal.is_sound(@board)
-  unfold @start.is_sound(@board)
 }
 
 // Nothing has touched a retired slot since its group left the board.
@@ -98,19 +87,15 @@ proof fn Reversal.slot_is_intact<n>(self, stone: Point, side: Int) {
   claim @start.liberties.get(at) == @goal.liberties.get(at)
 
   @basics()
-  prove layout.moves_stones(@step(), @retired(), @start.layout) by {
-    unfold layout.leads_to(@board, @step(), @retired(), @start.layout)
-  }
+  prove layout.moves_stones(@step(), @retired(), @start.layout)
 
   prove layout.retires(@step(), stone, side)
       and no_slot < at < layout.chains.size
       and at != @undo.home by {
     layout.look_up(@board, stone, side)
-    layout.fate_of(@board, @step(), stone, side)
   }
 
   prove not @start.layout.is_in_use(at)
-  unfold @start.keeps_unused_slots(@goal)
 }
 
 // Whether the first few retired slots have been brought back.
@@ -165,7 +150,6 @@ proof fn Reversal.look_up<n>(self, stone: Point) {
   @basics()
   unfold layout.leads_to(@board, @step(), @retired(), @start.layout)
   layout.look_up(@board, stone, Int(@undo.color))
-  unfold layout.retires(@step(), stone, 1 - owner)
 }
 
 proof fn Reversal.reviving_starts<n>(self, now: Revived<n>) {
@@ -183,7 +167,6 @@ proof fn Reversal.reviving_starts<n>(self, now: Revived<n>) {
   claim @has_revived(0, now)
 
   prove now.slot_of.size == @board.size() and now.atari.is_in(@board.all) by {
-    unfold @start.is_sound(@board)
     @start.layout.look_up(@board, 0, 0)
   }
 
@@ -191,8 +174,6 @@ proof fn Reversal.reviving_starts<n>(self, now: Revived<n>) {
     @look_up(stone)
     unfold @accounts_for(stone, false, now)
   }
-
-  unfold @has_revived(0, now)
 }
 
 proof fn Reversal.reviving_goes_on<n>(
@@ -268,9 +249,6 @@ proof fn Reversal.reviving_goes_on<n>(
 proof fn Reversal.has_accounted_for<n>(self, now: Revived<n>, stone: Point) {
   require @is_possible(), @has_revived(@retired().size, now), @board.has(stone)
   claim @accounts_for(stone, @goal.layout.retires(@step(), stone, @goal.layout.side_at(stone)), now)
-
-  unfold @has_revived(@retired().size, now)
-  @look_up(stone)
 }
 
 proof fn Reversal.reviving_ends<n>(self, now: Revived<n>) {
@@ -278,17 +256,9 @@ proof fn Reversal.reviving_ends<n>(self, now: Revived<n>) {
   claim now.slot_of == @goal.layout.slot_of
 
   layout = @goal.layout
-  prove now.slot_of.size == @board.size() == layout.slot_of.size by {
-    @basics()
-    layout.look_up(@board, 0, 0)
-    unfold @has_revived(@retired().size, now)
-  }
 
   prove every stone in 0..@board.size() { now.slot_of[stone] == layout.slot_of[stone] } by {
-    @has_accounted_for(now, stone)
     @look_up(stone)
-    unfold @accounts_for(stone, layout.retires(@step(), stone, layout.side_at(stone)), now)
-    prove every side in 0..2 { now.slot_of[stone][side] == layout.slot(stone, side) }
   }
 }
 
@@ -312,17 +282,11 @@ proof fn Reversal.home_splits<n>(self, now: Revived<n>, rest: Mask<n>) {
   layout.home_has_its_stones(@board, @step())
   prove every stone in 0..@board.size() { rest.holds(stone) == home.stones.holds(stone) } by {
     @has_accounted_for(now, stone)
-    unfold @accounts_for(stone, layout.retires(@step(), stone, layout.side_at(stone)), now)
     layout.look_up(@board, stone, Int(@undo.color))
     layout.fate_of(@board, @step(), stone, Int(@undo.color))
   }
 
-  prove layout.slot_of.size == @board.size() and layout.chains[no_slot] == Chain<n>.empty() by {
-    layout.look_up(@board, 0, 0)
-  }
-
   rest.same_points(home.stones)
-  unfold @has_revived(@retired().size, now)
 }
 
 // placed has the goal's layout, but the liberties around the move haven't been counted again.
@@ -436,7 +400,6 @@ proof fn Reversal.change_is_noticed<n>(self, now: Revived<n>, point: Point) {
     if @board.joins(point, next) { now.refilled_border.holds(next) }
   }
 
-  @basics()
   owner = layout.side_at(point)
   prove layout.retires(@step(), point, owner) and layout.has_stone(point, owner) by {
     layout.fate_of(@board, @step(), point, 0)
@@ -445,7 +408,6 @@ proof fn Reversal.change_is_noticed<n>(self, now: Revived<n>, point: Point) {
 
   layout.look_up(@board, point, owner)
   @has_accounted_for(now, point)
-  unfold @accounts_for(point, true, now)
 }
 
 // The layout decides all the rest of a sound snapshot, except for its unused slots.
@@ -457,7 +419,6 @@ proof fn Snapshot.is_restored<n>(self, board: Board<n>, placed: Snapshot<n>, goa
   require placed.liberties.size == placed.layout.chains.size
   claim self == goal
 
-  unfold @is_sound(board)
   unfold goal.is_sound(board)
   prove every stone: Point {
     every side in 0..2 {
@@ -475,6 +436,5 @@ proof fn Snapshot.is_restored<n>(self, board: Board<n>, placed: Snapshot<n>, goa
   @atari.same_points(goal.atari)
   prove every at, counted in @liberties { counted == goal.liberties[at] } by {
     unfold @keeps_unused_slots(placed)
-    unfold placed.keeps_unused_slots(goal)
   }
 }
