@@ -214,23 +214,12 @@ internal inline fn Board.flood<n>(self, start: Point, within: Mask<n>) -> (Mask<
 
 // Returns every point that's next to one of these, which have to be on the board.
 pub simd fn Board.around<n>(self, points: Points<n>) -> Points<n> {
+  require @points.has_all(points)
   claim every next: Point {
     result.has(next) == any point: Point { points.has(point) and @joins(point, next) }
   }
 
-  all = Mask<n>.of(points)
-  var around = Mask<n>(), remaining = all
-  while remaining.first() is some(point) {
-    invariant all.has_all(remaining)
-    invariant every next: Point {
-      @touches(next, all) == (around.holds(next) or @touches(next, remaining))
-    }
-
-    around = around.union(@mask_around(point))
-    remaining = remaining.difference(Mask<n>.only(point))
-  }
-
-  around.points()
+  @next_to(Mask<n>.of(points)).points()
 }
 
 // Whether two points are neighbors.
