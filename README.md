@@ -48,23 +48,32 @@ The `64` is the most points that the board may have. Any number from 1 up will d
 In a chase, each of the attacker's moves fills a liberty and leaves at most one, while the defender may play anywhere. So `:escaped` doesn't mean that a group is safe from a net or a slow attack. A chase that keeps branching can take exponential time, so pass `max_moves` if the positions aren't your own. The call then fails with `:out_of_moves` in place of a guess.
 
 ## What's proved
-- **A certified stone survives any number of the opponent's moves,** with or without self-capture (proved.stet). The proof covers `certify` itself, and reads whether a point touches a group from the board's edges and the group's stones. It takes the game's record of each group's stones and a statement of the capture rules as given. That `play` and `undo` keep to those is only tested.
-- **A hash collision never forbids a move.** `play` refuses a move as a repetition only if the whole position that it would make has stood before, and never lets a position stand twice. Working out that position is only tested.
-- **Undoing a move puts every stone back,** and forgets the move's position. That it restores the groups and liberties, and changes no later answer, is only tested.
-- A game keeps exactly one move to undo for each position after its first.
-- A refused move changes nothing.
+src/rules.stet has the rules, in terms of just the board's edges and its stones, and src/regions.stet says what a connected group is. The claims compare the code with those. The laws that span several calls are in proved.stet, and the lemmas are in src/proofs.
 
-Proofs are checked for one `n` at a time. The laws about survival and undo are checked for any map with `n` = 361. Indexes and sums are checked at run time, so asking a `Board` for the neighbors of a point that it doesn't have panics.
+- **A certified stone survives any number of the opponent's moves,** with or without self-capture. The law calls the real `certify` and `play`. That `certify` finds every safe stone is only tested.
+- **The groups that a game reports are the ones on the board.** `group_at` and `groups` give each connected group once, with exactly its empty neighbors and the right counts. No group ever stands without a liberty, and `from_position` accepts exactly the positions that could stand.
+- **`play`, `refusal` and `legal_moves` allow exactly the moves that the rules do.** The first two give the rules' reason for a refusal, and `play` removes exactly the stones that they say. A refused move changes nothing.
+- **A hash collision never forbids a move.** A move is a repetition exactly when the whole position that it makes has stood before, so no position stands twice.
+- **Undoing any number of moves restores every stone, group and liberty,** and the same moves are legal again. That later certificates and chases are the same too is only tested.
+- **Reading a chase changes no stone, group or legal move,** even if it runs out of moves.
+- **A chase judges each move that it tries as the rules do,** with or without `max_moves`: what it captures, whether it's a self-capture, and whether it repeats a position of the game or the chase. That the search tries enough moves, and draws the right verdict and line from them, is only tested.
+- `Board<n>(size, edges)` accepts exactly the valid lists of edges, and has just those, both ways. The edges that `grid` and `Drawing` give it are only tested, as are `neighbor_list`, the order of `groups`, which `SetupError` is reported, and `Points.of`, `list`, `each` and `count`. So are the one-line readers that the claims share with the code, such as `Position.color_at`.
+
+Proofs are checked for one `n` at a time. All of these are checked for any map with `n` = 64, 128, 180, 256, 361, 512 or 1,100, which covers each form that the masks take. To check another, add a line to proved.stet. A first `stet prove` takes about seven minutes on four cores. It lists some steps as not proved in the demo or a benchmark, which don't build that code, and `stet prove proved.stet` proves those too.
+
+They're about calls that return. That each call ends without a panic is only tested, and indexes and sums are checked at run time, so asking a `Board` for the neighbors of a point that it doesn't have panics.
 
 ## What's tested
 tests/model.tests has the rules in plain lists. The package is compared with it on random maps and grids, with and without self-capture:
 - Moves and undos give the same refusals, captures, groups and liberties.
 - A stone is certified exactly when a search of every attack fails to capture it, on maps of up to 14 points.
-- A chase has the verdict of a search that tries every defense, on maps of up to 12 points. Its line can be played out, and the game is left as it was.
+- A chase has the verdict of a search that tries every defense, on maps of up to 12 points, both with and without `max_moves`. Its line can be played out.
 
 tests/detour.tests sets up positions on grids, a hex map and random maps, plays and undoes random continuations, and plays on. The later groups, liberties, legal moves, certificates and chases are those of a game that never played the undone moves.
 
 tests/plain.tests has plain versions of chases and certification. Whole games on grids, a hex map and random maps give the same lines, counts of moves and enclosures as those do.
+
+test/import.sh runs the example above from a program of its own, and checks that it doesn't have to prove the package again.
 
 ## Speed
 These are rough times on one core of a shared AMD EPYC, from `stet build bench/main.stet -o tmp/bench && tmp/bench`.
