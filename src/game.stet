@@ -178,6 +178,10 @@ pub fn Game.groups<n>(self, color: Color) -> List<Group<n>> {
     result.count(group => Mask<n>.of(group.stones).holds(stone)) == Int(own.holds(stone))
   }
 
+  claim every later in 0..result.size {
+    every earlier in 0..later { starts_before(result[earlier].stones, result[later].stones) }
+  }
+
   proof {
     @table.can_stand(@board, color)
     @board.groups_are_apart(own)
@@ -199,6 +203,7 @@ pub fn Game.groups<n>(self, color: Color) -> List<Group<n>> {
     }
 
     invariant @board.is_closed(Mask<n>.of(remaining), own)
+    invariant every group in groups { starts_before(group.stones, remaining) }
 
     prove Mask<n>.of(remaining).holds(stone)
     proof @table.group_is_exact(@board, color, stone)
@@ -209,6 +214,13 @@ pub fn Game.groups<n>(self, color: Color) -> List<Group<n>> {
   }
 
   groups
+}
+
+// Whether one of a's points is lower than all of b's.
+spec fn starts_before<n>(a: Points<n>, b: Points<n>) -> Bool {
+  any point: Point {
+    a.has(point) and every other in 0..point + 1 { not b.has(other) }
+  }
 }
 
 // Returns why `play` would refuse this move, or none if it's legal.

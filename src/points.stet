@@ -107,7 +107,7 @@ pub inline fn Points.count<n>(self) -> Int {
 // Returns the lowest point, or none if the set is empty.
 pub inline fn Points.first<n>(self) -> Point? {
   claim if result is some(point) {
-    @has(point)
+    @has(point) and every lower in 0..point { not @has(lower) }
   } else {
     every point: Point { not @has(point) }
   }

@@ -81,6 +81,7 @@ pub fn Pair.expect_same_groups<n>(self) {
     groups = @game.groups(color)
     expect @game.position.stones(color).list() == @model.points_with(color)
     expect groups.flat_map(group => group.stones.list()).sorted() == @model.points_with(color)
+    expect groups.map(group => group.stones.list()[0]).is_sorted()
     for group in groups {
       stones = group.stones.list()
       liberties = @model.liberties(stones[0])
