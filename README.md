@@ -51,13 +51,13 @@ In a chase, each of the attacker's moves fills a liberty and leaves at most one,
 src/rules.stet has the rules, in terms of just the board's edges and its stones, and src/regions.stet says what a connected group is. The claims compare the code with those. The laws that span several calls are in proved.stet, and the lemmas are in src/proofs.
 
 - **A certified stone survives any number of the opponent's moves,** with or without self-capture. The law calls the real `certify` and `play`. That `certify` finds every safe stone is only tested.
-- **The groups that a game reports are the ones on the board.** `group_at` and `groups` give each connected group once, with exactly its empty neighbors and the right counts, and `groups` lists them in the order of their lowest stones. No group ever stands without a liberty, and `from_position` accepts exactly the positions that could stand.
+- **The groups that a game reports are the ones on the board.** `group_at` and `groups` give each connected group once, with exactly its empty neighbors and the right counts, and `groups` lists them in the order of their lowest stones. No group ever stands without a liberty, and `from_position` accepts exactly the positions that could stand. If it refuses one, it names a stone that has the fault.
 - **`play`, `refusal` and `legal_moves` allow exactly the moves that the rules do.** The first two give the rules' reason for a refusal, and `play` removes exactly the stones that they say. A refused move changes nothing.
 - **A hash collision never forbids a move.** A move is a repetition exactly when the whole position that it makes has stood before, so no position stands twice.
 - **Undoing any number of moves restores every stone, group and liberty,** and the same moves are legal again. That later certificates and chases are the same too is only tested.
 - **Reading a chase changes no stone, group or legal move,** even if it runs out of moves.
 - **A chase judges each move that it tries as the rules do,** with or without `max_moves`: what it captures, whether it's a self-capture, and whether it repeats a position of the game or the chase. That the search tries enough moves, and draws the right verdict and line from them, is only tested.
-- `Board<n>(size, edges)` accepts exactly the valid lists of edges, and has just those, both ways. The edges that `grid` and `Drawing` give it are only tested, as are `neighbor_list`, which `SetupError` is reported, and `Points.of`, `list`, `each` and `count`. So are the one-line readers that the claims share with the code, such as `Position.color_at`.
+- `Board<n>(size, edges)` accepts exactly the valid lists of edges, and has just those, both ways. The edges that `grid` and `Drawing` give it are only tested, as are `neighbor_list`, which `BoardError` is reported, and `Points.of`, `list`, `each` and `count`. So are the one-line readers that the claims share with the code, such as `Position.color_at`.
 
 Proofs are checked for one `n` at a time. All of these are checked for any map with `n` = 64, 128, 180, 256, 361, 512 or 1,100, which covers each form that the masks take. To check another, add a line to proved.stet. A first `stet prove` takes about seven minutes on four cores. It lists some steps as not proved in the demo or a benchmark, which don't build that code, and `stet prove proved.stet` proves those too.
 

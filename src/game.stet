@@ -92,6 +92,14 @@ pub fn Game.from_position<n>(
   claim succeeds == rules.can_stand(board, black, white)
   claim if succeeds { result.starts_from(board, position, self_capture) }
 
+  // A failure names a stone that really has that fault.
+  claim if fails :off_board(point) { position.occupied().has(point) and not board.has(point) }
+  claim if fails :both_colors(point) { black.holds(point) and white.holds(point) }
+  claim if fails :no_liberty(point) {
+    (black.holds(point) and not rules.breathes(board, black, white, point))
+      or (white.holds(point) and not rules.breathes(board, white, black, point))
+  }
+
   if position.occupied().difference(board.points).first() is some(point) { fail :off_board(point) }
   if position.black.intersection(position.white).first() is some(point) { fail :both_colors(point) }
 

@@ -44,8 +44,10 @@ test "a stone needs an empty point of the board" {
 
 test "a game can't start from an impossible position" {
   expect game_with([12], []) fails :off_board(12)
+  expect game_with([0], [63]) fails :off_board(63)
   expect game_with([3], [3]) fails :both_colors(3)
   expect game_with([1, 4], [0]) fails :no_liberty(0)
+  expect game_with([0, 11], [7, 10]) fails :no_liberty(11)
 }
 
 test "it agrees with the model on any map" (seed: u64, self_capture: SelfCapture) {
