@@ -73,6 +73,8 @@ tests/detour.tests sets up positions on grids, a hex map and random maps, plays 
 
 tests/plain.tests has plain versions of chases and certification. Whole games on grids, a hex map and random maps give the same lines, counts of moves and enclosures as those do.
 
+src/drawing.tests reads random square and hex maps with gaps, and compares their edges with distances on the lattice.
+
 test/import.sh runs the example above from a program of its own, and checks that it doesn't have to prove the package again.
 
 ## Speed

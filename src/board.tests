@@ -21,6 +21,7 @@ test "a grid's neighbors are one step apart" {
 test "a bad board is refused" {
   expect Board<8>(9, []) fails :too_many_points
   expect Board<8>.grid(3, 3) fails :too_many_points
+  expect Board<8>.grid(1 << 30, 1 << 30) fails :too_many_points
   expect Board<8>.grid(1 << 40, 1 << 40) fails :too_many_points
   expect Board<8>(4, [(0, 4)]) fails :no_such_point(4)
   expect Board<8>(4, [(-1, 0)]) fails :no_such_point(-1)
