@@ -69,6 +69,8 @@ tests/model.tests has the rules in plain lists. The package is compared with it 
 - A stone is certified exactly when a search of every attack fails to capture it, on maps of up to 14 points.
 - A chase has the verdict of a search that tries every defense, on maps of up to 12 points, both with and without `max_moves`. Its line can be played out.
 
+tests/scattered.tests checks safe stones and verdicts on denser maps too, with their points scattered over boards of 361 and 1,100.
+
 tests/detour.tests sets up positions on grids, a hex map and random maps, plays and undoes random continuations, and plays on. The later groups, liberties, legal moves, certificates and chases are those of a game that never played the undone moves.
 
 tests/plain.tests has plain versions of chases and certification. Whole games on grids, a hex map and random maps give the same lines, counts of moves and enclosures as those do.
