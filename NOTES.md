@@ -1,7 +1,10 @@
 # Notes
 
 ## Open questions about the spec
-None.
+- Should a chase have a limit by default? The spec doesn't say. Today it has none, so it always
+  gives a verdict, but the time can double with every two points of a map (`two_lane_road` in
+  tests/chase.tests). With a default `max_moves`, a caller who didn't think of it would get
+  `:out_of_moves` in place of a long wait, and would have to raise it to get that verdict.
 
 ## Rules that must always hold
 1. A group that is certified safe can't be captured on the board as it really stands, even if its

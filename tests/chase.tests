@@ -67,6 +67,29 @@ test "a search that's cut short says so, and leaves the game as it was" {
   expect game.read_chase(20, :black, max_moves: 1000) is :captured(_)
 }
 
+// White's stone is at the start of a road with two lanes, which opens out at its far end. Each
+// point is next to both of those ahead, so Black has two ways to block at every step, and all of
+// them fail.
+fn two_lane_road(length: Size) -> Game<64> {
+  var edges = List<(Int, Int)>(), behind: List<Int> = [0], size: Size = 1
+  for width in List.filled(length, 2) + [3] {
+    ahead = List.filled_by(width, lane => size + lane)
+    edges += behind.flat_map(from => ahead.map(to => (from, to)))
+    behind = ahead
+    size += width
+  }
+
+  var game = Game<64>(Board<64>(size, edges))
+  game.play(:white, 0)
+  game
+}
+
+test "max_moves stops a chase that branches at every step" {
+  var short = two_lane_road(10), long = two_lane_road(26)
+  expect short.read_chase(0, :black, max_moves: 100_000) is :escaped(_)
+  expect long.read_chase(0, :black, max_moves: 100_000) fails :out_of_moves
+}
+
 test "there has to be a stone to chase" {
   var game = ladder<361>(19)
   expect game.read_chase(each(-1, 0, 361), :black) fails :no_stone
