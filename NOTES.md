@@ -36,5 +36,6 @@
 - A drawing's points are two columns apart. One that doesn't line up is refused, and so is any symbol
   but `X`, `O`, a period or a space.
 - A chase's line leaves passes out, and the loser's moves in it needn't be the longest resistance.
-  `max_moves` counts every move or pass that the search tries, even an illegal one.
+  `max_moves` counts every move or pass that the search tries, even an illegal one. But on a turn
+  when the defender tries the whole board, an illegal move counts only at a liberty of the prey.
 - Certification doesn't count on the ban on repetition to protect a group. A chase does.
