@@ -49,10 +49,6 @@ pub fn Board.new<n>(size: Size, edges: [(Point, Point)]) -> Board<n> fails Board
   for point in 0..size { all = all.union(Mask<n>.only(point)) }
 
   for done, (a, b) in edges {
-    invariant every (from, to) in edges[..done] {
-      from != to and 0 <= from < size and 0 <= to < size
-    }
-
     invariant every from in 0..size {
       every to: Point {
         masks[from].holds(to) == (edges[..done].has((from, to)) or edges[..done].has((to, from)))

@@ -434,7 +434,6 @@ internal inline fn GroupTable.settle<n>(edit self, board: Board<n>) {
   home = @find_home(board)
   retired_size = @retired.size
   @retire_neighbors(board, home, proof_only(before.layout()))
-  spec reassigned = @slot_of
 
   undo = Undo {
     point: u32(point),
@@ -454,9 +453,7 @@ internal inline fn GroupTable.settle<n>(edit self, board: Board<n>) {
 
   spec placed = @snapshot()
   spec step = undo.step(before.stones[1])
-  prove before.layout().moves_stones(step, @retired[retired_size..], placed.layout) by {
-    unfold before.layout().has_retired(step, Mask<n>(), @retired[retired_size..], reassigned)
-  }
+  prove before.layout().moves_stones(step, @retired[retired_size..], placed.layout)
 
   prove before.layout().fills_home(board, step, placed.layout)
   proof unfold before.layout().leads_to(board, step, @retired[retired_size..], placed.layout)

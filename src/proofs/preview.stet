@@ -128,14 +128,11 @@ proof fn GroupTable.bystander_is_counted<n>(
   @bystander_is_settled(board, stone, side)
   rules.stones_after_move(board, @before_move(), @move.point)
   @slot_is_exact(board, stone, side)
-  unfold slot.is_recounted(empty)
   if slot.is_recounted(empty) { return }
 
   // It's an enemy that no removed stone was next to, so it has lost just the point that was played.
   prove not slot.chain.stones.meets(@freed_border)
   prove side != Int(@move.color)
   prove slot.has_lost_a_liberty(empty)
-  unfold slot.has_lost_a_liberty(empty)
-  @keeps_liberties(board, slot.chain)
   slot.liberties().one_more_than(slot.chain.border.intersection(empty), @move.point)
 }

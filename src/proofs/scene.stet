@@ -126,8 +126,6 @@ proof fn placing_keeps_groups<n>(
   prove every stone: Point { board.group(stones, stone).is_in(board.group(more, stone)) } by {
     board.stays_inside(board.group(stones, stone), board.group(more, stone), more)
   }
-
-  unfold keeps_groups(board, start, placed, stones)
 }
 
 // The game's groups around a point are part of what a stone there joins, if they're untouched.

@@ -477,19 +477,14 @@ proof fn GroupTable.placing_is_a_step<n>(
     before.layout.follow(board, step, retired, placed.layout, @move.point, Int(@move.color))
   }
 
-  prove before.leads_to(board, undo, placed) by { unfold before.leads_to(board, undo, placed) }
-  prove placed.can_refresh(board, empty) by { before.layout.look_up(board, 0, 0) }
   prove every stone: Point {
     every side in 0..2 {
       placed.is_current(stone, side) or placed.layout.is_due(@move, others, stone, side)
     }
   } by {
-    prove placed.layout.has_stone(stone, side) by { unfold placed.is_current(stone, side) }
     prove board.has(stone) by { placed.layout.look_up(board, stone, side) }
     @placed_stone_is_current(board, step, retired, placed, empty, stone, side)
   }
-
-  unfold placed.is_current_except(@move, others)
 }
 
 proof fn GroupTable.placed_stone_is_current<n>(
@@ -523,7 +518,6 @@ proof fn GroupTable.placed_stone_is_current<n>(
     and placed.layout.stones == step.stones
   before.layout.follow(board, step, retired, placed.layout, stone, side)
   before.layout.fate_of(board, step, stone, side)
-  unfold placed.is_current(stone, side)
   if @joined_chain.stones.holds(stone) { return }
 
   @bystander_is_settled(board, stone, side)
@@ -536,7 +530,6 @@ proof fn GroupTable.placed_stone_is_current<n>(
   // The move doesn't reach this group, so the liberties that it had are still right.
   prove not @reaches(slot.chain)
   @keeps_liberties(board, slot.chain)
-  prove are_empty_points(slot.liberties(), slot.chain.border, @stones[1])
 }
 
 proof fn Snapshot.step_is_counted<n>(

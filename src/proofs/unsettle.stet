@@ -87,7 +87,6 @@ proof fn Reversal.slot_is_intact<n>(self, stone: Point, side: Int) {
   claim @start.liberties.get(at) == @goal.liberties.get(at)
 
   @basics()
-  prove layout.moves_stones(@step(), @retired(), @start.layout)
 
   prove layout.retires(@step(), stone, side)
       and no_slot < at < layout.chains.size
