@@ -1,10 +1,7 @@
 # Notes
 
 ## Open questions about the spec
-- Should a chase have a limit by default? The spec doesn't say. Today it has none, so it always
-  gives a verdict, but the time can double with every two points of a map (`two_lane_road` in
-  tests/chase.tests). With a default `max_moves`, a caller who didn't think of it would get
-  `:out_of_moves` in place of a long wait, and would have to raise it to get that verdict.
+None.
 
 ## Rules that must always hold
 1. A group that is certified safe can't be captured on the board as it really stands, even if its
@@ -18,6 +15,13 @@
    are exactly its empty neighbors there, and it is removed exactly when it has none.
 5. A chase that is read as a capture succeeds against every defense, and one that is read as an
    escape fails against the best. A search that is cut short says so.
+6. A chase has no limit by default, and without one it always gives a verdict, however long it takes.
+7. No point is settled for both colors. A settled point stays settled however many moves the opponent
+   makes while its owner passes, so an early winner can pass to the end and win by area.
+8. A count gives every point to exactly one of Black, White and neutral, and each settled point to
+   its owner.
+9. Asking for territory, prisoners, a count or the early result changes nothing in the game, and
+   undone moves change none of those later.
 
 ## Other rules
 - Self-capture is refused unless a game allows it, in which case the group is removed. Fewer groups
@@ -39,3 +43,9 @@
   `max_moves` counts every move or pass that the search tries, even an illegal one. But on a turn
   when the defender tries the whole board, an illegal move counts only at a liberty of the prey.
 - Certification doesn't count on the ban on repetition to protect a group. A chase does.
+- The stone that makes a self-capture is a prisoner too, along with the rest of its group.
+- A count refuses a named point off the board for the same reason as an empty one: it has no stone.
+- An uncertified stone in its owner's territory may be named as dead. Its point stays its owner's,
+  but by prisoners the stone counts for the opponent.
+- A large enough bonus decides the early result before any point is settled. On a board with no
+  points, a bonus of 0 makes it a draw.
