@@ -45,7 +45,7 @@ The `64` is the most points that the board may have. Any number from 1 up will d
 | `certify(color)` | Gives the stones that can't be captured even if their owner always passes, and their enclosures. The owner can still lose them by filling their own eyes. |
 | `read_chase(prey, first)` | Says whether a ladder captures a group, with a line of best play. |
 
-In a chase, each of the attacker's moves fills a liberty and leaves at most one, while the defender may play anywhere. So `:escaped` doesn't mean that a group is safe from a net or a slow attack. A chase that keeps branching can take exponential time: on one map of 56 points, chasing a lone stone takes over half a minute. So pass `max_moves` if the map is of a new shape, or the positions aren't your own. The call then fails with `:out_of_moves` in place of a guess.
+In a chase, each of the attacker's moves fills a liberty and leaves at most one, while the defender may play anywhere. So `:escaped` doesn't mean that a group is safe from a net or a slow attack. A chase has no limit by default, and without one it always gives a verdict. But one that keeps branching can take exponential time: on one map of 56 points, chasing a lone stone takes over half a minute. So pass `max_moves` if the map is of a new shape, or the positions aren't your own. The call then fails with `:out_of_moves` in place of a guess.
 
 ## What's proved
 src/rules.stet has the rules, in terms of just the board's edges and its stones, and src/regions.stet says what a connected group is. The claims compare the code with those. The laws that span several calls are in proved.stet, and the lemmas are in src/proofs.

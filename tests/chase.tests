@@ -90,6 +90,12 @@ test "max_moves stops a chase that branches at every step" {
   expect long.read_chase(0, :black, max_moves: 100_000) fails :out_of_moves
 }
 
+test "a chase has no limit by default" {
+  var game = two_lane_road(18)
+  expect game.read_chase(0, :black, max_moves: 1_000_000) fails :out_of_moves
+  expect game.read_chase(0, :black) is :escaped(_)
+}
+
 test "there has to be a stone to chase" {
   var game = ladder<361>(19)
   expect game.read_chase(each(-1, 0, 361), :black) fails :no_stone
