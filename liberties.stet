@@ -34,6 +34,8 @@ pub type ChaseError = game.ChaseError
 pub type Safety<n> = game.Safety<n>
 pub type Enclosure<n> = game.Enclosure<n>
 
+pub type Territory<n> = game.Territory<n>
+
 pub type Drawing<n> = drawing.Drawing<n>
 pub type Tiling = drawing.Tiling
 pub type Cell = drawing.Cell

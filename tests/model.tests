@@ -29,18 +29,34 @@ pub fn Model.points_with(self, cell: Color?) -> List<Int> {
   List.filled_by(@cells.size, point => point).filter(point => @cells[point] == cell)
 }
 
-pub fn Model.group(self, start: Int) -> List<Int> {
-  var stones: List<Int> = [start], todo: List<Int> = [start]
-  while todo.pop() is some(stone) {
-    for next in @neighbors[stone] {
-      if @cells[next] == @cells[start] and not stones.has(next) {
-        stones.push(next)
+fn Model.connected(self, start: Int, is_inside: fn(Int) -> Bool) -> List<Int> {
+  var points: List<Int> = [start], todo: List<Int> = [start]
+  while todo.pop() is some(point) {
+    for next in @neighbors[point] {
+      if is_inside(next) and not points.has(next) {
+        points.push(next)
         todo.push(next)
       }
     }
   }
 
-  stones.sorted()
+  points.sorted()
+}
+
+// Splits the points that pass a test into connected regions.
+fn Model.regions(self, is_inside: fn(Int) -> Bool) -> List<List<Int>> {
+  var regions = List<List<Int>>()
+  for point in 0..@cells.size {
+    if is_inside(point) and not regions.any(region => region.has(point)) {
+      regions.push(@connected(point, is_inside))
+    }
+  }
+
+  regions
+}
+
+pub fn Model.group(self, start: Int) -> List<Int> {
+  @connected(start, point => @cells[point] == @cells[start])
 }
 
 pub fn Model.liberties(self, start: Int) -> List<Int> {
@@ -126,4 +142,16 @@ pub fn Model.is_caught(edit self, prey: Int, mover: Color) -> Bool {
   }
 
   not is_attacking and @is_caught(prey, other(mover))
+}
+
+// Returns the owner's territory, given its certified stones.
+pub fn Model.territory(self, owner: Color, certified: [Int]) -> List<Int> {
+  var territory = List<Int>()
+  for area in @regions(point => not certified.has(point)) {
+    away = area.filter(point => not @neighbors[point].any(next => certified.has(next)))
+    inner = away.filter(point => @self_capture is :allowed or @cells[point] != other(owner))
+    if away.size < area.size and inner.size <= 1 { territory += area }
+  }
+
+  territory.sorted()
 }

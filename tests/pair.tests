@@ -104,3 +104,15 @@ pub fn Pair.expect_same_legal_moves<n>(edit self) {
     }
   }
 }
+
+// The model is given the certified stones, since it can only find them on a small map.
+pub fn Pair.expect_same_territory<n>(self) {
+  for owner in Color.all {
+    certified = @game.certify(owner).stones.list()
+    points = @model.territory(owner, certified)
+    territory = @game.territory(owner)
+    expect territory.points.list() == points
+    expect territory.dead.list() == points.filter(point => @model.cells[point] == owner.opponent())
+    expect territory.settled.list() == (points + certified).sorted()
+  }
+}

@@ -55,7 +55,9 @@ fn play_and_compare<n>(take pair: Pair<n>, edit rng: Rng, check_every: Int) {
     if is_checked { pair.expect_same_legal_moves() }
 
     expect pair.play(color, moves[rng.below(moves.size)])
-    if is_checked { expect_plain_survey(edit pair.game) }
+    if not is_checked { continue }
+    pair.expect_same_territory()
+    expect_plain_survey(edit pair.game)
   }
 
   while pair.game.move_count() > 0 {
