@@ -53,6 +53,7 @@ pub type Game<n> {
   pub readonly position: Position<n>,
   table: GroupTable<n>,
   history: History<n>,
+  placed: [Int; 2],  // How many stones of each color were set up or played.
   // Room for a chase, which is kept so that the next needn't allocate it.
   turns: List<Turn<n>> = [],
 } where n > 0
@@ -142,7 +143,8 @@ fn set_up<n>(
   var history = History<n>(expected_moves(board) + 1)
   history.push(Sides<n>.of(position, :black))
   history.link_newest()
-  Game { board, self_capture, position, table, history }
+  placed = [Mask<n>.of(position.black).count(), Mask<n>.of(position.white).count()]
+  Game { board, self_capture, position, table, history, placed }
 }
 
 spec fn Game.starts_from<n>(
@@ -313,6 +315,7 @@ pub simd fn Game.play<n>(edit self, color: Color, point: Point) -> ignorable Poi
   @table.preview(@board, point, next, removed)
   next.store(edit @position)
   @history.push(next)
+  @placed[Int(color)] += 1
   removed.stones.points()
 }
 
@@ -338,7 +341,9 @@ pub inline fn Game.undo<n>(edit self) -> ignorable Move? {
   if not @table.is_pending { return @undo_settled() }
   @history.pop()
   @position = @history.positions[@history.positions.size - 1]
-  @table.cancel(proof_only(@board))
+  move = @table.cancel(proof_only(@board))
+  @placed[Int(move.color)] -= 1
+  move
 }
 
 spec fn Game.has_taken_back<n>(self, move: Move, later: Game<n>) -> Bool {
@@ -353,11 +358,19 @@ simd fn Game.undo_settled<n>(edit self) -> Move {
   @history.unlink_newest()
   @history.pop()
   @position = @history.positions[@history.positions.size - 1]
-  @table.unsettle(@board, Sides<n>.of(@position, :black))
+  move = @table.unsettle(@board, Sides<n>.of(@position, :black))
+  @placed[Int(move.color)] -= 1
+  move
 }
 
 // Returns how many moves have been played and not undone.
 pub inline fn Game.move_count<n>(self) -> Size { @history.positions.size - 1 }
+
+// Returns how many of the opponent's stones have been removed, even by self-capture.
+pub fn Game.prisoners<n>(self, holder: Color) -> Int {
+  opponent = holder.opponent()
+  @placed[Int(opponent)] - Mask<n>.of(@position.stones(opponent)).count()
+}
 
 // Applies every rule but the ban on repetition. Also returns the groups that the move removes.
 inline fn Game.position_after<n>(self, color: Color, point: Point) -> (Sides<n>, Chain<n>)

@@ -34,6 +34,7 @@ fn expect_same_answers<n>(edit game: Game<n>, edit direct: Game<n>) {
     expect game.legal_moves(color) == direct.legal_moves(color)
     expect game.certify(color) == direct.certify(color)
     expect game.territory(color) == direct.territory(color)
+    expect game.prisoners(color) == direct.prisoners(color)
     for group in game.groups(color) {
       prey = group.stones.list()[0]
       for first in Color.all {

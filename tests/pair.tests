@@ -3,7 +3,8 @@ import liberties { Board, Color, Game, SelfCapture }
 import random { Rng }
 import ./model { Model }
 
-pub data Pair<n> { game: Game<n>, model: Model }
+// For each move that stands, losses has the colors of the stones that it removed.
+pub data Pair<n> { game: Game<n>, model: Model, losses: List<List<Color>> = [] }
 
 pub fn Pair.new<n>(size: Size, edges: [(Int, Int)], self_capture: SelfCapture) -> Pair<n> {
   Pair {
@@ -39,6 +40,7 @@ pub fn Pair.on<n>(board: Board<n>, self_capture: SelfCapture) -> Pair<n> {
 pub fn Pair.restart<n>(edit self) {
   @game = Game<n>.from_position(@game.board, @game.position, @game.self_capture)
   @model.earlier.clear()
+  @losses.clear()
 }
 
 // Returns true if the move was legal.
@@ -47,6 +49,9 @@ pub fn Pair.play<n>(edit self, color: Color, point: Int) -> ignorable Bool {
     :removed(stones) => {
       expect @game.refusal(color, point) is none
       expect @game.play(color, point).list() == stones
+      before = @model.earlier[@model.earlier.size - 1]
+      @losses.push(stones.map(stone => before[stone] else color))
+      @expect_same_prisoners()
       true
     }
     :refused(reason) => {
@@ -71,6 +76,16 @@ pub fn Pair.play_at_random<n>(edit self, edit rng: Rng, black_share: Int = 5) ->
 pub fn Pair.undo<n>(edit self) {
   expect (@game.undo() is none) == @model.earlier.is_empty()
   @model.undo()
+  _ = @losses.pop()
+  @expect_same_prisoners()
+}
+
+fn Pair.prisoners<n>(self, holder: Color) -> Int {
+  @losses.sum(colors => colors.count(color => color != holder))
+}
+
+fn Pair.expect_same_prisoners<n>(self) {
+  for holder in Color.all { expect @game.prisoners(holder) == @prisoners(holder) }
 }
 
 pub fn Pair.expect_same_groups<n>(self) {
