@@ -35,6 +35,10 @@ pub type Safety<n> = game.Safety<n>
 pub type Enclosure<n> = game.Enclosure<n>
 
 pub type Territory<n> = game.Territory<n>
+pub type Count<n> = game.Count<n>
+pub type CountError = game.CountError
+pub type Scoring = game.Scoring
+pub type Bonus = game.Bonus
 
 pub type Drawing<n> = drawing.Drawing<n>
 pub type Tiling = drawing.Tiling

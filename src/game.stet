@@ -1,5 +1,5 @@
 // A game in progress: its stones, its groups and the positions that it has been in.
-part chase, safety, territory
+part chase, count, safety, territory
 part proofs/chase, proofs/legal_moves, proofs/scene, proofs/survival
 
 import ./board { Board }

@@ -1,5 +1,5 @@
 // A detour is some moves that are played and then undone. It has to change no later answer.
-import liberties { Chase, Color, Drawing, Game, SelfCapture }
+import liberties { Chase, Color, Drawing, Game, Scoring, SelfCapture }
 import random { Rng }
 import ./pair { Pair }
 
@@ -29,6 +29,7 @@ fn take_detour<n>(edit pair: Pair<n>, edit rng: Rng) {
 
 fn expect_same_answers<n>(edit game: Game<n>, edit direct: Game<n>) {
   expect game.positions() == direct.positions()
+  for scoring in Scoring.all { expect game.count(scoring) == direct.count(scoring) }
   for color in Color.all {
     expect game.groups(color) == direct.groups(color)
     expect game.legal_moves(color) == direct.legal_moves(color)

@@ -155,3 +155,14 @@ pub fn Model.territory(self, owner: Color, certified: [Int]) -> List<Int> {
 
   territory.sorted()
 }
+
+// Returns the empty points whose stretch touches this color's stones, and none of the other's.
+pub fn Model.surrounded_by(self, color: Color) -> List<Int> {
+  var points = List<Int>()
+  for stretch in @regions(point => @cells[point] is none) {
+    around = stretch.flat_map(point => @neighbors[point]).map(point => @cells[point])
+    if around.has(color) and not around.has(other(color)) { points += stretch }
+  }
+
+  points
+}

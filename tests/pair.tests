@@ -1,5 +1,5 @@
 // A game and the plain model, which are given the same moves and have to agree.
-import liberties { Board, Color, Game, SelfCapture }
+import liberties { Board, Bonus, Color, CountError, Game, Scoring, SelfCapture }
 import random { Rng }
 import ./model { Model }
 
@@ -129,5 +129,50 @@ pub fn Pair.expect_same_territory<n>(self) {
     expect territory.points.list() == points
     expect territory.dead.list() == points.filter(point => @model.cells[point] == owner.opponent())
     expect territory.settled.list() == (points + certified).sorted()
+  }
+}
+
+fn Pair.naming_error<n>(self, point: Int) -> CountError? {
+  if not (0 <= point < @model.cells.size) { return :no_stone(point) }
+  color = @model.cells[point] else return :no_stone(point)
+  if @game.certify(color).stones.has(point) { :certified(point) } else { none }
+}
+
+pub fn Pair.expect_same_count<n>(self, scoring: Scoring, bonus: Bonus, dead: [Int]) {
+  errors = dead.sorted().filter_map(point => @naming_error(point))
+  count = @game.count(scoring, bonus, dead) catch error {
+    expect errors.first() == error
+    return
+  }
+
+  expect errors.is_empty()
+  var cleared = Model { ..@model, earlier: [] }
+  for stone in dead.flat_map(named => @model.group(named)) { cleared.cells[stone] = none }
+  for owner in Color.all {
+    for point in @model.territory(owner, @game.certify(owner).stones.list()) {
+      if cleared.cells[point] != owner { cleared.cells[point] = none }
+    }
+  }
+
+  emptied = cleared.points_with(none).filter(point => @model.cells[point] is not none)
+  expect count.taken_off.list() == emptied
+
+  var totals = [0, Int(bonus)]
+  for side, points in [count.black, count.white] {
+    color = Color.all[side]
+    empty = cleared.surrounded_by(color)
+    expect points.list() == (cleared.points_with(color) + empty).sorted()
+    expect points.has_all(@game.territory(color).settled)
+    totals[side] += empty.size + match scoring {
+      :area => cleared.points_with(color).size
+      :prisoners => @prisoners(color) + emptied.count(stone => @model.cells[stone] != color)
+    }
+  }
+
+  given = count.black.list() + count.white.list() + count.neutral.list()
+  expect given.sorted() == @game.board.points.list()
+  expect [count.black_total, count.white_total] == totals
+  for side, color in Color.all {
+    expect (count.winner == color) == (totals[side] > totals[1 - side])
   }
 }

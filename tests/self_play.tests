@@ -57,6 +57,7 @@ fn play_and_compare<n>(take pair: Pair<n>, edit rng: Rng, check_every: Int) {
     expect pair.play(color, moves[rng.below(moves.size)])
     if not is_checked { continue }
     pair.expect_same_territory()
+    pair.expect_same_count(:prisoners, bonus: 0, dead: [])
     expect_plain_survey(edit pair.game)
   }
 
