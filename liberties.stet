@@ -39,6 +39,7 @@ pub type Count<n> = game.Count<n>
 pub type CountError = game.CountError
 pub type Scoring = game.Scoring
 pub type Bonus = game.Bonus
+pub type EarlyResult = game.EarlyResult
 
 pub type Drawing<n> = drawing.Drawing<n>
 pub type Tiling = drawing.Tiling

@@ -43,6 +43,26 @@ fn moves_of<n>(take game: Game<n>) -> List<Move> {
   moves.reversed()
 }
 
+// Replays games, asks a question after every move, and returns how many moves there were.
+fn ask_after_each_move<n>(
+  edit game: Game<n>,
+  records: [List<Move>],
+  question: fn(Game<n>) -> Bool,
+) -> Int {
+  var yeses = 0
+  for moves in records {
+    for move in moves {
+      _ = game.play(move.color, move.point) catch why { panic("{why}") }
+      yeses += Int(question(game))
+    }
+
+    for _ in moves { game.undo() }
+  }
+
+  if yeses == 0 { panic("the answer was never yes") }
+  records.sum(moves => moves.size)
+}
+
 fn measure_random_games<n>(side: Size, count: Size) {
   var rng = random.new(1), games = List<Game<n>>()
   for _ in 0..count { games.push(random_game<n>(side, edit rng)) }
@@ -59,6 +79,16 @@ fn measure_random_games<n>(side: Size, count: Size) {
     }
 
     records.sum(moves => moves.size)
+  })
+
+  measure("replay, and certify both colors", () => {
+    ask_after_each_move(edit replay, records, game => {
+      game.certify(:black).stones.count() > game.certify(:white).stones.count()
+    })
+  })
+
+  measure("replay, and ask the early result", () => {
+    ask_after_each_move(edit replay, records, game => game.early_result() is :open)
   })
 
   measure("certify a finished game", () => {

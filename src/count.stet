@@ -95,3 +95,16 @@ inline fn Game.total<n>(
     }
   }
 }
+
+pub type EarlyResult = won(Color) | draw | open
+
+// Says whether the settled points already decide the game by area. A color has won if it would be
+// ahead even if every other point went to its opponent.
+pub simd fn Game.early_result<n>(self, bonus: Bonus = 0) -> EarlyResult {
+  black = Mask<n>.of(@territory(:black).settled).count()
+  white = Mask<n>.of(@territory(:white).settled).count()
+  unsettled = @board.size() - black - white
+  if black > white + unsettled + bonus { return :won(:black) }
+  if white + bonus > black + unsettled { return :won(:white) }
+  if unsettled == 0 { :draw } else { :open }
+}

@@ -29,6 +29,7 @@ fn take_detour<n>(edit pair: Pair<n>, edit rng: Rng) {
 
 fn expect_same_answers<n>(edit game: Game<n>, edit direct: Game<n>) {
   expect game.positions() == direct.positions()
+  expect game.early_result() == direct.early_result()
   for scoring in Scoring.all { expect game.count(scoring) == direct.count(scoring) }
   for color in Color.all {
     expect game.groups(color) == direct.groups(color)
