@@ -17,30 +17,40 @@ pub data Enclosure<n> { points: Points<n>, walls: Points<n>, served: Points<n> }
 // Finds the owner's groups that no series of the opponent's moves can capture.
 pub simd fn Game.certify<n>(self, owner: Color) -> Safety<n> {
   claim @is_certificate(owner, result)
+  claim Mask<n>.of(result.stones) == @certified(owner)
 
   var enclosures = @enclosures(owner)
   loop {
-    invariant @are_enclosures(owner, enclosures)
+    invariant @are_enclosures(owner, enclosures), @covers_eyes(owner, enclosures, Mask<n>())
 
     safe = served_twice(enclosures)
+    proof @alive_are_served_twice(owner, enclosures, safe)
+    spec before = enclosures
     count = enclosures.size
     enclosures.retain(enclosure => safe.has_all(Mask<n>.of(enclosure.walls)))
+    proof @round_covers_eyes(owner, before, safe, enclosures)
+    proof if enclosures.size == count {
+      @certified_are_alive(owner, Safety { stones: safe.points(), enclosures })
+      @alive_are_certified(owner, safe.points())
+      safe.same_points(@certified(owner))
+    }
+
     if enclosures.size == count { return Safety { stones: safe.points(), enclosures } }
   }
 }
 
 // Counts to two for every group at once.
 inline fn served_twice<n>(enclosures: [Enclosure<n>]) -> Mask<n> {
-  claim every stone: Point {
-    if result.holds(stone) { is_served_twice(enclosures, stone) }
-  }
+  claim every stone: Point { result.holds(stone) == is_served_twice(enclosures, stone) }
 
   var once = Mask<n>(), twice = Mask<n>()
   for done, enclosure in enclosures {
     invariant every stone: Point {
-      if once.holds(stone) {
-        any i in 0..done { enclosures[i].served.has(stone) }
-      }
+      once.holds(stone) == any i in 0..done { enclosures[i].served.has(stone) }
+    }
+
+    invariant every stone: Point {
+      twice.holds(stone) == is_served_twice(enclosures[..done], stone)
     }
 
     served = Mask<n>.of(enclosure.served)
@@ -53,7 +63,7 @@ inline fn served_twice<n>(enclosures: [Enclosure<n>]) -> Mask<n> {
 
 // Returns the enclosures that serve at least one group.
 inline fn Game.enclosures<n>(self, owner: Color) -> List<Enclosure<n>> {
-  claim @are_enclosures(owner, result)
+  claim @are_enclosures(owner, result) and @covers_eyes(owner, result, Mask<n>())
 
   now = Sides<n>.of(@position, owner)
   outside = @board.all.difference(now.own)
@@ -62,16 +72,19 @@ inline fn Game.enclosures<n>(self, owner: Color) -> List<Enclosure<n>> {
   open = outside.difference(now.enemy.only_if(@self_capture is :forbidden))
 
   // Most of the board is in regions with an open point that touches no stone of the owner's.
-  hopeless = @board.spread(open.difference(@board.touching(open, now.own)), outside)
+  distant = open.difference(@board.touching(open, now.own))
+  hopeless = @board.spread(distant, outside)
+  proof @no_eye_is_hopeless(owner, open, distant, hopeless)
   var enclosures = List<Enclosure<n>>(), unvisited = outside.difference(hopeless)
   enclosures.reserve_exact(min(unvisited.intersection(open).count(), 1024))
   while unvisited.first() is some(start) {
-    invariant outside.has_all(unvisited)
+    invariant outside.has_all(unvisited), @covers_eyes(owner, enclosures, unvisited)
     invariant every enclosure in enclosures { are_apart(enclosure.points, unvisited.points()) }
 
     (points, border) = @board.flood(start, unvisited)
-    unvisited = unvisited.difference(points)
     served = @groups_touching_all(owner, points.intersection(open))
+    proof @visit_covers_eyes(owner, open, enclosures, unvisited, points, border, served)
+    unvisited = unvisited.difference(points)
     if served.is_empty() { continue }
 
     enclosure = Enclosure {
@@ -84,6 +97,7 @@ inline fn Game.enclosures<n>(self, owner: Color) -> List<Enclosure<n>> {
     enclosures.push(enclosure)
   }
 
+  proof unvisited.same_points(Mask<n>())
   enclosures
 }
 
@@ -94,6 +108,10 @@ inline fn Game.groups_touching_all<n>(self, owner: Color, points: Mask<n>) -> Ma
     every point: Point {
       if result.holds(stone) and points.holds(point) { @touches_group(owner, point, stone) }
     }
+  }
+
+  claim every stone: Point {
+    if @all_touch_group(owner, points, stone) { result.holds(stone) }
   }
 
   // Most enclosures have one open point, so the first is kept out of the loop over the others.
@@ -109,7 +127,19 @@ inline fn Game.groups_touching_all<n>(self, owner: Color, points: Mask<n>) -> Ma
       }
     }
 
+    invariant every stone: Point {
+      if @all_touch_group(owner, points, stone) {
+        stones.holds(stone) or @board.group(@sides(owner).own, stone).meets(remaining)
+      }
+    }
+
     group = @table.stones_with(owner, member)
+    proof {
+      @table.can_stand(@board, owner)
+      @table.chain_is_exact(@board, owner, member)
+      @board.groups_are_apart(@sides(owner).own)
+    }
+
     prove every stone: Point {
       if group.holds(stone) { @board.group(@sides(owner).own, stone) == group }
     } by {
@@ -134,6 +164,14 @@ pub spec fn Game.is_certificate<n>(self, owner: Color, safety: Safety<n>) -> Boo
     and every stone: Point {
       if safety.stones.has(stone) { is_served_twice(safety.enclosures, stone) }
     }
+}
+
+// Every stone that's in a living set. These are proved to be just the ones that `certify` returns.
+internal spec fn Game.certified<n>(self, owner: Color) -> Mask<n> {
+  opaque
+  @board.points_where(stone => {
+    any alive: Points<n> { @are_alive(owner, alive) and Mask<n>.of(alive).holds(stone) }
+  })
 }
 
 pub spec fn is_served_twice<n>(enclosures: [Enclosure<n>], stone: Point) -> Bool {
@@ -170,6 +208,13 @@ pub spec fn Game.is_enclosure<n>(self, owner: Color, enclosure: Enclosure<n>) ->
 // Whether an edge of the board joins a point to the owner's group that has this stone.
 pub spec fn Game.touches_group<n>(self, owner: Color, point: Point, stone: Point) -> Bool {
   @board.touches(point, @board.group(@sides(owner).own, stone))
+}
+
+// Whether there are some points, and each touches that group.
+spec fn Game.all_touch_group<n>(self, owner: Color, points: Mask<n>, stone: Point) -> Bool {
+  (any point: Point { points.holds(point) }) and every point: Point {
+    if points.holds(point) { @touches_group(owner, point, stone) }
+  }
 }
 
 pub spec fn are_apart<n>(a: Points<n>, b: Points<n>) -> Bool {
