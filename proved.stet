@@ -63,6 +63,7 @@ fn call_everything<n>(other: Game<n>, points: Points<n>) {
   _ = game.group_at(0)
   _ = game.refusal(:black, 0)
   _ = game.legal_moves(:black).has_all(points)
+  _ = game.territory(:black)
   _ = certify_then_attack(edit game, :black, [])
   play_then_undo(edit game, [], [], none)
 }

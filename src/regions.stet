@@ -146,3 +146,34 @@ internal proof fn Board.groups_are_apart<n>(self, stones: Mask<n>) {
     @is_the_group(@group(stones, stone), stones, other)
   }
 }
+
+// A spread reaches its seeds, and each group that has one or is next to one.
+internal proof fn Board.spread_takes_groups<n>(
+  self,
+  reached: Mask<n>,
+  seeds: Mask<n>,
+  within: Mask<n>,
+) {
+  require within.is_in(@all), seeds.is_in(reached), seeds.is_in(@all)
+  require @is_closed(reached, within), @all_reached(reached, seeds, within)
+  claim every point: Point {
+    reached.holds(point) == (seeds.holds(point) or @reaches(@group(within, point), seeds))
+  }
+
+  near = @points_where(point => seeds.holds(point) or @reaches(@group(within, point), seeds))
+  prove every a: Point {
+    every b: Point {
+      if near.holds(a) and @joins(a, b) and within.holds(b) { near.holds(b) }
+    }
+  } by {
+    if not seeds.holds(a) { @is_the_group(@group(within, a), within, b) }
+  }
+
+  prove @is_closed(near, within) and seeds.is_in(near)
+  prove reached.is_in(near)
+  prove every point: Point {
+    if @reaches(@group(within, point), seeds) { reached.holds(point) }
+  } by {
+    @stays_inside(@group(within, point), reached, within)
+  }
+}

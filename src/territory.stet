@@ -11,35 +11,134 @@ pub data Territory<n> { points: Points<n>, dead: Points<n>, settled: Points<n> }
 
 // Finds the areas that touch one of the owner's certified stones, and have at most one inner point.
 pub simd fn Game.territory<n>(self, owner: Color) -> Territory<n> {
+  claim every point: Point {
+    result.points.has(point) == @is_territory(owner, point)
+      and result.dead.has(point) == @is_dead(owner, point)
+  }
+
+  claim Mask<n>.of(result.settled) == @settled(owner)
+
   safe = Mask<n>.of(@certify(owner).stones)
-  enemy = Mask<n>.of(@position.stones(owner.opponent()))
-  points = territory_around(@board, safe, enemy.only_if(@self_capture is :forbidden))
+  points = @territory_around(owner, safe)
+  proof Mask<n>.of(points.union(safe).points()).same_points(@settled(owner))
   Territory {
     points: points.points(),
-    dead: points.intersection(enemy).points(),
+    dead: points.points().intersection(@position.stones(owner.opponent())),
     settled: points.union(safe).points(),
   }
 }
 
-// plugged has the points that can never be empty.
-inline fn territory_around<n>(board: Board<n>, safe: Mask<n>, plugged: Mask<n>) -> Mask<n> {
+inline fn Game.territory_around<n>(self, owner: Color, safe: Mask<n>) -> Mask<n> {
+  proved require safe == @certified(owner)
+  claim every point: Point { result.holds(point) == @is_territory(owner, point) }
+
   if safe.is_empty() { return Mask<n>() }
 
-  outside = board.all.difference(safe)
-  rim = board.touching(outside, safe)
-  inner = outside.difference(rim).difference(plugged)
+  outside = @board.all.difference(safe)
+  rim = @board.touching(outside, safe)
+  enemy = Sides<n>.of(@position, owner).enemy
+  inner = outside.difference(rim).difference(enemy.only_if(@self_capture is :forbidden))
+  prove every point: Point {
+    inner.holds(point) == (outside.holds(point) and @is_inner(owner, point))
+  }
 
   // Most of the board is in areas that have two inner points side by side.
-  var territory = outside.difference(board.spread(board.touching(inner, inner), outside))
+  paired = @board.touching(inner, inner)
+  roomy = @board.spread(paired, outside)
+  prove every point: Point {
+    if roomy.holds(point) { not @is_territory(owner, point) }
+  } by {
+    @board.spread_takes_groups(roomy, paired, outside)
+    prove @area(owner, point).meets(paired)
+    unfold @is_territory(owner, point)
+  }
 
-  // Every area has an empty point, so one with no inner point touches a safe stone.
-  var unvisited = inner.intersection(territory)
+  // The opponent can't fill an area, so one with no inner point touches a safe stone.
+  prove every point: Point {
+    if not @area(owner, point).meets(inner) { @is_territory(owner, point) == outside.holds(point) }
+  } by {
+    if outside.holds(point) { @area_is_never_full(owner, point) }
+    unfold @is_territory(owner, point)
+  }
+
+  var territory = outside.difference(roomy), unvisited = inner.difference(roomy)
+  prove every point: Point {
+    if @area(owner, point).meets(roomy) { roomy.holds(point) }
+  } by {
+    @board.stays_inside(@area(owner, point), roomy, outside)
+  }
+
   while unvisited.first() is some(start) {
-    area = board.spread(Mask<n>.only(start), outside)
+    invariant unvisited.is_in(inner)
+    invariant every point: Point {
+      if @is_territory(owner, point) {
+        territory.holds(point)
+      } else {
+        not territory.holds(point) or @area(owner, point).meets(unvisited)
+      }
+    }
+
+    area = @board.spread(Mask<n>.only(start), outside)
+    prove area == @area(owner, start) by {
+      @board.stays_inside(@area(owner, start), area, outside)
+      area.same_points(@area(owner, start))
+    }
+
     is_owned = area.has_any(rim) and not area.has_any(inner.difference(Mask<n>.only(start)))
+    prove is_owned == @is_territory(owner, start) by {
+      prove area.holds(start) and @is_inner(owner, start)
+      prove area.meets(rim) == @board.reaches(area, safe)
+      unfold @is_territory(owner, start)
+    }
+
+    proof @area_is_owned_whole(owner, start)
+
+    prove every point: Point {
+      if @area(owner, point).meets(area) { area.holds(point) }
+    } by {
+      @board.stays_inside(@area(owner, point), area, outside)
+    }
+
     if not is_owned { territory = territory.difference(area) }
     unvisited = unvisited.difference(area)
   }
 
   territory
+}
+
+// The rest is the rule that the claims compare the code with.
+spec fn Game.outside<n>(self, owner: Color) -> Mask<n> { @board.all.difference(@certified(owner)) }
+
+spec fn Game.area<n>(self, owner: Color, point: Point) -> Mask<n> {
+  @board.group(@outside(owner), point)
+}
+
+spec fn Game.is_inner<n>(self, owner: Color, point: Point) -> Bool {
+  not @board.touches(point, @certified(owner))
+    and not (@self_capture is :forbidden and @sides(owner).enemy.holds(point))
+}
+
+pub spec fn Game.is_territory<n>(self, owner: Color, point: Point) -> Bool {
+  opaque
+  area = @area(owner, point)
+  @board.reaches(area, @certified(owner)) and every a: Point {
+    every b: Point {
+      if area.holds(a) and area.holds(b) and @is_inner(owner, a) and @is_inner(owner, b) { a == b }
+    }
+  }
+}
+
+// Whether a point of the owner's territory has an opposing stone.
+spec fn Game.is_dead<n>(self, owner: Color, point: Point) -> Bool {
+  @is_territory(owner, point) and @sides(owner).enemy.holds(point)
+}
+
+internal spec fn Game.settled<n>(self, owner: Color) -> Mask<n> {
+  opaque
+
+  claim result.is_in(@board.all) and every point: Point {
+    result.holds(point) == (@certified(owner).holds(point) or @is_territory(owner, point))
+  }
+
+  @board.points_where(point => @certified(owner).holds(point) or @is_territory(owner, point))
 }
