@@ -18,11 +18,36 @@ fn certify_then_attack<n>(edit game: Game<n>, owner: Color, attack: [Point]) -> 
   safety.stones
 }
 
+// No point is settled for both colors.
+fn settled_for_both<n>(game: Game<n>) -> Points<n> {
+  claim result.is_empty()
+
+  game.territory(:black).settled.intersection(game.territory(:white).settled)
+}
+
+// A settled point is still settled after any number of the opponent's moves, legal or not.
+fn unsettled_by_attack<n>(edit game: Game<n>, owner: Color, attack: [Point]) -> Points<n> {
+  claim result.is_empty()
+
+  spec start = game
+  settled = game.territory(owner).settled
+  for point in attack {
+    invariant game.keeps_settled(start, owner)
+
+    spec before = game
+    _ = game.play(owner.opponent(), point) catch _ { continue }
+    proof game.stay_settled(before, owner, point)
+  }
+
+  settled.difference(game.territory(owner).settled)
+}
+
 // Whatever some moves capture, undoing them restores every stone, group and liberty, and the same
 // moves are legal again. Chases may be read on the way, and may run out of moves.
 fn play_then_undo<n>(edit game: Game<n>, moves: [Move], chases: [Move], max_moves: Size?) {
   spec start = old game
 
+  claim is_continued(game, start)
   claim game.position == start.position and game.positions() == start.positions()
   claim every point: Point { game.group_at(point) == start.group_at(point) }
   claim every color: Color {
@@ -47,6 +72,16 @@ fn play_then_undo<n>(edit game: Game<n>, moves: [Move], chases: [Move], max_move
   }
 }
 
+fn undo_restores_territory<n>(edit game: Game<n>, moves: [Move], owner: Color) -> Bool {
+  claim result
+
+  spec start = game
+  territory = game.territory(owner)
+  play_then_undo(edit game, moves, [], none)
+  proof game.position_decides_territory(start, owner)
+  game.territory(owner) == territory
+}
+
 spec fn is_continued<n>(game: Game<n>, start: Game<n>) -> Bool {
   identical(game.board, start.board)
     and game.self_capture == start.self_capture
@@ -63,9 +98,11 @@ fn call_everything<n>(other: Game<n>, points: Points<n>) {
   _ = game.group_at(0)
   _ = game.refusal(:black, 0)
   _ = game.legal_moves(:black).has_all(points)
-  _ = game.territory(:black)
+  _ = settled_for_both(game)
+  _ = unsettled_by_attack(edit game, :black, [])
   _ = certify_then_attack(edit game, :black, [])
   play_then_undo(edit game, [], [], none)
+  _ = undo_restores_territory(edit game, [], :black)
 }
 
 // There's one of these for each form that the masks take. A set has 1, 2, 3, 4, 6, 8 or 18 words,

@@ -17,6 +17,20 @@ pub simd fn Game.territory<n>(self, owner: Color) -> Territory<n> {
   }
 
   claim Mask<n>.of(result.settled) == @settled(owner)
+  claim result.points == @settled(owner).difference(@certified(owner)).points() by {
+    prove every point: Point {
+      not (@is_territory(owner, point) and @certified(owner).holds(point))
+    }
+
+    result.points.same_points(@settled(owner).difference(@certified(owner)).points())
+  }
+
+  claim result.dead == result.points.intersection(@position.stones(owner.opponent()))
+  claim every point: Point {
+    not (result.settled.has(point) and @settled(owner.opponent()).holds(point))
+  } by {
+    @no_point_is_settled_twice(point)
+  }
 
   safe = Mask<n>.of(@certify(owner).stones)
   points = @territory_around(owner, safe)

@@ -1,4 +1,4 @@
-// Why `territory` finds the right areas, no point is settled twice, and none becomes unsettled.
+// Why `territory` finds the right areas.
 part of game
 
 proof fn Game.certified_stones_live<n>(self, owner: Color) {
