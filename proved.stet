@@ -82,10 +82,19 @@ fn undo_restores_territory<n>(edit game: Game<n>, moves: [Move], owner: Color) -
   game.territory(owner) == territory
 }
 
+fn undo_restores_prisoners<n>(edit game: Game<n>, moves: [Move], holder: Color) -> Bool {
+  claim result
+
+  prisoners = game.prisoners(holder)
+  play_then_undo(edit game, moves, [], none)
+  game.prisoners(holder) == prisoners
+}
+
 spec fn is_continued<n>(game: Game<n>, start: Game<n>) -> Bool {
   identical(game.board, start.board)
     and game.self_capture == start.self_capture
     and start.positions().is_prefix_of(game.positions())
+    and start.movers().is_prefix_of(game.movers())
 }
 
 // A proof covers one n at a time, and only the code that's called with it. So this calls everything
@@ -102,6 +111,7 @@ fn call_everything<n>(other: Game<n>, points: Points<n>) {
   _ = unsettled_by_attack(edit game, :black, [])
   _ = certify_then_attack(edit game, :black, [])
   play_then_undo(edit game, [], [], none)
+  _ = undo_restores_prisoners(edit game, [], :black)
   _ = undo_restores_territory(edit game, [], :black)
 }
 

@@ -56,6 +56,7 @@ pub simd fn Game.read_chase<n>(
 ) -> Chase fails ChaseError {
   // Even if it runs out of moves. The groups and the legal moves follow from these.
   claim @position == old @position and @positions() == (old self).positions()
+  claim @movers() == (old self).movers()
   claim (fails :no_stone) == (@position.color_at(prey) is none)
   claim if max_moves is none { never fails :out_of_moves }
 

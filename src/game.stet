@@ -1,7 +1,7 @@
 // A game in progress: its stones, its groups and the positions that it has been in.
 part chase, count, safety, territory
 part proofs/certified, proofs/chase, proofs/legal_moves, proofs/scene, proofs/survival
-part proofs/settled, proofs/territory
+part proofs/prisoners, proofs/settled, proofs/territory
 
 import ./board { Board }
 import ./chain { Chain }
@@ -62,11 +62,26 @@ pub type Game<n> {
   claim @table.is_exact(@board) and @table.sides(:black) == Sides<n>.of(@position, :black)
   claim @table.stood() == @history.positions.map(position => Sides<n>.of(position, :black))
   claim @history.positions.last() == @position and @history.is_linked() != @table.is_pending
+  claim @table.movers().size + 1 == @history.positions.size
+  claim @placed[0] == stones_placed(@history.positions[0], @table.movers(), :black)
+  claim @placed[1] == stones_placed(@history.positions[0], @table.movers(), :white)
   claim every pub method {
     identical(@board, old @board) and @self_capture == old @self_capture
   }
 
 internal spec fn Game.sides<n>(self, color: Color) -> Sides<n> { Sides<n>.of(@position, color) }
+
+// The color of each move that has been played and not undone.
+pub spec fn Game.movers<n>(self) -> [Color] { @table.movers() }
+
+spec fn stones_placed<n>(start: Position<n>, movers: [Color], color: Color) -> Int {
+  Mask<n>.of(start.stones(color)).size() + movers.count(mover => mover == color)
+}
+
+// How many of a color's stones have left the board.
+pub spec fn Game.losses<n>(self, color: Color) -> Int {
+  stones_placed(@history.positions[0], @movers(), color) - @sides(color).own.size()
+}
 
 // Why the rules refuse a move, or none if they allow it.
 pub spec fn Game.ruling<n>(self, color: Color, point: Point) -> Refusal? {
@@ -154,7 +169,10 @@ spec fn Game.starts_from<n>(
   position: Position<n>,
   self_capture: SelfCapture,
 ) -> Bool {
-  identical(@board, board) and @self_capture == self_capture and @history.positions == [position]
+  identical(@board, board)
+    and @self_capture == self_capture
+    and @history.positions == [position]
+    and every color: Color { @losses(color) == 0 }
 }
 
 // Returns the positions that no move may repeat, from the starting one to the current one.
@@ -309,6 +327,14 @@ pub simd fn Game.play<n>(edit self, color: Color, point: Point) -> ignorable Poi
 
   claim if fails :repetition { @positions().has(after.position()) }
 
+  // Each stone that's removed is a loss for its own color.
+  claim if succeeds { @movers() == (old self).movers() + [color] }
+  claim if succeeds {
+    @has_lost(old self, color, rules.removed(@board, before, point))
+  } by {
+    @move_takes_prisoners(old self, color, point)
+  }
+
   (next, removed) = @position_after(color, point)
   if @history.has(next) { fail :repetition }
   if @table.is_pending { @settle() }
@@ -320,9 +346,16 @@ pub simd fn Game.play<n>(edit self, color: Color, point: Point) -> ignorable Poi
   removed.stones.points()
 }
 
+spec fn Game.has_lost<n>(self, earlier: Game<n>, mover: Color, removed: Mask<n>) -> Bool {
+  (opponent, enemy) = (mover.opponent(), earlier.sides(mover).enemy)
+  @losses(opponent) == earlier.losses(opponent) + removed.intersection(enemy).size()
+    and @losses(mover) == earlier.losses(mover) + removed.difference(enemy).size()
+}
+
 simd fn Game.settle<n>(edit self) {
   proved require @table.is_pending
   claim not @table.is_pending and @history.positions == old @history.positions
+  claim @movers() == (old self).movers()
 
   @table.settle(@board)
   @history.link_newest()
@@ -349,6 +382,7 @@ pub inline fn Game.undo<n>(edit self) -> ignorable Move? {
 
 spec fn Game.has_taken_back<n>(self, move: Move, later: Game<n>) -> Bool {
   @positions() + [later.position] == later.positions()
+    and @movers() + [move.color] == later.movers()
     and rules.after_move(@board, @sides(move.color), move.point) == later.sides(move.color)
 }
 
@@ -369,6 +403,8 @@ pub inline fn Game.move_count<n>(self) -> Size { @history.positions.size - 1 }
 
 // Returns how many of the opponent's stones have been removed, even by self-capture.
 pub fn Game.prisoners<n>(self, holder: Color) -> Int {
+  claim result == @losses(holder.opponent())
+
   opponent = holder.opponent()
   @placed[Int(opponent)] - Mask<n>.of(@position.stones(opponent)).count()
 }

@@ -123,6 +123,12 @@ internal inline fn GroupTable.sides<n>(self, color: Color) -> Sides<n> {
   Sides { color, own: @stones[now][Int(color)], enemy: @stones[now][1 - Int(color)] }
 }
 
+// The color of each move that stands, from the first.
+internal spec fn GroupTable.movers<n>(self) -> [Color] {
+  settled = @undos.map(undo => undo.color)
+  if @is_pending { settled + [@move.color] } else { settled }
+}
+
 // The point has to have a stone of this color.
 internal inline fn GroupTable.group_of<n>(self, color: Color, stone: Point) -> read Group<n> {
   claim result == @group_with(color, stone)
@@ -293,6 +299,7 @@ internal inline fn GroupTable.preview<n>(
   claim @is_exact(board) and @is_pending and @sides(next.color) == next
   claim @move == Move { color: next.color, point }
   claim @stood() == (old self).stood() + [@sides(:black)]
+  claim @movers() == (old self).movers() + [next.color]
 
   spec before = self
   proof unfold @is_exact(board)
@@ -427,7 +434,7 @@ internal inline fn GroupTable.settle<n>(edit self, board: Board<n>) {
 
   proved require @is_exact(board), @is_pending
   claim @is_exact(board) and not @is_pending and @stones[0] == before.stones[1]
-  claim @stood() == before.stood()
+  claim @stood() == before.stood() and @movers() == before.movers()
 
   proof @pending_move_is_open(board)
   Move { color, point } = @move
@@ -541,6 +548,7 @@ internal inline fn GroupTable.unsettle<n>(edit self, board: Board<n>, before: Si
   proved require before == @stood()[@stood().size - 2]
   claim @is_exact(board) and not @is_pending
   claim @stood() == (old self).stood()[..(old self).stood().size - 1]
+  claim @movers() + [result.color] == (old self).movers()
 
   // Every slot is as it was before the move was settled.
   claim @earlier + [@snapshot()] == old @earlier

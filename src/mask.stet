@@ -310,6 +310,15 @@ pub proof fn Mask.one_more_than<n>(self, fewer: Mask<n>, extra: Point) {
   )
 }
 
+pub proof fn Mask.splits_into<n>(self, a: Mask<n>, b: Mask<n>) {
+  require not a.meets(b), every point: Point { @holds(point) == (a.holds(point) or b.holds(point)) }
+  claim @size() == a.size() + b.size()
+
+  prove every end in 0..64 * @words.size + 1 {
+    @size_below(end) == a.size_below(end) + b.size_below(end)
+  }
+}
+
 pub proof fn Mask.is_no_larger_than<n>(self, other: Mask<n>) {
   require @is_in(other)
   claim @size() <= other.size()
