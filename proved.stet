@@ -109,6 +109,7 @@ fn call_everything<n>(other: Game<n>, points: Points<n>) {
   _ = game.legal_moves(:black).has_all(points)
   _ = settled_for_both(game)
   _ = unsettled_by_attack(edit game, :black, [])
+  _ = game.count()
   _ = certify_then_attack(edit game, :black, [])
   play_then_undo(edit game, [], [], none)
   _ = undo_restores_prisoners(edit game, [], :black)

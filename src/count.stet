@@ -39,6 +39,24 @@ pub simd fn Game.count<n>(
   bonus: Bonus = 0,
   dead: [Point] = [],
 ) -> Count<n> fails CountError {
+  claim succeeds == every point in dead { @can_name(point) }
+  claim if fails error { @is_first_error(dead, error) }
+  claim if succeeds { @is_count(scoring, bonus, dead, result) }
+
+  // Each point of the board is given out exactly once, and a settled one goes to its owner.
+  claim if succeeds {
+    every point: Point {
+      Int(result.black.has(point)) + Int(result.white.has(point)) + Int(result.neutral.has(point))
+        == Int(@board.has(point))
+    }
+  }
+
+  claim if succeeds {
+    @settled(:black).is_in(Mask<n>.of(result.black))
+      and @settled(:white).is_in(Mask<n>.of(result.white))
+  }
+
+  proof @table.can_stand(@board, :black)
   taken_off = @taken_off(dead)
   black_stones = Mask<n>.of(@position.black).difference(taken_off)
   white_stones = Mask<n>.of(@position.white).difference(taken_off)
@@ -46,9 +64,31 @@ pub simd fn Game.count<n>(
   black_reach = @board.spread(black_stones, empty)
   white_reach = @board.spread(white_stones, empty)
   (black, white) = (black_reach.difference(white_reach), white_reach.difference(black_reach))
+  prove every point: Point {
+    black.holds(point) == @belongs_to(:black, taken_off, point)
+      and white.holds(point) == @belongs_to(:white, taken_off, point)
+  } by {
+    empty.same_points(@left_empty(taken_off))
+    @board.spread_takes_groups(black_reach, black_stones, empty)
+    @board.spread_takes_groups(white_reach, white_stones, empty)
+  }
+
+  prove every owner: Color {
+    every point: Point {
+      if @settled(owner).holds(point) { @belongs_to(owner, taken_off, point) }
+    }
+  } by {
+    @settled_point_is_counted(owner, dead, taken_off, point)
+  }
 
   black_total = @total(:black, scoring, black, taken_off)
   white_total = @total(:white, scoring, white, taken_off) + bonus
+  proof {
+    taken_off.same_points(Mask<n>.of(taken_off.points()))
+    black.same_points(Mask<n>.of(black.points()))
+    white.same_points(Mask<n>.of(white.points()))
+  }
+
   Count {
     black: black.points(),
     white: white.points(),
@@ -66,12 +106,23 @@ fn leader(black_total: Int, white_total: Int) -> Color? {
 
 // Returns the dead stones in both territories, and the groups of the named ones.
 inline fn Game.taken_off<n>(self, named: [Point]) -> Mask<n> fails CountError {
+  claim if succeeds {
+    @takes_off(named, result) and every point in named { @can_name(point) }
+  }
+
+  claim if fails error { @is_first_error(named, error) }
+
+  proof @table.can_stand(@board, :black)
   (black, white) = (@territory(:black), @territory(:white))
   certified = black.settled.difference(black.points).union(white.settled.difference(white.points))
   var stones = Mask<n>.of(black.dead.union(white.dead))
-  for point in named.sorted() {
+  in_order = named.sorted()
+  for done, point in in_order {
+    invariant @takes_off(in_order[..done], stones), every i in 0..done { @can_name(in_order[i]) }
+
     color = @position.color_at(point) else fail :no_stone(point)
     if certified.has(point) { fail :certified(point) }
+    proof @table.chain_is_exact(@board, color, point)
     stones = stones.union(@table.stones_with(color, point))
   }
 
@@ -86,11 +137,16 @@ inline fn Game.total<n>(
   points: Mask<n>,
   taken_off: Mask<n>,
 ) -> Int {
+  proved require not points.meets(@sides(color).enemy.difference(taken_off)),
+    points.is_in(@board.all)
+  claim result == @score(color, scoring, points, taken_off)
+
   match scoring {
     :area => points.count()
     :prisoners => {
       now = Sides<n>.of(@position, color)
       empty = points.difference(now.own.difference(taken_off))
+      proof empty.same_points(points.intersection(@left_empty(taken_off)))
       empty.count() + @prisoners(color) + now.enemy.intersection(taken_off).count()
     }
   }
@@ -107,4 +163,74 @@ pub simd fn Game.early_result<n>(self, bonus: Bonus = 0) -> EarlyResult {
   if black > white + unsettled + bonus { return :won(:black) }
   if white + bonus > black + unsettled { return :won(:white) }
   if unsettled == 0 { :draw } else { :open }
+}
+
+// The rest is the rule that the claims compare the code with.
+spec fn Game.can_name<n>(self, point: Point) -> Bool {
+  @position.occupied().has(point)
+    and not (@certified(:black).holds(point) or @certified(:white).holds(point))
+}
+
+spec fn Game.is_first_error<n>(self, named: [Point], error: CountError) -> Bool {
+  point = match error {
+    :no_stone(at) | :certified(at) => at
+  }
+
+  named.has(point)
+    and not @can_name(point)
+    and (error is :certified(_)) == @position.occupied().has(point)
+    and every other in named { other >= point or @can_name(other) }
+}
+
+spec fn Game.takes_off<n>(self, named: [Point], stones: Mask<n>) -> Bool {
+  every stone: Point {
+    stones.holds(stone)
+      == (@is_dead(:black, stone) or @is_dead(:white, stone) or any point in named {
+        @board.group(@sides(:black).own, point).holds(stone)
+          or @board.group(@sides(:white).own, point).holds(stone)
+      })
+  }
+}
+
+spec fn Game.left_empty<n>(self, taken_off: Mask<n>) -> Mask<n> {
+  @board.all.difference(@sides(:black).occupied().difference(taken_off))
+}
+
+spec fn Game.belongs_to<n>(self, color: Color, taken_off: Mask<n>, point: Point) -> Bool {
+  own = @sides(color).own.difference(taken_off)
+  enemy = @sides(color).enemy.difference(taken_off)
+  stretch = @board.group(@left_empty(taken_off), point)
+  own.holds(point) or (@board.reaches(stretch, own) and not @board.reaches(stretch, enemy))
+}
+
+spec fn Game.score<n>(
+  self,
+  color: Color,
+  scoring: Scoring,
+  points: Mask<n>,
+  taken_off: Mask<n>,
+) -> Int {
+  if scoring is :area { return points.size() }
+  points.intersection(@left_empty(taken_off)).size()
+    + @losses(color.opponent())
+    + @sides(color).enemy.intersection(taken_off).size()
+}
+
+spec fn Game.is_count<n>(
+  self,
+  scoring: Scoring,
+  bonus: Bonus,
+  named: [Point],
+  count: Count<n>,
+) -> Bool {
+  taken_off = Mask<n>.of(count.taken_off)
+  @takes_off(named, taken_off)
+    and count.black_total == @score(:black, scoring, Mask<n>.of(count.black), taken_off)
+    and count.white_total == @score(:white, scoring, Mask<n>.of(count.white), taken_off) + bonus
+    and (count.winner == :black) == (count.black_total > count.white_total)
+    and (count.winner == :white) == (count.white_total > count.black_total)
+    and every point: Point {
+      count.black.has(point) == @belongs_to(:black, taken_off, point)
+        and count.white.has(point) == @belongs_to(:white, taken_off, point)
+    }
 }

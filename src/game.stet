@@ -1,7 +1,7 @@
 // A game in progress: its stones, its groups and the positions that it has been in.
 part chase, count, safety, territory
-part proofs/certified, proofs/chase, proofs/legal_moves, proofs/scene, proofs/survival
-part proofs/prisoners, proofs/settled, proofs/territory
+part proofs/certified, proofs/chase, proofs/count, proofs/legal_moves, proofs/prisoners
+part proofs/scene, proofs/settled, proofs/survival, proofs/territory
 
 import ./board { Board }
 import ./chain { Chain }
