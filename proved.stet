@@ -1,5 +1,5 @@
 // Laws that span several calls. This file is only here for its proofs, and users can't import it.
-import ./liberties { Board, Color, Game, Move, Point, Points }
+import ./liberties { Board, Bonus, Color, Game, Move, Point, Points }
 
 // A certified stone is still there after any number of the opponent's moves, legal or not.
 fn certify_then_attack<n>(edit game: Game<n>, owner: Color, attack: [Point]) -> Points<n> {
@@ -27,9 +27,11 @@ fn settled_for_both<n>(game: Game<n>) -> Points<n> {
 
 // A settled point is still settled after any number of the opponent's moves, legal or not.
 fn unsettled_by_attack<n>(edit game: Game<n>, owner: Color, attack: [Point]) -> Points<n> {
-  claim result.is_empty()
+  spec start = old game
 
-  spec start = game
+  claim result.is_empty()
+  claim identical(game.board, start.board) and game.keeps_settled(start, owner)
+
   settled = game.territory(owner).settled
   for point in attack {
     invariant game.keeps_settled(start, owner)
@@ -40,6 +42,17 @@ fn unsettled_by_attack<n>(edit game: Game<n>, owner: Color, attack: [Point]) -> 
   }
 
   settled.difference(game.territory(owner).settled)
+}
+
+// An early winner can pass to the end and win by area, whichever stones are agreed to be dead.
+fn early_winner_wins<n>(edit game: Game<n>, bonus: Bonus, attack: [Point], dead: [Point]) -> Bool {
+  claim if succeeds { result }
+
+  spec start = game
+  :won(winner) = game.early_result(bonus) else return true
+  _ = unsettled_by_attack(edit game, winner, attack)
+  proof game.stay_won(start, winner, bonus)
+  game.count(:area, bonus, dead).winner == winner
 }
 
 // Whatever some moves capture, undoing them restores every stone, group and liberty, and the same
@@ -108,8 +121,7 @@ fn call_everything<n>(other: Game<n>, points: Points<n>) {
   _ = game.refusal(:black, 0)
   _ = game.legal_moves(:black).has_all(points)
   _ = settled_for_both(game)
-  _ = unsettled_by_attack(edit game, :black, [])
-  _ = game.count()
+  _ = early_winner_wins(edit game, 0, [], [])
   _ = certify_then_attack(edit game, :black, [])
   play_then_undo(edit game, [], [], none)
   _ = undo_restores_prisoners(edit game, [], :black)

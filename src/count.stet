@@ -56,6 +56,11 @@ pub simd fn Game.count<n>(
       and @settled(:white).is_in(Mask<n>.of(result.white))
   }
 
+  // No agreement about dead stones can overturn an early result.
+  claim if succeeds and scoring is :area {
+    every color: Color { not @has_won(color, bonus) or result.winner == color }
+  }
+
   proof @table.can_stand(@board, :black)
   taken_off = @taken_off(dead)
   black_stones = Mask<n>.of(@position.black).difference(taken_off)
@@ -87,6 +92,9 @@ pub simd fn Game.count<n>(
     taken_off.same_points(Mask<n>.of(taken_off.points()))
     black.same_points(Mask<n>.of(black.points()))
     white.same_points(Mask<n>.of(white.points()))
+    @settled(:black).is_no_larger_than(black)
+    @settled(:white).is_no_larger_than(white)
+    @shares_add_up(black, white)
   }
 
   Count {
@@ -157,6 +165,18 @@ pub type EarlyResult = won(Color) | draw | open
 // Says whether the settled points already decide the game by area. A color has won if it would be
 // ahead even if every other point went to its opponent.
 pub simd fn Game.early_result<n>(self, bonus: Bonus = 0) -> EarlyResult {
+  claim every color: Color { (result == :won(color)) == @has_won(color, bonus) }
+  claim (result is :draw)
+    == (@board.all.is_in(@settled(:black).union(@settled(:white)))
+      and @settled(:black).size() == @settled(:white).size() + bonus)
+
+  prove every point: Point {
+    not (@settled(:black).holds(point) and @settled(:white).holds(point))
+  } by {
+    @no_point_is_settled_twice(point)
+  }
+
+  proof @shares_add_up(@settled(:black), @settled(:white))
   black = Mask<n>.of(@territory(:black).settled).count()
   white = Mask<n>.of(@territory(:white).settled).count()
   unsettled = @board.size() - black - white
@@ -233,4 +253,10 @@ spec fn Game.is_count<n>(
       count.black.has(point) == @belongs_to(:black, taken_off, point)
         and count.white.has(point) == @belongs_to(:white, taken_off, point)
     }
+}
+
+pub spec fn Game.has_won<n>(self, color: Color, bonus: Bonus) -> Bool {
+  own = @settled(color).size()
+  others = @board.size() - own
+  if color is :black { own > others + bonus } else { own + bonus > others }
 }

@@ -319,6 +319,14 @@ pub proof fn Mask.splits_into<n>(self, a: Mask<n>, b: Mask<n>) {
   }
 }
 
+pub proof fn Mask.size_of_range<n>(self, count: Size) {
+  require every point: Point { @holds(point) == (0 <= point < count) }
+  claim @size() == count
+
+  prove count == 0 or @holds(count - 1)
+  prove every end in 0..64 * @words.size + 1 { @size_below(end) == min(end, count) }
+}
+
 pub proof fn Mask.is_no_larger_than<n>(self, other: Mask<n>) {
   require @is_in(other)
   claim @size() <= other.size()

@@ -1,4 +1,4 @@
-// Why a count gives each settled point to its owner.
+// Why a count gives each settled point to its owner, and so agrees with an early result.
 part of game
 
 proof fn Game.certified_stones_stay_on<n>(self, owner: Color, named: [Point], taken_off: Mask<n>) {
@@ -42,4 +42,27 @@ proof fn Game.settled_point_is_counted<n>(
   @board.stays_inside(stretch, area, @outside(owner))
   prove not @board.reaches(stretch, enemy)
   if not @board.reaches(stretch, own) { @board.stays_inside(area, stretch, @outside(owner)) }
+}
+
+proof fn Game.shares_add_up<n>(self, black: Mask<n>, white: Mask<n>) {
+  spec both = black.union(white)
+
+  require both.is_in(@board.all), not black.meets(white)
+
+  claim black.size() + white.size() <= @board.size()
+  claim (black.size() + white.size() == @board.size()) == @board.all.is_in(both)
+
+  @board.all.size_of_range(@board.size())
+  @board.all.splits_into(both, @board.all.difference(both))
+  both.splits_into(black, white)
+  @board.all.difference(both).size_is_zero()
+}
+
+pub proof fn Game.stay_won<n>(self, earlier: Game<n>, winner: Color, bonus: Bonus) {
+  require identical(@board, earlier.board),
+    @keeps_settled(earlier, winner),
+    earlier.has_won(winner, bonus)
+  claim @has_won(winner, bonus)
+
+  earlier.settled(winner).is_no_larger_than(@settled(winner))
 }
