@@ -52,67 +52,20 @@ inline fn Game.territory_around<n>(self, owner: Color, safe: Mask<n>) -> Mask<n>
   rim = @board.touching(outside, safe)
   enemy = Sides<n>.of(@position, owner).enemy
   inner = outside.difference(rim).difference(enemy.only_if(@self_capture is :forbidden))
-  prove every point: Point {
-    inner.holds(point) == (outside.holds(point) and @is_inner(owner, point))
-  }
 
   // Most of the board is in areas that have two inner points side by side.
   paired = @board.touching(inner, inner)
   roomy = @board.spread(paired, outside)
-  prove every point: Point {
-    if roomy.holds(point) { not @is_territory(owner, point) }
-  } by {
-    @board.spread_takes_groups(roomy, paired, outside)
-    prove @area(owner, point).meets(paired)
-    unfold @is_territory(owner, point)
-  }
 
   // The opponent can't fill an area, so one with no inner point touches a safe stone.
-  prove every point: Point {
-    if not @area(owner, point).meets(inner) { @is_territory(owner, point) == outside.holds(point) }
-  } by {
-    if outside.holds(point) { @area_is_never_full(owner, point) }
-    unfold @is_territory(owner, point)
-  }
-
   var territory = outside.difference(roomy), unvisited = inner.difference(roomy)
-  prove every point: Point {
-    if @area(owner, point).meets(roomy) { roomy.holds(point) }
-  } by {
-    @board.stays_inside(@area(owner, point), roomy, outside)
-  }
-
+  proof @only_inner_points_are_left(owner, inner, paired, roomy)
   while unvisited.first() is some(start) {
-    invariant unvisited.is_in(inner)
-    invariant every point: Point {
-      if @is_territory(owner, point) {
-        territory.holds(point)
-      } else {
-        not territory.holds(point) or @area(owner, point).meets(unvisited)
-      }
-    }
+    invariant unvisited.is_in(inner), @is_territory_but_for(owner, territory, unvisited)
 
     area = @board.spread(Mask<n>.only(start), outside)
-    prove area == @area(owner, start) by {
-      @board.stays_inside(@area(owner, start), area, outside)
-      area.same_points(@area(owner, start))
-    }
-
     is_owned = area.has_any(rim) and not area.has_any(inner.difference(Mask<n>.only(start)))
-    prove is_owned == @is_territory(owner, start) by {
-      prove area.holds(start) and @is_inner(owner, start)
-      prove area.meets(rim) == @board.reaches(area, safe)
-      unfold @is_territory(owner, start)
-    }
-
-    proof @area_is_owned_whole(owner, start)
-
-    prove every point: Point {
-      if @area(owner, point).meets(area) { area.holds(point) }
-    } by {
-      @board.stays_inside(@area(owner, point), area, outside)
-    }
-
+    proof @visit_decides_an_area(owner, start, area, is_owned)
     if not is_owned { territory = territory.difference(area) }
     unvisited = unvisited.difference(area)
   }

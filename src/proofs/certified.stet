@@ -8,6 +8,7 @@ spec fn stands_for<n>(
   stone: Point,
   eye: Mask<n>,
 ) -> Bool {
+  opaque
   any enclosure in enclosures {
     Mask<n>.of(enclosure.points).is_in(eye)
       and Mask<n>.of(enclosure.walls).is_in(safe)
@@ -120,12 +121,18 @@ proof fn Game.visit_covers_eyes<n>(
       unfold @covers_eyes(owner, before, unvisited)
     }
 
+    prove if stands_for(before, safe, stone, eye) { stands_for(after, safe, stone, eye) } by {
+      prove every i, enclosure in before { after[i] == enclosure }
+    }
+
     if eye.is_in(unvisited) and eye.meets(points) {
       prove safe.is_in(@sides(owner).own) by { unfold @are_alive(owner, alive) }
       @part_of_an_eye(owner, safe, stone, eye, open, unvisited, points)
       prove served.holds(stone)
       prove after[before.size] == found
       prove stands_for(after, safe, stone, eye)
+    } else if eye.is_in(unvisited) {
+      prove eye.is_in(unvisited.difference(points))
     }
   }
 }

@@ -99,3 +99,105 @@ proof fn Game.area_is_owned_whole<n>(self, owner: Color, point: Point) {
     unfold @is_territory(owner, other)
   }
 }
+
+// Whether these points are the territory, and perhaps some areas that are still to be visited.
+spec fn Game.is_territory_but_for<n>(
+  self,
+  owner: Color,
+  points: Mask<n>,
+  unvisited: Mask<n>,
+) -> Bool {
+  every point: Point {
+    if @is_territory(owner, point) {
+      points.holds(point)
+    } else {
+      not points.holds(point) or @area(owner, point).meets(unvisited)
+    }
+  }
+}
+
+proof fn Game.only_inner_points_are_left<n>(
+  self,
+  owner: Color,
+  inner: Mask<n>,
+  paired: Mask<n>,
+  roomy: Mask<n>,
+) {
+  spec outside = @outside(owner)
+
+  require every point: Point {
+    inner.holds(point) == (outside.holds(point) and @is_inner(owner, point))
+  }
+
+  require every point: Point {
+    paired.holds(point) == (inner.holds(point) and @board.touches(point, inner))
+  }
+
+  require paired.is_in(roomy), @board.is_closed(roomy, outside)
+  require @board.all_reached(roomy, paired, outside)
+
+  claim @is_territory_but_for(owner, outside.difference(roomy), inner.difference(roomy))
+
+  prove every point: Point {
+    if roomy.holds(point) { not @is_territory(owner, point) }
+  } by {
+    area = @area(owner, point)
+    prove area.meets(paired) by { @board.spread_takes_groups(roomy, paired, outside) }
+    prove every a: Point {
+      every b: Point {
+        if area.holds(a) and inner.holds(a) and @board.joins(a, b) and inner.holds(b) {
+          not @is_territory(owner, point)
+        }
+      }
+    } by {
+      prove area.holds(b) and a != b
+      unfold @is_territory(owner, point)
+    }
+  }
+
+  prove every point: Point {
+    if outside.holds(point) and not @area(owner, point).meets(inner) { @is_territory(owner, point) }
+  } by {
+    @area_is_never_full(owner, point)
+    prove @board.reaches(@area(owner, point), @certified(owner))
+    unfold @is_territory(owner, point)
+  }
+
+  prove every point: Point {
+    if @area(owner, point).meets(roomy) { roomy.holds(point) }
+  } by {
+    @board.stays_inside(@area(owner, point), roomy, outside)
+  }
+}
+
+proof fn Game.visit_decides_an_area<n>(
+  self,
+  owner: Color,
+  start: Point,
+  area: Mask<n>,
+  is_owned: Bool,
+) {
+  spec outside = @outside(owner)
+
+  require outside.holds(start), @is_inner(owner, start), area.holds(start)
+  require @board.is_closed(area, outside), @board.all_reached(area, Mask<n>.only(start), outside)
+  require is_owned
+    == (@board.reaches(area.intersection(outside), @certified(owner)) and every point: Point {
+      if area.holds(point) and outside.holds(point) and @is_inner(owner, point) { point == start }
+    })
+
+  claim every point: Point {
+    if area.holds(point) { @is_territory(owner, point) == is_owned }
+  }
+
+  claim every point: Point {
+    if @area(owner, point).meets(area) { area.holds(point) }
+  } by {
+    @board.stays_inside(@area(owner, point), area, outside)
+  }
+
+  @board.stays_inside(@area(owner, start), area, outside)
+  area.same_points(@area(owner, start))
+  prove is_owned == @is_territory(owner, start) by { unfold @is_territory(owner, start) }
+  @area_is_owned_whole(owner, start)
+}
