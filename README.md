@@ -1,5 +1,5 @@
 # liberties
-A Stet package for surround-and-capture games, such as Go, on any small map. It keeps each group and its liberties (its empty neighbors) as bitmasks, plays and undoes moves, bans repeated positions, reads forced chases, and certifies groups as permanently safe by Benson's algorithm.
+A Stet package for surround-and-capture games, such as Go, on any small map. It keeps each group and its liberties (its empty neighbors) as bitmasks, plays and undoes moves, bans repeated positions, reads forced chases, certifies groups as permanently safe by Benson's algorithm, and says who owns what and who has won.
 
 Add it to your project with `stet add PATH/TO/THIS/FOLDER games/liberties`.
 
@@ -28,6 +28,27 @@ fn main() {
   var other = Game<64>(Board<64>(4, [(0, 1), (1, 2), (2, 0), (2, 3)]))
   other.play(:white, 3)
   Console.print("{other.play(:black, 2)}")  // [3], the stone that it captured
+
+  count_a_game()
+}
+
+const walls = """
+  . . X O . .
+  O . X O . .
+  . . X O . .
+  """
+
+fn count_a_game() {
+  game = Drawing<64>.parse(walls).game()
+  Console.print("{game.early_result()}")  // open, since no point is settled
+
+  plain = game.count()
+  Console.print("{plain.black_total} to {plain.white_total}")  // 3 to 10
+
+  // The players agree that White's lone stone is dead.
+  agreed = game.count(:prisoners, dead: [6])
+  Console.print("{agreed.black_total} to {agreed.white_total}")  // 7 to 6
+  if agreed.winner is some(color) { Console.print("{color} wins") }  // black wins
 }
 ```
 
@@ -44,19 +65,31 @@ The `64` is the most points that the board may have. Any number from 1 up will d
 | `group_at(point)`, `groups(color)` | Gives a group's stones and liberties. |
 | `certify(color)` | Gives the stones that can't be captured even if their owner always passes, and their enclosures. The owner can still lose them by filling their own eyes. |
 | `read_chase(prey, first)` | Says whether a ladder captures a group, with a line of best play. |
+| `territory(color)` | Gives a color's territory as `points`, the `dead` stones in it, and its `settled` points. |
+| `prisoners(color)` | Says how many opposing stones have been removed, even by self-capture. |
+| `count(scoring, bonus, dead)` | Takes off the dead stones and the groups that you name, and gives each color's points, the neutral ones, the stones taken off, both totals and the `winner`, which is none in a draw. It fails with a `CountError` if you name a certified stone, or a point with no stone. |
+| `early_result(bonus)` | Gives `:won(color)` if a color would win by area with just its settled points, `:draw` if every point is settled and the totals are equal, and otherwise `:open`. |
+
+A color's *territory* is each area around its certified stones that has at most one inner point: one that touches none of those stones and, unless self-capture is allowed, holds no opposing stone. Opposing stones in it are *dead*. The color's *settled* points are its territory and its certified stones.
+
+**A count is only as good as the agreed stones: a doomed group outside territory counts as alive unless it's named.** A color gets its remaining stones, and each stretch of empty points that touches them alone. By `:area`, the default, that's its total. By `:prisoners`, the total is its empty points, its prisoners and the opposing stones taken off. The bonus, 0 by default, is added to White's. A `Bonus` outside -1,000,000 to 1,000,000 doesn't compile, or else panics, so check a number from outside with `Bonus.of`.
 
 In a chase, each of the attacker's moves fills a liberty and leaves at most one, while the defender may play anywhere. So `:escaped` doesn't mean that a group is safe from a net or a slow attack. A chase has no limit by default, and without one it always gives a verdict. But one that keeps branching can take exponential time: on one map of 56 points, chasing a lone stone takes over half a minute. So pass `max_moves` if the map is of a new shape, or the positions aren't your own. The call then fails with `:out_of_moves` in place of a guess.
 
 ## What's proved
-src/rules.stet has the rules, in terms of just the board's edges and its stones, and src/regions.stet says what a connected group is. The claims compare the code with those. The laws that span several calls are in proved.stet, and the lemmas are in src/proofs.
+src/rules.stet has the rules, in terms of just the board's edges and its stones, and src/regions.stet says what a connected group is. The rules for territory and counts are at the ends of src/territory.stet and src/count.stet. The claims compare the code with those. The laws that span several calls are in proved.stet, and the lemmas are in src/proofs.
 
-- **A certified stone survives any number of the opponent's moves,** with or without self-capture. The law calls the real `certify` and `play`. That `certify` finds every safe stone is only tested.
+- **A certified stone survives any number of the opponent's moves,** with or without self-capture. The law calls the real `certify` and `play`. `certify` finds every stone that has two secure enclosures. That all the others can be captured is only tested.
 - **The groups that a game reports are the ones on the board.** `group_at` and `groups` give each connected group once, with exactly its empty neighbors and the right counts, and `groups` lists them in the order of their lowest stones. No group ever stands without a liberty, and `from_position` accepts exactly the positions that could stand. If it refuses one, it names a stone that has the fault.
 - **`play`, `refusal` and `legal_moves` allow exactly the moves that the rules do.** The first two give the rules' reason for a refusal, and `play` removes exactly the stones that they say. A refused move changes nothing.
 - **A hash collision never forbids a move.** A move is a repetition exactly when the whole position that it makes has stood before, so no position stands twice.
-- **Undoing any number of moves restores every stone, group and liberty,** and the same moves are legal again. That later certificates and chases are the same too is only tested.
-- **Reading a chase changes no stone, group or legal move,** even if it runs out of moves.
+- **Undoing any number of moves restores every stone, group and liberty,** and the same moves are legal again. Territory and prisoners are restored too. That later certificates, chases, counts and early results are the same is only tested.
+- **Reading a chase changes no stone, group or legal move,** even if it runs out of moves. Without `max_moves`, it never does.
 - **A chase judges each move that it tries as the rules do,** with or without `max_moves`: what it captures, whether it's a self-capture, and whether it repeats a position of the game or the chase. That the search tries enough moves, and draws the right verdict and line from them, is only tested.
+- **`territory`, `count` and `early_result` give exactly what the rules above say.** A count fails exactly when a named point can't be dead, and gives the lowest one and the reason.
+- **No point is settled for both colors,** and a settled point stays settled through any number of the opponent's moves. So an early winner who passes to the end wins by area, whichever stones are agreed to be dead.
+- **A count gives every point to exactly one of Black, White and neutral,** and each settled point to its owner.
+- **A game starts with no prisoners,** and each stone that a move removes adds one to its opponent's.
 - `Board<n>(size, edges)` accepts exactly the valid lists of edges, and has just those, both ways. The edges that `grid` and `Drawing` give it are only tested, as are `neighbor_list`, which `BoardError` is reported, and `Points.of`, `list`, `each` and `count`. So are the one-line readers that the claims share with the code, such as `Position.color_at`.
 
 Proofs are checked for one `n` at a time. All of these are checked for any map with `n` = 64, 128, 180, 256, 361, 512 or 1,100, which covers each form that the masks take. To check another, add a line to proved.stet. A first `stet prove` takes about seven minutes on four cores. It lists some steps as not proved in the demo or a benchmark, which don't build that code, and `stet prove proved.stet` proves those too.
@@ -65,13 +98,14 @@ They're about calls that return. That each call ends without a panic is only tes
 
 ## What's tested
 tests/model.tests has the rules in plain lists. The package is compared with it on random maps and grids, with and without self-capture:
-- Moves and undos give the same refusals, captures, groups and liberties.
+- Moves and undos give the same refusals, captures, prisoners, groups and liberties.
+- Territory and counts are the same, given the certified stones.
 - A stone is certified exactly when a search of every attack fails to capture it, on maps of up to 14 points.
 - A chase has the verdict of a search that tries every defense, on maps of up to 12 points, both with and without `max_moves`. Its line can be played out.
 
 tests/scattered.tests checks safe stones and verdicts on denser maps too, with their points scattered over boards of 361 and 1,100.
 
-tests/detour.tests sets up positions on grids, a hex map and random maps, plays and undoes random continuations, and plays on. The later groups, liberties, legal moves, certificates and chases are those of a game that never played the undone moves.
+tests/detour.tests sets up positions on grids, a hex map and random maps, plays and undoes random continuations, and plays on. The later groups, liberties, legal moves, certificates, chases, territory, prisoners, counts and early results are those of a game that never played the undone moves.
 
 tests/plain.tests has plain versions of chases and certification. Whole games on grids, a hex map and random maps give the same lines, counts of moves and enclosures as those do.
 
@@ -91,5 +125,9 @@ These are rough times on one core of a shared AMD EPYC, from `stet build bench/m
 | Read a ladder across the board | 1.2 µs | 3.2 µs | 75 µs |
 | Certify a finished game | 0.2 µs | 0.8 µs | 60 µs |
 | Certify as many points in a line, where each round discards one group | 1.3 µs | 55 µs | 0.09 s |
+| Play a move and certify both colors, over a whole game | 0.40 µs | 1.3 µs | 66 µs |
+| Play a move and ask for the early result, over a whole game | 0.44 µs | 1.4 µs | 72 µs |
+
+The early result takes longer on a map whose numbering follows no pattern: about 1.4 times as long as certifying both colors over a whole game, and up to 2.7 times at its end.
 
 bench/study.stet is a self-play study of 7,500 random games on two grids and a hex map, with 25 million trial moves and 1.3 million chases. It takes about 1.6 s and 1.1 MB. Without AVX-512, its 19 by 19 games take about a quarter longer.
