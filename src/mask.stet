@@ -313,17 +313,12 @@ pub proof fn Mask.one_more_than<n>(self, fewer: Mask<n>, extra: Point) {
 pub proof fn Mask.splits_into<n>(self, a: Mask<n>, b: Mask<n>) {
   require not a.meets(b), every point: Point { @holds(point) == (a.holds(point) or b.holds(point)) }
   claim @size() == a.size() + b.size()
-
-  prove every end in 0..64 * @words.size + 1 {
-    @size_below(end) == a.size_below(end) + b.size_below(end)
-  }
 }
 
 pub proof fn Mask.size_of_range<n>(self, count: Size) {
   require every point: Point { @holds(point) == (0 <= point < count) }
   claim @size() == count
 
-  prove count == 0 or @holds(count - 1)
   prove every end in 0..64 * @words.size + 1 { @size_below(end) == min(end, count) }
 }
 

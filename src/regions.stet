@@ -169,8 +169,6 @@ internal proof fn Board.spread_takes_groups<n>(
     if not seeds.holds(a) { @is_the_group(@group(within, a), within, b) }
   }
 
-  prove @is_closed(near, within) and seeds.is_in(near)
-  prove reached.is_in(near)
   prove every point: Point {
     if @reaches(@group(within, point), seeds) { reached.holds(point) }
   } by {

@@ -21,6 +21,7 @@ pub simd fn Game.certify<n>(self, owner: Color) -> Safety<n> {
 
   var enclosures = @enclosures(owner)
   loop {
+    // Each enclosure is a real one, and none that a living stone needs has been discarded.
     invariant @are_enclosures(owner, enclosures), @covers_eyes(owner, enclosures, Mask<n>())
 
     safe = served_twice(enclosures)
@@ -47,10 +48,6 @@ inline fn served_twice<n>(enclosures: [Enclosure<n>]) -> Mask<n> {
   for done, enclosure in enclosures {
     invariant every stone: Point {
       once.holds(stone) == any i in 0..done { enclosures[i].served.has(stone) }
-    }
-
-    invariant every stone: Point {
-      twice.holds(stone) == is_served_twice(enclosures[..done], stone)
     }
 
     served = Mask<n>.of(enclosure.served)
@@ -143,8 +140,6 @@ inline fn Game.groups_touching_all<n>(self, owner: Color, points: Mask<n>) -> Ma
     prove every stone: Point {
       if group.holds(stone) { @board.group(@sides(owner).own, stone) == group }
     } by {
-      @table.can_stand(@board, owner)
-      @table.chain_is_exact(@board, owner, member)
       @board.is_the_group(group, @sides(owner).own, stone)
     }
 

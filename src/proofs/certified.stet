@@ -117,16 +117,11 @@ proof fn Game.visit_covers_eyes<n>(
     }
   } by {
     safe = Mask<n>.of(alive)
-    prove stands_for(before, safe, stone, eye) or eye.is_in(unvisited) by {
-      unfold @covers_eyes(owner, before, unvisited)
-    }
+    prove stands_for(before, safe, stone, eye) or eye.is_in(unvisited)
 
-    prove if stands_for(before, safe, stone, eye) { stands_for(after, safe, stone, eye) } by {
-      prove every i, enclosure in before { after[i] == enclosure }
-    }
+    prove if stands_for(before, safe, stone, eye) { stands_for(after, safe, stone, eye) }
 
     if eye.is_in(unvisited) and eye.meets(points) {
-      prove safe.is_in(@sides(owner).own) by { unfold @are_alive(owner, alive) }
       @part_of_an_eye(owner, safe, stone, eye, open, unvisited, points)
       prove served.holds(stone)
       prove after[before.size] == found
@@ -155,7 +150,6 @@ proof fn Game.part_of_an_eye<n>(
     if @board.touches(next, points) { points.holds(next) or safe.holds(next) }
   }
 
-  unfold @is_eye(owner, safe, stone, eye)
   @table.can_stand(@board, owner)
   @board.stays_inside(points, eye, unvisited)
   unfold @is_eye(owner, safe, stone, points)
@@ -226,5 +220,4 @@ proof fn Game.alive_are_certified<n>(self, owner: Color, alive: Points<n>) {
 
   @table.can_stand(@board, owner)
   unfold @are_alive(owner, alive)
-  unfold @certified(owner)
 }

@@ -10,7 +10,6 @@ proof fn Game.certified_stone_has_eyes<n>(self, owner: Color, stone: Point) {
 
   @certified_stones_live(owner)
   Mask<n>.of(safe.points()).same_points(safe)
-  unfold @are_alive(owner, safe.points())
 }
 
 // Otherwise the owner's group would touch a liberty in both of the other stone's eyes, and so lie
@@ -124,12 +123,13 @@ proof fn Game.no_point_is_settled_twice<n>(self, point: Point) {
   (black, white) = (@area(:black, point), @area(:white, point))
   prove black.holds(point) and white.holds(point) and @board.reaches(black, @certified(:black)) by {
     unfold @is_territory(:black, point)
-    unfold @is_territory(:white, point)
   }
 
   @area_is_owned_whole(:black, point)
   @area_is_owned_whole(:white, point)
   @board.stays_inside(black, white, @outside(:white))
+
+  // So one of Black's certified stones would be dead.
   prove white.meets(@certified(:black))
 }
 

@@ -41,7 +41,7 @@ proof fn Game.certified_stones_live<n>(self, owner: Color) {
     unfold @certified(owner)
   }
 
-  prove safe.is_in(own) by { unfold @certified(owner) }
+  prove safe.is_in(own)
   Mask<n>.of(groups.points()).same_points(groups)
   unfold @are_alive(owner, groups.points())
   @alive_are_certified(owner, groups.points())
@@ -62,13 +62,7 @@ proof fn Game.eyes_are_shared<n>(
 
   prove every eye: Mask<n> {
     if @is_eye(owner, safe, stone, eye) { @is_eye(owner, more, other, eye) }
-  } by {
-    unfold @is_eye(owner, safe, stone, eye)
-    unfold @is_eye(owner, more, other, eye)
   }
-
-  unfold @has_two_eyes(owner, safe, stone)
-  unfold @has_two_eyes(owner, more, other)
 }
 
 // An opposing stone has a liberty, which is in the same area.
@@ -95,8 +89,6 @@ proof fn Game.area_is_owned_whole<n>(self, owner: Color, point: Point) {
     }
   } by {
     @board.is_the_group(@area(owner, point), @outside(owner), other)
-    unfold @is_territory(owner, point)
-    unfold @is_territory(owner, other)
   }
 }
 
@@ -149,9 +141,6 @@ proof fn Game.only_inner_points_are_left<n>(
           not @is_territory(owner, point)
         }
       }
-    } by {
-      prove area.holds(b) and a != b
-      unfold @is_territory(owner, point)
     }
   }
 
@@ -160,7 +149,6 @@ proof fn Game.only_inner_points_are_left<n>(
   } by {
     @area_is_never_full(owner, point)
     prove @board.reaches(@area(owner, point), @certified(owner))
-    unfold @is_territory(owner, point)
   }
 
   prove every point: Point {
