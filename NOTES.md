@@ -1,7 +1,13 @@
 # Notes
 
 ## Open questions about the spec
-None.
+- **May an early winner rely on a swamp, a point worth less than 0, that is settled for its
+  opponent?** Today it may not, since that would break rule 7. Take
+  `. X O . / X X O O / . X O . / O X O .` with 0 worth -999 and 3 worth -1,000. Every point is
+  settled, and Black leads, -992 to -993. But if White fills 11 and 15 while Black passes, White's
+  group is dead, Black gets point 3, and White wins. So only a color's own settled points decide the
+  game for it, and a game can be open with every point settled. No search checks whether a swamp
+  could really be handed over, so some games stay open that the leader couldn't lose.
 
 ## Rules that must always hold
 1. A group that is certified safe can't be captured on the board as it really stands, even if its
@@ -17,11 +23,15 @@ None.
    escape fails against the best. A search that is cut short says so.
 6. A chase has no limit by default, and without one it always gives a verdict, however long it takes.
 7. No point is settled for both colors. A settled point stays settled however many moves the opponent
-   makes while its owner passes, so an early winner can pass to the end and win by area.
+   makes while its owner passes, so an early winner can pass to the end and win by area, with the
+   same bonus and worths.
 8. A count gives every point to exactly one of Black, White and neutral, and each settled point to
    its owner.
 9. Asking for territory, prisoners, a count or the early result changes nothing in the game, and
    undone moves change none of those later.
+10. Worths change only totals and results, and never who gets a point, which stones are taken off, or
+    anything in the game.
+11. With no list of worths, or with every worth 1, every answer is that of the calls that take none.
 
 ## Other rules
 - Self-capture is refused unless a game allows it, in which case the group is removed. Fewer groups
@@ -49,3 +59,6 @@ None.
   but by prisoners the stone counts for the opponent.
 - A large enough bonus decides the early result before any point is settled. On a board with no
   points, a bonus of 0 makes it a draw.
+- A point off the board that a list of worths names twice is refused as off the board.
+- An early draw says how the game stands, and needn't last: a color can still give up its own settled
+  points, and with swamps among them may gain by it.
