@@ -11,6 +11,7 @@ import ./src/game
 import ./src/group
 import ./src/points
 import ./src/position
+import ./src/worths
 
 pub type Point = points.Point
 pub type Points<n> = points.Points<n>
@@ -40,6 +41,9 @@ pub type CountError = game.CountError
 pub type Scoring = game.Scoring
 pub type Bonus = game.Bonus
 pub type EarlyResult = game.EarlyResult
+
+pub type Worth = worths.Worth
+pub type WorthError = worths.WorthError
 
 pub type Drawing<n> = drawing.Drawing<n>
 pub type Tiling = drawing.Tiling

@@ -108,6 +108,27 @@ pub simd fn Game.count<n>(
   }
 }
 
+// Counts as `count` does, but each listed point scores its worth. A prisoner or a stone that's
+// taken off still scores 1, wherever it stood.
+pub fn Game.count_with<n>(
+  self,
+  worths: [(Point, Worth)],
+  scoring: Scoring = :area,
+  bonus: Bonus = 0,
+  dead: [Point] = [],
+) -> Count<n> fails WorthError | CountError {
+  check_worths(@board, worths)
+  plain = @count(scoring, bonus, dead)
+  unscored = match scoring {
+    :area => Points<n>()
+    :prisoners => @position.occupied().difference(plain.taken_off)
+  }
+
+  black_total = plain.black_total + extra_worth(worths, plain.black.difference(unscored))
+  white_total = plain.white_total + extra_worth(worths, plain.white.difference(unscored))
+  Count { ..plain, black_total, white_total, winner: leader(black_total, white_total) }
+}
+
 fn leader(black_total: Int, white_total: Int) -> Color? {
   if black_total > white_total { :black } else if white_total > black_total { :white } else { none }
 }

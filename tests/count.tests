@@ -4,7 +4,7 @@ import ./pair { Pair }
 import ./prisoners { cornered }
 import ./territory { drawn, halves, one_eye, open_end, road_and_island, two_walls }
 
-fn totals<n>(count: Count<n>) -> (Int, Int) { (count.black_total, count.white_total) }
+pub fn totals<n>(count: Count<n>) -> (Int, Int) { (count.black_total, count.white_total) }
 
 test "a dead stone is taken off once, however often it's named" {
   dead = List.filled(each(0..3), 12)

@@ -1,5 +1,5 @@
 // The rules, written from the spec with lists and flood fills. It calls none of the package's code.
-import liberties { Color, Refusal, SelfCapture }
+import liberties { Color, Refusal, SelfCapture, Worth }
 
 pub type Cells = List<Color?>
 
@@ -165,4 +165,12 @@ pub fn Model.surrounded_by(self, color: Color) -> List<Int> {
   }
 
   points
+}
+
+pub fn worth_of(worths: [(Int, Worth)], point: Int) -> Int {
+  for (listed, worth) in worths {
+    if listed == point { return worth }
+  }
+
+  1
 }

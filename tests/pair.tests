@@ -80,7 +80,7 @@ pub fn Pair.undo<n>(edit self) {
   @expect_same_prisoners()
 }
 
-fn Pair.prisoners<n>(self, holder: Color) -> Int {
+pub fn Pair.prisoners<n>(self, holder: Color) -> Int {
   @losses.sum(colors => colors.count(color => color != holder))
 }
 
