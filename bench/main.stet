@@ -1,5 +1,5 @@
 // Times the package on Go boards, from a small one to one that's far larger than usual.
-import liberties { Board, Color, Game, Move }
+import liberties { Board, Color, Game, Move, Worth }
 import random { Rng }
 
 // Repeats work for a while, and prints the best time for each of the things that it says it did.
@@ -89,6 +89,13 @@ fn measure_random_games<n>(side: Size, count: Size) {
 
   measure("replay, and ask the early result", () => {
     ask_after_each_move(edit replay, records, game => game.early_result() is :open)
+  })
+
+  worths = List.filled_by(12, i => (i * 29 % (side * side), Worth(i - 4)))
+  measure("the same, with a dozen worths", () => {
+    ask_after_each_move(edit replay, records, game => {
+      (game.early_result_with(worths) catch why { panic("{why}") }) is :open
+    })
   })
 
   measure("certify a finished game", () => {

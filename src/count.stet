@@ -191,19 +191,33 @@ pub simd fn Game.early_result<n>(self, bonus: Bonus = 0) -> EarlyResult {
     == (@board.all.is_in(@settled(:black).union(@settled(:white)))
       and @settled(:black).size() == @settled(:white).size() + bonus)
 
-  prove every point: Point {
-    not (@settled(:black).holds(point) and @settled(:white).holds(point))
-  } by {
-    @no_point_is_settled_twice(point)
-  }
+  @decide_early([], bonus)
+}
 
-  proof @shares_add_up(@settled(:black), @settled(:white))
-  black = Mask<n>.of(@territory(:black).settled).count()
-  white = Mask<n>.of(@territory(:white).settled).count()
-  unsettled = @board.size() - black - white
-  if black > white + unsettled + bonus { return :won(:black) }
-  if white + bonus > black + unsettled { return :won(:white) }
-  if unsettled == 0 { :draw } else { :open }
+// The same with worths. A color has won if it would be ahead even if every other point went against
+// it: to its opponent, or to itself if it's worth less than 0. That includes the opponent's settled
+// points, since the opponent can give those up.
+pub simd fn Game.early_result_with<n>(
+  self,
+  worths: [(Point, Worth)],
+  bonus: Bonus = 0,
+) -> EarlyResult fails WorthError {
+  check_worths(@board, worths)
+  @decide_early(worths, bonus)
+}
+
+inline fn Game.decide_early<n>(self, worths: [(Point, Worth)], bonus: Bonus) -> EarlyResult {
+  (black, white) = (@territory(:black).settled, @territory(:white).settled)
+  black_total = black.count() + extra_worth(worths, black)
+  white_total = white.count() + extra_worth(worths, white) + bonus
+  if black_total > @stake_outside(worths, black) + bonus { return :won(:black) }
+  if white_total > @stake_outside(worths, white) { return :won(:white) }
+  is_over = black.count() + white.count() == @board.size()
+  if is_over and black_total == white_total { :draw } else { :open }
+}
+
+inline fn Game.stake_outside<n>(self, worths: [(Point, Worth)], settled: Points<n>) -> Int {
+  @board.size() - settled.count() + extra_stake(worths, @board.points.difference(settled))
 }
 
 // The rest is the rule that the claims compare the code with.

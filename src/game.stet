@@ -13,7 +13,7 @@ import ./rules
 import ./sides { Sides }
 import ./points { Point, Points }
 import ./position { Color, Move, Position }
-import ./worths { Worth, WorthError, check_worths, extra_worth }
+import ./worths { Worth, WorthError, check_worths, extra_stake, extra_worth }
 
 // What happens to a move that captures nothing, and leaves its own group with no liberty. If it's
 // allowed, that group is removed.

@@ -36,3 +36,9 @@ pub inline fn check_worths<n>(board: Board<n>, worths: [(Point, Worth)]) fails W
 pub inline fn extra_worth<n>(worths: [(Point, Worth)], points: Points<n>) -> Int {
   worths.sum(((point, worth)) => if points.has(point) { worth - 1 } else { 0 })
 }
+
+// The same for their stakes. A point's stake is the most that it can cost a color: a town's worth
+// if the opponent gets it, or a swamp's if the color does.
+pub inline fn extra_stake<n>(worths: [(Point, Worth)], points: Points<n>) -> Int {
+  worths.sum(((point, worth)) => if points.has(point) { worth.abs() - 1 } else { 0 })
+}

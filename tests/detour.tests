@@ -1,5 +1,5 @@
 // A detour is some moves that are played and then undone. It has to change no later answer.
-import liberties { Chase, Color, Drawing, Game, Scoring, SelfCapture }
+import liberties { Chase, Color, Drawing, Game, Scoring, SelfCapture, Worth }
 import random { Rng }
 import ./pair { Pair }
 
@@ -31,6 +31,13 @@ fn expect_same_answers<n>(edit game: Game<n>, edit direct: Game<n>) {
   expect game.positions() == direct.positions()
   expect game.early_result() == direct.early_result()
   for scoring in Scoring.all { expect game.count(scoring) == direct.count(scoring) }
+
+  worths = game.board.points.list().map(point => (point, Worth(point % 5 - 1)))
+  expect game.early_result_with(worths) == direct.early_result_with(worths)
+  for scoring in Scoring.all {
+    expect game.count_with(worths, scoring) == direct.count_with(worths, scoring)
+  }
+
   for color in Color.all {
     expect game.groups(color) == direct.groups(color)
     expect game.legal_moves(color) == direct.legal_moves(color)

@@ -1,7 +1,9 @@
-import liberties { Board, Color, Game, SelfCapture }
+import liberties { Board, Color, Game, SelfCapture, Worth }
 import random
+import ./model { worth_of }
 import ./pair { Pair }
 import ./territory { drawn, halves, one_eye, open_end, road_and_island }
+import ./worths { random_worths }
 
 test "when every point is settled, the bonus decides between equal halves" {
   expect drawn(halves).early_result() == :draw
@@ -51,6 +53,110 @@ test "an early winner can pass to the end, and win by area" {
     for _ in 0..3 * size {
       expect pair.game.early_result(bonus) == :won(winner)
       expect pair.game.count(:area, bonus).winner == winner
+      _ = pair.game.play(winner.opponent(), rng.below(size)) catch _ {}
+    }
+  }
+
+  expect wins.all(count => count > 20)
+}
+
+test "a settled town decides between equal halves" {
+  game = drawn(halves)
+  expect game.early_result_with([(3, 5)]) == :won(:white)
+  expect game.early_result_with([(3, 5)], -4) == :draw
+  expect game.early_result_with([(3, 5)], -5) == :won(:black)
+  expect game.early_result_with([]) == :draw
+}
+
+test "an unsettled town can keep a game open" {
+  var game = drawn(open_end)
+  expect game.early_result_with([(11, 4)]) == :won(:black)
+  expect game.early_result_with([(11, 5)]) == :open
+  game.play(:black, 10)
+  expect game.early_result_with([(11, 5)]) == :won(:black)
+  game.undo()
+  expect game.early_result_with([(11, 5)]) == :open
+}
+
+test "so can an unsettled swamp, which the leader may be left with" {
+  expect drawn(open_end).early_result_with([(11, -4)]) == :won(:black)
+  expect drawn(open_end).early_result_with([(11, -5)]) == :open
+}
+
+test "a color hasn't won while its opponent could hand it a settled swamp" {
+  var game = drawn(halves)
+  worths: List<(Int, Worth)> = [(0, -999), (3, -1_000)]
+  expect game.count_with(worths).winner == :black and game.early_result_with(worths) == :open
+
+  game.play(:white, 11)
+  game.play(:white, 15)
+  expect game.count_with(worths).black.has(3) and game.count_with(worths).winner == :white
+}
+
+test "it has won if it could afford the swamp" {
+  expect drawn(halves).early_result_with([(0, 6), (3, -5)]) == :won(:black)
+  expect drawn(halves).early_result_with([(0, -5), (3, 6)]) == :won(:white)
+}
+
+test "a draw needs every point settled, even one that's worth nothing" {
+  expect drawn(halves).early_result_with([(0, -5), (3, -5)]) == :draw
+  expect drawn(open_end).early_result_with([(4, 0), (5, 0), (10, 0), (11, 0)], 8) == :open
+}
+
+test "the early result refuses a list as a count does" {
+  expect drawn(halves).early_result_with([(16, 2), (5, 2), (5, 2)]) fails :named_twice(5)
+  expect drawn(halves).early_result_with([(5, 2), (5, 2), (-1, 2)]) fails :off_board(-1)
+}
+
+// Whether a color is still ahead when each point that it hasn't settled goes the worse way for it.
+fn leads_at_worst<n>(game: Game<n>, color: Color, worths: [(Int, Worth)], bonus: Int) -> Bool {
+  settled = game.territory(color).settled
+  var lead = if color is :white { bonus } else { -bonus }
+  for point in 0..game.board.size() {
+    worth = worth_of(worths, point)
+    lead += if settled.has(point) { worth } else { min(worth, -worth) }
+  }
+
+  lead > 0
+}
+
+test "on any map, the early result is the model's" (seed: u64, self_capture: SelfCapture) {
+  var rng = random.new(seed)
+  size = if rng.below(16) == 0 { 70 } else { rng.below(16) }
+  var pair = Pair<70>.random(edit rng, size, self_capture)
+  for _ in 0..3 * size + 1 {
+    if rng.below(8) == 0 { pair.undo() } else { _ = pair.play_at_random(edit rng) }
+    (worths, bonus) = (random_worths(edit rng, size), rng.below(7) - 3)
+    early = pair.game.early_result_with(worths, bonus)
+    for color in Color.all {
+      expect (early == :won(color)) == leads_at_worst(pair.game, color, worths, bonus)
+    }
+
+    settled = Color.all.sum(color => pair.game.territory(color).settled.count())
+    is_tied = pair.game.count_with(worths, :area, bonus).winner is none
+    expect (early is :draw) == (settled == size and is_tied)
+
+    ones = worths.map(((point, _)) => (point, Worth(1)))
+    expect pair.game.early_result_with(ones, bonus) == pair.game.early_result(bonus)
+  }
+}
+
+test "with towns and swamps too, an early winner can pass to the end" {
+  self_capture = each(SelfCapture.all)
+  var rng = random.new(3), wins = [0, 0]
+  for _ in 0..600 {
+    (size, bonus) = (3 + rng.below(20), rng.below(5) - 2)
+    worths = random_worths(edit rng, size)
+    var pair = Pair<70>.random(edit rng, size, self_capture)
+    for _ in 0..3 * size {
+      if pair.game.early_result_with(worths, bonus) is :open { pair.play_at_random(edit rng) }
+    }
+
+    :won(winner) = pair.game.early_result_with(worths, bonus) else continue
+    wins[Int(winner)] += 1
+    for _ in 0..3 * size {
+      expect pair.game.early_result_with(worths, bonus) == :won(winner)
+      expect pair.game.count_with(worths, :area, bonus).winner == winner
       _ = pair.game.play(winner.opponent(), rng.below(size)) catch _ {}
     }
   }
