@@ -120,6 +120,7 @@ fn call_everything<n>(other: Game<n>, points: Points<n>) {
   _ = game.group_at(0)
   _ = game.refusal(:black, 0)
   _ = game.legal_moves(:black).has_all(points)
+  _ = game.count_with([])
   _ = settled_for_both(game)
   _ = early_winner_wins(edit game, 0, [], [])
   _ = certify_then_attack(edit game, :black, [])

@@ -117,16 +117,44 @@ pub fn Game.count_with<n>(
   bonus: Bonus = 0,
   dead: [Point] = [],
 ) -> Count<n> fails WorthError | CountError {
-  check_worths(@board, worths)
-  plain = @count(scoring, bonus, dead)
-  unscored = match scoring {
-    :area => Points<n>()
-    :prisoners => @position.occupied().difference(plain.taken_off)
+  claim succeeds == (are_valid(@board, worths) and every point in dead { @can_name(point) })
+  claim if fails WorthError(error) { is_first_fault(@board, worths, error) }
+  claim if fails CountError(error) { are_valid(@board, worths) and @is_first_error(dead, error) }
+  claim if succeeds { @has_totals(worths, scoring, bonus, result) }
+
+  // Worths change only the totals and the winner, and worths of 1 change nothing.
+  claim if succeeds {
+    result.has_same_points(@count(scoring, bonus, dead)) catch _ { false }
   }
 
-  black_total = plain.black_total + extra_worth(worths, plain.black.difference(unscored))
-  white_total = plain.white_total + extra_worth(worths, plain.white.difference(unscored))
+  claim if succeeds and are_all_one(worths) {
+    (result == @count(scoring, bonus, dead)) catch _ { false }
+  }
+
+  check_worths(@board, worths)
+  plain = @count(scoring, bonus, dead)
+  (black, white) = (Mask<n>.of(plain.black), Mask<n>.of(plain.white))
+  taken_off = Mask<n>.of(plain.taken_off)
+  black_total = plain.black_total + @extra_score(worths, scoring, black, taken_off)
+  white_total = plain.white_total + @extra_score(worths, scoring, white, taken_off)
   Count { ..plain, black_total, white_total, winner: leader(black_total, white_total) }
+}
+
+// Returns what the worths add to a color's total, given its points.
+inline fn Game.extra_score<n>(
+  self,
+  worths: [(Point, Worth)],
+  scoring: Scoring,
+  points: Mask<n>,
+  taken_off: Mask<n>,
+) -> Int {
+  match scoring {
+    :area => extra_worth(worths, points)
+    :prisoners => {
+      stones = Sides<n>.of(@position, :black).occupied().difference(taken_off)
+      extra_worth(worths, points.intersection(@board.all.difference(stones)))
+    }
+  }
 }
 
 fn leader(black_total: Int, white_total: Int) -> Color? {
@@ -207,7 +235,7 @@ pub simd fn Game.early_result_with<n>(
 }
 
 inline fn Game.decide_early<n>(self, worths: [(Point, Worth)], bonus: Bonus) -> EarlyResult {
-  (black, white) = (@territory(:black).settled, @territory(:white).settled)
+  (black, white) = (Mask<n>.of(@territory(:black).settled), Mask<n>.of(@territory(:white).settled))
   black_total = black.count() + extra_worth(worths, black)
   white_total = white.count() + extra_worth(worths, white) + bonus
   if black_total > @stake_outside(worths, black) + bonus { return :won(:black) }
@@ -216,8 +244,8 @@ inline fn Game.decide_early<n>(self, worths: [(Point, Worth)], bonus: Bonus) -> 
   if is_over and black_total == white_total { :draw } else { :open }
 }
 
-inline fn Game.stake_outside<n>(self, worths: [(Point, Worth)], settled: Points<n>) -> Int {
-  @board.size() - settled.count() + extra_stake(worths, @board.points.difference(settled))
+inline fn Game.stake_outside<n>(self, worths: [(Point, Worth)], settled: Mask<n>) -> Int {
+  @board.size() - settled.count() + extra_stake(worths, @board.all.difference(settled))
 }
 
 // The rest is the rule that the claims compare the code with.
@@ -288,6 +316,41 @@ spec fn Game.is_count<n>(
       count.black.has(point) == @belongs_to(:black, taken_off, point)
         and count.white.has(point) == @belongs_to(:white, taken_off, point)
     }
+}
+
+spec fn Count.has_same_points<n>(self, other: Count<n>) -> Bool {
+  @black == other.black
+    and @white == other.white
+    and @neutral == other.neutral
+    and @taken_off == other.taken_off
+}
+
+spec fn Game.score_with<n>(
+  self,
+  worths: [(Point, Worth)],
+  color: Color,
+  scoring: Scoring,
+  count: Count<n>,
+) -> Int {
+  points = Mask<n>.of(if color is :black { count.black } else { count.white })
+  taken_off = Mask<n>.of(count.taken_off)
+  if scoring is :area { return total_worth(worths, points) }
+  total_worth(worths, points.intersection(@left_empty(taken_off)))
+    + @losses(color.opponent())
+    + @sides(color).enemy.intersection(taken_off).size()
+}
+
+spec fn Game.has_totals<n>(
+  self,
+  worths: [(Point, Worth)],
+  scoring: Scoring,
+  bonus: Bonus,
+  count: Count<n>,
+) -> Bool {
+  count.black_total == @score_with(worths, :black, scoring, count)
+    and count.white_total == @score_with(worths, :white, scoring, count) + bonus
+    and (count.winner == :black) == (count.black_total > count.white_total)
+    and (count.winner == :white) == (count.white_total > count.black_total)
 }
 
 pub spec fn Game.has_won<n>(self, color: Color, bonus: Bonus) -> Bool {

@@ -13,7 +13,10 @@ import ./rules
 import ./sides { Sides }
 import ./points { Point, Points }
 import ./position { Color, Move, Position }
-import ./worths { Worth, WorthError, check_worths, extra_stake, extra_worth }
+import ./worths {
+  Worth, WorthError, are_all_one, are_valid, check_worths, extra_stake, extra_worth, is_first_fault,
+  total_worth,
+}
 
 // What happens to a move that captures nothing, and leaves its own group with no liberty. If it's
 // allowed, that group is removed.

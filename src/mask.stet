@@ -162,6 +162,10 @@ spec fn Mask.size_below<n>(self, end: Point) -> Int {
   range_list(0, end).count(point => @holds(point))
 }
 
+pub spec fn Mask.sum<n>(self, value: fn(Point) -> Int) -> Int {
+  range_list(0, 64 * @words.size).sum(point => if @holds(point) { value(point) } else { 0 })
+}
+
 pub inline fn Mask.count<n>(self) -> Int {
   claim result == @size()
 
@@ -345,4 +349,22 @@ pub proof fn Mask.size_is_one<n>(self, member: Point) {
   prove every point: Point {
     if @holds(point) { 0 <= point < points.size and points[point] == point }
   }
+}
+
+pub proof fn Mask.sum_of_ones<n>(self, value: fn(Point) -> Int) {
+  require every point: Point { value(point) == 1 }
+  claim @sum(value) == @size()
+}
+
+pub proof fn Mask.sums_differ_at<n>(self, at: Point, a: fn(Point) -> Int, b: fn(Point) -> Int) {
+  require every point: Point { point == at or a(point) == b(point) }
+  claim @sum(a) == @sum(b) + if @holds(at) { a(at) - b(at) } else { 0 }
+
+  if not @holds(at) { return }
+  sum_differs_at(
+    range_list(0, 64 * @words.size),
+    at,
+    point => if @holds(point) { a(point) } else { 0 },
+    point => if @holds(point) { b(point) } else { 0 },
+  )
 }

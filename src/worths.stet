@@ -1,5 +1,6 @@
 // What points are worth. A caller lists some with their worths, and every other point is worth 1.
 import ./board { Board }
+import ./mask { Mask }
 import ./points { Point, Points }
 
 pub type Worth = Int where -1_000 <= it <= 1_000
@@ -19,8 +20,22 @@ WorthError is Shown {
 // Fails with the lowest point that's at fault. A study calls this after every move, so it doesn't
 // sort or allocate.
 pub inline fn check_worths<n>(board: Board<n>, worths: [(Point, Worth)]) fails WorthError {
+  require n > 0
+  claim succeeds == are_valid(board, worths)
+  claim if fails error { is_first_fault(board, worths, error) }
+
   var seen = Points<n>(), lowest: Point? = none
-  for (point, _) in worths {
+  for done, (point, _) in worths {
+    invariant every other: Point {
+      seen.has(other) == (board.has(other) and times_named(worths[..done], other) > 0)
+    }
+
+    invariant if lowest is some(found) {
+      is_lowest_fault(board, worths[..done], found)
+    } else {
+      are_valid(board, worths[..done])
+    }
+
     if board.has(point) and not seen.has(point) {
       seen.add(point)
     } else {
@@ -33,12 +48,91 @@ pub inline fn check_worths<n>(board: Board<n>, worths: [(Point, Worth)]) fails W
 }
 
 // Returns how much more these points are worth than 1 each.
-pub inline fn extra_worth<n>(worths: [(Point, Worth)], points: Points<n>) -> Int {
+pub inline fn extra_worth<n>(worths: [(Point, Worth)], points: Mask<n>) -> Int {
+  claim if are_all_one(worths) { result == 0 }
+  claim if are_distinct(worths) { points.size() + result == total_worth(worths, points) } by {
+    list_gives_the_extra(worths, points, worth => worth)
+  }
+
   worths.sum(((point, worth)) => if points.has(point) { worth - 1 } else { 0 })
 }
 
 // The same for their stakes. A point's stake is the most that it can cost a color: a town's worth
 // if the opponent gets it, or a swamp's if the color does.
-pub inline fn extra_stake<n>(worths: [(Point, Worth)], points: Points<n>) -> Int {
+pub inline fn extra_stake<n>(worths: [(Point, Worth)], points: Mask<n>) -> Int {
   worths.sum(((point, worth)) => if points.has(point) { worth.abs() - 1 } else { 0 })
+}
+
+// The rest is the rule that the claims compare the code with, and its lemmas.
+spec fn times_named(worths: [(Point, Worth)], point: Point) -> Int {
+  worths.count(((listed, _)) => listed == point)
+}
+
+spec fn are_distinct(worths: [(Point, Worth)]) -> Bool {
+  every point: Point { times_named(worths, point) <= 1 }
+}
+
+pub spec fn are_all_one(worths: [(Point, Worth)]) -> Bool {
+  every (_, worth) in worths { worth == 1 }
+}
+
+spec fn is_at_fault<n>(board: Board<n>, worths: [(Point, Worth)], point: Point) -> Bool {
+  times_named(worths, point) > if board.has(point) { 1 } else { 0 }
+}
+
+pub spec fn are_valid<n>(board: Board<n>, worths: [(Point, Worth)]) -> Bool {
+  every point: Point { not is_at_fault(board, worths, point) }
+}
+
+spec fn is_lowest_fault<n>(board: Board<n>, worths: [(Point, Worth)], point: Point) -> Bool {
+  is_at_fault(board, worths, point)
+    and every other: Point { other >= point or not is_at_fault(board, worths, other) }
+}
+
+pub spec fn is_first_fault<n>(
+  board: Board<n>,
+  worths: [(Point, Worth)],
+  error: WorthError,
+) -> Bool {
+  match error {
+    :off_board(point) => is_lowest_fault(board, worths, point) and not board.has(point)
+    :named_twice(point) => is_lowest_fault(board, worths, point) and board.has(point)
+  }
+}
+
+spec fn worth_of(worths: [(Point, Worth)], point: Point) -> Int {
+  claim if times_named(worths, point) == 0 { result == 1 }
+
+  (listed, worth) = worths.last() else return 1
+  if listed == point { worth } else { worth_of(worths[..worths.size - 1], point) }
+}
+
+pub spec fn total_worth<n>(worths: [(Point, Worth)], points: Mask<n>) -> Int {
+  opaque
+  points.sum(point => worth_of(worths, point))
+}
+
+// A sum over a set's points only differs from its size at those that are listed.
+proof fn list_gives_the_extra<n>(worths: [(Point, Worth)], points: Mask<n>, value: fn(Int) -> Int) {
+  require are_distinct(worths), value(1) == 1
+  claim points.sum(point => value(worth_of(worths, point)))
+    == points.size()
+      + worths.sum(((point, worth)) => if points.holds(point) { value(worth) - 1 } else { 0 })
+
+  (last, _) = worths.last() else {
+    points.sum_of_ones(point => value(worth_of(worths, point)))
+    return
+  }
+
+  earlier = worths[..worths.size - 1]
+  prove every point: Point {
+    times_named(worths, point) == times_named(earlier, point) + Int(point == last)
+  }
+
+  list_gives_the_extra(earlier, points, value)
+  points.sums_differ_at(
+    last,
+    point => value(worth_of(worths, point)),
+    point => value(worth_of(earlier, point)),
+  )
 }
