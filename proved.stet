@@ -1,5 +1,5 @@
 // Laws that span several calls. This file is only here for its proofs, and users can't import it.
-import ./liberties { Board, Bonus, Color, Game, Move, Point, Points }
+import ./liberties { Board, Bonus, Color, Game, Move, Point, Points, Worth }
 
 // A certified stone is still there after any number of the opponent's moves, legal or not.
 fn certify_then_attack<n>(edit game: Game<n>, owner: Color, attack: [Point]) -> Points<n> {
@@ -53,6 +53,23 @@ fn early_winner_wins<n>(edit game: Game<n>, bonus: Bonus, attack: [Point], dead:
   _ = unsettled_by_attack(edit game, winner, attack)
   proof game.stay_won(start, winner, bonus)
   game.count(:area, bonus, dead).winner == winner
+}
+
+// That holds with any worths too, even if the opponent gives up its own swamps.
+fn early_winner_wins_with<n>(
+  edit game: Game<n>,
+  worths: [(Point, Worth)],
+  bonus: Bonus,
+  attack: [Point],
+  dead: [Point],
+) -> Bool {
+  claim if succeeds { result }
+
+  spec start = game
+  :won(winner) = game.early_result_with(worths, bonus) else return true
+  _ = unsettled_by_attack(edit game, winner, attack)
+  proof game.stay_won_with(start, worths, winner, bonus)
+  game.count_with(worths, :area, bonus, dead).winner == winner
 }
 
 // Whatever some moves capture, undoing them restores every stone, group and liberty, and the same
@@ -120,9 +137,9 @@ fn call_everything<n>(other: Game<n>, points: Points<n>) {
   _ = game.group_at(0)
   _ = game.refusal(:black, 0)
   _ = game.legal_moves(:black).has_all(points)
-  _ = game.count_with([])
   _ = settled_for_both(game)
   _ = early_winner_wins(edit game, 0, [], [])
+  _ = early_winner_wins_with(edit game, [], 0, [], [])
   _ = certify_then_attack(edit game, :black, [])
   play_then_undo(edit game, [], [], none)
   _ = undo_restores_prisoners(edit game, [], :black)

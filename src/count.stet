@@ -131,12 +131,24 @@ pub fn Game.count_with<n>(
     (result == @count(scoring, bonus, dead)) catch _ { false }
   }
 
+  // No agreement about dead stones can overturn an early result.
+  claim if succeeds and scoring is :area {
+    every color: Color {
+      not @has_won_with(worths, color, bonus) or result.winner == color
+    }
+  }
+
   check_worths(@board, worths)
   plain = @count(scoring, bonus, dead)
   (black, white) = (Mask<n>.of(plain.black), Mask<n>.of(plain.white))
   taken_off = Mask<n>.of(plain.taken_off)
   black_total = plain.black_total + @extra_score(worths, scoring, black, taken_off)
   white_total = plain.white_total + @extra_score(worths, scoring, white, taken_off)
+  proof {
+    no_lead_is_worse(@board, worths, @settled(:black), black, white)
+    no_lead_is_worse(@board, worths, @settled(:white), white, black)
+  }
+
   Count { ..plain, black_total, white_total, winner: leader(black_total, white_total) }
 }
 
@@ -230,11 +242,25 @@ pub simd fn Game.early_result_with<n>(
   worths: [(Point, Worth)],
   bonus: Bonus = 0,
 ) -> EarlyResult fails WorthError {
+  claim succeeds == are_valid(@board, worths)
+  claim if fails error { is_first_fault(@board, worths, error) }
+  claim if succeeds {
+    every color: Color {
+      (result == :won(color)) == @has_won_with(worths, color, bonus)
+    }
+  }
+
+  claim if succeeds { (result is :draw) == @is_drawn_with(worths, bonus) }
+  claim if succeeds and are_all_one(worths) { result == @early_result(bonus) }
+
   check_worths(@board, worths)
+  proof @settled_leads_are_no_worse(worths)
   @decide_early(worths, bonus)
 }
 
 inline fn Game.decide_early<n>(self, worths: [(Point, Worth)], bonus: Bonus) -> EarlyResult {
+  proof @settled_points_are_apart()
+  proof @shares_add_up(@settled(:black), @settled(:white))
   (black, white) = (Mask<n>.of(@territory(:black).settled), Mask<n>.of(@territory(:white).settled))
   black_total = black.count() + extra_worth(worths, black)
   white_total = white.count() + extra_worth(worths, white) + bonus
@@ -245,7 +271,15 @@ inline fn Game.decide_early<n>(self, worths: [(Point, Worth)], bonus: Bonus) -> 
 }
 
 inline fn Game.stake_outside<n>(self, worths: [(Point, Worth)], settled: Mask<n>) -> Int {
-  @board.size() - settled.count() + extra_stake(worths, @board.all.difference(settled))
+  proved require settled.is_in(@board.all)
+  claim if are_all_one(worths) { result == @board.size() - settled.size() }
+  claim if are_valid(@board, worths) {
+    result == total_stake(worths, @board.all.difference(settled))
+  }
+
+  others = @board.all.difference(settled)
+  proof @shares_add_up(settled, others)
+  @board.size() - settled.count() + extra_stake(worths, others)
 }
 
 // The rest is the rule that the claims compare the code with.
@@ -357,4 +391,19 @@ pub spec fn Game.has_won<n>(self, color: Color, bonus: Bonus) -> Bool {
   own = @settled(color).size()
   others = @board.size() - own
   if color is :black { own > others + bonus } else { own + bonus > others }
+}
+
+pub spec fn Game.has_won_with<n>(
+  self,
+  worths: [(Point, Worth)],
+  color: Color,
+  bonus: Bonus,
+) -> Bool {
+  lead = worst_lead(@board, worths, @settled(color))
+  if color is :black { lead > bonus } else { lead + bonus > 0 }
+}
+
+spec fn Game.is_drawn_with<n>(self, worths: [(Point, Worth)], bonus: Bonus) -> Bool {
+  @board.all.is_in(@settled(:black).union(@settled(:white)))
+    and total_worth(worths, @settled(:black)) == total_worth(worths, @settled(:white)) + bonus
 }

@@ -15,7 +15,7 @@ import ./points { Point, Points }
 import ./position { Color, Move, Position }
 import ./worths {
   Worth, WorthError, are_all_one, are_valid, check_worths, extra_stake, extra_worth, is_first_fault,
-  total_worth,
+  no_lead_is_worse, total_stake, total_worth, worst_lead, worst_lead_grows,
 }
 
 // What happens to a move that captures nothing, and leaves its own group with no liberty. If it's

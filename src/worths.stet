@@ -1,4 +1,6 @@
 // What points are worth. A caller lists some with their worths, and every other point is worth 1.
+part proofs/worths
+
 import ./board { Board }
 import ./mask { Mask }
 import ./points { Point, Points }
@@ -60,10 +62,15 @@ pub inline fn extra_worth<n>(worths: [(Point, Worth)], points: Mask<n>) -> Int {
 // The same for their stakes. A point's stake is the most that it can cost a color: a town's worth
 // if the opponent gets it, or a swamp's if the color does.
 pub inline fn extra_stake<n>(worths: [(Point, Worth)], points: Mask<n>) -> Int {
+  claim if are_all_one(worths) { result == 0 }
+  claim if are_distinct(worths) { points.size() + result == total_stake(worths, points) } by {
+    list_gives_the_extra(worths, points, worth => max(worth, -worth))
+  }
+
   worths.sum(((point, worth)) => if points.has(point) { worth.abs() - 1 } else { 0 })
 }
 
-// The rest is the rule that the claims compare the code with, and its lemmas.
+// The rest is the rule that the claims compare the code with.
 spec fn times_named(worths: [(Point, Worth)], point: Point) -> Int {
   worths.count(((listed, _)) => listed == point)
 }
@@ -101,6 +108,7 @@ pub spec fn is_first_fault<n>(
 }
 
 spec fn worth_of(worths: [(Point, Worth)], point: Point) -> Int {
+  claim -1_000 <= result <= 1_000
   claim if times_named(worths, point) == 0 { result == 1 }
 
   (listed, worth) = worths.last() else return 1
@@ -112,27 +120,12 @@ pub spec fn total_worth<n>(worths: [(Point, Worth)], points: Mask<n>) -> Int {
   points.sum(point => worth_of(worths, point))
 }
 
-// A sum over a set's points only differs from its size at those that are listed.
-proof fn list_gives_the_extra<n>(worths: [(Point, Worth)], points: Mask<n>, value: fn(Int) -> Int) {
-  require are_distinct(worths), value(1) == 1
-  claim points.sum(point => value(worth_of(worths, point)))
-    == points.size()
-      + worths.sum(((point, worth)) => if points.holds(point) { value(worth) - 1 } else { 0 })
+pub spec fn total_stake<n>(worths: [(Point, Worth)], points: Mask<n>) -> Int {
+  opaque
+  points.sum(point => max(worth_of(worths, point), -worth_of(worths, point)))
+}
 
-  (last, _) = worths.last() else {
-    points.sum_of_ones(point => value(worth_of(worths, point)))
-    return
-  }
-
-  earlier = worths[..worths.size - 1]
-  prove every point: Point {
-    times_named(worths, point) == times_named(earlier, point) + Int(point == last)
-  }
-
-  list_gives_the_extra(earlier, points, value)
-  points.sums_differ_at(
-    last,
-    point => value(worth_of(worths, point)),
-    point => value(worth_of(earlier, point)),
-  )
+// How far a color is ahead if it keeps its settled points, and every other point goes against it.
+pub spec fn worst_lead<n>(board: Board<n>, worths: [(Point, Worth)], settled: Mask<n>) -> Int {
+  total_worth(worths, settled) - total_stake(worths, board.all.difference(settled))
 }

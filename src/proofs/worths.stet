@@ -1,0 +1,48 @@
+// Why a list gives the worth of a set of points, and why a color's worst lead is safe.
+part of worths
+
+// A sum over a set's points only differs from its size at those that are listed.
+proof fn list_gives_the_extra<n>(worths: [(Point, Worth)], points: Mask<n>, value: fn(Int) -> Int) {
+  require are_distinct(worths), value(1) == 1
+  claim points.sum(point => value(worth_of(worths, point)))
+    == points.size()
+      + worths.sum(((point, worth)) => if points.holds(point) { value(worth) - 1 } else { 0 })
+
+  (last, _) = worths.last() else {
+    points.sum_of_ones(point => value(worth_of(worths, point)))
+    return
+  }
+
+  earlier = worths[..worths.size - 1]
+  prove every point: Point {
+    times_named(worths, point) == times_named(earlier, point) + Int(point == last)
+  }
+
+  list_gives_the_extra(earlier, points, value)
+  points.sums_differ_at(
+    last,
+    point => value(worth_of(worths, point)),
+    point => value(worth_of(earlier, point)),
+  )
+}
+
+pub proof fn no_lead_is_worse<n>(
+  board: Board<n>,
+  worths: [(Point, Worth)],
+  settled: Mask<n>,
+  own: Mask<n>,
+  enemy: Mask<n>,
+) {
+  require settled.is_in(own), not own.meets(enemy), own.is_in(board.all), enemy.is_in(board.all)
+  claim worst_lead(board, worths, settled) <= total_worth(worths, own) - total_worth(worths, enemy)
+}
+
+pub proof fn worst_lead_grows<n>(
+  board: Board<n>,
+  worths: [(Point, Worth)],
+  settled: Mask<n>,
+  more: Mask<n>,
+) {
+  require settled.is_in(more), more.is_in(board.all)
+  claim worst_lead(board, worths, settled) <= worst_lead(board, worths, more)
+}
