@@ -49,6 +49,10 @@ fn count_a_game() {
   agreed = game.count(:prisoners, dead: [6])
   Console.print("{agreed.black_total} to {agreed.white_total}")  // 7 to 6
   if agreed.winner is some(color) { Console.print("{color} wins") }  // black wins
+
+  // Point 0 is a town, and point 5 is a swamp. Every other point is worth 1.
+  with_town = game.count_with([(0, 20), (5, -3)], dead: [6])
+  Console.print("{with_town.black_total} to {with_town.white_total}")  // 28 to 5
 }
 ```
 
@@ -69,15 +73,18 @@ The `64` is the most points that the board may have. Any number from 1 up will d
 | `prisoners(color)` | Says how many opposing stones have been removed, even by self-capture. |
 | `count(scoring, bonus, dead)` | Takes off the dead stones and the groups that you name, and gives each color's points, the neutral ones, the stones taken off, both totals and the `winner`, which is none in a draw. It fails with a `CountError` if you name a certified stone, or a point with no stone. |
 | `early_result(bonus)` | Gives `:won(color)` if a color would win by area with just its settled points, `:draw` if every point is settled and the totals are equal, and otherwise `:open`. |
+| `count_with(worths, scoring, bonus, dead)`, `early_result_with(worths, bonus)` | The same, with a list of `(point, worth)` in any order. They fail with a `WorthError` if it names a point off the board, or one twice. That comes before any `CountError`. |
 
 A color's *territory* is each area around its certified stones that has at most one inner point: one that touches none of those stones and, unless self-capture is allowed, holds no opposing stone. Opposing stones in it are *dead*. The color's *settled* points are its territory and its certified stones.
 
 **A count is only as good as the agreed stones: a doomed group outside territory counts as alive unless it's named.** A color gets its remaining stones, and each stretch of empty points that touches them alone. By `:area`, the default, that's its total. By `:prisoners`, the total is its empty points, its prisoners and the opposing stones taken off. The bonus, 0 by default, is added to White's. A `Bonus` outside -1,000,000 to 1,000,000 doesn't compile, or else panics, so check a number from outside with `Bonus.of`.
 
+With worths, a listed point scores its worth in place of 1, but a prisoner or a stone taken off still scores 1. A `Worth` outside -1,000 to 1,000 doesn't compile, or else panics, so check a number from outside with `Worth.of`. A color has won early if its settled points keep it ahead even when every other point goes against it: a town to its opponent, and a swamp, which is worth less than 0, to itself. That includes the opponent's settled swamps, since the opponent can fill its own eyes and hand them over. **So with swamps, a game can be open though every point is settled.**
+
 In a chase, each of the attacker's moves fills a liberty and leaves at most one, while the defender may play anywhere. So `:escaped` doesn't mean that a group is safe from a net or a slow attack. A chase has no limit by default, and without one it always gives a verdict. But one that keeps branching can take exponential time: on one map of 56 points, chasing a lone stone takes over half a minute. So pass `max_moves` if the map is of a new shape, or the positions aren't your own. The call then fails with `:out_of_moves` in place of a guess.
 
 ## What's proved
-src/rules.stet has the rules, in terms of just the board's edges and its stones, and src/regions.stet says what a connected group is. The rules for territory and counts are at the ends of src/territory.stet and src/count.stet. The claims compare the code with those. The laws that span several calls are in proved.stet, and the lemmas are in src/proofs.
+src/rules.stet has the rules, in terms of just the board's edges and its stones, and src/regions.stet says what a connected group is. The rules for territory, counts and worths are at the ends of src/territory.stet, src/count.stet and src/worths.stet. The claims compare the code with those. The laws that span several calls are in proved.stet, and the lemmas are in src/proofs.
 
 - **A certified stone survives any number of the opponent's moves,** with or without self-capture. The law calls the real `certify` and `play`. `certify` finds every stone that has two secure enclosures. That all the others can be captured is only tested.
 - **The groups that a game reports are the ones on the board.** `group_at` and `groups` give each connected group once, with exactly its empty neighbors and the right counts, and `groups` lists them in the order of their lowest stones. No group ever stands without a liberty, and `from_position` accepts exactly the positions that could stand. If it refuses one, it names a stone that has the fault.
@@ -87,7 +94,9 @@ src/rules.stet has the rules, in terms of just the board's edges and its stones,
 - **Reading a chase changes no stone, group or legal move,** even if it runs out of moves. Without `max_moves`, it never does.
 - **A chase judges each move that it tries as the rules do,** with or without `max_moves`: what it captures, whether it's a self-capture, and whether it repeats a position of the game or the chase. That the search tries enough moves, and draws the right verdict and line from them, is only tested.
 - **`territory`, `count` and `early_result` give exactly what the rules above say.** A count fails exactly when a named point can't be dead, and gives the lowest one and the reason.
-- **No point is settled for both colors,** and a settled point stays settled through any number of the opponent's moves. So an early winner who passes to the end wins by area, whichever stones are agreed to be dead.
+- **So do `count_with` and `early_result_with`.** A list of worths is refused exactly when it names a point off the board or twice, with the lowest one and the reason, and before any dead stone is.
+- **Worths change only totals and results,** and never who gets a point or which stones are taken off. With an empty list, or with every worth 1, the answers are those of `count` and `early_result`.
+- **No point is settled for both colors,** and a settled point stays settled through any number of the opponent's moves. So an early winner who passes to the end wins by area, with the same bonus and worths, whichever stones are agreed to be dead.
 - **A count gives every point to exactly one of Black, White and neutral,** and each settled point to its owner.
 - **A game starts with no prisoners,** and each stone that a move removes adds one to its opponent's.
 - `Board<n>(size, edges)` accepts exactly the valid lists of edges, and has just those, both ways. The edges that `grid` and `Drawing` give it are only tested, as are `neighbor_list`, which `BoardError` is reported, and `Points.of`, `list`, `each` and `count`. So are the one-line readers that the claims share with the code, such as `Position.color_at`.
@@ -99,7 +108,7 @@ They're about calls that return. That each call ends without a panic is only tes
 ## What's tested
 tests/model.tests has the rules in plain lists. The package is compared with it on random maps and grids, with and without self-capture:
 - Moves and undos give the same refusals, captures, prisoners, groups and liberties.
-- Territory and counts are the same, given the certified stones.
+- Territory and counts are the same, given the certified stones. With random worths, totals and early results are those of a sum over each point.
 - A stone is certified exactly when a search of every attack fails to capture it, on maps of up to 14 points.
 - A chase has the verdict of a search that tries every defense, on maps of up to 12 points, both with and without `max_moves`. Its line can be played out.
 
@@ -128,6 +137,6 @@ These are rough times on one core of a shared AMD EPYC, from `stet build bench/m
 | Play a move and certify both colors, over a whole game | 0.40 µs | 1.3 µs | 66 µs |
 | Play a move and ask for the early result, over a whole game | 0.44 µs | 1.4 µs | 72 µs |
 
-The early result takes longer on a map whose numbering follows no pattern: about 1.4 times as long as certifying both colors over a whole game, and up to 2.7 times at its end.
+A list of a dozen worths adds 30 to 70 ns to the early result on the two smaller boards, and too little to measure on the largest. The early result takes longer on a map whose numbering follows no pattern: about 1.4 times as long as certifying both colors over a whole game, and up to 2.7 times at its end.
 
 bench/study.stet is a self-play study of 7,500 random games on two grids and a hex map, with 25 million trial moves and 1.3 million chases. It takes about 1.6 s and 1.1 MB. Without AVX-512, its 19 by 19 games take about a quarter longer.

@@ -14,7 +14,7 @@ sed -n '/^```stet$/,/^```$/p' "$package/README.md" | grep -v '^```' > src/main.s
 
 stet run src/main.stet > printed
 test "$(head -n 1 printed)" = "[1, 3, 6, 7, 8, 9]"
-test "$(tail -n 4 printed | tr '\n' ,)" = "open,3 to 10,7 to 6,black wins,"
+test "$(tail -n 5 printed | tr '\n' ,)" = "open,3 to 10,7 to 6,black wins,28 to 5,"
 
 stet prove > report
 if grep '^Proved .* claims' report; then
