@@ -14,9 +14,6 @@ proof fn list_gives_the_extra<n>(worths: [(Point, Worth)], points: Mask<n>, valu
   }
 
   earlier = worths[..worths.size - 1]
-  prove every point: Point {
-    times_named(worths, point) == times_named(earlier, point) + Int(point == last)
-  }
 
   list_gives_the_extra(earlier, points, value)
   points.sums_differ_at(
