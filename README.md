@@ -101,7 +101,7 @@ src/rules.stet has the rules, in terms of just the board's edges and its stones,
 - **A game starts with no prisoners,** and each stone that a move removes adds one to its opponent's.
 - `Board<n>(size, edges)` accepts exactly the valid lists of edges, and has just those, both ways. The edges that `grid` and `Drawing` give it are only tested, as are `neighbor_list`, which `BoardError` is reported, and `Points.of`, `list`, `each` and `count`. So are the one-line readers that the claims share with the code, such as `Position.color_at`.
 
-Proofs are checked for one `n` at a time. All of these are checked for any map with `n` = 64, 128, 180, 256, 361, 512 or 1,100, which covers each form that the masks take. To check another, add a line to proved.stet. A first `stet prove` takes about ten minutes on four cores. It lists some steps as not proved in the demo or a benchmark, which don't build that code, and `stet prove proved.stet` proves those too.
+Proofs are checked for one `n` at a time. All of these are checked for any map with `n` = 64, 128, 180, 256, 361, 512 or 1,100, which covers each form that the masks take. To check another, add a line to proved.stet. A first `stet prove` takes ten to fifteen minutes on four cores. It lists some steps as not proved in the demo or a benchmark, which don't build that code, and `stet prove proved.stet` proves those too.
 
 They're about calls that return. That each call ends without a panic is only tested, and indexes and sums are checked at run time, so asking a `Board` for the neighbors of a point that it doesn't have panics.
 
