@@ -84,26 +84,35 @@ With worths, a listed point scores its worth in place of 1, but a prisoner or a 
 In a chase, each of the attacker's moves fills a liberty and leaves at most one, while the defender may play anywhere. So `:escaped` doesn't mean that a group is safe from a net or a slow attack. A chase has no limit by default, and without one it always gives a verdict. But one that keeps branching can take exponential time: on one map of 56 points, chasing a lone stone takes over half a minute. So pass `max_moves` if the map is of a new shape, or the positions aren't your own. The call then fails with `:out_of_moves` in place of a guess.
 
 ## What's proved
-src/rules.stet has the rules, in terms of just the board's edges and its stones, and src/regions.stet says what a connected group is. The rules for territory, counts and worths are at the ends of src/territory.stet, src/count.stet and src/worths.stet. The claims compare the code with those. The laws that span several calls are in proved.stet, and the lemmas are in src/proofs.
+These hold on any map, with or without self-capture, when `n` is 64, 128, 180, 256, 361, 512 or 1,100. Proofs are checked for one `n` at a time, so to cover another, such as 81, add a line to proved.stet.
 
-- **A certified stone survives any number of the opponent's moves,** with or without self-capture. The law calls the real `certify` and `play`. `certify` finds every stone that has two secure enclosures. That all the others can be captured is only tested.
-- **The groups that a game reports are the ones on the board.** `group_at` and `groups` give each connected group once, with exactly its empty neighbors and the right counts, and `groups` lists them in the order of their lowest stones. No group ever stands without a liberty, and `from_position` accepts exactly the positions that could stand. If it refuses one, it names a stone that has the fault.
-- **`play`, `refusal` and `legal_moves` allow exactly the moves that the rules do.** The first two give the rules' reason for a refusal, and `play` removes exactly the stones that they say. A refused move changes nothing.
+- **A certified stone survives any number of the opponent's moves while its owner passes.** `certify` finds every stone that Benson's rule calls safe.
+- **The groups that a game reports are the ones on the board.** `group_at` and `groups` give each connected group once, with exactly its empty neighbors and the right counts. `groups` lists them in the order of their lowest stones.
+- **No group ever stands without a liberty.** `from_position` accepts exactly the positions that could stand. If it refuses one, it names a stone that has the fault.
+- **`play`, `refusal` and `legal_moves` allow exactly the moves that the rules do.** A refusal gives the right reason and changes nothing, and `play` removes exactly the stones that the rules say.
 - **A hash collision never forbids a move.** A move is a repetition exactly when the whole position that it makes has stood before, so no position stands twice.
-- **Undoing any number of moves restores every stone, group and liberty,** and the same moves are legal again. Territory and prisoners are restored too. That later certificates, chases, counts and early results are the same is only tested.
-- **Reading a chase changes no stone, group or legal move,** even if it runs out of moves. Without `max_moves`, it never does.
-- **A chase judges each move that it tries as the rules do,** with or without `max_moves`: what it captures, whether it's a self-capture, and whether it repeats a position of the game or the chase. That the search tries enough moves, and draws the right verdict and line from them, is only tested.
-- **`territory`, `count` and `early_result` give exactly what the rules above say.** A count fails exactly when a named point can't be dead, and gives the lowest one and the reason.
-- **So do `count_with` and `early_result_with`.** A list of worths is refused exactly when it names a point off the board or twice, with the lowest one and the reason, and before any dead stone is.
+- **Undoing any number of moves restores every stone, group and liberty,** as well as the legal moves, territory and prisoners.
+- **Reading a chase changes no stone, group or legal move,** even if it runs out of moves. It can only run out if you pass `max_moves`.
+- **Each move that a chase tries follows the rules** for captures, self-capture and repetition. The chase's verdict and line are only tested.
+- **Territory, counts and early results are exactly as described above,** with or without worths.
+- **A count is refused exactly when it has a bad list.** A list of dead stones is bad if it names a certified stone, or a point with no stone. A list of worths is bad if it names a point off the board, or one twice. The worths are checked first, and the early result checks them too. A refusal gives the lowest such point and the reason.
 - **Worths change only totals and results,** and never who gets a point or which stones are taken off. With an empty list, or with every worth 1, the answers are those of `count` and `early_result`.
-- **No point is settled for both colors,** and a settled point stays settled through any number of the opponent's moves. So an early winner who passes to the end wins by area, with the same bonus and worths, whichever stones are agreed to be dead.
+- **No point is settled for both colors,** and a settled point stays settled as long as its owner passes.
+- **An early winner who passes to the end wins by area,** with the same bonus and worths, whichever stones are agreed to be dead. An early draw has no such promise: with swamps, a color that passes can go on to lose.
 - **A count gives every point to exactly one of Black, White and neutral,** and each settled point to its owner.
-- **A game starts with no prisoners,** and each stone that a move removes adds one to its opponent's.
-- `Board<n>(size, edges)` accepts exactly the valid lists of edges, and has just those, both ways. The edges that `grid` and `Drawing` give it are only tested, as are `neighbor_list`, which `BoardError` is reported, and `Points.of`, `list`, `each` and `count`. So are the one-line readers that the claims share with the code, such as `Position.color_at`.
+- **A game starts with no prisoners,** and each stone that a move removes becomes a prisoner of the other color.
+- **`Board<n>(size, edges)` has just the edges that you give it,** both ways, and accepts exactly the valid lists.
 
-Proofs are checked for one `n` at a time. All of these are checked for any map with `n` = 64, 128, 180, 256, 361, 512 or 1,100, which covers each form that the masks take. To check another, add a line to proved.stet. A first `stet prove` takes ten to fifteen minutes on four cores. It lists some steps as not proved in the demo or a benchmark, which don't build that code, and `stet prove proved.stet` proves those too.
+These are only tested:
+- That every stone which isn't certified can be captured, and that `certify` lists exactly the right enclosures.
+- That certificates, chases, counts and early results are the same after moves are undone.
+- `Board.grid` and all of `Drawing`: the edges and stones that it reads, the game that it starts and the text that it draws.
+- Small helpers: `neighbor_list`, which `BoardError` is reported, `Points.of`, `list`, `each` and `count`, and one-line readers that the proofs share with the code, such as `Position.color_at`.
+- That each call ends without a panic. The proofs are about calls that return. Indexes and sums are checked at run time, so asking a `Board` for the neighbors of a point that it doesn't have panics.
 
-They're about calls that return. That each call ends without a panic is only tested, and indexes and sums are checked at run time, so asking a `Board` for the neighbors of a point that it doesn't have panics.
+The proofs compare the code with rules that speak only of the board's edges and its stones. Those are in src/rules.stet and src/regions.stet, and at the ends of src/safety.stet, src/territory.stet, src/count.stet and src/worths.stet. The laws that span several calls are in proved.stet, and the lemmas are in src/proofs.
+
+A first `stet prove` takes ten to fifteen minutes on four cores. It lists some steps as not proved in the demo or a benchmark, which don't build that code, and `stet prove proved.stet` proves those too.
 
 ## What's tested
 tests/model.tests has the rules in plain lists. The package is compared with it on random maps and grids, with and without self-capture:
