@@ -1,5 +1,6 @@
 import liberties { Board, Color, Game, SelfCapture, Worth }
 import random
+import ./count { totals }
 import ./model { worth_of }
 import ./pair { Pair }
 import ./territory { drawn, halves, one_eye, open_end, road_and_island }
@@ -96,6 +97,11 @@ test "a color hasn't won while its opponent could hand it a settled swamp" {
 test "it has won if it could afford the swamp" {
   expect drawn(halves).early_result_with([(0, 6), (3, -5)]) == :won(:black)
   expect drawn(halves).early_result_with([(0, -5), (3, 6)]) == :won(:white)
+}
+
+test "a game with every point settled isn't open, even with a swamp" {
+  expect totals(drawn(halves).count_with([(3, -1)])) == (8, 6)
+  expect drawn(halves).early_result_with([(3, -1)]) is not :open
 }
 
 test "a draw needs every point settled, even one that's worth nothing" {
