@@ -72,6 +72,26 @@ fn early_winner_wins_with<n>(
   game.count_with(worths, :area, bonus, dead).winner == winner
 }
 
+// Once every point is settled, the early result is never open, and agrees with the count by area on
+// who's ahead.
+fn settled_game_matches_count<n>(
+  game: Game<n>,
+  worths: [(Point, Worth)],
+  bonus: Bonus,
+  dead: [Point],
+) -> Bool {
+  claim if succeeds { result }
+
+  settled = game.territory(:black).settled.union(game.territory(:white).settled)
+  if not settled.has_all(game.board.points) { return true }
+  ahead = game.count_with(worths, :area, bonus, dead).winner
+  match game.early_result_with(worths, bonus) {
+    :won(color) => ahead == color
+    :draw => ahead is none
+    :open => false
+  }
+}
+
 // Whatever some moves capture, undoing them restores every stone, group and liberty, and the same
 // moves are legal again. Chases may be read on the way, and may run out of moves.
 fn play_then_undo<n>(edit game: Game<n>, moves: [Move], chases: [Move], max_moves: Size?) {
@@ -140,6 +160,7 @@ fn call_everything<n>(other: Game<n>, points: Points<n>) {
   _ = settled_for_both(game)
   _ = early_winner_wins(edit game, 0, [], [])
   _ = early_winner_wins_with(edit game, [], 0, [], [])
+  _ = settled_game_matches_count(game, [], 0, [])
   _ = certify_then_attack(edit game, :black, [])
   play_then_undo(edit game, [], [], none)
   _ = undo_restores_prisoners(edit game, [], :black)

@@ -1,5 +1,5 @@
-import liberties { Board, Color, Game, SelfCapture, Worth }
-import random
+import liberties { Board, Color, EarlyResult, Game, SelfCapture, Worth }
+import random { Rng }
 import ./count { totals }
 import ./model { worth_of }
 import ./pair { Pair }
@@ -168,4 +168,35 @@ test "with towns and swamps too, an early winner can pass to the end" {
   }
 
   expect wins.all(count => count > 20)
+}
+
+// Plays at unsettled points of random maps, until a game has none left.
+fn settled_game(edit rng: Rng, self_capture: SelfCapture) -> Game<70> {
+  loop {
+    var pair = Pair<70>.random(edit rng, 3 + rng.below(20), self_capture)
+    for _ in 0..100 {
+      settled = pair.game.territory(:black).settled.union(pair.game.territory(:white).settled)
+      point = rng.choice(pair.game.board.points.difference(settled).list()) else return pair.game
+      pair.play(Color.all[rng.below(2)], point)
+    }
+  }
+}
+
+fn ahead_in(early: EarlyResult) -> Color? {
+  match early {
+    :won(color) => color
+    :draw | :open => none
+  }
+}
+
+test "with every point settled, the early result agrees with the count on who's ahead" {
+  self_capture = each(SelfCapture.all)
+  var rng = random.new(4)
+  for _ in 0..300 {
+    game = settled_game(edit rng, self_capture)
+    (worths, bonus) = (random_worths(edit rng, game.board.size()), rng.below(7) - 3)
+    early = game.early_result_with(worths, bonus)
+    expect early is not :open
+    expect ahead_in(early) == game.count_with(worths, :area, bonus).winner
+  }
 }
