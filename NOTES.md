@@ -1,13 +1,7 @@
 # Notes
 
 ## Open questions about the spec
-- **May an early winner rely on a swamp, a point worth less than 0, that is settled for its
-  opponent?** Today it may not, since that would break rule 7. Take
-  `. X O . / X X O O / . X O . / O X O .` with 0 worth -999 and 3 worth -1,000. Every point is
-  settled, and Black leads, -992 to -993. But if White fills 11 and 15 while Black passes, White's
-  group is dead, Black gets point 3, and White wins. So only a color's own settled points decide the
-  game for it, and a game can be open with every point settled. No search checks whether a swamp
-  could really be handed over, so some games stay open that the leader couldn't lose.
+None.
 
 ## Rules that must always hold
 1. A group that is certified safe can't be captured on the board as it really stands, even if its
@@ -32,6 +26,11 @@
 10. Worths change only totals and results, and never who gets a point, which stones are taken off, or
     anything in the game.
 11. With no list of worths, or with every worth 1, every answer is that of the calls that take none.
+12. An early winner never relies on a swamp, a point worth less than 0, that is settled for its
+    opponent. No search checks whether the swamp could really be handed over.
+13. When every point is settled, the early result is never open, and it agrees with the count by area
+    on who's ahead.
+14. Without a swamp, the early result is never finished.
 
 ## Other rules
 - Self-capture is refused unless a game allows it, in which case the group is removed. Fewer groups

@@ -72,14 +72,14 @@ The `64` is the most points that the board may have. Any number from 1 up will d
 | `territory(color)` | Gives a color's territory as `points`, the `dead` stones in it, and its `settled` points. |
 | `prisoners(color)` | Says how many opposing stones have been removed, even by self-capture. |
 | `count(scoring, bonus, dead)` | Takes off the dead stones and the groups that you name, and gives each color's points, the neutral ones, the stones taken off, both totals and the `winner`, which is none in a draw. It fails with a `CountError` if you name a certified stone, or a point with no stone. |
-| `early_result(bonus)` | Gives `:won(color)` if a color would win by area with just its settled points, `:draw` if every point is settled and the totals are equal, and otherwise `:open`. |
+| `early_result(bonus)` | Gives `:won(color)` if a color would win by area with just its settled points, `:draw` if every point is settled and the totals are equal, `:finished(ahead)` if they aren't, and otherwise `:open`. |
 | `count_with(worths, scoring, bonus, dead)`, `early_result_with(worths, bonus)` | The same, with a list of `(point, worth)` in any order. They fail with a `WorthError` if it names a point off the board, or one twice. That comes before any `CountError`. |
 
 A color's *territory* is each area around its certified stones that has at most one inner point: one that touches none of those stones and, unless self-capture is allowed, holds no opposing stone. Opposing stones in it are *dead*. The color's *settled* points are its territory and its certified stones.
 
 **A count is only as good as the agreed stones: a doomed group outside territory counts as alive unless it's named.** A color gets its remaining stones, and each stretch of empty points that touches them alone. By `:area`, the default, that's its total. By `:prisoners`, the total is its empty points, its prisoners and the opposing stones taken off. The bonus, 0 by default, is added to White's. A `Bonus` outside -1,000,000 to 1,000,000 doesn't compile, or else panics, so check a number from outside with `Bonus.of`.
 
-With worths, a listed point scores its worth in place of 1, but a prisoner or a stone taken off still scores 1. A `Worth` outside -1,000 to 1,000 doesn't compile, or else panics, so check a number from outside with `Worth.of`. A color has won early if its settled points keep it ahead even when every other point goes against it: a town to its opponent, and a swamp, which is worth less than 0, to itself. That includes the opponent's settled swamps, since the opponent can fill its own eyes and hand them over. **So with swamps, a game can be open though every point is settled.**
+With worths, a listed point scores its worth in place of 1, but a prisoner or a stone taken off still scores 1. A `Worth` outside -1,000 to 1,000 doesn't compile, or else panics, so check a number from outside with `Worth.of`. A color has won early if its settled points keep it ahead even when every other point goes against it: a town to its opponent, and a swamp, which is worth less than 0, to itself. That includes the opponent's settled swamps, since the opponent can fill its own eyes and hand them over. **So with swamps, a color can be ahead with every point settled, and not have won.** The game is then finished.
 
 In a chase, each of the attacker's moves fills a liberty and leaves at most one, while the defender may play anywhere. So `:escaped` doesn't mean that a group is safe from a net or a slow attack. A chase has no limit by default, and without one it always gives a verdict. But one that keeps branching can take exponential time: on one map of 56 points, chasing a lone stone takes over half a minute. So pass `max_moves` if the map is of a new shape, or the positions aren't your own. The call then fails with `:out_of_moves` in place of a guess.
 

@@ -84,10 +84,12 @@ fn settled_game_matches_count<n>(
 
   settled = game.territory(:black).settled.union(game.territory(:white).settled)
   if not settled.has_all(game.board.points) { return true }
+  prove game.is_all_settled()
   ahead = game.count_with(worths, :area, bonus, dead).winner
   match game.early_result_with(worths, bonus) {
     :won(color) => ahead == color
     :draw => ahead is none
+    :finished(color) => ahead == color
     :open => false
   }
 }

@@ -138,6 +138,11 @@ pub fn Game.count_with<n>(
     }
   }
 
+  // Once every point is settled, nothing else counts by area.
+  claim if succeeds and scoring is :area and @is_all_settled() {
+    result.black_total - result.white_total == @settled_lead(worths) - bonus
+  }
+
   check_worths(@board, worths)
   plain = @count(scoring, bonus, dead)
   (black, white) = (Mask<n>.of(plain.black), Mask<n>.of(plain.white))
@@ -147,6 +152,10 @@ pub fn Game.count_with<n>(
   proof {
     no_lead_is_worse(@board, worths, @settled(:black), black, white)
     no_lead_is_worse(@board, worths, @settled(:white), white, black)
+    if @is_all_settled() {
+      black.same_points(@settled(:black))
+      white.same_points(@settled(:white))
+    }
   }
 
   Count { ..plain, black_total, white_total, winner: leader(black_total, white_total) }
@@ -221,15 +230,17 @@ inline fn Game.total<n>(
   }
 }
 
-pub type EarlyResult = won(Color) | draw | open
+// A finished game has every point settled, and holds the color that's ahead by area, or none if
+// they're level. It only comes up with a swamp, and promises nothing to a color that passes.
+pub type EarlyResult = won(Color) | draw | open | finished(Color?)
 
 // Says whether the settled points already decide the game by area. A color has won if it would be
 // ahead even if every other point went to its opponent.
 pub simd fn Game.early_result<n>(self, bonus: Bonus = 0) -> EarlyResult {
   claim every color: Color { (result == :won(color)) == @has_won(color, bonus) }
   claim (result is :draw)
-    == (@board.all.is_in(@settled(:black).union(@settled(:white)))
-      and @settled(:black).size() == @settled(:white).size() + bonus)
+    == (@is_all_settled() and @settled(:black).size() == @settled(:white).size() + bonus)
+  claim result is not :finished(_)
 
   @decide_early([], bonus)
 }
@@ -251,6 +262,12 @@ pub simd fn Game.early_result_with<n>(
   }
 
   claim if succeeds { (result is :draw) == @is_drawn_with(worths, bonus) }
+  claim if succeeds and result is not :won(_) { (result is :open) == not @is_all_settled() }
+  claim if succeeds and result is :finished(ahead) {
+    (ahead == :black) == (@settled_lead(worths) > bonus)
+      and (ahead == :white) == (@settled_lead(worths) < bonus)
+  }
+
   claim if succeeds and are_all_one(worths) { result == @early_result(bonus) }
 
   check_worths(@board, worths)
@@ -266,8 +283,9 @@ inline fn Game.decide_early<n>(self, worths: [(Point, Worth)], bonus: Bonus) -> 
   white_total = white.count() + extra_worth(worths, white) + bonus
   if black_total > @stake_outside(worths, black) + bonus { return :won(:black) }
   if white_total > @stake_outside(worths, white) { return :won(:white) }
-  is_over = black.count() + white.count() == @board.size()
-  if is_over and black_total == white_total { :draw } else { :open }
+  if black.count() + white.count() < @board.size() { return :open }
+  if black_total == white_total { return :draw }
+  :finished(leader(black_total, white_total))
 }
 
 inline fn Game.stake_outside<n>(self, worths: [(Point, Worth)], settled: Mask<n>) -> Int {
@@ -403,7 +421,15 @@ pub spec fn Game.has_won_with<n>(
   if color is :black { lead > bonus } else { lead + bonus > 0 }
 }
 
-spec fn Game.is_drawn_with<n>(self, worths: [(Point, Worth)], bonus: Bonus) -> Bool {
+pub spec fn Game.is_all_settled<n>(self) -> Bool {
   @board.all.is_in(@settled(:black).union(@settled(:white)))
-    and total_worth(worths, @settled(:black)) == total_worth(worths, @settled(:white)) + bonus
+}
+
+// How much more Black's settled points are worth than White's.
+spec fn Game.settled_lead<n>(self, worths: [(Point, Worth)]) -> Int {
+  total_worth(worths, @settled(:black)) - total_worth(worths, @settled(:white))
+}
+
+spec fn Game.is_drawn_with<n>(self, worths: [(Point, Worth)], bonus: Bonus) -> Bool {
+  @is_all_settled() and @settled_lead(worths) == bonus
 }

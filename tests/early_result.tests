@@ -87,7 +87,9 @@ test "so can an unsettled swamp, which the leader may be left with" {
 test "a color hasn't won while its opponent could hand it a settled swamp" {
   var game = drawn(halves)
   worths: List<(Int, Worth)> = [(0, -999), (3, -1_000)]
-  expect game.count_with(worths).winner == :black and game.early_result_with(worths) == :open
+  expect totals(game.count_with(worths)) == (-992, -993)
+  expect game.count_with(worths).winner == :black
+  expect game.early_result_with(worths) == :finished(:black)
 
   game.play(:white, 11)
   game.play(:white, 15)
@@ -100,8 +102,19 @@ test "it has won if it could afford the swamp" {
 }
 
 test "a game with every point settled isn't open, even with a swamp" {
-  expect totals(drawn(halves).count_with([(3, -1)])) == (8, 6)
-  expect drawn(halves).early_result_with([(3, -1)]) is not :open
+  game = drawn(halves)
+  expect totals(game.count_with([(3, -1)])) == (8, 6)
+  expect game.early_result_with([(3, -1)], each(0, 1)) == :finished(:black)
+  expect totals(game.count_with([(0, -1)])) == (6, 8)
+  expect game.early_result_with([(0, -1)]) == :finished(:white)
+}
+
+test "with a large enough lead, it's won and not just finished" {
+  game = drawn(halves)
+  expect game.early_result_with([(3, -1)], 3) == :won(:white)
+  expect game.early_result_with([(3, -1)], -1) == :won(:black)
+  expect totals(game.count_with([(0, -3), (1, 10)])) == (13, 8)
+  expect game.early_result_with([(0, -3), (1, 10)]) == :won(:black)
 }
 
 test "a draw needs every point settled, even one that's worth nothing" {
@@ -139,8 +152,11 @@ test "on any map, the early result is the model's" (seed: u64, self_capture: Sel
     }
 
     settled = Color.all.sum(color => pair.game.territory(color).settled.count())
-    is_tied = pair.game.count_with(worths, :area, bonus).winner is none
-    expect (early is :draw) == (settled == size and is_tied)
+    ahead = pair.game.count_with(worths, :area, bonus).winner
+    expect (early is :draw) == (settled == size and ahead is none)
+    if early is not :won(_) | :draw {
+      expect early == if settled < size { :open } else { :finished(ahead) }
+    }
 
     ones = worths.map(((point, _)) => (point, Worth(1)))
     expect pair.game.early_result_with(ones, bonus) == pair.game.early_result(bonus)
@@ -185,6 +201,7 @@ fn settled_game(edit rng: Rng, self_capture: SelfCapture) -> Game<70> {
 fn ahead_in(early: EarlyResult) -> Color? {
   match early {
     :won(color) => color
+    :finished(ahead) => ahead
     :draw | :open => none
   }
 }
