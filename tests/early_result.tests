@@ -117,6 +117,18 @@ test "with a large enough lead, it's won and not just finished" {
   expect game.early_result_with([(0, -3), (1, 10)]) == :won(:black)
 }
 
+test "a level game isn't a draw if a color could lose it by passing" {
+  var game = drawn(halves)
+  worths: List<(Int, Worth)> = [(0, -20), (3, -20)]
+  early = game.early_result_with(worths)
+  expect totals(game.count_with(worths)) == (-13, -13)
+
+  game.play(:white, 11)
+  game.play(:white, 15)
+  expect totals(game.count_with(worths)) == (-26, 0)
+  expect early == :finished(none)
+}
+
 test "a draw needs every point settled, even one that's worth nothing" {
   expect drawn(halves).early_result_with([(0, -5), (3, -5)]) == :draw
   expect drawn(open_end).early_result_with([(4, 0), (5, 0), (10, 0), (11, 0)], 8) == :open
