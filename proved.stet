@@ -72,6 +72,23 @@ fn early_winner_wins_with<n>(
   game.count_with(worths, :area, bonus, dead).winner == winner
 }
 
+// After an early draw, either color can pass to the end and not lose by area, whichever stones are
+// agreed to be dead.
+fn early_draw_is_never_lost<n>(
+  edit game: Game<n>,
+  worths: [(Point, Worth)],
+  bonus: Bonus,
+  passer: Color,
+  attack: [Point],
+  dead: [Point],
+) -> Bool {
+  claim if succeeds { result }
+
+  if game.early_result_with(worths, bonus) is not :draw { return true }
+  _ = unsettled_by_attack(edit game, passer, attack)
+  game.count_with(worths, :area, bonus, dead).winner != passer.opponent()
+}
+
 // Once every point is settled, the early result is never open, and agrees with the count by area on
 // who's ahead.
 fn settled_game_matches_count<n>(
@@ -162,6 +179,7 @@ fn call_everything<n>(other: Game<n>, points: Points<n>) {
   _ = settled_for_both(game)
   _ = early_winner_wins(edit game, 0, [], [])
   _ = early_winner_wins_with(edit game, [], 0, [], [])
+  _ = early_draw_is_never_lost(edit game, [], 0, :black, [], [])
   _ = settled_game_matches_count(game, [], 0, [])
   _ = certify_then_attack(edit game, :black, [])
   play_then_undo(edit game, [], [], none)

@@ -229,3 +229,23 @@ test "with every point settled, the early result agrees with the count on who's 
     expect ahead_in(early) == game.count_with(worths, :area, bonus).winner
   }
 }
+
+test "after an early draw, either color can pass to the end, and not lose by area" {
+  (self_capture, passer) = (each(SelfCapture.all), each(Color.all))
+  var rng = random.new(5), draws = 0
+  for _ in 0..300 {
+    var game = settled_game(edit rng, self_capture)
+    size = game.board.size()
+    worths = random_worths(edit rng, size)
+    (black_total, white_total) = totals(game.count_with(worths))
+    bonus = black_total - white_total
+    if game.early_result_with(worths, bonus) is not :draw { continue }
+    draws += 1
+    for _ in 0..3 * size {
+      _ = game.play(passer.opponent(), rng.below(size)) catch _ {}
+      expect game.count_with(worths, :area, bonus).winner != passer.opponent()
+    }
+  }
+
+  expect draws > 20
+}
