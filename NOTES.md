@@ -17,8 +17,9 @@ None.
    escape fails against the best. A search that is cut short says so.
 6. A chase has no limit by default, and without one it always gives a verdict, however long it takes.
 7. No point is settled for both colors. A settled point stays settled however many moves the opponent
-   makes while its owner passes, so an early winner can pass to the end and win by area, with the
-   same bonus and worths.
+   makes while its owner passes, so an early winner can pass to the end and win by area. After an
+   early draw, either color can pass to the end and not lose by area. Both hold with the same bonus
+   and worths, whichever stones are agreed to be dead.
 8. A count gives every point to exactly one of Black, White and neutral, and each settled point to
    its owner.
 9. Asking for territory, prisoners, a count or the early result changes nothing in the game, and
@@ -30,7 +31,7 @@ None.
     opponent. No search checks whether the swamp could really be handed over.
 13. When every point is settled, the early result is never open, and it agrees with the count by area
     on who's ahead.
-14. Without a swamp, the early result is never finished.
+14. Without a swamp, the early result is never finished, and with one it's never a draw.
 
 ## Other rules
 - Self-capture is refused unless a game allows it, in which case the group is removed. Fewer groups
@@ -59,5 +60,4 @@ None.
 - A large enough bonus decides the early result before any point is settled. On a board with no
   points, a bonus of 0 makes it a draw.
 - A point off the board that a list of worths names twice is refused as off the board.
-- An early draw says how the game stands, and needn't last: a color can still give up its own settled
-  points, and with swamps among them may gain by it.
+- An early draw needn't last: a color that plays on can give up its own settled points, and lose.

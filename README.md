@@ -72,14 +72,25 @@ The `64` is the most points that the board may have. Any number from 1 up will d
 | `territory(color)` | Gives a color's territory as `points`, the `dead` stones in it, and its `settled` points. |
 | `prisoners(color)` | Says how many opposing stones have been removed, even by self-capture. |
 | `count(scoring, bonus, dead)` | Takes off the dead stones and the groups that you name, and gives each color's points, the neutral ones, the stones taken off, both totals and the `winner`, which is none in a draw. It fails with a `CountError` if you name a certified stone, or a point with no stone. |
-| `early_result(bonus)` | Gives `:won(color)` if a color would win by area with just its settled points, `:draw` if every point is settled and the totals are equal, `:finished(ahead)` if they aren't, and otherwise `:open`. |
+| `early_result(bonus)` | Says whether the settled points decide the game by area, with one of the four answers below. |
 | `count_with(worths, scoring, bonus, dead)`, `early_result_with(worths, bonus)` | The same, with a list of `(point, worth)` in any order. They fail with a `WorthError` if it names a point off the board, or one twice. That comes before any `CountError`. |
 
 A color's *territory* is each area around its certified stones that has at most one inner point: one that touches none of those stones and, unless self-capture is allowed, holds no opposing stone. Opposing stones in it are *dead*. The color's *settled* points are its territory and its certified stones.
 
 **A count is only as good as the agreed stones: a doomed group outside territory counts as alive unless it's named.** A color gets its remaining stones, and each stretch of empty points that touches them alone. By `:area`, the default, that's its total. By `:prisoners`, the total is its empty points, its prisoners and the opposing stones taken off. The bonus, 0 by default, is added to White's. A `Bonus` outside -1,000,000 to 1,000,000 doesn't compile, or else panics, so check a number from outside with `Bonus.of`.
 
-With worths, a listed point scores its worth in place of 1, but a prisoner or a stone taken off still scores 1. A `Worth` outside -1,000 to 1,000 doesn't compile, or else panics, so check a number from outside with `Worth.of`. A color has won early if its settled points keep it ahead even when every other point goes against it: a town to its opponent, and a swamp, which is worth less than 0, to itself. That includes the opponent's settled swamps, since the opponent can fill its own eyes and hand them over. **So with swamps, a color can be ahead with every point settled, and not have won.** The game is then finished.
+With worths, a listed point scores its worth in place of 1, but a prisoner or a stone taken off still scores 1. A `Worth` outside -1,000 to 1,000 doesn't compile, or else panics, so check a number from outside with `Worth.of`. A *swamp* is a point worth less than 0.
+
+The early result is the first of these that applies. Totals are by area, and include the bonus and the worths. Each promise holds with the same bonus and worths, whichever stones are agreed to be dead.
+
+| Answer | When | What it promises |
+|-|-|-|
+| `:won(color)` | That color's settled points keep it ahead, even if every other point goes against it. | It can pass to the end and win by area. |
+| `:open` | Some point is unsettled. | Nothing about who wins. |
+| `:draw` | The totals are equal, and the map has no swamp. | Either color can pass to the end and not lose by area. |
+| `:finished(ahead)` | Otherwise, which only happens with a swamp. | `ahead` is the color that would win a count by area now, or none if they're level. **It promises nothing to a color that passes while its opponent plays on.** |
+
+A point goes against a color by going to its opponent, or to the color itself if it's a swamp. That includes the opponent's settled swamps, since the opponent might fill its own eyes and hand them over. No search checks whether it really could.
 
 In a chase, each of the attacker's moves fills a liberty and leaves at most one, while the defender may play anywhere. So `:escaped` doesn't mean that a group is safe from a net or a slow attack. A chase has no limit by default, and without one it always gives a verdict. But one that keeps branching can take exponential time: on one map of 56 points, chasing a lone stone takes over half a minute. So pass `max_moves` if the map is of a new shape, or the positions aren't your own. The call then fails with `:out_of_moves` in place of a guess.
 
@@ -98,7 +109,8 @@ These hold on any map, with or without self-capture, when `n` is 64, 128, 180, 2
 - **A count is refused exactly when it has a bad list.** A list of dead stones is bad if it names a certified stone, or a point with no stone. A list of worths is bad if it names a point off the board, or one twice. The worths are checked first, and the early result checks them too. A refusal gives the lowest such point and the reason.
 - **Worths change only totals and results,** and never who gets a point or which stones are taken off. With an empty list, or with every worth 1, the answers are those of `count` and `early_result`.
 - **No point is settled for both colors,** and a settled point stays settled as long as its owner passes.
-- **An early winner who passes to the end wins by area,** with the same bonus and worths, whichever stones are agreed to be dead. An early draw has no such promise: with swamps, a color that passes can go on to lose.
+- **An early winner who passes to the end wins by area,** with the same bonus and worths, whichever stones are agreed to be dead. On the same terms, **a color that passes to the end after an early draw doesn't lose by area.**
+- **With every point settled, the early result is never open,** and agrees with the count by area on who's ahead. It's never finished without a swamp.
 - **A count gives every point to exactly one of Black, White and neutral,** and each settled point to its owner.
 - **A game starts with no prisoners,** and each stone that a move removes becomes a prisoner of the other color.
 - **`Board<n>(size, edges)` has just the edges that you give it,** both ways, and accepts exactly the valid lists.
@@ -120,6 +132,8 @@ tests/model.tests has the rules in plain lists. The package is compared with it 
 - Territory and counts are the same, given the certified stones. With random worths, totals and early results are those of a sum over each point.
 - A stone is certified exactly when a search of every attack fails to capture it, on maps of up to 14 points.
 - A chase has the verdict of a search that tries every defense, on maps of up to 12 points, both with and without `max_moves`. Its line can be played out.
+
+tests/early_result.tests plays random games until every point is settled, and compares their early results with their counts. It also plays on against a color that passes after a win or a draw.
 
 tests/scattered.tests checks safe stones and verdicts on denser maps too, with their points scattered over boards of 361 and 1,100.
 

@@ -84,8 +84,10 @@ fn early_draw_is_never_lost<n>(
 ) -> Bool {
   claim if succeeds { result }
 
+  spec start = game
   if game.early_result_with(worths, bonus) is not :draw { return true }
   _ = unsettled_by_attack(edit game, passer, attack)
+  proof game.stay_unbeaten(start, worths, passer, bonus)
   game.count_with(worths, :area, bonus, dead).winner != passer.opponent()
 }
 

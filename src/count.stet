@@ -138,6 +138,12 @@ pub fn Game.count_with<n>(
     }
   }
 
+  claim if succeeds and scoring is :area {
+    every color: Color {
+      not @cannot_lose(worths, color, bonus) or result.winner != color.opponent()
+    }
+  }
+
   // Once every point is settled, nothing else counts by area.
   claim if succeeds and scoring is :area and @is_all_settled() {
     result.black_total - result.white_total == @settled_lead(worths) - bonus
@@ -247,7 +253,8 @@ pub simd fn Game.early_result<n>(self, bonus: Bonus = 0) -> EarlyResult {
 
 // The same with worths. A color has won if it would be ahead even if every other point went against
 // it: to its opponent, or to itself if it's worth less than 0. That includes the opponent's settled
-// points, since the opponent can give those up.
+// points, since the opponent can give those up. For the same reason, a level game on a map with a
+// swamp is only finished, and isn't a draw.
 pub simd fn Game.early_result_with<n>(
   self,
   worths: [(Point, Worth)],
@@ -268,10 +275,19 @@ pub simd fn Game.early_result_with<n>(
       and (ahead == :white) == (@settled_lead(worths) < bonus)
   }
 
+  claim if succeeds and result is :finished(_) { has_swamp(worths) }
   claim if succeeds and are_all_one(worths) { result == @early_result(bonus) }
 
   check_worths(@board, worths)
-  proof @settled_leads_are_no_worse(worths)
+  proof {
+    @settled_leads_are_no_worse(worths)
+    @settled_points_are_apart()
+    if @is_all_settled() and not has_swamp(worths) {
+      worst_lead_is_exact(@board, worths, @settled(:black), @settled(:white))
+      worst_lead_is_exact(@board, worths, @settled(:white), @settled(:black))
+    }
+  }
+
   @decide_early(worths, bonus)
 }
 
@@ -284,7 +300,7 @@ inline fn Game.decide_early<n>(self, worths: [(Point, Worth)], bonus: Bonus) -> 
   if black_total > @stake_outside(worths, black) + bonus { return :won(:black) }
   if white_total > @stake_outside(worths, white) { return :won(:white) }
   if black.count() + white.count() < @board.size() { return :open }
-  if black_total == white_total { return :draw }
+  if black_total == white_total and not lists_swamp(worths) { return :draw }
   :finished(leader(black_total, white_total))
 }
 
@@ -421,6 +437,16 @@ pub spec fn Game.has_won_with<n>(
   if color is :black { lead > bonus } else { lead + bonus > 0 }
 }
 
+pub spec fn Game.cannot_lose<n>(
+  self,
+  worths: [(Point, Worth)],
+  color: Color,
+  bonus: Bonus,
+) -> Bool {
+  lead = worst_lead(@board, worths, @settled(color))
+  if color is :black { lead >= bonus } else { lead + bonus >= 0 }
+}
+
 pub spec fn Game.is_all_settled<n>(self) -> Bool {
   @board.all.is_in(@settled(:black).union(@settled(:white)))
 }
@@ -430,6 +456,6 @@ spec fn Game.settled_lead<n>(self, worths: [(Point, Worth)]) -> Int {
   total_worth(worths, @settled(:black)) - total_worth(worths, @settled(:white))
 }
 
-spec fn Game.is_drawn_with<n>(self, worths: [(Point, Worth)], bonus: Bonus) -> Bool {
-  @is_all_settled() and @settled_lead(worths) == bonus
+pub spec fn Game.is_drawn_with<n>(self, worths: [(Point, Worth)], bonus: Bonus) -> Bool {
+  @is_all_settled() and @settled_lead(worths) == bonus and not has_swamp(worths)
 }

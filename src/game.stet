@@ -14,8 +14,9 @@ import ./sides { Sides }
 import ./points { Point, Points }
 import ./position { Color, Move, Position }
 import ./worths {
-  Worth, WorthError, are_all_one, are_valid, check_worths, extra_stake, extra_worth, is_first_fault,
-  no_lead_is_worse, total_stake, total_worth, worst_lead, worst_lead_grows,
+  Worth, WorthError, are_all_one, are_valid, check_worths, extra_stake, extra_worth, has_swamp,
+  is_first_fault, lists_swamp, no_lead_is_worse, total_stake, total_worth, worst_lead,
+  worst_lead_grows, worst_lead_is_exact,
 }
 
 // What happens to a move that captures nothing, and leaves its own group with no liberty. If it's

@@ -70,6 +70,12 @@ pub inline fn extra_stake<n>(worths: [(Point, Worth)], points: Mask<n>) -> Int {
   worths.sum(((point, worth)) => if points.has(point) { worth.abs() - 1 } else { 0 })
 }
 
+pub inline fn lists_swamp(worths: [(Point, Worth)]) -> Bool {
+  claim if are_distinct(worths) { result == has_swamp(worths) } by { list_gives_the_swamps(worths) }
+
+  worths.any(((_, worth)) => worth < 0)
+}
+
 // The rest is the rule that the claims compare the code with.
 spec fn times_named(worths: [(Point, Worth)], point: Point) -> Int {
   worths.count(((listed, _)) => listed == point)
@@ -113,6 +119,10 @@ spec fn worth_of(worths: [(Point, Worth)], point: Point) -> Int {
 
   (listed, worth) = worths.last() else return 1
   if listed == point { worth } else { worth_of(worths[..worths.size - 1], point) }
+}
+
+pub spec fn has_swamp(worths: [(Point, Worth)]) -> Bool {
+  any point: Point { worth_of(worths, point) < 0 }
 }
 
 pub spec fn total_worth<n>(worths: [(Point, Worth)], points: Mask<n>) -> Int {

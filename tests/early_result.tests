@@ -120,17 +120,30 @@ test "with a large enough lead, it's won and not just finished" {
 test "a level game isn't a draw if a color could lose it by passing" {
   var game = drawn(halves)
   worths: List<(Int, Worth)> = [(0, -20), (3, -20)]
-  early = game.early_result_with(worths)
-  expect totals(game.count_with(worths)) == (-13, -13)
+  for point in [11, 15] {
+    expect totals(game.count_with(worths)) == (-13, -13)
+    expect game.early_result_with(worths) == :finished(none)
+    game.play(:white, point)
+  }
 
-  game.play(:white, 11)
-  game.play(:white, 15)
+  expect game.territory(:black).settled == game.board.points
   expect totals(game.count_with(worths)) == (-26, 0)
-  expect early == :finished(none)
+  expect game.early_result_with(worths) == :finished(:white)
+
+  for _ in 0..2 { game.undo() }
+  expect game.early_result_with(worths) == :finished(none)
+}
+
+test "any swamp rules out a draw, but a point that's worth nothing doesn't" {
+  game = drawn(halves)
+  expect game.early_result_with([(3, -1)], 2) == :finished(none)
+  expect game.early_result_with([(0, -5), (3, -5)]) == :finished(none)
+  expect game.early_result_with([(0, 3), (1, -1)]) == :finished(none)
+  expect totals(game.count_with([(0, 0), (3, 0)])) == (7, 7)
+  expect game.early_result_with([(0, 0), (3, 0)]) == :draw
 }
 
 test "a draw needs every point settled, even one that's worth nothing" {
-  expect drawn(halves).early_result_with([(0, -5), (3, -5)]) == :draw
   expect drawn(open_end).early_result_with([(4, 0), (5, 0), (10, 0), (11, 0)], 8) == :open
 }
 
@@ -165,7 +178,9 @@ test "on any map, the early result is the model's" (seed: u64, self_capture: Sel
 
     settled = Color.all.sum(color => pair.game.territory(color).settled.count())
     ahead = pair.game.count_with(worths, :area, bonus).winner
-    expect (early is :draw) == (settled == size and ahead is none)
+    has_swamp = pair.game.board.points.list().any(point => worth_of(worths, point) < 0)
+    expect (early is :draw) == (settled == size and ahead is none and not has_swamp)
+    expect has_swamp or early is not :finished(_)
     if early is not :won(_) | :draw {
       expect early == if settled < size { :open } else { :finished(ahead) }
     }

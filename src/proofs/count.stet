@@ -102,3 +102,20 @@ pub proof fn Game.stay_won_with<n>(
 
   worst_lead_grows(@board, worths, earlier.settled(winner), @settled(winner))
 }
+
+pub proof fn Game.stay_unbeaten<n>(
+  self,
+  earlier: Game<n>,
+  worths: [(Point, Worth)],
+  passer: Color,
+  bonus: Bonus,
+) {
+  require identical(@board, earlier.board),
+    @keeps_settled(earlier, passer),
+    earlier.is_drawn_with(worths, bonus)
+  claim @cannot_lose(worths, passer, bonus)
+
+  earlier.settled_points_are_apart()
+  worst_lead_is_exact(@board, worths, earlier.settled(passer), earlier.settled(passer.opponent()))
+  worst_lead_grows(@board, worths, earlier.settled(passer), @settled(passer))
+}

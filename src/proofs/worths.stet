@@ -23,6 +23,20 @@ proof fn list_gives_the_extra<n>(worths: [(Point, Worth)], points: Mask<n>, valu
   )
 }
 
+proof fn list_gives_the_swamps(worths: [(Point, Worth)]) {
+  require are_distinct(worths)
+  claim has_swamp(worths) == worths.any(((_, worth)) => worth < 0)
+
+  (last, worth) = worths.last() else return
+  earlier = worths[..worths.size - 1]
+
+  list_gives_the_swamps(earlier)
+  prove worth_of(worths, last) == worth and worth_of(earlier, last) == 1
+  prove every point: Point {
+    point == last or worth_of(worths, point) == worth_of(earlier, point)
+  }
+}
+
 pub proof fn no_lead_is_worse<n>(
   board: Board<n>,
   worths: [(Point, Worth)],
@@ -42,4 +56,16 @@ pub proof fn worst_lead_grows<n>(
 ) {
   require settled.is_in(more), more.is_in(board.all)
   claim worst_lead(board, worths, settled) <= worst_lead(board, worths, more)
+}
+
+// With no swamp, the worst that can happen is that the opponent keeps all the other points.
+pub proof fn worst_lead_is_exact<n>(
+  board: Board<n>,
+  worths: [(Point, Worth)],
+  own: Mask<n>,
+  enemy: Mask<n>,
+) {
+  require not has_swamp(worths), not own.meets(enemy)
+  require enemy.is_in(board.all), board.all.is_in(own.union(enemy))
+  claim worst_lead(board, worths, own) == total_worth(worths, own) - total_worth(worths, enemy)
 }
