@@ -90,6 +90,36 @@ test "max_moves stops a chase that branches at every step" {
   expect long.read_chase(0, :black, max_moves: 100_000) fails :out_of_moves
 }
 
+// White's big group has one liberty, and twelve captures that Black takes straight back.
+const many_captures = """
+  X X X X X X X X X X X X X X X X X X .
+  X X X . O X X . O X X . O X X . O X .
+  X X O X O X O X O X O X O X O X O X .
+  X X O O X X O O X X O O X X O O X X .
+  O O O O O O O O O O O O O O O O . X .
+  O X O O X X O O X X O O X X O O X X .
+  O X O X O X O X O X O X O X O X O X .
+  O X X . O X X . O X X . O X X . O X .
+  O X X X X X X X X X X X X X X X X X .
+  O X X . O X X . O X X . O X X . O X .
+  O X O X O X O X O X O X O X O X O X .
+  O X O O X X O O X X O O X X O O X X .
+  O O O O O O O O O O O O O O O O X X .
+  X X X X X X X X X X X X X X X X X X .
+  X X X X X X X X X X X X X X X X X X .
+  X X X X X X X X X X X X X X X X X X .
+  X X X X X X X X X X X X X X X X X X .
+  . . . . . . . . . . . . . . . . . . .
+  . . . . . . . . . . . . . . . . . . .
+  """
+
+test "the README's limit stops a chase that would take minutes on a standard board" {
+  var game = Drawing<361>.parse(many_captures).game()
+  expect game.read_chase(76, :white, max_moves: 1_000_000) fails :out_of_moves
+  expect game.read_chase(76, :black, max_moves: 1_000_000)
+    == :captured([Move { color: :black, point: 92 }])
+}
+
 test "a chase has no limit by default" {
   var game = two_lane_road(18)
   expect game.read_chase(0, :black, max_moves: 1_000_000) fails :out_of_moves
