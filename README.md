@@ -18,7 +18,8 @@ fn main() {
   var game = drawing.game()
   Console.print("{game.certify(:black).stones}")  // [1, 3, 6, 7, 8, 9]
 
-  if game.read_chase(10, first: :black) is :captured(line) {
+  // With no limit, a chase can take minutes. With one, it may fail with :out_of_moves.
+  if game.read_chase(10, first: :black, max_moves: 1_000_000) is :captured(line) {
     for move in line { game.play(move.color, move.point) }
     Console.print(drawing.draw(game.position))  // White's stone is gone.
     for _ in line { game.undo() }
@@ -68,7 +69,7 @@ The `64` is the most points that the board may have. Any number from 1 up will d
 | `refusal(color, point)`, `legal_moves(color)` | Says what's legal, without playing. |
 | `group_at(point)`, `groups(color)` | Gives a group's stones and liberties. |
 | `certify(color)` | Gives the stones that can't be captured even if their owner always passes, and their enclosures. The owner can still lose them by filling their own eyes. |
-| `read_chase(prey, first)` | Says whether a ladder captures a group, with a line of best play. |
+| `read_chase(prey, first, max_moves)` | Says whether a ladder captures a group, with a line of best play. |
 | `territory(color)` | Gives a color's territory as `points`, the `dead` stones in it, and its `settled` points. |
 | `prisoners(color)` | Says how many opposing stones have been removed, even by self-capture. |
 | `count(scoring, bonus, dead)` | Takes off the dead stones and the groups that you name, and gives each color's points, the neutral ones, the stones taken off, both totals and the `winner`, which is none in a draw. It fails with a `CountError` if you name a certified stone, or a point with no stone. |
@@ -92,7 +93,11 @@ The early result is the first of these that applies. Totals are by area, and inc
 
 A point goes against a color by going to its opponent, or to the color itself if it's a swamp. That includes the opponent's settled swamps, since the opponent might fill its own eyes and hand them over. No search checks whether it really could.
 
-In a chase, each of the attacker's moves fills a liberty and leaves at most one, while the defender may play anywhere. So `:escaped` doesn't mean that a group is safe from a net or a slow attack. A chase has no limit by default, and without one it always gives a verdict. But one that keeps branching can take exponential time: on one map of 56 points, chasing a lone stone takes over half a minute. So pass `max_moves` if the map is of a new shape, or the positions aren't your own. The call then fails with `:out_of_moves` in place of a guess.
+In a chase, each of the attacker's moves fills a liberty and leaves at most one, while the defender may play anywhere. So `:escaped` doesn't mean that a group is safe from a net or a slow attack.
+
+A chase has no limit by default, and without one it always gives a verdict. But **a chase can take minutes or more on any board, the standard 19 by 19 included.** That happens when a side has several choices at every step, and all of them fail. Typically the prey is a large group with one liberty, and its owner can make many captures around it that the attacker takes straight back. The search tries those in every order, so ten take seconds, and twelve can take over nine minutes. `many_captures` in tests/chase.tests is such a position. On an odd map, a lone stone is enough: one on a two-lane road of 56 points takes over half a minute.
+
+**Any program that can't wait should pass `max_moves`.** A chase that reaches it fails with `:out_of_moves` in place of a guess. 1,000,000 is a good figure: it was enough for each of 4.7 million chases in random 19 by 19 games, and using it all up takes about a tenth of a second there. It takes longer with a larger `n`, about half a second at 4,096, or in a game of thousands of moves.
 
 ## What's proved
 These hold on any map, with or without self-capture, when `n` is 64, 128, 180, 256, 361, 512 or 1,100. Proofs are checked for one `n` at a time, so to cover another, such as 81, add a line to proved.stet.
@@ -143,7 +148,7 @@ tests/plain.tests has plain versions of chases and certification. Whole games on
 
 src/drawing.tests reads random square and hex maps with gaps, and compares their edges with distances on the lattice.
 
-test/import.sh runs the example above from a program of its own, and checks that it doesn't have to prove the package again.
+test/import.sh runs the example above from a program of its own, and checks that it doesn't have to prove the package again. It also checks that the chases there and in the demo pass a limit.
 
 ## Speed
 These are rough times on one core of a shared AMD EPYC, from `stet build bench/main.stet -o tmp/bench && tmp/bench`.

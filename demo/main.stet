@@ -35,8 +35,8 @@ fn show_chase() {
   drawing = Drawing<64>.parse(courtyard)
   var game = drawing.game()
   prey = drawing.point_at(1, 1) else panic("the drawing has that point")
-  :captured(line) =
-    game.read_chase(prey, first: :black) else return Console.print("\nWhite's stone escapes.")
+  chase = game.read_chase(prey, first: :black, max_moves: 1_000_000)
+  :captured(line) = chase else return Console.print("\nWhite's stone escapes.")
 
   for move in line { game.play(move.color, move.point) }
   last = game.undo() else panic("a capture takes a move")

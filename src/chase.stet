@@ -46,8 +46,8 @@ const a_pass = -1
 type Outcome<n> = refused | wins | goes_on(Scene<n>)
 
 // Reads the chase of the group that has a stone at prey, where first is the color that moves first.
-// The game is left as it was. A chase that keeps branching can take exponential time, so max_moves
-// can limit how many moves the search tries.
+// The game is left as it was. A chase can take minutes or more on any board, so a caller that can't
+// wait should pass max_moves, such as 1_000_000, which limits how many moves the search tries.
 pub simd fn Game.read_chase<n>(
   edit self,
   prey: Point,
