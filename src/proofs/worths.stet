@@ -32,9 +32,6 @@ proof fn list_gives_the_swamps(worths: [(Point, Worth)]) {
 
   list_gives_the_swamps(earlier)
   prove worth_of(worths, last) == worth and worth_of(earlier, last) == 1
-  prove every point: Point {
-    point == last or worth_of(worths, point) == worth_of(earlier, point)
-  }
 }
 
 pub proof fn no_lead_is_worse<n>(
