@@ -129,7 +129,7 @@ These are only tested:
 
 The proofs compare the code with rules that speak only of the board's edges and its stones. Those are in src/rules.stet and src/regions.stet, and at the ends of src/safety.stet, src/territory.stet, src/count.stet and src/worths.stet. The laws that span several calls are in proved.stet, and the lemmas are in src/proofs.
 
-A first `stet prove` takes ten to fifteen minutes on four cores. It lists some steps as not proved in the demo or a benchmark, which don't build that code, and `stet prove proved.stet` proves those too.
+A first `stet prove` takes fifteen to twenty-five minutes on four cores. It lists some steps as not proved in the demo or a benchmark, which don't build that code, and `stet prove proved.stet` proves those too.
 
 ## What's tested
 tests/model.tests has the rules in plain lists. The package is compared with it on random maps and grids, with and without self-capture:
