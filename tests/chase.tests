@@ -1,6 +1,7 @@
 import liberties { Board, Color, Drawing, Game, Move, SelfCapture }
 import random
 import ./pair { Pair }
+import ./territory { drawn }
 
 // White's stone can be driven from one corner to the other.
 //   . X . .
@@ -65,6 +66,13 @@ test "a search that's cut short says so, and leaves the game as it was" {
   expect game.read_chase(20, :black, max_moves: each(0..60)) fails :out_of_moves
   expect (game.position, game.groups(:black), game.groups(:white), game.move_count()) == before
   expect game.read_chase(20, :black, max_moves: 1000) is :captured(_)
+}
+
+test "a prey with four liberties escapes at once, but its pass counts toward max_moves" {
+  var game = drawn(". . . / . O . / . . .")
+  expect game.read_chase(4, :black, max_moves: 0) == :escaped([])
+  expect game.read_chase(4, :white, max_moves: 0) fails :out_of_moves
+  expect game.read_chase(4, :white, max_moves: 1) == :escaped([])
 }
 
 // White's stone is at the start of a road with two lanes, which opens out at its far end. Each

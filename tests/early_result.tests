@@ -1,4 +1,4 @@
-import liberties { Board, Color, EarlyResult, Game, SelfCapture, Worth }
+import liberties { Board, Color, Drawing, EarlyResult, Game, SelfCapture, Worth }
 import random { Rng }
 import ./count { totals }
 import ./model { worth_of }
@@ -141,6 +141,21 @@ test "any swamp rules out a draw, but a point that's worth nothing doesn't" {
   expect game.early_result_with([(0, 3), (1, -1)]) == :finished(none)
   expect totals(game.count_with([(0, 0), (3, 0)])) == (7, 7)
   expect game.early_result_with([(0, 0), (3, 0)]) == :draw
+}
+
+const hex_halves = """
+  . X X O O .
+   X X X O O O
+  . X X O O .
+  """
+
+test "on a hex map, swamps turn an early draw into a finished game" {
+  game = Drawing<64>.parse(hex_halves, :hex).game()
+  expect game.early_result() == :draw and totals(game.count()) == (9, 9)
+  expect game.early_result_with([(5, -1)]) == :finished(:black)
+  expect totals(game.count_with([(5, -1)])) == (9, 7)
+  expect game.early_result_with([(0, -4), (5, -4)]) == :finished(none)
+  expect totals(game.count_with([(0, -4), (5, -4)])) == (4, 4)
 }
 
 test "a draw needs every point settled, even one that's worth nothing" {

@@ -37,3 +37,17 @@ test "a refused capture takes no prisoner, and nor does a chase" {
   expect game.read_chase(0, :black) is :captured(_)
   expect held(game) == (0, 0)
 }
+
+test "a copy of a game has its own stones, prisoners and moves to undo" {
+  var original = drawn("O O . . . X")
+  original.play(:black, 2)
+
+  var variation = copy original
+  variation.undo()
+  expect variation.play(:white, 4).list() == [5] and held(variation) == (0, 1)
+  expect held(original) == (2, 0)
+  expect original.position.black.list() == [2, 5] and original.position.white.is_empty()
+
+  original.undo()
+  expect original.position.white.list() == [0, 1] and variation.position.white.list() == [0, 1, 4]
+}
