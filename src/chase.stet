@@ -61,7 +61,7 @@ pub simd fn Game.read_chase<n>(
   claim if max_moves is none { never fails :out_of_moves }
 
   defender = @position.color_at(prey) else fail :no_stone
-  if @table.is_pending { @settle() }
+  if @table.is_pending { @commit() }
 
   // It's a depth-first search with its own stack, so a chase can be any length. The last line
   // that's searched has the winner's best moves, and it's still on the stack at the end.
@@ -374,7 +374,7 @@ inline fn Game.breathing_near<n>(self, color: Color, point: Point, empty: Mask<n
     invariant all_reach(@board, start, breathing, empty)
 
     prove neighbor == @board.near(point)[_calls]
-    proof @table.settled_chain_is_exact(@board, color, neighbor)
+    proof @table.committed_chain_is_exact(@board, color, neighbor)
     chain = @table.chain_at(color, neighbor)
     breathing = breathing.union(chain.stones.only_if(chain.border.has_any(empty)))
     prove all_reach(@board, start, breathing, empty)
@@ -503,7 +503,7 @@ inline fn Game.groups_near<n>(self, color: Color, point: Point) -> Chain<n> {
     }
 
     prove neighbor == @board.near(point)[_calls]
-    proof @table.settled_chain_is_exact(@board, color, neighbor)
+    proof @table.committed_chain_is_exact(@board, color, neighbor)
     proof visit_finds_a_group(@board, start, point, _calls)
     group = @table.chain_at(color, neighbor)
     groups = groups.union(group)
@@ -596,7 +596,7 @@ inline fn Game.chain_in<n>(
   proved require @can_group(scene, color, friends), friends.holds(stone)
   claim is_part(@board, result, friends, stone)
 
-  proof @table.settled_chain_is_exact(@board, color, stone)
+  proof @table.committed_chain_is_exact(@board, color, stone)
   if scene.placed.has(stone) { @lone_stone(stone) } else { @table.chain_at(color, stone) }
 }
 

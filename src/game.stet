@@ -51,8 +51,8 @@ SetupError is Shown {
 }
 
 // A move that has just been played is pending: every answer takes it into account, but the table
-// and the history can still drop it at no cost. It's settled once another move, or a chase, builds
-// on it.
+// and the history can still drop it at no cost. It's committed once another move, or a chase,
+// builds on it.
 pub type Game<n> {
   pub readonly board: Board<n>,
   pub readonly self_capture: SelfCapture,
@@ -342,7 +342,7 @@ pub simd fn Game.play<n>(edit self, color: Color, point: Point) -> ignorable Poi
 
   (next, removed) = @position_after(color, point)
   if @history.has(next) { fail :repetition }
-  if @table.is_pending { @settle() }
+  if @table.is_pending { @commit() }
 
   @table.preview(@board, point, next, removed)
   next.store(edit @position)
@@ -357,12 +357,12 @@ spec fn Game.has_lost<n>(self, earlier: Game<n>, mover: Color, removed: Mask<n>)
     and @losses(mover) == earlier.losses(mover) + removed.difference(enemy).size()
 }
 
-simd fn Game.settle<n>(edit self) {
+simd fn Game.commit<n>(edit self) {
   proved require @table.is_pending
   claim not @table.is_pending and @history.positions == old @history.positions
   claim @movers() == (old self).movers()
 
-  @table.settle(@board)
+  @table.commit(@board)
   @history.link_newest()
 }
 
@@ -377,7 +377,7 @@ pub inline fn Game.undo<n>(edit self) -> ignorable Move? {
   }
 
   if @move_count() == 0 { return none }
-  if not @table.is_pending { return @undo_settled() }
+  if not @table.is_pending { return @undo_committed() }
   @history.pop()
   @position = @history.positions[@history.positions.size - 1]
   move = @table.cancel(proof_only(@board))
@@ -391,14 +391,14 @@ spec fn Game.has_taken_back<n>(self, move: Move, later: Game<n>) -> Bool {
     and rules.after_move(@board, @sides(move.color), move.point) == later.sides(move.color)
 }
 
-simd fn Game.undo_settled<n>(edit self) -> Move {
+simd fn Game.undo_committed<n>(edit self) -> Move {
   proved require not @table.is_pending, @move_count() > 0
   claim @has_taken_back(result, old self)
 
   @history.unlink_newest()
   @history.pop()
   @position = @history.positions[@history.positions.size - 1]
-  move = @table.unsettle(@board, Sides<n>.of(@position, :black))
+  move = @table.revert(@board, Sides<n>.of(@position, :black))
   @placed[Int(move.color)] -= 1
   move
 }

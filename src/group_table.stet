@@ -1,12 +1,12 @@
 // The groups on a board, kept up to date through moves and undos.
 //
 // A search takes most of its moves back at once, so a move is made in two stages. `preview` writes
-// the groups that it changes beside the settled ones, which makes `cancel` a single store. `settle`
-// then makes those the real ones, and keeps what `unsettle` needs to go back.
+// the groups that it changes beside the committed ones, which makes `cancel` a single store.
+// `commit` then makes those the real ones, and keeps what `revert` needs to go back.
 //
 // Its calls are `internal`. If one with a `proved require` were `pub`, each program that imports
 // the package would have to prove all of this again.
-part proofs/pending, proofs/preview, proofs/refresh, proofs/settle, proofs/table, proofs/unsettle
+part proofs/commit, proofs/pending, proofs/preview, proofs/refresh, proofs/revert, proofs/table
 
 import ./board { Board }
 import ./chain { Chain }
@@ -28,14 +28,14 @@ type Slot<n> { chain: Chain<n>, group: Group<n>, touched: Group<n> }
   claim @touched.color == @group.color
   claim @group.liberty_count == Mask<n>.of(@group.liberties).size()
 
-// A settled move, the slot that its stone went to, and how many slots it retired.
+// A committed move, the slot that its stone went to, and how many slots it retired.
 type Undo { point: u32, color: Color, home: u32, retired_count: u32 }
 
 // The slots are a stack. A group that's absorbed or removed is retired, but left in its slot, so
 // none has to be rebuilt when the move is undone.
 pub type GroupTable<n> {
   stones: [[Mask<n>; 2]; 2],  // Each color's stones before the pending move, and then after it.
-  atari: Mask<n>,             // The stones whose settled group has one liberty.
+  atari: Mask<n>,             // The stones whose committed group has one liberty.
   slots: List<Slot<n>>,
   slot_of: List<[u32; 2]>,  // By point, and then by color.
   undos: List<Undo> = [],
@@ -89,7 +89,7 @@ inline fn GroupTable.add_groups<n>(
   claim @snapshot().has_filed(board, done.union(own))
   claim identical(self, GroupTable { ..old self, atari: @atari, slots: @slots, slot_of: @slot_of })
 
-  empty = @settled_empty(board)
+  empty = @committed_empty(board)
   var remaining = @stones[0][Int(color)]
   spec var filed = done
   while remaining.first() is some(start) {
@@ -125,8 +125,8 @@ internal inline fn GroupTable.sides<n>(self, color: Color) -> Sides<n> {
 
 // The color of each move that stands, from the first.
 internal spec fn GroupTable.movers<n>(self) -> [Color] {
-  settled = @undos.map(undo => undo.color)
-  if @is_pending { settled + [@move.color] } else { settled }
+  committed = @undos.map(undo => undo.color)
+  if @is_pending { committed + [@move.color] } else { committed }
 }
 
 // The point has to have a stone of this color.
@@ -140,7 +140,7 @@ internal inline fn GroupTable.group_of<n>(self, color: Color, stone: Point) -> r
   if is_touched { slot.touched } else { slot.group }
 }
 
-// Returns the settled group of this color at a point. If there's none, the chain is empty.
+// Returns the committed group of this color at a point. If there's none, the chain is empty.
 internal inline fn GroupTable.chain_at<n>(self, color: Color, point: Point) -> Chain<n> {
   claim @is_pending or result == @chain_with(color, point)
 
@@ -151,8 +151,8 @@ internal inline fn GroupTable.chain_at<n>(self, color: Color, point: Point) -> C
 internal inline fn GroupTable.stones_with<n>(self, color: Color, stone: Point) -> Mask<n> {
   claim result == @chain_with(color, stone).stones
 
-  settled = @chain_at(color, stone).stones
-  if @is_pending & @joined_chain.stones.has(stone) { @joined_chain.stones } else { settled }
+  committed = @chain_at(color, stone).stones
+  if @is_pending & @joined_chain.stones.has(stone) { @joined_chain.stones } else { committed }
 }
 
 // Returns the groups that have one of the seeds, which have to be stones of this color.
@@ -271,7 +271,7 @@ inline fn with_atari<n>(atari: Mask<n>, stones: Mask<n>, liberty_count: Int) -> 
   atari.difference(stones).union(stones.only_if(liberty_count == 1))
 }
 
-// Returns the slot of the settled stone at a point, whatever its color.
+// Returns the slot of the committed stone at a point, whatever its color.
 inline fn GroupTable.slot_at<n>(self, point: Point) -> u32 {
   claim every side in 0..2 {
     if @slot_of[point][1 - side] == no_slot { result == @slot_of[point][side] }
@@ -280,7 +280,7 @@ inline fn GroupTable.slot_at<n>(self, point: Point) -> u32 {
   @slot_of[point][0] | @slot_of[point][1]
 }
 
-inline fn GroupTable.settled_empty<n>(self, board: Board<n>) -> Mask<n> {
+inline fn GroupTable.committed_empty<n>(self, board: Board<n>) -> Mask<n> {
   claim are_empty_points(result, board.all, @stones[0])
 
   board.all.difference(@stones[0][0].union(@stones[0][1]))
@@ -429,7 +429,7 @@ internal inline fn GroupTable.cancel<n>(edit self, board: ProofOnly<Board<n>>) -
   @move
 }
 
-internal inline fn GroupTable.settle<n>(edit self, board: Board<n>) {
+internal inline fn GroupTable.commit<n>(edit self, board: Board<n>) {
   spec before = old self
 
   proved require @is_exact(board), @is_pending
@@ -455,7 +455,7 @@ internal inline fn GroupTable.settle<n>(edit self, board: Board<n>) {
   @stones[0][0] = @stones[1][0]
   @stones[0][1] = @stones[1][1]
   @slot_of[point][Int(color)] = u32(home)
-  empty = @settled_empty(board)
+  empty = @committed_empty(board)
   if home != no_slot { @fill(home, color, @joined_chain, empty) }
 
   spec placed = @snapshot()
@@ -491,7 +491,7 @@ inline fn GroupTable.retire_neighbors<n>(
 
   Move { color, point } = @move
   staying = @slots[home].chain.stones.union(@stones[1][1 - Int(color)])
-  var remaining = board.mask_around(point).difference(@settled_empty(board).union(staying))
+  var remaining = board.mask_around(point).difference(@committed_empty(board).union(staying))
   proof layout.retiring_starts(board, step, remaining)
   spec var retired = List<u32>()
   while remaining.first() is some(stone) {
@@ -542,15 +542,15 @@ inline fn GroupTable.find_home<n>(edit self, board: Board<n>) -> Size {
   @slots.size - 1
 }
 
-// Takes back the latest settled move, given the position before it, as Black sees it.
-internal inline fn GroupTable.unsettle<n>(edit self, board: Board<n>, before: Sides<n>) -> Move {
+// Takes back the latest committed move, given the position before it, as Black sees it.
+internal inline fn GroupTable.revert<n>(edit self, board: Board<n>, before: Sides<n>) -> Move {
   proved require @is_exact(board), not @is_pending, @stood().size > 1
   proved require before == @stood()[@stood().size - 2]
   claim @is_exact(board) and not @is_pending
   claim @stood() == (old self).stood()[..(old self).stood().size - 1]
   claim @movers() + [result.color] == (old self).movers()
 
-  // Every slot is as it was before the move was settled.
+  // Every slot is as it was before the move was committed.
   claim @earlier + [@snapshot()] == old @earlier
   claim (old self).sides(result.color)
     == rules.after_move(board, @sides(result.color), result.point)
@@ -563,7 +563,7 @@ internal inline fn GroupTable.unsettle<n>(edit self, board: Board<n>, before: Si
   proof reversal.basics()
 
   (move, home) = (Move { color: undo.color, point: undo.point }, undo.home)
-  was_empty = @settled_empty(board)
+  was_empty = @committed_empty(board)
   @stones[0][0] = before.own
   @stones[0][1] = before.enemy
   @slot_of[move.point][Int(move.color)] = no_slot
@@ -602,7 +602,7 @@ internal inline fn GroupTable.unsettle<n>(edit self, board: Board<n>, before: Si
 
   spec revived = Revived { slot_of: @slot_of, atari: @atari, added, refilled_border }
   @retired.truncate(retired_size)
-  empty = @settled_empty(board)
+  empty = @committed_empty(board)
   stones = @slots[home].chain.stones.difference(added.stones)
   proof reversal.home_splits(revived, stones)
   if not stones.is_empty() {
@@ -753,9 +753,9 @@ inline fn without_lowest_bit(word: u64) -> u64 {
   word & (word - 1)
 }
 
-// The positions that `cancel` and `unsettle` can go back to, and then the current one.
+// The positions that `cancel` and `revert` can go back to, and then the current one.
 pub spec fn GroupTable.stood<n>(self) -> [Sides<n>] {
-  settled = @earlier.map(snapshot => sides_of(snapshot.layout.stones, :black))
+  committed = @earlier.map(snapshot => sides_of(snapshot.layout.stones, :black))
     + [sides_of(@stones[0], :black)]
-  if @is_pending { settled + [@sides(:black)] } else { settled }
+  if @is_pending { committed + [@sides(:black)] } else { committed }
 }

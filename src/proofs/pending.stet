@@ -9,7 +9,7 @@ pub spec fn GroupTable.is_exact<n>(self, board: Board<n>) -> Bool {
     and is_record(board, @earlier, @undos, @snapshot())
 }
 
-// The settled stones, as the pending move's color sees them.
+// The committed stones, as the pending move's color sees them.
 spec fn GroupTable.before_move<n>(self) -> Sides<n> {
   Sides {
     color: @move.color,
@@ -84,7 +84,7 @@ pub proof fn GroupTable.can_stand<n>(self, board: Board<n>, color: Color) {
   if @is_pending { rules.move_can_stand(board, @before_move(), @move.point) }
 }
 
-// What the layout says of one settled stone.
+// What the layout says of one committed stone.
 proof fn GroupTable.slot_is_exact<n>(self, board: Board<n>, stone: Point, side: Int) {
   require @snapshot().is_sound(board), 0 <= side < 2, @stones[0][side].holds(stone)
   claim 0 <= stone < @slot_of.size
@@ -125,7 +125,7 @@ pub proof fn GroupTable.chain_is_exact<n>(self, board: Board<n>, color: Color, s
 }
 
 // With no move pending, that's true of an empty point too.
-pub proof fn GroupTable.settled_chain_is_exact<n>(
+pub proof fn GroupTable.committed_chain_is_exact<n>(
   self,
   board: Board<n>,
   color: Color,
@@ -208,8 +208,8 @@ proof fn GroupTable.pending_move_is_open<n>(self, board: Board<n>) {
   claim @snapshot().is_sound(board) and @follows_rules(board)
 }
 
-// A bystander is a settled stone, and the rest of its group are bystanders too.
-proof fn GroupTable.bystander_is_settled<n>(self, board: Board<n>, stone: Point, side: Int) {
+// A bystander is a committed stone, and the rest of its group are bystanders too.
+proof fn GroupTable.bystander_is_committed<n>(self, board: Board<n>, stone: Point, side: Int) {
   require @snapshot().is_sound(board),
     @follows_rules(board),
     0 <= side < 2,
@@ -278,7 +278,7 @@ proof fn GroupTable.marking_starts<n>(self, board: Board<n>, enemies: Mask<n>, r
   prove every stone: Point {
     every side in 0..2 { @marks(board, @atari.union(enemies), remaining, stone, side) }
   } by {
-    @bystander_is_settled(board, stone, side)
+    @bystander_is_committed(board, stone, side)
     @count_is_exact(board, stone, side)
   }
 }
@@ -308,14 +308,14 @@ proof fn GroupTable.marking_goes_on<n>(
   claim @marks_all_but(board, marked, left)
 
   owner = Int(@is_bystander(next, 1))
-  @bystander_is_settled(board, next, owner)
+  @bystander_is_committed(board, next, owner)
   prove slot == @slot(next, owner)
   unfold @marks_all_but(board, atari, remaining)
   prove every stone: Point {
     every side in 0..2 { @marks(board, marked, left, stone, side) }
   } by {
     prove @marks(board, atari, remaining, stone, side)
-    @bystander_is_settled(board, stone, side)
+    @bystander_is_committed(board, stone, side)
     @count_is_exact(board, stone, side)
     @can_stand(board, :black)
   }

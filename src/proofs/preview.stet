@@ -125,7 +125,7 @@ proof fn GroupTable.bystander_is_counted<n>(
 
   claim is_counted(slot.touched, slot.chain, @stones[1])
 
-  @bystander_is_settled(board, stone, side)
+  @bystander_is_committed(board, stone, side)
   rules.stones_after_move(board, @before_move(), @move.point)
   @slot_is_exact(board, stone, side)
   if slot.is_recounted(empty) { return }

@@ -1,4 +1,4 @@
-// What it means for a table's settled groups to be the ones on the board.
+// What it means for a table's committed groups to be the ones on the board.
 //
 // A side is a color's number, which is what the table's arrays are indexed by.
 part of group_table
@@ -12,7 +12,7 @@ spec data Layout<n> {
   slot_of: List<[u32; 2]>,
 }
 
-// All that a table has settled.
+// All that a table has committed.
 spec data Snapshot<n> {
   layout: Layout<n>,
   liberties: List<Mask<n>>,

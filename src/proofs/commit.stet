@@ -1,4 +1,4 @@
-// What settling a move does to a table, and why that keeps it exact.
+// What committing a move does to a table, and why that keeps it exact.
 part of group_table
 
 // A move, the slot that its stone goes to, and the stones that it leaves on the board.
@@ -410,7 +410,7 @@ spec fn Undo.step<n>(self, stones: [Mask<n>; 2]) -> Step<n> {
   Step { move: Move { color: @color, point: @point }, home: @home, stones }
 }
 
-// All that settling a move does to a table, which is all that it takes to undo that.
+// All that committing a move does to a table, which is all that it takes to undo that.
 spec fn Snapshot.leads_to<n>(self, board: Board<n>, undo: Undo, after: Snapshot<n>) -> Bool {
   opaque
   @is_sound(board)
@@ -520,7 +520,7 @@ proof fn GroupTable.placed_stone_is_current<n>(
   before.layout.fate_of(board, step, stone, side)
   if @joined_chain.stones.holds(stone) { return }
 
-  @bystander_is_settled(board, stone, side)
+  @bystander_is_committed(board, stone, side)
   @slot_is_exact(board, stone, side)
   slot = @slot(stone, side)
   prove placed.layout.chain(stone, side) == slot.chain == before.layout.chain(stone, side)

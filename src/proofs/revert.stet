@@ -1,4 +1,4 @@
-// Why undoing a settled move brings back the very table that it was played on.
+// Why undoing a committed move brings back the very table that it was played on.
 part of group_table
 
 // Whether each undo describes the step from one snapshot to the next, and the last one leads to
@@ -43,7 +43,7 @@ proof fn record_shrinks<n>(
 // The job of taking a table from start back to goal.
 spec data Reversal<n> { board: Board<n>, goal: Snapshot<n>, undo: Undo, start: Snapshot<n> }
 
-// What `unsettle` changes as it brings the retired slots back.
+// What `revert` changes as it brings the retired slots back.
 spec data Revived<n> {
   slot_of: List<[u32; 2]>,
   atari: Mask<n>,
