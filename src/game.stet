@@ -1,5 +1,5 @@
 // A game in progress: its stones, its groups and the positions that it has been in.
-part chase, count, safety, territory
+part chase, count, safety, scene, territory
 part proofs/certified, proofs/chase, proofs/count, proofs/legal_moves, proofs/prisoners
 part proofs/scene, proofs/settled, proofs/survival, proofs/territory
 
