@@ -1,5 +1,6 @@
 // A map to play on: some points, and which of them are neighbors.
 part regions
+part proofs/regions
 
 import ./mask { Mask }
 import ./neighbor_lists { NeighborLists }

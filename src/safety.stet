@@ -152,14 +152,7 @@ inline fn Game.groups_touching_all<n>(self, owner: Color, points: Mask<n>) -> Ma
   stones
 }
 
-// What `certify` is proved to return. proofs/survival.stet shows that no attack can break it.
-pub spec fn Game.is_certificate<n>(self, owner: Color, safety: Safety<n>) -> Bool {
-  @are_enclosures(owner, safety.enclosures)
-    and (every enclosure in safety.enclosures { @board.is_walled(enclosure.points, safety.stones) })
-    and every stone: Point {
-      if safety.stones.has(stone) { is_served_twice(safety.enclosures, stone) }
-    }
-}
+// The rest is the rule that the claims compare the code with.
 
 // Every stone that's in a living set. These are proved to be just the ones that `certify` returns.
 internal spec fn Game.certified<n>(self, owner: Color) -> Mask<n> {
@@ -167,6 +160,52 @@ internal spec fn Game.certified<n>(self, owner: Color) -> Mask<n> {
   @board.points_where(stone => {
     any alive: Points<n> { @are_alive(owner, alive) and Mask<n>.of(alive).holds(stone) }
   })
+}
+
+// Whether each of these stones is the owner's, and has two eyes that the others keep walled in.
+// A certificate shows that, and it stays true through each of the opponent's moves.
+pub spec fn Game.are_alive<n>(self, owner: Color, stones: Points<n>) -> Bool {
+  opaque
+  safe = Mask<n>.of(stones)
+  safe.is_in(@sides(owner).own) and every stone: Point {
+    if safe.holds(stone) { @has_two_eyes(owner, safe, stone) }
+  }
+}
+
+spec fn Game.has_two_eyes<n>(self, owner: Color, safe: Mask<n>, stone: Point) -> Bool {
+  opaque
+  any one: Mask<n> {
+    any other: Mask<n> {
+      @is_eye(owner, safe, stone, one)
+        and @is_eye(owner, safe, stone, other)
+        and not one.meets(other)
+    }
+  }
+}
+
+// An eye has only safe stones around it, and any point of it that could be empty is a liberty.
+spec fn Game.is_eye<n>(self, owner: Color, safe: Mask<n>, stone: Point, eye: Mask<n>) -> Bool {
+  opaque
+  now = @sides(owner)
+  eye.meets(@board.all) and every point: Point {
+    if eye.holds(point) {
+      not now.own.holds(point)
+        and (@touches_group(owner, point, stone)
+          or (@self_capture is :forbidden and now.enemy.holds(point)))
+        and every next: Point {
+          if @board.joins(point, next) { eye.holds(next) or safe.holds(next) }
+        }
+    }
+  }
+}
+
+// What `certify` is proved to return. proofs/survival.stet shows that no attack can break it.
+pub spec fn Game.is_certificate<n>(self, owner: Color, safety: Safety<n>) -> Bool {
+  @are_enclosures(owner, safety.enclosures)
+    and (every enclosure in safety.enclosures { @board.is_walled(enclosure.points, safety.stones) })
+    and every stone: Point {
+      if safety.stones.has(stone) { is_served_twice(safety.enclosures, stone) }
+    }
 }
 
 pub spec fn is_served_twice<n>(enclosures: [Enclosure<n>], stone: Point) -> Bool {

@@ -401,3 +401,130 @@ inline fn Game.has_stood<n>(self, depth: Size, sides: Sides<n>) -> Bool {
 
   false
 }
+
+// The rest is the rule that the claims compare the code with.
+
+// An attack is refused if it removes its own stone or repeats a position. It wins if the prey is
+// gone.
+spec fn Game.judges_attack<n>(
+  self,
+  depth: Int,
+  defender: Color,
+  scene: Scene<n>,
+  point: Point,
+  outcome: Outcome<n>,
+) -> Bool {
+  after = @arena(defender).after_attack(scene, point)
+  if not after.enemy.holds(point) or @is_repeated(depth, after) { return outcome is :refused }
+  if not scene.prey.stones.meets(after.own) { return outcome is :wins }
+  outcome is :goes_on(next) and @arena(defender).goes_on(scene, after, next)
+}
+
+// A defense is refused if it's illegal or removes the prey. It wins if the prey has three
+// liberties.
+spec fn Game.judges_defense<n>(
+  self,
+  depth: Int,
+  defender: Color,
+  scene: Scene<n>,
+  point: Point,
+  outcome: Outcome<n>,
+) -> Bool {
+  after = @arena(defender).after_defense(scene, point)
+  is_legal =
+    (after.own.holds(point) or @self_capture is :allowed) and not @is_repeated(depth, after)
+  if not (is_legal and scene.prey.stones.meets(after.own)) { return outcome is :refused }
+  if rules.liberties(@board, after.own, after.enemy, scene.prey_stone()).size() > 2 {
+    return outcome is :wins
+  }
+
+  outcome is :goes_on(next) and @arena(defender).goes_on(scene, after, next)
+}
+
+// The defender may pass or play at any empty point, and the attacker has to fill a liberty.
+spec fn Scene.offers<n>(self, board: Board<n>, is_defending: Bool, point: Point) -> Bool {
+  if point == a_pass { return is_defending }
+  @empty(board).holds(point) and (is_defending or @prey.border.holds(point))
+}
+
+spec fn Game.is_repeated<n>(self, depth: Int, sides: Sides<n>) -> Bool {
+  opaque
+  @history.positions.has(sides.position())
+    or any at, turn in @turns { at <= depth and turn.scene.sides(sides.color) == sides }
+}
+
+// What a chase starts from. The sides are the game's, as the defender sees them.
+spec data Arena<n> { board: Board<n>, sides: Sides<n> }
+
+spec fn Game.arena<n>(self, defender: Color) -> Arena<n> {
+  Arena { board: @board, sides: @sides(defender) }
+}
+
+// Both of these are seen by the defender.
+spec fn Arena.after_attack<n>(self, scene: Scene<n>, point: Point) -> Sides<n> {
+  after = rules.after_move(@board, scene.attacking(@sides.color), point)
+  Sides { color: @sides.color, own: after.enemy, enemy: after.own }
+}
+
+spec fn Arena.after_defense<n>(self, scene: Scene<n>, point: Point) -> Sides<n> {
+  rules.after_move(@board, scene.sides(@sides.color), point)
+}
+
+spec fn Arena.goes_on<n>(self, scene: Scene<n>, after: Sides<n>, next: Scene<n>) -> Bool {
+  @has_scene(next)
+    and next.sides(@sides.color) == after
+    and scene.prey.stones.is_in(next.prey.stones)
+    and scene.placed.is_in(next.placed)
+}
+
+// Whether a scene's fields mean what Scene says that they do.
+spec fn Arena.has_scene<n>(self, scene: Scene<n>) -> Bool {
+  opaque
+  rules.can_stand(@board, scene.defenders, scene.attackers)
+    and scene.prey.stones.holds(scene.prey_stone())
+    and scene.prey.stones == @board.group(scene.defenders, scene.prey_stone())
+    and @board.is_border(scene.prey.border, scene.prey.stones)
+    and keeps_groups(@board, @sides.own, scene.placed, scene.defenders)
+    and keeps_groups(@board, @sides.enemy, scene.placed, scene.attackers)
+    and scene.knows_ataris(@board, scene.weak, scene.unchecked)
+}
+
+// Whether each of these stones was either placed, or still has all the group that it started in.
+spec fn keeps_groups<n>(board: Board<n>, start: Mask<n>, placed: Mask<n>, stones: Mask<n>) -> Bool {
+  opaque
+  every stone: Point {
+    if stones.holds(stone) and not placed.holds(stone) {
+      start.holds(stone) and board.group(start, stone).is_in(board.group(stones, stone))
+    }
+  }
+}
+
+// Whether each attacking stone in atari is weak, or else has one of unchecked in its group.
+spec fn Scene.knows_ataris<n>(self, board: Board<n>, weak: Mask<n>, unchecked: Mask<n>) -> Bool {
+  opaque
+  every stone: Point {
+    if rules.is_in_atari(board, @attackers, @defenders, stone) {
+      weak.holds(stone) or board.group(@attackers, stone).meets(unchecked)
+    }
+  }
+}
+
+spec fn Scene.attacking<n>(self, defender: Color) -> Sides<n> {
+  Sides { color: defender.opponent(), own: @attackers, enemy: @defenders }
+}
+
+spec fn Scene.empty<n>(self, board: Board<n>) -> Mask<n> {
+  board.all.difference(@attackers.union(@defenders))
+}
+
+spec fn Scene.prey_stone<n>(self) -> Point {
+  opaque
+
+  claim every stone: Point {
+    if @prey.stones.holds(stone) { @prey.stones.holds(result) }
+  }
+
+  claim 0 <= result < 64 * (n + 8)
+
+  @prey.stones.first() else 0
+}

@@ -109,3 +109,7 @@ internal spec fn Game.settled<n>(self, owner: Color) -> Mask<n> {
 
   @board.points_where(point => @certified(owner).holds(point) or @is_territory(owner, point))
 }
+
+pub spec fn Game.keeps_settled<n>(self, earlier: Game<n>, owner: Color) -> Bool {
+  earlier.settled(owner).is_in(@settled(owner))
+}

@@ -1,23 +1,6 @@
 // Why the groups that a chase works out, from the game's and its own stones, are the real ones.
 part of game
 
-// What a chase starts from. The sides are the game's, as the defender sees them.
-spec data Arena<n> { board: Board<n>, sides: Sides<n> }
-
-spec fn Game.arena<n>(self, defender: Color) -> Arena<n> {
-  Arena { board: @board, sides: @sides(defender) }
-}
-
-// Whether each of these stones was either placed, or still has all the group that it started in.
-spec fn keeps_groups<n>(board: Board<n>, start: Mask<n>, placed: Mask<n>, stones: Mask<n>) -> Bool {
-  opaque
-  every stone: Point {
-    if stones.holds(stone) and not placed.holds(stone) {
-      start.holds(stone) and board.group(start, stone).is_in(board.group(stones, stone))
-    }
-  }
-}
-
 // Whether the game's table can be used to find the groups of a color's stones in a scene.
 spec fn Game.can_group<n>(self, scene: Scene<n>, color: Color, stones: Mask<n>) -> Bool {
   not @table.is_pending
@@ -155,20 +138,6 @@ proof fn Game.old_friends_join<n>(
   }
 
   rules.stone_joins_its_neighbors(@board, scene.defenders, point)
-}
-
-// Whether each attacking stone in atari is weak, or else has one of unchecked in its group.
-spec fn Scene.knows_ataris<n>(self, board: Board<n>, weak: Mask<n>, unchecked: Mask<n>) -> Bool {
-  opaque
-  every stone: Point {
-    if rules.is_in_atari(board, @attackers, @defenders, stone) {
-      weak.holds(stone) or board.group(@attackers, stone).meets(unchecked)
-    }
-  }
-}
-
-spec fn Scene.empty<n>(self, board: Board<n>) -> Mask<n> {
-  board.all.difference(@attackers.union(@defenders))
 }
 
 proof fn Scene.checks_a_group<n>(

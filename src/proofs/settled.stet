@@ -157,10 +157,6 @@ pub proof fn Game.stay_settled<n>(self, earlier: Game<n>, owner: Color, played: 
   }
 }
 
-pub spec fn Game.keeps_settled<n>(self, earlier: Game<n>, owner: Color) -> Bool {
-  earlier.settled(owner).is_in(@settled(owner))
-}
-
 proof fn Game.smaller_area_is_territory<n>(self, earlier: Game<n>, owner: Color, point: Point) {
   require identical(@board, earlier.board), @self_capture == earlier.self_capture
   require earlier.certified(owner).is_in(@certified(owner))

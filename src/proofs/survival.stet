@@ -1,43 +1,6 @@
 // Why no move of the opponent's can capture a certified stone.
 part of game
 
-// Whether each of these stones is the owner's, and has two eyes that the others keep walled in.
-// A certificate shows that, and it stays true through each of the opponent's moves.
-pub spec fn Game.are_alive<n>(self, owner: Color, stones: Points<n>) -> Bool {
-  opaque
-  safe = Mask<n>.of(stones)
-  safe.is_in(@sides(owner).own) and every stone: Point {
-    if safe.holds(stone) { @has_two_eyes(owner, safe, stone) }
-  }
-}
-
-spec fn Game.has_two_eyes<n>(self, owner: Color, safe: Mask<n>, stone: Point) -> Bool {
-  opaque
-  any one: Mask<n> {
-    any other: Mask<n> {
-      @is_eye(owner, safe, stone, one)
-        and @is_eye(owner, safe, stone, other)
-        and not one.meets(other)
-    }
-  }
-}
-
-// An eye has only safe stones around it, and any point of it that could be empty is a liberty.
-spec fn Game.is_eye<n>(self, owner: Color, safe: Mask<n>, stone: Point, eye: Mask<n>) -> Bool {
-  opaque
-  now = @sides(owner)
-  eye.meets(@board.all) and every point: Point {
-    if eye.holds(point) {
-      not now.own.holds(point)
-        and (@touches_group(owner, point, stone)
-          or (@self_capture is :forbidden and now.enemy.holds(point)))
-        and every next: Point {
-          if @board.joins(point, next) { eye.holds(next) or safe.holds(next) }
-        }
-    }
-  }
-}
-
 pub proof fn Game.certified_are_alive<n>(self, owner: Color, safety: Safety<n>) {
   require @is_certificate(owner, safety)
   claim @are_alive(owner, safety.stones)
