@@ -1,7 +1,7 @@
 // A game in progress: its stones, its groups and the positions that it has been in.
-part chase, count, safety, scene, territory
-part proofs/certified, proofs/chase, proofs/count, proofs/legal_moves, proofs/prisoners
-part proofs/scene, proofs/settled, proofs/survival, proofs/territory
+part chase, count, early_result, safety, scene, territory
+part proofs/certified, proofs/chase, proofs/count, proofs/early_result, proofs/legal_moves
+part proofs/prisoners, proofs/scene, proofs/settled, proofs/survival, proofs/territory
 
 import ./board { Board }
 import ./chain { Chain }
