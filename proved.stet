@@ -51,7 +51,7 @@ fn early_winner_wins<n>(edit game: Game<n>, bonus: Bonus, attack: [Point], dead:
   spec start = game
   :won(winner) = game.early_result(bonus) else return true
   _ = unsettled_by_attack(edit game, winner, attack)
-  proof game.stay_won(start, winner, bonus)
+  proof game.margin_never_shrinks(start, [], winner, bonus)
   game.count(:area, bonus, dead).winner == winner
 }
 
@@ -68,7 +68,7 @@ fn early_winner_wins_with<n>(
   spec start = game
   :won(winner) = game.early_result_with(worths, bonus) else return true
   _ = unsettled_by_attack(edit game, winner, attack)
-  proof game.stay_won_with(start, worths, winner, bonus)
+  proof game.margin_never_shrinks(start, worths, winner, bonus)
   game.count_with(worths, :area, bonus, dead).winner == winner
 }
 
@@ -87,7 +87,7 @@ fn early_draw_is_never_lost<n>(
   spec start = game
   if game.early_result_with(worths, bonus) is not :draw { return true }
   _ = unsettled_by_attack(edit game, passer, attack)
-  proof game.stay_unbeaten(start, worths, passer, bonus)
+  proof game.margin_never_shrinks(start, worths, passer, bonus)
   game.count_with(worths, :area, bonus, dead).winner != passer.opponent()
 }
 

@@ -41,7 +41,7 @@ pub simd fn Game.count<n>(
 ) -> Count<n> fails CountError {
   claim succeeds == every point in dead { @can_name(point) }
   claim if fails error { @is_first_error(dead, error) }
-  claim if succeeds { @is_count(scoring, bonus, dead, result) }
+  claim if succeeds { @is_count([], scoring, bonus, dead, result) }
 
   // Each point of the board is given out exactly once, and a settled one goes to its owner.
   claim if succeeds {
@@ -57,9 +57,7 @@ pub simd fn Game.count<n>(
   }
 
   // No agreement about dead stones can overturn an early result.
-  claim if succeeds and scoring is :area {
-    every color: Color { not @has_won(color, bonus) or result.winner == color }
-  }
+  claim if succeeds and scoring is :area { @keeps_margins([], bonus, result) }
 
   proof @table.can_stand(@board, :black)
   taken_off = @taken_off(dead)
@@ -92,9 +90,8 @@ pub simd fn Game.count<n>(
     taken_off.same_points(Mask<n>.of(taken_off.points()))
     black.same_points(Mask<n>.of(black.points()))
     white.same_points(Mask<n>.of(white.points()))
-    @settled(:black).is_no_larger_than(black)
-    @settled(:white).is_no_larger_than(white)
-    @shares_add_up(black, white)
+    no_lead_is_worse(@board, [], @settled(:black), black, white)
+    no_lead_is_worse(@board, [], @settled(:white), white, black)
   }
 
   Count {
@@ -120,7 +117,7 @@ pub fn Game.count_with<n>(
   claim succeeds == (are_valid(@board, worths) and every point in dead { @can_name(point) })
   claim if fails WorthError(error) { is_first_fault(@board, worths, error) }
   claim if fails CountError(error) { are_valid(@board, worths) and @is_first_error(dead, error) }
-  claim if succeeds { @has_totals(worths, scoring, bonus, result) }
+  claim if succeeds { @is_count(worths, scoring, bonus, dead, result) }
 
   // Worths change only the totals and the winner, and worths of 1 change nothing.
   claim if succeeds {
@@ -132,17 +129,7 @@ pub fn Game.count_with<n>(
   }
 
   // No agreement about dead stones can overturn an early result.
-  claim if succeeds and scoring is :area {
-    every color: Color {
-      not @has_won_with(worths, color, bonus) or result.winner == color
-    }
-  }
-
-  claim if succeeds and scoring is :area {
-    every color: Color {
-      not @cannot_lose(worths, color, bonus) or result.winner != color.opponent()
-    }
-  }
+  claim if succeeds and scoring is :area { @keeps_margins(worths, bonus, result) }
 
   // Once every point is settled, nothing else counts by area.
   claim if succeeds and scoring is :area and @is_all_settled() {
@@ -223,7 +210,7 @@ inline fn Game.total<n>(
 ) -> Int {
   proved require not points.meets(@sides(color).enemy.difference(taken_off)),
     points.is_in(@board.all)
-  claim result == @score(color, scoring, points, taken_off)
+  claim result == @score([], color, scoring, points, taken_off)
 
   match scoring {
     :area => points.count()
@@ -276,30 +263,37 @@ spec fn Game.belongs_to<n>(self, color: Color, taken_off: Mask<n>, point: Point)
 
 spec fn Game.score<n>(
   self,
+  worths: [(Point, Worth)],
   color: Color,
   scoring: Scoring,
   points: Mask<n>,
   taken_off: Mask<n>,
 ) -> Int {
-  if scoring is :area { return points.size() }
-  points.intersection(@left_empty(taken_off)).size()
+  if scoring is :area { return total_worth(worths, points) }
+  total_worth(worths, points.intersection(@left_empty(taken_off)))
     + @losses(color.opponent())
     + @sides(color).enemy.intersection(taken_off).size()
 }
 
+// Whether this is the color that's ahead, or none if they're level.
+spec fn is_leader(color: Color?, black_lead: Int) -> Bool {
+  (color == :black) == (black_lead > 0) and (color == :white) == (black_lead < 0)
+}
+
 spec fn Game.is_count<n>(
   self,
+  worths: [(Point, Worth)],
   scoring: Scoring,
   bonus: Bonus,
   named: [Point],
   count: Count<n>,
 ) -> Bool {
+  (black, white) = (Mask<n>.of(count.black), Mask<n>.of(count.white))
   taken_off = Mask<n>.of(count.taken_off)
   @takes_off(named, taken_off)
-    and count.black_total == @score(:black, scoring, Mask<n>.of(count.black), taken_off)
-    and count.white_total == @score(:white, scoring, Mask<n>.of(count.white), taken_off) + bonus
-    and (count.winner == :black) == (count.black_total > count.white_total)
-    and (count.winner == :white) == (count.white_total > count.black_total)
+    and count.black_total == @score(worths, :black, scoring, black, taken_off)
+    and count.white_total == @score(worths, :white, scoring, white, taken_off) + bonus
+    and is_leader(count.winner, count.black_total - count.white_total)
     and every point: Point {
       count.black.has(point) == @belongs_to(:black, taken_off, point)
         and count.white.has(point) == @belongs_to(:white, taken_off, point)
@@ -311,32 +305,4 @@ spec fn Count.has_same_points<n>(self, other: Count<n>) -> Bool {
     and @white == other.white
     and @neutral == other.neutral
     and @taken_off == other.taken_off
-}
-
-spec fn Game.score_with<n>(
-  self,
-  worths: [(Point, Worth)],
-  color: Color,
-  scoring: Scoring,
-  count: Count<n>,
-) -> Int {
-  points = Mask<n>.of(if color is :black { count.black } else { count.white })
-  taken_off = Mask<n>.of(count.taken_off)
-  if scoring is :area { return total_worth(worths, points) }
-  total_worth(worths, points.intersection(@left_empty(taken_off)))
-    + @losses(color.opponent())
-    + @sides(color).enemy.intersection(taken_off).size()
-}
-
-spec fn Game.has_totals<n>(
-  self,
-  worths: [(Point, Worth)],
-  scoring: Scoring,
-  bonus: Bonus,
-  count: Count<n>,
-) -> Bool {
-  count.black_total == @score_with(worths, :black, scoring, count)
-    and count.white_total == @score_with(worths, :white, scoring, count) + bonus
-    and (count.winner == :black) == (count.black_total > count.white_total)
-    and (count.winner == :white) == (count.white_total > count.black_total)
 }

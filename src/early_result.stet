@@ -19,9 +19,7 @@ pub type EarlyResult =
 // Says whether the settled points already decide the game by area. A color has won if it would be
 // ahead even if every other point went to its opponent.
 pub simd fn Game.early_result<n>(self, bonus: Bonus = 0) -> EarlyResult {
-  claim every color: Color { (result == :won(color)) == @has_won(color, bonus) }
-  claim (result is :draw)
-    == (@is_all_settled() and @settled(:black).size() == @settled(:white).size() + bonus)
+  claim @is_early_result([], bonus, result)
   claim result is not :finished(_)
 
   @decide_early([], bonus)
@@ -38,38 +36,28 @@ pub simd fn Game.early_result_with<n>(
 ) -> EarlyResult fails WorthError {
   claim succeeds == are_valid(@board, worths)
   claim if fails error { is_first_fault(@board, worths, error) }
-  claim if succeeds {
-    every color: Color {
-      (result == :won(color)) == @has_won_with(worths, color, bonus)
-    }
+  claim if succeeds { @is_early_result(worths, bonus, result) }
+  claim if succeeds and result is :draw {
+    every color: Color { @sure_margin(worths, color, bonus) == 0 }
   }
 
-  claim if succeeds { (result is :draw) == @is_drawn_with(worths, bonus) }
-  claim if succeeds and result is not :won(_) { (result is :open) == not @is_all_settled() }
-  claim if succeeds and result is :finished(ahead) {
-    (ahead == :black) == (@settled_lead(worths) > bonus)
-      and (ahead == :white) == (@settled_lead(worths) < bonus)
-  }
-
-  claim if succeeds and result is :finished(_) { has_swamp(worths) }
   claim if succeeds and are_all_one(worths) { result == @early_result(bonus) }
 
   check_worths(@board, worths)
+  @decide_early(worths, bonus)
+}
+
+inline fn Game.decide_early<n>(self, worths: [(Point, Worth)], bonus: Bonus) -> EarlyResult {
   proof {
     @settled_leads_are_no_worse(worths)
     @settled_points_are_apart()
+    @shares_add_up(@settled(:black), @settled(:white))
     if @is_all_settled() and not has_swamp(worths) {
       worst_lead_is_exact(@board, worths, @settled(:black), @settled(:white))
       worst_lead_is_exact(@board, worths, @settled(:white), @settled(:black))
     }
   }
 
-  @decide_early(worths, bonus)
-}
-
-inline fn Game.decide_early<n>(self, worths: [(Point, Worth)], bonus: Bonus) -> EarlyResult {
-  proof @settled_points_are_apart()
-  proof @shares_add_up(@settled(:black), @settled(:white))
   (black, white) = (Mask<n>.of(@territory(:black).settled), Mask<n>.of(@territory(:white).settled))
   black_total = black.count() + extra_worth(worths, black)
   white_total = white.count() + extra_worth(worths, white) + bonus
@@ -94,34 +82,42 @@ inline fn Game.stake_outside<n>(self, worths: [(Point, Worth)], settled: Mask<n>
 
 // The rest is the rule that the claims compare the code with.
 
-pub spec fn Game.has_won<n>(self, color: Color, bonus: Bonus) -> Bool {
-  own = @settled(color).size()
-  others = @board.size() - own
-  if color is :black { own > others + bonus } else { own + bonus > others }
+spec fn Game.is_early_result<n>(
+  self,
+  worths: [(Point, Worth)],
+  bonus: Bonus,
+  early: EarlyResult,
+) -> Bool {
+  black_lead = @settled_lead(worths) - bonus
+  (every color: Color {
+    (early == :won(color)) == (@sure_margin(worths, color, bonus) > 0)
+  })
+    and (early is :draw) == (@is_all_settled() and black_lead == 0 and not has_swamp(worths))
+    and (early is :won(_) or (early is :open) == not @is_all_settled())
+    and (early is not :finished(ahead) or (has_swamp(worths) and is_leader(ahead, black_lead)))
 }
 
-pub spec fn Game.has_won_with<n>(
+// How far a color is ahead, with the bonus, if every point that it hasn't settled goes against it.
+// Above 0 it has won, and at 0 it can't lose.
+internal spec fn Game.sure_margin<n>(
   self,
   worths: [(Point, Worth)],
   color: Color,
   bonus: Bonus,
-) -> Bool {
+) -> Int {
   lead = worst_lead(@board, worths, @settled(color))
-  if color is :black { lead > bonus } else { lead + bonus > 0 }
+  if color is :black { lead - bonus } else { lead + bonus }
 }
 
-pub spec fn Game.cannot_lose<n>(
+// Whether each color does at least as well in a count as it was sure to.
+spec fn Game.keeps_margins<n>(
   self,
   worths: [(Point, Worth)],
-  color: Color,
   bonus: Bonus,
+  count: Count<n>,
 ) -> Bool {
-  lead = worst_lead(@board, worths, @settled(color))
-  if color is :black { lead >= bonus } else { lead + bonus >= 0 }
-}
-
-pub spec fn Game.is_drawn_with<n>(self, worths: [(Point, Worth)], bonus: Bonus) -> Bool {
-  @is_all_settled() and @settled_lead(worths) == bonus and not has_swamp(worths)
+  count.black_total - count.white_total >= @sure_margin(worths, :black, bonus)
+    and count.white_total - count.black_total >= @sure_margin(worths, :white, bonus)
 }
 
 pub spec fn Game.is_all_settled<n>(self) -> Bool {

@@ -127,6 +127,11 @@ pub spec fn has_swamp(worths: [(Point, Worth)]) -> Bool {
 
 pub spec fn total_worth<n>(worths: [(Point, Worth)], points: Mask<n>) -> Int {
   opaque
+
+  claim if worths.is_empty() { result == points.size() } by {
+    points.sum_of_ones(point => worth_of(worths, point))
+  }
+
   points.sum(point => worth_of(worths, point))
 }
 

@@ -22,43 +22,15 @@ proof fn Game.settled_leads_are_no_worse<n>(self, worths: [(Point, Worth)]) {
   no_lead_is_worse(@board, worths, white, white, black)
 }
 
-pub proof fn Game.stay_won<n>(self, earlier: Game<n>, winner: Color, bonus: Bonus) {
-  require identical(@board, earlier.board),
-    @keeps_settled(earlier, winner),
-    earlier.has_won(winner, bonus)
-  claim @has_won(winner, bonus)
-
-  earlier.settled(winner).is_no_larger_than(@settled(winner))
-}
-
-pub proof fn Game.stay_won_with<n>(
-  self,
-  earlier: Game<n>,
-  worths: [(Point, Worth)],
-  winner: Color,
-  bonus: Bonus,
-) {
-  require identical(@board, earlier.board),
-    @keeps_settled(earlier, winner),
-    earlier.has_won_with(worths, winner, bonus)
-  claim @has_won_with(worths, winner, bonus)
-
-  worst_lead_grows(@board, worths, earlier.settled(winner), @settled(winner))
-}
-
-pub proof fn Game.stay_unbeaten<n>(
+pub proof fn Game.margin_never_shrinks<n>(
   self,
   earlier: Game<n>,
   worths: [(Point, Worth)],
   passer: Color,
   bonus: Bonus,
 ) {
-  require identical(@board, earlier.board),
-    @keeps_settled(earlier, passer),
-    earlier.is_drawn_with(worths, bonus)
-  claim @cannot_lose(worths, passer, bonus)
+  require identical(@board, earlier.board), @keeps_settled(earlier, passer)
+  claim @sure_margin(worths, passer, bonus) >= earlier.sure_margin(worths, passer, bonus)
 
-  earlier.settled_points_are_apart()
-  worst_lead_is_exact(@board, worths, earlier.settled(passer), earlier.settled(passer.opponent()))
   worst_lead_grows(@board, worths, earlier.settled(passer), @settled(passer))
 }
