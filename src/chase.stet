@@ -19,14 +19,23 @@ ChaseError is Shown {
   }
 }
 
-// A turn that's being searched. Its untried choices go from the highest point down.
-type Turn<n> { scene: Scene<n>, choices: Mask<n>, later: Later, played: Point }
+// A turn that's being searched. played is the latest move that it tried, or none for a pass.
+type Turn<n> { scene: Scene<n>, choices: Choices<n>, played: Point? }
 
-// What the defender has left to try after the current choices. The others are the empty points that
-// aren't liberties of the prey.
-type Later = nothing | liberty | pass | pass_then_liberty | others_then_pass
+// What a side may try: filling one of the prey's liberties, capturing an attacking group next to
+// the prey, playing at any empty point but those liberties, or passing.
+type Kind = liberty | capture | elsewhere | pass
 
-const a_pass = -1
+// A pass has no point.
+type Choice { kind: Kind, point: Point? }
+
+// What a side has yet to try: these points of one kind, and then each later kind in order. The
+// points of each kind go from the highest down. Most turns never reach a later kind, so its points
+// aren't worked out until then.
+type Choices<n> { kind: Kind, points: Mask<n>, later: [LaterKind?; 2] = [none, none] }
+
+// Captures are only ever tried first.
+type LaterKind = liberty | elsewhere | pass
 
 // Reads the chase of the group that has a stone at prey, where first is the color that moves first.
 // The game is left as it was. A chase can take minutes or more on any board, so a caller that can't
@@ -55,32 +64,34 @@ pub simd fn Game.read_chase<n>(
     invariant @is_searching(depth, defender, is_defending)
 
     spec turns = @turns
-    point = @turns[depth].next_choice(@board) else {
-      depth -= 2  // This side has lost, so it goes back to try something else.
+    choice = @turns[depth].next_choice(@board) else {
+      depth -= 2  // This side has lost, so it goes back to its last turn to try something else.
       continue
     }
 
     proof @arena(defender).search_goes_on(turns, @turns, depth, is_defending)
-    outcome = if is_defending {
-      @defend(depth, defender, point)
-    } else {
-      @attack(depth, defender, point)
+    outcome: Outcome<n> = match choice.point {
+      none => :passes
+      some(point) if is_defending => @defend(depth, defender, point)
+      some(point) => @attack(depth, defender, point)
     }
 
-    // One of the others only counts as a choice if it's legal.
-    if outcome is :refused and @turns[depth].later is :pass | :pass_then_liberty { continue }
+    // Every choice counts toward max_moves, except for a refused move elsewhere.
+    if outcome is :refused and choice.kind is :elsewhere { continue }
     if max_moves is some(limit) and tried >= limit { fail :out_of_moves }
     tried += 1
     if outcome is :refused and not is_defending { continue }
 
-    // If the defender can't make a move, they pass in its place, so that a lost chase is always
-    // played out to the capture.
-    @turns[depth].played = if outcome is :refused { a_pass } else { point }
+    @turns[depth].played = if outcome is :refused { none } else { choice.point }
     line_size = depth + 1
     is_defending = not is_defending
     match outcome {
+      // The other side has no answer, so its last move has failed, and it goes back to try another.
       :wins => depth -= 1
-      :refused => {
+
+      // The defender passes in place of a refused move, so that a lost chase is always played out
+      // to the capture.
+      :passes | :refused => {
         depth += 1
         @begin_turn(depth, @turns[depth - 1].scene, defender, false, is_counted)
       }
@@ -100,16 +111,14 @@ inline fn line_of<n>(turns: [Turn<n>], first: Color) -> List<Move> {
   var line = List<Move>(), color = first
   line.reserve_exact(turns.size)
   for turn in turns {
-    if turn.played != a_pass { line.push(Move { color, point: turn.played }) }
+    if turn.played is some(point) { line.push(Move { color, point }) }
     color = color.opponent()
   }
 
   line
 }
 
-// Only the first two turns can find the prey with more liberties than the last move allows. Unless
-// the moves are counted, it leaves out some that are sure to lose, and would never be the last one
-// tried.
+// Puts a turn on the stack at this depth, with all that its side will try.
 inline fn Game.begin_turn<n>(
   edit self,
   depth: Size,
@@ -132,42 +141,109 @@ inline fn Game.begin_turn<n>(
 
   proof unfold @arena(defender).has_scene(scene)
 
-  empty = @empty_in(scene)
-  liberties = scene.prey.border.intersection(empty)
-  var choices = liberties, later = Later.nothing, weak = scene.weak, unchecked = scene.unchecked
-  if not is_defending {
-    if depth <= 1 { choices = liberties.only_if(liberties.count() <= 2) }
+  if is_defending {
+    (weak, captures) = @find_ataris(scene, defender.opponent())
+    prove @arena(defender).has_scene(Scene { ..scene, weak, unchecked: Mask<n>() })
+    choices = @defenses(depth, scene, defender, captures, is_counted)
+    store_turn(edit @turns, depth, scene, weak, Mask<n>(), choices)
   } else {
-    (weak_now, captures) = @find_ataris(scene, defender.opponent())
-    (weak, unchecked) = (weak_now, Mask<n>())
+    store_turn(edit @turns, depth, scene, scene.weak, scene.unchecked, @attacks(depth, scene))
+  }
+}
 
-    // A group with one liberty has to run, or capture a neighbor. But if taking it might repeat a
-    // position, then any other move, or a pass, could be what makes it so.
-    if depth == 0 and liberties.count() > 2 {
-      (choices, later) = (Mask<n>(), Later.pass)
-    } else if depth == 0 and liberties.count() == 2 {
-      later = :others_then_pass
-    } else if @defenders_around_hole(scene, defender) is some(earlier) {
-      (choices, later) = (empty.difference(liberties), Later.pass_then_liberty)
+// The attacker tries each of the prey's liberties, if there are at most two.
+inline fn Game.attacks<n>(self, depth: Size, scene: Scene<n>) -> Choices<n> {
+  var liberties = @prey_liberties(scene)
 
-      // A new stone only helps if it captures, if the repeated position had it too, or if it would
-      // be removed along with the prey.
-      if not is_counted and @self_capture is :forbidden and liberties.first() is some(liberty) {
-        proof @arena(defender).prey_is_joined(scene, liberty)
-        doomed = @join(scene, defender, liberty, scene.prey).border
-        choices = choices.intersection(captures.union(earlier).union(doomed))
-      }
-    } else if not liberties.has_all(captures) {
-      (choices, later) = (captures.difference(liberties), Later.liberty)
-    }
+  // Later on they needn't be counted, since a defense that left more would have won.
+  if depth <= 1 { liberties = liberties.only_if(liberties.count() <= 2) }
+  Choices { kind: :liberty, points: liberties }
+}
+
+// What the defender tries depends on how many liberties the prey has. captures are the points that
+// would capture an attacking group next to it.
+inline fn Game.defenses<n>(
+  self,
+  depth: Size,
+  scene: Scene<n>,
+  defender: Color,
+  captures: Mask<n>,
+  is_counted: Bool,
+) -> Choices<n> {
+  proved require not @table.is_pending, @arena(defender).has_scene(scene)
+  claim result.points.is_in(scene.empty(@board).union(captures))
+
+  liberties = @prey_liberties(scene)
+
+  // An attack leaves at most one liberty, so only the first turn can find more. With three, the
+  // prey needs no move at all.
+  if depth == 0 and liberties.count() > 2 {
+    return Choices { kind: :liberty, points: Mask<n>(), later: [:pass, none] }
   }
 
-  spec checked = Scene { ..scene, weak, unchecked }
-  prove @arena(defender).has_scene(checked)
+  if depth == 0 and liberties.count() == 2 {
+    return Choices { kind: :liberty, points: liberties, later: [:elsewhere, :pass] }
+  }
 
-  // Storing a whole Turn at once would copy it through the stack.
-  if depth == @turns.size { @turns.push(Turn { scene, choices, later, played: a_pass }) }
-  edit turn = @turns[depth]
+  // If taking the prey might repeat a position, then any move, or a pass, could be what makes it
+  // so.
+  if @defenders_around_hole(scene, defender) is some(earlier) {
+    points = @moves_toward_repetition(scene, defender, captures, earlier, is_counted)
+    return Choices { kind: :elsewhere, points, later: [:pass, :liberty] }
+  }
+
+  // Otherwise the prey has to capture a neighbor, or run.
+  if liberties.has_all(captures) { return Choices { kind: :liberty, points: liberties } }
+  Choices { kind: :capture, points: captures.difference(liberties), later: [:liberty, none] }
+}
+
+// Returns the moves elsewhere that might make taking the prey a repetition, given the points that
+// the defender held in the positions that it might repeat. Unless the moves are counted, it leaves
+// out some that are sure to lose. The prey's liberty is tried after these, so that changes no line.
+inline fn Game.moves_toward_repetition<n>(
+  self,
+  scene: Scene<n>,
+  defender: Color,
+  captures: Mask<n>,
+  earlier: Mask<n>,
+  is_counted: Bool,
+) -> Mask<n> {
+  proved require not @table.is_pending, @arena(defender).has_scene(scene)
+  claim result.is_in(scene.empty(@board))
+
+  proof unfold @arena(defender).has_scene(scene)
+
+  elsewhere = @empty_in(scene).difference(scene.prey.border)
+  if is_counted or @self_capture is :allowed { return elsewhere }
+
+  // A new stone only helps if it captures, if the repeated position had it too, or if it would be
+  // removed along with the prey.
+  liberty = @prey_liberties(scene).first() else return elsewhere
+  proof @arena(defender).prey_is_joined(scene, liberty)
+  doomed = @join(scene, defender, liberty, scene.prey).border
+  elsewhere.intersection(captures.union(earlier).union(doomed))
+}
+
+inline fn Game.prey_liberties<n>(self, scene: Scene<n>) -> Mask<n> {
+  scene.prey.border.intersection(@empty_in(scene))
+}
+
+// weak and unchecked replace the scene's own. Building a new Scene for them, or storing a whole
+// Turn at once, would copy it through the stack.
+inline fn store_turn<n>(
+  edit turns: List<Turn<n>>,
+  depth: Size,
+  scene: Scene<n>,
+  weak: Mask<n>,
+  unchecked: Mask<n>,
+  choices: Choices<n>,
+) {
+  claim depth < turns.size and turns[depth].scene == Scene { ..scene, weak, unchecked }
+  claim turns[depth].choices == choices
+  claim every at in 0..depth { turns[at] == (old turns)[at] }
+
+  if depth == turns.size { turns.push(Turn { scene, choices, played: none }) }
+  edit turn = turns[depth]
   turn.scene.attackers = scene.attackers
   turn.scene.defenders = scene.defenders
   turn.scene.placed = scene.placed
@@ -175,20 +251,19 @@ inline fn Game.begin_turn<n>(
   turn.scene.prey.border = scene.prey.border
   turn.scene.weak = weak
   turn.scene.unchecked = unchecked
-  turn.choices = choices
-  turn.later = later
-  prove @turns[depth].scene == checked
-  prove @turns[depth].is_ready(@board, is_defending)
+  turn.choices.kind = choices.kind
+  turn.choices.points = choices.points
+  turn.choices.later = choices.later
 }
 
-inline fn Turn.next_choice<n>(edit self, board: Board<n>) -> Point? {
+inline fn Turn.next_choice<n>(edit self, board: Board<n>) -> Choice? {
   spec before = old self
 
   claim @scene == before.scene
   claim every is_defending: Bool {
     if before.is_ready(board, is_defending) {
       @is_ready(board, is_defending)
-        and if result is some(point) { @scene.offers(board, is_defending, point) }
+        and if result is some(choice) { @scene.offers(board, is_defending, choice.point) }
     }
   }
 
@@ -197,26 +272,25 @@ inline fn Turn.next_choice<n>(edit self, board: Board<n>) -> Point? {
       if before.is_ready(board, is_defending) { @is_ready(board, is_defending) }
     }
 
-    if @choices.last() is some(point) {
-      @choices = @choices.difference(Mask<n>.only(point))
-      return point
+    if @choices.points.last() is some(point) {
+      @choices.points = @choices.points.difference(Mask<n>.only(point))
+      return Choice { kind: @choices.kind, point }
     }
 
-    if @later is :nothing { return none }
-    if @later is :pass | :pass_then_liberty {
-      @later = if @later is :pass { :nothing } else { :liberty }
-      return a_pass
-    }
-
+    kind = try @choices.later[0]
+    @choices.later = [@choices.later[1], none]
     empty = board.all.difference(@scene.attackers.union(@scene.defenders))
-    if @later is :liberty {
-      @choices = empty.intersection(@scene.prey.border)
-      @later = :nothing
-    } else {
-      @choices = empty.difference(@scene.prey.border)
-      @later = :pass
+    match kind {
+      :liberty => @choices.start(:liberty, empty.intersection(@scene.prey.border))
+      :elsewhere => @choices.start(:elsewhere, empty.difference(@scene.prey.border))
+      :pass => return Choice { kind: :pass, point: none }
     }
   }
+}
+
+inline fn Choices.start<n>(edit self, kind: Kind, points: Mask<n>) {
+  @kind = kind
+  @points = points
 }
 
 // A capture leaves a hole in the shape of the prey, inside a ring of the attacker's stones, so it

@@ -15,8 +15,8 @@ type Scene<n> {
   unchecked: Mask<n>,
 }
 
-// What comes of a move. It wins if it leaves the other side with no choice.
-type Outcome<n> = refused | wins | goes_on(Scene<n>)
+// What comes of a choice. A move wins if it leaves the other side with no choice.
+type Outcome<n> = passes | refused | wins | goes_on(Scene<n>)
 
 inline fn Game.opening_scene<n>(self, defender: Color, prey: Point) -> Scene<n> {
   proved require not @table.is_pending, @sides(defender).own.holds(prey)
@@ -169,13 +169,7 @@ inline fn Game.breathing_near<n>(self, color: Color, point: Point, empty: Mask<n
 inline fn Game.defend<n>(self, depth: Size, defender: Color, point: Point) -> Outcome<n> {
   proved require @is_searching(depth, defender, true),
     @turns[depth].scene.offers(@board, true, point)
-  claim if point == a_pass {
-    result is :refused
-  } else {
-    @judges_defense(depth, defender, @turns[depth].scene, point, result)
-  }
-
-  if point == a_pass { return :refused }
+  claim @judges_defense(depth, defender, @turns[depth].scene, point, result)
 
   scene = @turns[depth].scene
   spec arena = @arena(defender)
@@ -442,8 +436,8 @@ spec fn Game.judges_defense<n>(
 }
 
 // The defender may pass or play at any empty point, and the attacker has to fill a liberty.
-spec fn Scene.offers<n>(self, board: Board<n>, is_defending: Bool, point: Point) -> Bool {
-  if point == a_pass { return is_defending }
+spec fn Scene.offers<n>(self, board: Board<n>, is_defending: Bool, move: Point?) -> Bool {
+  point = move else return is_defending
   @empty(board).holds(point) and (is_defending or @prey.border.holds(point))
 }
 

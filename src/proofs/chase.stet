@@ -2,11 +2,11 @@
 part of game
 
 spec fn Turn.is_ready<n>(self, board: Board<n>, is_defending: Bool) -> Bool {
-  @choices.is_in(@scene.empty(board))
+  @choices.points.is_in(@scene.empty(board))
     and if is_defending {
       @scene.unchecked == Mask<n>()
     } else {
-      @later is :nothing and @choices.is_in(@scene.prey.border)
+      @choices.later[0] is none and @choices.points.is_in(@scene.prey.border)
     }
 }
 
