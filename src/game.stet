@@ -378,10 +378,8 @@ pub inline fn Game.undo<n>(edit self) -> ignorable Move? {
 
   if @move_count() == 0 { return none }
   if not @table.is_pending { return @undo_committed() }
-  @history.pop()
-  @position = @history.positions[@history.positions.size - 1]
   move = @table.cancel(proof_only(@board))
-  @placed[Int(move.color)] -= 1
+  forget(move, edit @history, edit @position, edit @placed)
   move
 }
 
@@ -391,16 +389,29 @@ spec fn Game.has_taken_back<n>(self, move: Move, later: Game<n>) -> Bool {
     and rules.after_move(@board, @sides(move.color), move.point) == later.sides(move.color)
 }
 
+// This is apart from `undo`, so that only the cheap case is inlined.
 simd fn Game.undo_committed<n>(edit self) -> Move {
   proved require not @table.is_pending, @move_count() > 0
   claim @has_taken_back(result, old self)
 
   @history.unlink_newest()
-  @history.pop()
-  @position = @history.positions[@history.positions.size - 1]
-  move = @table.revert(@board, Sides<n>.of(@position, :black))
-  @placed[Int(move.color)] -= 1
+  before = @history.positions[@history.positions.size - 2]
+  move = @table.revert(@board, Sides<n>.of(before, :black))
+  forget(move, edit @history, edit @position, edit @placed)
   move
+}
+
+// Finishes an undo, once the table has taken the move back. It isn't a method, since Game's claims
+// don't hold until it's done.
+inline fn forget<n>(
+  move: Move,
+  edit history: History<n>,
+  edit position: Position<n>,
+  edit placed: [Int; 2],
+) {
+  history.pop()
+  position = history.positions[history.positions.size - 1]
+  placed[Int(move.color)] -= 1
 }
 
 // Returns how many moves have been played and not undone.

@@ -572,35 +572,24 @@ internal inline fn GroupTable.revert<n>(edit self, board: Board<n>, before: Side
   var added = Chain { stones: Mask<n>.only(move.point), border: board.mask_around(move.point) }
   var refilled_border = Mask<n>()
   retired_size = @retired.size - undo.retired_count
-  proof reversal.reviving_starts(Revived {
-    slot_of: @slot_of,
-    atari: @atari,
-    added,
-    refilled_border,
-  })
+  proof reversal.reviving_starts(@revived(added, refilled_border))
 
   for done, retired in @retired[retired_size..] {
-    spec so_far = Revived { slot_of: @slot_of, atari: @atari, added, refilled_border }
+    spec so_far = @revived(added, refilled_border)
 
     // The slots that are done have their stones back.
     invariant reversal.has_revived(done, so_far)
 
-    spec previous = Revived { slot_of: @slot_of, atari: @atari, added, refilled_border }
     slot = @slots[retired]
     assign(edit @slot_of, slot.group, retired)
     added = added.union(slot.chain)
     @atari = with_atari(@atari, slot.chain.stones, slot.group.liberty_count)
     refilled_border =
       refilled_border.union(slot.chain.border.only_if(slot.chain.stones.has_any(was_empty)))
-    proof reversal.reviving_goes_on(done, slot, was_empty, previous, Revived {
-      slot_of: @slot_of,
-      atari: @atari,
-      added,
-      refilled_border,
-    })
+    proof reversal.reviving_goes_on(done, slot, was_empty, so_far, @revived(added, refilled_border))
   }
 
-  spec revived = Revived { slot_of: @slot_of, atari: @atari, added, refilled_border }
+  spec revived = @revived(added, refilled_border)
   @retired.truncate(retired_size)
   empty = @committed_empty(board)
   stones = @slots[home].chain.stones.difference(added.stones)

@@ -4,14 +4,20 @@ import ./points { Point, Points }
 // The same bits as a Points<n>, padded to 2 words, 4 words or a multiple of 8. Up to 512 points,
 // that's one whole vector, so in a simd function it stays in a register, and most of the operations
 // below take one instruction. A Points of 3 or 6 words would go through the stack at every step.
+//
+// A size can't use `if`, so `min` chooses. Its first argument rounds up to 8 words, which hold 512
+// points, and its second to 2 words, which hold 128. Past 256 points, `n / 257 * 8` makes the
+// second too large to be chosen.
 pub type Mask<n> { words: [u64; min((n + 511) / 512 * 8, (n + 127) / 128 * 2 + n / 257 * 8)] }
   claim every i in (n + 63) / 64..@words.size { @words[i] == 0 }
 
 pub inline fn Mask.new<n>() -> Mask<n> {
   claim every point: Point { not result.holds(point) }
 
-  Mask { words: [0; min((n + 511) / 512 * 8, (n + 127) / 128 * 2 + n / 257 * 8)] }
+  Mask { words: zeros() }
 }
+
+inline fn zeros<count>() -> [u64; count] { [0; count] }
 
 pub inline fn Mask.of<n>(points: Points<n>) -> Mask<n> {
   claim result.points() == points
@@ -191,6 +197,8 @@ pub inline fn Mask.first<n>(self) -> Point? {
 
   if @is_empty() { return none }
   if n <= 128 {
+    // An empty word has 64 zeros, so `low >> 6` is 1 if the count carries on into the second word,
+    // and otherwise 0.
     low = @words[0].trailing_zeros()
     return low + (low >> 6) * @words[1].trailing_zeros()
   }
@@ -215,6 +223,8 @@ pub inline fn Mask.last<n>(self) -> Point? {
 
   if @is_empty() { return none }
   if n <= 128 {
+    // This counts down from 127, the top bit of two words. As in `first`, `high >> 6` is 1 only if
+    // that word is empty, which saves a branch.
     high = @words[1].leading_zeros()
     return 127 - high - (high >> 6) * @words[0].leading_zeros()
   }

@@ -518,6 +518,8 @@ spec fn Scene.prey_stone<n>(self) -> Point {
     if @prey.stones.holds(stone) { @prey.stones.holds(result) }
   }
 
+  // A proof has to know that this fits in an Int, and any bound will do. A mask's size is private,
+  // but it never has more than n + 8 words of 64 bits.
   claim 0 <= result < 64 * (n + 8)
 
   @prey.stones.first() else 0

@@ -44,9 +44,7 @@ pub inline fn Sides.is_same_as<n>(self, other: Sides<n>) -> Bool {
 pub inline fn Sides.equals<n>(self, position: Position<n>) -> Bool {
   claim result == (position == @position())
 
-  is_same = @is_same_as(Sides<n>.of(position, @color))
-
-  is_same
+  @is_same_as(Sides<n>.of(position, @color))
 }
 
 pub inline fn Sides.store<n>(self, edit position: Position<n>) {

@@ -51,6 +51,10 @@ spec data Revived<n> {
   refilled_border: Mask<n>,
 }
 
+spec fn GroupTable.revived<n>(self, added: Chain<n>, refilled_border: Mask<n>) -> Revived<n> {
+  Revived { slot_of: @slot_of, atari: @atari, added, refilled_border }
+}
+
 spec fn Reversal.is_possible<n>(self) -> Bool {
   @goal.leads_to(@board, @undo, @start) and @start.is_sound(@board)
 }
