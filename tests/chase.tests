@@ -1,7 +1,7 @@
 import liberties { Board, Color, Drawing, Game, Move, SelfCapture }
 import random
+import ./maps { drawn }
 import ./pair { Pair }
-import ./territory { drawn }
 
 // White's stone can be driven from one corner to the other.
 //   . X . .

@@ -1,10 +1,8 @@
-import liberties { Bonus, Count, Scoring, SelfCapture }
+import liberties { Bonus, Scoring, SelfCapture }
 import random
+import ./maps { cornered, drawn, halves, one_eye, open_end, road_and_island, two_walls }
 import ./pair { Pair }
-import ./prisoners { cornered }
-import ./territory { drawn, halves, one_eye, open_end, road_and_island, two_walls }
-
-pub fn totals<n>(count: Count<n>) -> (Int, Int) { (count.black_total, count.white_total) }
+import ./scoring { totals }
 
 test "a dead stone is taken off once, however often it's named" {
   dead = List.filled(each(0..3), 12)

@@ -1,10 +1,9 @@
 import liberties { Board, Color, Drawing, EarlyResult, Game, SelfCapture, Worth }
 import random { Rng }
-import ./count { totals }
+import ./maps { drawn, halves, one_eye, open_end, road_and_island }
 import ./model { worth_of }
 import ./pair { Pair }
-import ./territory { drawn, halves, one_eye, open_end, road_and_island }
-import ./worths { random_worths }
+import ./scoring { random_worths, totals }
 
 test "when every point is settled, the bonus decides between equal halves" {
   expect drawn(halves).early_result() == :draw

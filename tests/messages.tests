@@ -1,6 +1,6 @@
 // The exact text that each error shows.
 import liberties { Board, Drawing, Game, Points, Position }
-import ./territory { drawn, halves }
+import ./maps { drawn, halves }
 
 fn message<T, E: Shown>(call: fn() -> T fails E) -> Text {
   _ = call() catch error { return "{error}" }

@@ -1,7 +1,5 @@
 import liberties { Game }
-import ./territory { drawn }
-
-pub const cornered = "O . X / X X . / . . ."
+import ./maps { cornered, drawn }
 
 fn held<n>(game: Game<n>) -> (Int, Int) { (game.prisoners(:black), game.prisoners(:white)) }
 

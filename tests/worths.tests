@@ -1,20 +1,9 @@
 import liberties { Board, Color, CountError, Game, Scoring, SelfCapture, Worth, WorthError }
-import random { Rng }
-import ./count { totals }
+import random
+import ./maps { cornered, drawn, halves, open_end, two_walls }
 import ./model { worth_of }
 import ./pair { Pair }
-import ./prisoners { cornered }
-import ./territory { drawn, halves, open_end, two_walls }
-
-// Lists some of a board's points, in any order. Most worths are small, so that there are ties.
-pub fn random_worths(edit rng: Rng, size: Size) -> List<(Int, Worth)> {
-  var points = List.filled_by(size, point => point)
-  rng.shuffle(edit points)
-  points.first_items(rng.below(size + 1)).map(point => {
-    limit = if rng.below(20) == 0 { 1_000 } else { 3 }
-    (point, Worth(rng.below(2 * limit + 1) - limit))
-  })
-}
+import ./scoring { random_worths, totals }
 
 test "one game can be counted with several lists" {
   game = drawn(halves)
