@@ -1,7 +1,6 @@
 import liberties { Bonus, Scoring, SelfCapture }
-import random
 import ./maps { cornered, drawn, halves, one_eye, open_end, road_and_island, two_walls }
-import ./pair { Pair }
+import ./pair { walk_at_random }
 import ./scoring { totals }
 
 test "a dead stone is taken off once, however often it's named" {
@@ -79,12 +78,9 @@ test "a bonus of up to a million either way goes to White" {
 }
 
 test "on any map, a count is the model's" (seed: u64, self_capture: SelfCapture) {
-  var rng = random.new(seed)
-  size = if rng.below(16) == 0 { 70 } else { rng.below(24) }
-  var pair = Pair<70>.random(edit rng, size, self_capture)
-  for _ in 0..3 * size + 1 {
-    if rng.below(8) == 0 { pair.undo() } else { _ = pair.play_at_random(edit rng) }
+  walk_at_random(seed, self_capture, usual_size: 24, (pair, edit rng) => {
+    size = pair.game.board.size()
     dead = List.filled_by(rng.below(4), _ => rng.below(size + 2) - 1)
     pair.expect_same_count(Scoring.all[rng.below(2)], rng.below(7) - 3, dead)
-  }
+  })
 }

@@ -1,8 +1,8 @@
-import liberties { Board, Color, Drawing, EarlyResult, Game, SelfCapture, Worth }
+import liberties { Board, Bonus, Color, Drawing, EarlyResult, Game, SelfCapture, Worth }
 import random { Rng }
 import ./maps { drawn, halves, one_eye, open_end, road_and_island }
 import ./model { worth_of }
-import ./pair { Pair }
+import ./pair { Pair, walk_at_random }
 import ./scoring { random_worths, totals }
 
 test "when every point is settled, the bonus decides between equal halves" {
@@ -36,28 +36,6 @@ test "a bonus alone can win" {
 
 test "a board with no points is a draw" {
   expect Game<64>(Board<64>(0, [])).early_result() == :draw
-}
-
-test "an early winner can pass to the end, and win by area" {
-  self_capture = each(SelfCapture.all)
-  var rng = random.new(2), wins = [0, 0]
-  for _ in 0..200 {
-    (size, bonus) = (3 + rng.below(20), rng.below(5) - 2)
-    var pair = Pair<70>.random(edit rng, size, self_capture)
-    for _ in 0..3 * size {
-      if pair.game.early_result(bonus) is :open { pair.play_at_random(edit rng) }
-    }
-
-    :won(winner) = pair.game.early_result(bonus) else continue
-    wins[Int(winner)] += 1
-    for _ in 0..3 * size {
-      expect pair.game.early_result(bonus) == :won(winner)
-      expect pair.game.count(:area, bonus).winner == winner
-      _ = pair.game.play(winner.opponent(), rng.below(size)) catch _ {}
-    }
-  }
-
-  expect wins.all(count => count > 20)
 }
 
 test "a settled town decides between equal halves" {
@@ -179,11 +157,8 @@ fn leads_at_worst<n>(game: Game<n>, color: Color, worths: [(Int, Worth)], bonus:
 }
 
 test "on any map, the early result is the model's" (seed: u64, self_capture: SelfCapture) {
-  var rng = random.new(seed)
-  size = if rng.below(16) == 0 { 70 } else { rng.below(16) }
-  var pair = Pair<70>.random(edit rng, size, self_capture)
-  for _ in 0..3 * size + 1 {
-    if rng.below(8) == 0 { pair.undo() } else { _ = pair.play_at_random(edit rng) }
+  walk_at_random(seed, self_capture, usual_size: 16, (pair, edit rng) => {
+    size = pair.game.board.size()
     (worths, bonus) = (random_worths(edit rng, size), rng.below(7) - 3)
     early = pair.game.early_result_with(worths, bonus)
     for color in Color.all {
@@ -201,25 +176,34 @@ test "on any map, the early result is the model's" (seed: u64, self_capture: Sel
 
     ones = worths.map(((point, _)) => (point, Worth(1)))
     expect pair.game.early_result_with(ones, bonus) == pair.game.early_result(bonus)
-  }
+  })
 }
 
-test "with towns and swamps too, an early winner can pass to the end" {
-  self_capture = each(SelfCapture.all)
-  var rng = random.new(3), wins = [0, 0]
-  for _ in 0..600 {
+// With no worths, the call that takes none has to give the same answer.
+fn early_result<n>(game: Game<n>, worths: [(Int, Worth)], bonus: Bonus) -> EarlyResult {
+  early = game.early_result_with(worths, bonus)
+  if worths.is_empty() { expect game.early_result(bonus) == early }
+  early
+}
+
+test "an early winner can pass to the end and win by area, with or without worths" {
+  (self_capture, has_worths) = (each(SelfCapture.all), each(false, true))
+  (seed, games) = if has_worths { (u64(3), 600) } else { (u64(2), 200) }
+  var rng = random.new(seed), wins = [0, 0]
+  for _ in 0..games {
     (size, bonus) = (3 + rng.below(20), rng.below(5) - 2)
-    worths = random_worths(edit rng, size)
+    worths = if has_worths { random_worths(edit rng, size) } else { [] }
     var pair = Pair<70>.random(edit rng, size, self_capture)
     for _ in 0..3 * size {
-      if pair.game.early_result_with(worths, bonus) is :open { pair.play_at_random(edit rng) }
+      if early_result(pair.game, worths, bonus) is :open { pair.play_at_random(edit rng) }
     }
 
-    :won(winner) = pair.game.early_result_with(worths, bonus) else continue
+    :won(winner) = early_result(pair.game, worths, bonus) else continue
     wins[Int(winner)] += 1
     for _ in 0..3 * size {
-      expect pair.game.early_result_with(worths, bonus) == :won(winner)
+      expect early_result(pair.game, worths, bonus) == :won(winner)
       expect pair.game.count_with(worths, :area, bonus).winner == winner
+      expect has_worths or pair.game.count(:area, bonus).winner == winner
       _ = pair.game.play(winner.opponent(), rng.below(size)) catch _ {}
     }
   }

@@ -80,6 +80,23 @@ pub fn Pair.undo<n>(edit self) {
   @expect_same_prisoners()
 }
 
+// Plays and undoes random moves on a random map, and calls check after each step. Most maps have
+// fewer points than usual_size, but a few have more than fit in a word.
+pub fn walk_at_random<E>(
+  seed: u64,
+  self_capture: SelfCapture,
+  usual_size: Size,
+  check: fn(Pair<70>, edit Rng) fails E,
+) {
+  var rng = random.new(seed)
+  size = if rng.below(16) == 0 { 70 } else { rng.below(usual_size) }
+  var pair = Pair<70>.random(edit rng, size, self_capture)
+  for _ in 0..3 * size + 1 {
+    if rng.below(8) == 0 { pair.undo() } else { _ = pair.play_at_random(edit rng) }
+    check(pair, edit rng)
+  }
+}
+
 pub fn Pair.prisoners<n>(self, holder: Color) -> Int {
   @losses.sum(colors => colors.count(color => color != holder))
 }

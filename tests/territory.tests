@@ -1,7 +1,7 @@
 import liberties { Color, SelfCapture }
 import random
 import ./maps { drawn, halves, one_eye, open_end, road_and_island, two_walls }
-import ./pair { Pair }
+import ./pair { Pair, walk_at_random }
 
 test "each color has its territory, and an opposing stone in it is dead" {
   (black, white) = (drawn(halves).territory(:black), drawn(halves).territory(:white))
@@ -49,13 +49,7 @@ test "territory may hold its owner's uncertified stones" {
 }
 
 test "on any map, territory is the model's" (seed: u64, self_capture: SelfCapture) {
-  var rng = random.new(seed)
-  size = if rng.below(16) == 0 { 70 } else { rng.below(24) }
-  var pair = Pair<70>.random(edit rng, size, self_capture)
-  for _ in 0..3 * size {
-    if rng.below(8) == 0 { pair.undo() } else { _ = pair.play_at_random(edit rng) }
-    pair.expect_same_territory()
-  }
+  walk_at_random(seed, self_capture, usual_size: 24, (pair, _) => pair.expect_same_territory())
 }
 
 test "a settled point stays settled while its owner passes, and is never the opponent's" {

@@ -1,8 +1,7 @@
 import liberties { Board, Color, CountError, Game, Scoring, SelfCapture, Worth, WorthError }
-import random
 import ./maps { cornered, drawn, halves, open_end, two_walls }
 import ./model { worth_of }
-import ./pair { Pair }
+import ./pair { walk_at_random }
 import ./scoring { random_worths, totals }
 
 test "one game can be counted with several lists" {
@@ -69,16 +68,13 @@ test "on any map, worths change just the totals and the winner" (
   self_capture: SelfCapture,
   scoring: Scoring,
 ) {
-  var rng = random.new(seed)
-  size = if rng.below(16) == 0 { 70 } else { rng.below(24) }
-  var pair = Pair<70>.random(edit rng, size, self_capture)
-  for _ in 0..3 * size + 1 {
-    if rng.below(8) == 0 { pair.undo() } else { _ = pair.play_at_random(edit rng) }
+  walk_at_random(seed, self_capture, usual_size: 24, (pair, edit rng) => {
+    size = pair.game.board.size()
     (worths, bonus) = (random_worths(edit rng, size), rng.below(7) - 3)
     dead = List.filled_by(rng.below(2), _ => rng.below(size + 1))
     plain = pair.game.count(scoring, bonus, dead) catch _ {
       expect pair.game.count_with(worths, scoring, bonus, dead) fails CountError(_)
-      continue
+      return
     }
 
     ones = worths.map(((point, _)) => (point, Worth(1)))
@@ -106,5 +102,5 @@ test "on any map, worths change just the totals and the winner" (
     for side, color in Color.all {
       expect (count.winner == color) == (sums[side] > sums[1 - side])
     }
-  }
+  })
 }
