@@ -61,7 +61,7 @@ test "a hash collision never forbids a move" {
 type Few = u64 where it < 6
 type Step = push_ordinary(Few) | push_colliding(Few) | pop
 
-test "it agrees with a plain list" (steps: List<Step>) {
+test "a history agrees with a plain list of positions" (steps: List<Step>) {
   var history = History<64>(), model = List<Position<64>>()
   for step in steps {
     position = match step {

@@ -16,7 +16,7 @@ fn expect_like_points<n>(left: [Spot], right: [Spot]) {
   }
 }
 
-test "it agrees with Points at each width" (left: List<Spot>, right: List<Spot>) {
+test "a mask agrees with Points at each width" (left: List<Spot>, right: List<Spot>) {
   expect_like_points<1>(left, right)
   expect_like_points<64>(left, right)
   expect_like_points<65>(left, right)

@@ -3,7 +3,11 @@ type Small = Int where 0 <= it < 130
 
 fn sorted(set: Set<Point>) -> List<Point> { set.keys().sorted() }
 
-test "it agrees with the built-in Set" (left: List<Small>, right: List<Small>, probe: Int) {
+test "a set of points agrees with the built-in Set" (
+  left: List<Small>,
+  right: List<Small>,
+  probe: Int,
+) {
   xs = left.map(point => Int(point))
   ys = right.map(point => Int(point))
   (a, b) = (Points<130>.of(xs), Points<130>.of(ys))

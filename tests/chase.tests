@@ -221,7 +221,7 @@ fn read_every_chase_of_every_game(edit pair: Pair<64>, moves_left: Size) {
   }
 }
 
-test "it agrees with the model after every game of five moves on a short row" {
+test "chases agree with the model after every game of five moves on a short row" {
   var pair = Pair<64>.grid(4, 1, each(SelfCapture.all))
   read_every_chase_of_every_game(edit pair, 5)
 }
@@ -251,14 +251,18 @@ fn read_every_chase_of_a_game(edit rng: random.Rng, self_capture: SelfCapture, r
   }
 }
 
-test "on any map, it agrees with a search that tries every defense" {
+test "on any map, a chase agrees with a search that tries every defense" {
   var rng = random.new(each(1, 2, 3))
   self_capture = each(SelfCapture.all)
   restarts = each(false, true)
   for _ in 0..60 { read_every_chase_of_a_game(edit rng, self_capture, restarts) }
 }
 
-test "it also agrees on generated games" (seed: u64, self_capture: SelfCapture, restarts: Bool) {
+test "in generated games, a chase agrees with a search that tries every defense" (
+  seed: u64,
+  self_capture: SelfCapture,
+  restarts: Bool,
+) {
   var rng = random.new(seed)
   read_every_chase_of_a_game(edit rng, self_capture, restarts)
 }

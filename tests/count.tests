@@ -44,7 +44,7 @@ test "a stone that's named in its own territory leaves the point to its owner" {
   expect count.black.has(5) and totals(count) == (4, 1)
 }
 
-test "the lowest point that can't be named is refused, with the reason" {
+test "the lowest point that can't be named as dead is refused, with the reason" {
   expect drawn(halves).count(dead: [1, 3]) fails :certified(1)
   expect drawn(two_walls).count(dead: [6, 7]) fails :no_stone(7)
 

@@ -22,7 +22,7 @@ test "the rule for self-capture can keep a game open" {
   expect drawn(one_eye, :allowed).early_result() == :open
 }
 
-test "a point that nobody can own is still given to the opponent" {
+test "a point that nobody can own still counts against an early win" {
   var game = road_and_island()
   expect game.early_result() == :open
   game.play(:black, 1)
@@ -56,7 +56,7 @@ test "an unsettled town can keep a game open" {
   expect game.early_result_with([(11, 5)]) == :open
 }
 
-test "so can an unsettled swamp, which the leader may be left with" {
+test "an unsettled swamp can keep a game open, since the leader may be left with it" {
   expect drawn(open_end).early_result_with([(11, -4)]) == :won(:black)
   expect drawn(open_end).early_result_with([(11, -5)]) == :open
 }
@@ -73,7 +73,7 @@ test "a color hasn't won while its opponent could hand it a settled swamp" {
   expect game.count_with(worths).black.has(3) and game.count_with(worths).winner == :white
 }
 
-test "it has won if it could afford the swamp" {
+test "a color has won if it could afford to be handed its opponent's swamp" {
   expect drawn(halves).early_result_with([(0, 6), (3, -5)]) == :won(:black)
   expect drawn(halves).early_result_with([(0, -5), (3, 6)]) == :won(:white)
 }
@@ -86,7 +86,7 @@ test "a game with every point settled isn't open, even with a swamp" {
   expect game.early_result_with([(0, -1)]) == :finished(:white)
 }
 
-test "with a large enough lead, it's won and not just finished" {
+test "with a large enough lead, a game with a swamp is won and not just finished" {
   game = drawn(halves)
   expect game.early_result_with([(3, -1)], 3) == :won(:white)
   expect game.early_result_with([(3, -1)], -1) == :won(:black)

@@ -50,7 +50,7 @@ test "a game can't start from an impossible position" {
   expect game_with([0, 11], [7, 10]) fails :no_liberty(11)
 }
 
-test "it agrees with the model on any map" (seed: u64, self_capture: SelfCapture) {
+test "on any map, moves and groups agree with the model" (seed: u64, self_capture: SelfCapture) {
   var rng = random.new(seed)
   size = if rng.below(8) == 0 { 130 } else { rng.below(12) }
   var pair = Pair<130>.random(edit rng, size, self_capture)

@@ -65,7 +65,7 @@ test "on any map, a stone is certified exactly when no attack captures it" {
   expect with_safe_stones > 300
 }
 
-test "the same holds for every position on a 4 by 2 board" {
+test "in every 4 by 2 position, a stone is certified exactly when no attack captures it" {
   self_capture = each(SelfCapture.all)
   var pair = Pair<64>.grid(4, 2, self_capture), legal = 0
   states: List<Color?> = [none, :black, :white]

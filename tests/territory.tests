@@ -24,7 +24,7 @@ test "a group with room for just one eye is dead" {
   expect territory.dead.list() == [5, 6, 13, 14, 15] and territory.settled.count() == 16
 }
 
-test "it isn't dead if it could remove itself, and start again" {
+test "a group with one eye isn't dead if it could remove itself, and start again" {
   game = drawn(one_eye, :allowed)
   expect game.territory(:black).points.list() == [0, 2]
   expect game.territory(each(Color.all)).dead.is_empty()

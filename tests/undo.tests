@@ -32,7 +32,7 @@ test "a join that was undone leaves no false liberty" {
   expect game.play(:white, 0).list() == [1, 2]
 }
 
-test "nor does one that was undone after a chase was read" {
+test "a join that was undone after a chase was read leaves no false liberty" {
   var game = Drawing<64>.parse(". O O . O O . . .").game()
   for point in [3, 6] { game.play(:white, point) }
   expect game.read_chase(1, :black) is :escaped(_)

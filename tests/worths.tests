@@ -4,7 +4,7 @@ import ./model { worth_of }
 import ./pair { walk_at_random }
 import ./scoring { random_worths, totals }
 
-test "one game can be counted with several lists" {
+test "one game can be counted with several lists of worths" {
   game = drawn(halves)
   expect totals(game.count_with([(3, 5)])) == (8, 12)
   expect totals(game.count_with([(3, 5)], :prisoners)) == (4, 7)
@@ -43,7 +43,7 @@ test "a prisoner from a town scores 1" {
   expect totals(game.count_with([(0, 7)], :prisoners)) == (14, 0)
 }
 
-test "the lowest point that's off the board or named twice is refused, with the reason" {
+test "a list of worths is refused at its lowest point that's off the board or named twice" {
   game = drawn(halves)
   expect game.count_with([(16, 2), (5, 2), (5, 2)]) fails WorthError.named_twice(5)
   expect game.count_with([(5, 2), (5, 2), (-1, 2)]) fails WorthError.off_board(-1)
@@ -53,7 +53,7 @@ test "the lowest point that's off the board or named twice is refused, with the 
   expect Game<64>(Board<64>(0, [])).count_with([(0, 1)]) fails WorthError.off_board(0)
 }
 
-test "a list is refused before the agreed dead stones are" {
+test "a list of worths is refused before the agreed dead stones are" {
   expect drawn(halves).count_with([(16, 2)], dead: [1]) fails WorthError.off_board(16)
   expect drawn(halves).count_with([(15, 2)], dead: [1]) fails CountError.certified(1)
 }
