@@ -198,8 +198,9 @@ inline fn Game.defenses<n>(
 }
 
 // Returns the moves elsewhere that might make taking the prey a repetition, given the points that
-// the defender held in the positions that it might repeat. Unless the moves are counted, it leaves
-// out some that are sure to lose. The prey's liberty is tried after these, so that changes no line.
+// the defender held in the positions that it might repeat. Unless max_moves is counting them, it
+// leaves out some that are sure to lose. The prey's liberty is tried after these, so that changes
+// no line.
 inline fn Game.moves_toward_repetition<n>(
   self,
   scene: Scene<n>,

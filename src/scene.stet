@@ -511,16 +511,13 @@ spec fn Scene.empty<n>(self, board: Board<n>) -> Mask<n> {
   board.all.difference(@attackers.union(@defenders))
 }
 
+// One of the prey's stones, since the rules name a group by a stone.
 spec fn Scene.prey_stone<n>(self) -> Point {
   opaque
 
   claim every stone: Point {
     if @prey.stones.holds(stone) { @prey.stones.holds(result) }
   }
-
-  // A proof has to know that this fits in an Int, and any bound will do. A mask's size is private,
-  // but it never has more than n + 8 words of 64 bits.
-  claim 0 <= result < 64 * (n + 8)
 
   @prey.stones.first() else 0
 }
