@@ -139,8 +139,6 @@ inline fn Game.begin_turn<n>(
     and @turns[depth].scene.sides(defender) == scene.sides(defender)
   claim identical(self, Game { ..old self, turns: @turns })
 
-  proof unfold @arena(defender).has_scene(scene)
-
   if is_defending {
     (weak, captures) = @find_ataris(scene, defender.opponent())
     prove @arena(defender).has_scene(Scene { ..scene, weak, unchecked: Mask<n>() })

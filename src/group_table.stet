@@ -436,7 +436,6 @@ internal inline fn GroupTable.commit<n>(edit self, board: Board<n>) {
   claim @is_exact(board) and not @is_pending and @stones[0] == before.stones[1]
   claim @stood() == before.stood() and @movers() == before.movers()
 
-  proof @pending_move_is_open(board)
   Move { color, point } = @move
   home = @find_home(board)
   retired_size = @retired.size
@@ -463,8 +462,6 @@ internal inline fn GroupTable.commit<n>(edit self, board: Board<n>) {
   prove before.layout().moves_stones(step, @retired[retired_size..], placed.layout)
 
   prove before.layout().fills_home(board, step, placed.layout)
-  proof unfold before.layout().leads_to(board, step, @retired[retired_size..], placed.layout)
-  prove placed.counts_only_home(before.snapshot(), home, empty)
 
   proof before.placing_is_a_step(board, undo, placed, empty)
   @refresh_around(board, @move, @freed_border.difference(@joined_chain.stones), empty)

@@ -152,7 +152,6 @@ proof fn Game.part_of_an_eye<n>(
 
   @table.can_stand(@board, owner)
   @board.stays_inside(points, eye, unvisited)
-  unfold @is_eye(owner, safe, stone, points)
   @eye_is_never_full(owner, safe, stone, points)
 }
 

@@ -64,11 +64,6 @@ proof fn Game.new_stones_never_repeat<n>(
     placed.holds(point)
       or ((arena.sides.own.holds(point) or not @turns[at].scene.defenders.holds(point))
         and (arena.sides.enemy.holds(point) or not @turns[at].scene.attackers.holds(point)))
-  } by {
-    scene = @turns[at].scene
-    unfold arena.has_scene(scene)
-    unfold keeps_groups(@board, arena.sides.own, scene.placed, scene.defenders)
-    unfold keeps_groups(@board, arena.sides.enemy, scene.placed, scene.attackers)
   }
 }
 

@@ -203,11 +203,6 @@ proof fn GroupTable.count_is_exact<n>(self, board: Board<n>, stone: Point, side:
   }
 }
 
-proof fn GroupTable.pending_move_is_open<n>(self, board: Board<n>) {
-  require @is_exact(board), @is_pending
-  claim @snapshot().is_sound(board) and @follows_rules(board)
-}
-
 // A bystander is a committed stone, and the rest of its group are bystanders too.
 proof fn GroupTable.bystander_is_committed<n>(self, board: Board<n>, stone: Point, side: Int) {
   require @snapshot().is_sound(board),

@@ -121,9 +121,7 @@ proof fn Game.no_point_is_settled_twice<n>(self, point: Point) {
 
   if not (@is_territory(:black, point) and @is_territory(:white, point)) { return }
   (black, white) = (@area(:black, point), @area(:white, point))
-  prove black.holds(point) and white.holds(point) and @board.reaches(black, @certified(:black)) by {
-    unfold @is_territory(:black, point)
-  }
+  prove black.holds(point) and white.holds(point) and @board.reaches(black, @certified(:black))
 
   @area_is_owned_whole(:black, point)
   @area_is_owned_whole(:white, point)

@@ -25,8 +25,6 @@ pub proof fn Game.certified_are_alive<n>(self, owner: Color, safety: Safety<n>) 
         not Mask<n>.of(enclosures[j].points).meets(Mask<n>.of(enclosures[i].points))
       }
     }
-
-    unfold @has_two_eyes(owner, safe, stone)
   }
 }
 
@@ -52,15 +50,12 @@ proof fn Game.eye_is_never_full<n>(self, owner: Color, safe: Mask<n>, stone: Poi
 
   claim eye.meets(rules.liberties(@board, now.own, now.enemy, stone))
 
-  unfold @is_eye(owner, safe, stone, eye)
   @table.can_stand(@board, owner)
   prove every point: Point {
     if eye.holds(point) { not eye.is_in(now.enemy) }
   } by {
     @board.stays_inside(@board.group(now.enemy, point), eye, now.enemy)
-    prove rules.breathes(@board, now.enemy, now.own, point) by {
-      unfold rules.all_breathe(@board, now.enemy, now.own)
-    }
+    prove rules.breathes(@board, now.enemy, now.own, point)
 
     prove every next: Point {
       if @board.touches(next, @board.group(now.enemy, point)) {

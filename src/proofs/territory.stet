@@ -37,8 +37,6 @@ proof fn Game.certified_stones_live<n>(self, owner: Color) {
 
   prove every other: Point {
     if groups.holds(other) { own.holds(other) and @has_two_eyes(owner, groups, other) }
-  } by {
-    unfold @certified(owner)
   }
 
   prove safe.is_in(own)
